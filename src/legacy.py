@@ -1,0 +1,18 @@
+"""The Python side of legacy.stet. It only converts between Stet's records and oldsheet's."""
+
+import oldsheet
+from stet import BadSheet, Document, Kind, Layer, Lock, Pattern, Sheet
+
+KINDS = {"cycle": Kind.cycle, "track": Kind.track}
+
+
+def read(text):
+    try:
+        sheet = oldsheet.read(text)
+    except oldsheet.SheetError as error:
+        raise BadSheet(error.line, error.message)
+
+    layers = [Layer(name, drawings) for name, drawings in sheet.layers.items()]
+    locks = [Lock(name, first - 1, last) for name, (first, last) in sheet.locks.items()]
+    patterns = [Pattern(KINDS[kind], name, drawings) for name, (kind, drawings) in sheet.patterns.items()]
+    return Document(Sheet(sheet.length, layers, locks), patterns)
