@@ -49,6 +49,16 @@ def read(text):
     return sheet
 
 
+def write(sheet):
+    """Returns the sheet's text, with a line for each frame. It names no cycle and no track."""
+    lines = ["xsheet 1", f"frames {sheet.length}"]
+    lines += [f"lock {name} {first} {last}" for name, (first, last) in sheet.locks.items()]
+    for name, frames in sheet.layers.items():
+        lines.append(f"layer {name}")
+        lines += [f"  hold {drawing} 1" for drawing in frames]
+    return "\n".join(lines) + "\n"
+
+
 def _numbered_words(text):
     # str.split() and splitlines() would also break a name at Unicode's other spaces.
     for number, line in enumerate(text.removeprefix("\ufeff").split("\n"), 1):

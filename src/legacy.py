@@ -16,3 +16,9 @@ def read(text):
     locks = [Lock(name, first - 1, last) for name, (first, last) in sheet.locks.items()]
     patterns = [Pattern(KINDS[kind], name, drawings) for name, (kind, drawings) in sheet.patterns.items()]
     return Document(Sheet(sheet.length, layers, locks), patterns)
+
+
+def write(sheet):
+    layers = {layer.name: layer.drawings for layer in sheet.layers}
+    locks = {lock.name: (lock.start + 1, lock.end) for lock in sheet.locks}
+    return oldsheet.write(oldsheet.Sheet(sheet.length, layers, locks))

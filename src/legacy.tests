@@ -77,3 +77,10 @@ test "a mistake is reported with its line" {
   expect body_refusal("lock hi 3 2") == "3: frames 3 to 2 aren't a range of this sheet"
   expect body_refusal("pan left") == "3: a line can't begin with 'pan'"
 }
+
+test "the old writer takes a line for each frame" {
+  sheet = Sheet { ..solo("A A B"), locks: [Lock { name: "hi", start: 0, end: 2 }] }
+  text = Legacy.write(sheet)
+  expect text == "xsheet 1\nframes 3\nlock hi 1 2\nlayer hero\n  hold A 1\n  hold A 1\n  hold B 1\n"
+  expect Legacy.read(text).sheet == sheet
+}
