@@ -1,14 +1,17 @@
-// xsheet SHEET [--out FILE]
+// xsheet SHEET [--out FILE] [--frame-by-frame]
 import cli
 import io
 import system
+import ./compact
+import ./comparison
 import ./legacy { Legacy }
 import ./sheets { Document }
 
-// Rewrites an exposure sheet.
+// Writes an exposure sheet compactly, after checking it against the old writer and reader.
 data Options {
   sheet: cli.File,
-  out: cli.File?,  // save the sheet here, in place of printing it
+  out: cli.File?,        // save the sheet here, in place of printing it
+  frame_by_frame: Bool,  // output the old writer's version
 }
 
 Options is cli.Cli { sheet as "SHEET", out as "-o --out FILE" }
@@ -16,6 +19,7 @@ Options is cli.Cli { sheet as "SHEET", out as "-o --out FILE" }
 table Trouble | exit_code: u8 {
   bad_input   | 2
   not_written | 3
+  mismatch    | 4
 }
 
 data Failure { trouble: Trouble, message: Text }
@@ -48,10 +52,35 @@ fn deliver(text: Str, out: cli.File?) {
   }
 }
 
+fn size_of(text: Str) -> Text {
+  "{text.count("\n").with_noun("line", "lines")}, {text.size.with_noun("byte", "bytes")}"
+}
+
+// Has both writers write the document, and outputs one version if both read back as intended.
+fn publish(intended: Document, options: Options) {
+  sheet = intended.sheet
+  old_text = Legacy.write(sheet)
+  new_text = compact.write(intended)
+  {
+    comparison.confirm("old", old_text, sheet)
+    comparison.confirm("new", new_text, sheet)
+  } catch e {
+    message = "the {e.writer} writer's version doesn't read back as intended: {e.difference}"
+    fail Failure { trouble: :mismatch, message }
+  }
+
+  deliver(if options.frame_by_frame { old_text } else { new_text }, options.out)
+
+  frames = sheet.length.with_noun("frame", "frames")
+  layers = sheet.layers.size.with_noun("layer", "layers")
+  io.print_error("old writer: {size_of(old_text)}")
+  io.print_error("new writer: {size_of(new_text)}")
+  io.print_error("both read back as intended: {frames} on {layers}")
+}
+
 fn run(options: Options) {
   if options.out is some(out) { refuse_to_overwrite(options.sheet, out) }
-  document = read_sheet(options.sheet)
-  deliver(Legacy.write(document.sheet), options.out)
+  publish(read_sheet(options.sheet), options)
 }
 
 fn main() -> u8 {

@@ -1,5 +1,6 @@
 // These tests run the real main, and the real Python, on a simulated machine.
 import server/scenarios { CommandResult, check_all_or_nothing, read_file, run_command, write_file }
+import ./samples { solo }
 
 const scene = "xsheet 1\nframes 2\nlayer park\n  hold PARK 2\n"
 const frame_by_frame = "xsheet 1\nframes 2\nlayer park\n  hold PARK 1\n  hold PARK 1\n"
@@ -12,11 +13,32 @@ fn failure(exit_code: Int, message: Str) -> CommandResult {
   CommandResult { exit_code, stderr: "xsheet: {message}\n" }
 }
 
-test "a sheet is printed or saved" with scenarios {
+const report = """
+  old writer: 5 lines, 57 bytes
+  new writer: 4 lines, 43 bytes
+  both read back as intended: 2 frames on 1 layer
+
+  """
+
+test "a sheet is printed or saved, by either writer" with scenarios {
   with_tool(() => {
-    expect run_command("scene") == CommandResult { stdout: frame_by_frame }
-    expect run_command("scene --out new") == CommandResult {}
-    expect read_file("new") == frame_by_frame
+    expect run_command("scene --frame-by-frame --out old") == CommandResult { stderr: report }
+    expect read_file("old") == frame_by_frame
+    expect run_command("old") == CommandResult { stdout: scene, stderr: report }
+  })
+}
+
+// The reader answers wrongly once, as it would if that writer had a bug.
+test "nothing is output unless both versions read back" with scenarios {
+  writer = each("old", "new")
+  with_tool(() => {
+    intended = Document { sheet: solo("A B"), patterns: [] }
+    Legacy.read.answer_next(intended)
+    if writer == "new" { Legacy.read.answer_next(intended) }
+    Legacy.read.answer_next(Document { ..intended, sheet: solo("A A") })
+
+    problem = "the {writer} writer's version doesn't read back as intended"
+    expect run_command("scene") == failure(4, "{problem}: frame 2 of hero shows A, not B")
   })
 }
 

@@ -1,0 +1,30 @@
+// An exposure is a drawing that stays up for one frame or more.
+
+pub data Exposure { drawing: Text, start: Size, end: Size } where start < end
+
+// Returns where the drawing at this frame gives way to another, or the drawings end.
+pub fn next_change(drawings: [Text], frame: Size) -> Size {
+  require frame < drawings.size
+  claim frame < result <= drawings.size
+  claim every held in frame..result { drawings[held] == drawings[frame] }
+
+  var end = frame + 1
+  while end < drawings.size and drawings[end] == drawings[frame] { end += 1 }
+  end
+}
+
+pub fn list(drawings: [Text]) -> List<Exposure> {
+  var exposures = List<Exposure>(), start = 0
+  while start < drawings.size {
+    end = next_change(drawings, start)
+    exposures.push(Exposure { drawing: drawings[start], start, end })
+    start = end
+  }
+
+  exposures
+}
+
+pub fn Exposure.length(self) -> Size { @end - @start }
+
+expect list([]) == []
+expect list(["A", "A", "B", "A"]).map(each => "{each.drawing}{each.length()}") == ["A2", "B1", "A1"]
