@@ -1,17 +1,43 @@
 // The new writer. It writes the format that legacy/oldsheet.py reads.
+import ./entries { Entry, Library }
 import ./exposures
-import ./sheets { Document }
+import ./sheets { Document, Pattern }
 
 pub fn write(document: Document) -> Text {
   sheet = document.sheet
+  library = Library(document.patterns)
+
   var text = "xsheet 1\nframes {sheet.length}\n"
+  for pattern in library.patterns { text.add("{definition(pattern)}\n") }
   for lock in sheet.locks { text.add("lock {lock.name} {lock.start + 1} {lock.end}\n") }
   for layer in sheet.layers {
     text.add("layer {layer.name}\n")
-    for each in exposures.list(layer.drawings) {
-      text.add("  hold {each.drawing} {each.length()}\n")
+    for entry in library.entries_for(layer.drawings) {
+      text.add("  {entry_line(entry, library.patterns)}\n")
     }
   }
 
   text
+}
+
+fn definition(pattern: Pattern) -> Text {
+  words = exposures.list(pattern.drawings).map(part => {
+    if part.length() == 1 { "{part.drawing}" } else { "{part.drawing}*{part.length()}" }
+  })
+
+  "{pattern.kind.name} {pattern.name} {words.join(" ")}"
+}
+
+fn entry_line(entry: Entry, patterns: [Pattern]) -> Text {
+  match entry.source {
+    :hold(drawing) => "hold {drawing} {entry.length}"
+    :pattern(index, phase) => {
+      name = patterns[index].name
+      match patterns[index].kind {
+        :track => "play {name}"
+        :cycle if phase == 0 => "loop {name} {entry.length}"
+        :cycle => "loop {name} {entry.length} from {phase + 1}"
+      }
+    }
+  }
 }

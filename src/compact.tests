@@ -1,0 +1,78 @@
+import ./legacy { Legacy }
+import ./samples { layer, pattern, solo }
+import ./sheets { Kind, Sheet }
+
+// Returns the lines after the header, on one line, having checked that they read back.
+fn written(sheet: Sheet, patterns: [Pattern] = []) -> Text {
+  text = write(Document { sheet, patterns })
+  expect Legacy.read(text).sheet == sheet
+  text.lines()[2..].map(line => "{line.trim()}").join("; ")
+}
+
+// Returns the entries of a layer with these drawings, in a sheet that has a walk and a mouth track.
+fn hero(words: Str) -> Text {
+  patterns = [pattern(:cycle, "walk", "W1 W1 W2 W2 W3 W3"), pattern(:track, "hi", "- H I I -")]
+  head = "cycle walk W1*2 W2*2 W3*2; track hi - H I*2 -; layer hero; "
+  "{written(solo(words), patterns).strip_prefix(head) else panic("the definitions changed")}"
+}
+
+test "a drawing that stays up is one hold" {
+  expect written(solo("A A A B A")) == "layer hero; hold A 3; hold B 1; hold A 1"
+  expect written(solo("")) == "layer hero"
+}
+
+test "a cycle is joined at the right phase, even partway through a drawing" {
+  expect hero("W1 W1 W2 W2 W3 W3 W1 W1 W2") == "loop walk 9"
+  expect hero("W3 W1 W1 W2 W2 W3") == "loop walk 6 from 6"
+  expect hero("W1 W1 W2 W2 W3 W2 W3 W3 W1 W1") == "loop walk 5; loop walk 5 from 4"
+}
+
+test "a hold may run into a cycle or a track, and out of it" {
+  expect hero("W1 W1 W1 W2 W2 W3 W3 W3") == "hold W1 1; loop walk 6; hold W3 1"
+  expect hero("- - - H I I - - H I I - -") == "hold - 2; play hi; play hi; hold - 1"
+}
+
+test "part of a track, or two drawings of a cycle, are holds" {
+  expect hero("- H I I") == "hold - 1; hold H 1; hold I 2"
+  expect hero("H I I -") == "hold H 1; hold I 2; hold - 1"
+  expect hero("W1 W1 W2 W2") == "hold W1 2; hold W2 2"
+}
+
+test "the pattern that reaches furthest wins" {
+  patterns = [pattern(:track, "oh", "A B"), pattern(:cycle, "chatter", "A B C")]
+  expect written(solo("A B C A B X A B"), patterns).ends_with("loop chatter 5; hold X 1; play oh")
+}
+
+// With so few drawings, generated patterns often match, overlap and nearly match.
+type Drawing = a | b | c
+data Motif { kind: Kind, first: Drawing, rest: List<Drawing>, is_named: Bool }
+data Passage { motif: u8, phase: u8, length: u8 }
+
+fn Motif.drawings(self) -> List<Text> { ["{@first}"] + @rest.map(drawing => "{drawing}") }
+
+test "any layers read back, whatever patterns are named" (
+  first: Motif,
+  others: List<Motif>,
+  passages: List<Passage>,
+) {
+  motifs: List<Motif> = [first] + others
+  var drawings = List<Text>(), patterns = List<Pattern>()
+  for passage in passages {
+    source = motifs[passage.motif % motifs.size].drawings()
+    for step in 0..passage.length {
+      drawings.push(source[(Int(passage.phase) + step) % source.size])
+    }
+  }
+
+  for index, motif in motifs {
+    if motif.is_named {
+      patterns.push(Pattern { kind: motif.kind, name: "p{index}", drawings: motif.drawings() })
+    }
+  }
+
+  layers = [layer("ann", drawings.join(" ")), layer("bo", drawings.reversed().join(" "))]
+  sheet = Sheet { length: drawings.size, layers, locks: [] }
+  read = Legacy.read(write(Document { sheet, patterns }))
+  expect read.sheet == sheet
+  expect read.patterns.first_items(patterns.size) == patterns
+}
