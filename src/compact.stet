@@ -1,11 +1,12 @@
 // The new writer. It writes the format that legacy/oldsheet.py reads.
-import ./entries { Entry, Library }
+import ./discovery
+import ./entries { Entry }
 import ./exposures
 import ./sheets { Document, Pattern }
 
 pub fn write(document: Document) -> Text {
   sheet = document.sheet
-  library = Library(document.patterns)
+  library = discovery.library_for(document)
 
   var text = "xsheet 1\nframes {sheet.length}\n"
   for pattern in library.patterns { text.add("{definition(pattern)}\n") }

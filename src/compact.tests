@@ -43,6 +43,29 @@ test "the pattern that reaches furthest wins" {
   expect written(solo("A B C A B X A B"), patterns).ends_with("loop chatter 5; hold X 1; play oh")
 }
 
+test "a cycle is rediscovered, and resumed at its phase after a jump" {
+  walk = "W1 W1 W2 W2 W3 W3 "
+  expect written(solo("S S W2 W3 W3 {walk.repeat(3)}W1 W3 W3 {walk.repeat(2)}"))
+    == "cycle hero.1 W1*2 W2*2 W3*2; layer hero; hold S 2; loop hero.1 22 from 4; "
+      + "loop hero.1 14 from 5"
+}
+
+test "layers share a cycle that they join at different phases" {
+  layers = [layer("ann", "B C A ".repeat(3)), layer("bo", "C A B ".repeat(3))]
+  expect written(Sheet { length: 9, layers, locks: [] })
+    == "cycle ann.1 A B C; layer ann; loop ann.1 9 from 2; layer bo; loop ann.1 9 from 3"
+}
+
+test "a named cycle isn't defined again, and a new one takes a free name" {
+  expect hero("W2 W2 W3 W3 W1 W1 ".repeat(4)) == "loop walk 24 from 3"
+  expect written(solo("A B C ".repeat(3)), [pattern(:track, "hero.1", "X")])
+    == "track hero.1 X; cycle hero.2 A B C; layer hero; loop hero.2 9"
+}
+
+test "a track that's played over and over stays a track" {
+  expect hero("- H I I - X ".repeat(3)) == List.filled(3, "play hi; hold X 1").join("; ")
+}
+
 // With so few drawings, generated patterns often match, overlap and nearly match.
 type Drawing = a | b | c
 data Motif { kind: Kind, first: Drawing, rest: List<Drawing>, is_named: Bool }
