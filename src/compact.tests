@@ -1,6 +1,6 @@
 import ./legacy { Legacy }
 import ./samples { layer, pattern, solo }
-import ./sheets { Kind, Sheet }
+import ./sheets { Kind, Lock, Sheet }
 
 // Returns the lines after the header, on one line, having checked that they read back.
 fn written(sheet: Sheet, patterns: [Pattern] = []) -> Text {
@@ -64,6 +64,19 @@ test "a named cycle isn't defined again, and a new one takes a free name" {
 
 test "a track that's played over and over stays a track" {
   expect hero("- H I I - X ".repeat(3)) == List.filled(3, "play hi; hold X 1").join("; ")
+}
+
+test "a locked line that's spoken twice becomes a shared track, and a walk behind it doesn't" {
+  layers = [
+    layer("ann", "H I I O - - - - - - - -"),
+    layer("bo", "- - - - - - - - H I I O"),
+    layer("hero", "A B C D ".repeat(3)),
+  ]
+
+  locks = [Lock { name: "hi", start: 0, end: 4 }, Lock { name: "reply", start: 8, end: 12 }]
+  expect written(Sheet { length: 12, layers, locks })
+    == "cycle hero.1 A B C D; track hi.1 H I*2 O; lock hi 1 4; lock reply 9 12; "
+      + "layer ann; play hi.1; hold - 8; layer bo; hold - 8; play hi.1; layer hero; loop hero.1 12"
 }
 
 // With so few drawings, generated patterns often match, overlap and nearly match.

@@ -2,18 +2,18 @@
 import ./entries { Library }
 import ./exposures { Exposure }
 import ./repeats
-import ./sheets { Document, Layer, Pattern, Sheet }
+import ./sheets { Document, Kind, Layer, Pattern, Sheet }
 
 // Returns the document's own patterns, and then the new ones that its layers would use.
 pub fn library_for(document: Document) -> Library {
   named = Library(document.patterns)
-  found = new_cycles(document.sheet, named)
+  found = new_cycles(document.sheet, named) + new_tracks(document.sheet)
   uses = use_counts(document.sheet, Library(document.patterns + found))
 
   var patterns = document.patterns, names = Set.of(patterns.map(pattern => pattern.name))
   var last_numbers = Map<Text, Int>()
   for index, pattern in found {
-    if uses[document.patterns.size + index] == 0 { continue }
+    if uses[document.patterns.size + index] < fewest_uses(pattern.kind) { continue }
 
     // A new pattern is numbered after the place where it was found, as in hero.1.
     edit number = last_numbers.get_or_insert(pattern.name, 0)
@@ -27,6 +27,12 @@ pub fn library_for(document: Document) -> Library {
   Library(patterns)
 }
 
+// A track only saves space if it's shared.
+table fewest_uses(kind: Kind) -> Int {
+  :cycle => 1
+  :track => 2
+}
+
 fn use_counts(sheet: Sheet, library: Library) -> List<Int> {
   var counts = List.filled(library.patterns.size, 0)
   for layer in sheet.layers {
@@ -36,6 +42,25 @@ fn use_counts(sheet: Sheet, library: Library) -> List<Int> {
   }
 
   counts
+}
+
+// The locks show where lines of dialogue are. What's shown for the whole of one may be a mouth
+// track if it's shown again, on another layer or for another line.
+fn new_tracks(sheet: Sheet) -> List<Pattern> {
+  var tracks = List<Pattern>(), sightings = Map<List<Text>, (Text, Int)>()
+  for lock in sheet.locks {
+    for layer in sheet.layers {
+      drawings = layer.drawings[lock.start..lock.end]
+      if exposures.list(drawings).size < 3 { continue }
+      sightings.get_or_insert(drawings, (lock.name, 0)).1 += 1
+    }
+  }
+
+  for drawings, (name, count) in sightings {
+    if count > 1 { tracks.push(Pattern { kind: :track, name, drawings }) }
+  }
+
+  tracks
 }
 
 fn new_cycles(sheet: Sheet, named: Library) -> List<Pattern> {
