@@ -1,6 +1,14 @@
-import ./samples { layer, solo }
+import ./samples { drawings, layer, solo }
 
-fn cut(start: Frames, end: Frames, line: Size = 1) -> Edit { Edit { line, start, end } }
+fn cut(start: Frames, end: Frames, line: Size = 1) -> Edit {
+  Edit { line, change: :cut(Cut { start, end }) }
+}
+
+// Each fill is a layer's name and its drawings.
+fn insert(length: Frames, side: Side, frame: Frames, fills: [(Str, Str)] = []) -> Edit {
+  by_layer = Map.of(fills, ((name, words)) => ("{name}", Fill { drawings: drawings(words) }))
+  Edit { line: 9, change: :insert(Insertion { length, side, frame, fills: by_layer }) }
+}
 
 const hello = Lock { name: "hello", start: 2, end: 5 }
 
@@ -29,4 +37,78 @@ test "cuts can touch, but can't overlap or pass the end" {
   expect apply(solo("A B C"), [cut(0, 1), cut(1, 2)]) == solo("C")
   expect apply(solo("A B C"), [cut(0, 2), cut(1, 3, line: 2)]) fails :overlaps(2, 1)
   expect apply(solo("A B C"), [cut(2, 4)]) fails :past_the_end(1)
+}
+
+test "inserted frames hold still, unless a layer has a fill" {
+  layers = [layer("hero", "W1 W2 W3"), layer("bird", "- - -")]
+  edits = [insert(1, :before, 0), insert(3, :after, 1, [("bird", "F1 F2")])]
+  expect apply(Sheet { length: 3, layers, locks: [] }, edits).layers
+    == [layer("hero", "W1 W1 W2 W2 W2 W2 W3"), layer("bird", "- - - F1 F2 F1 -")]
+}
+
+test "insertions at one place stay beside their frames, and in their order" {
+  edits = [insert(1, :before, 1), insert(1, :after, 0), insert(1, :after, 0, [("hero", "X")])]
+  expect apply(solo("A B"), in_frame_order(edits)) == solo("A A X B B")
+}
+
+test "an insertion can be beside a locked line, but not inside it" {
+  expect apply(dialogue(), [insert(2, :before, 2), insert(1, :after, 4)])
+    == Sheet { ..solo("A B H H H E O O C D"), locks: [Lock { name: "hello", start: 4, end: 7 }] }
+  inside = each(insert(1, :after, 2), insert(1, :before, 4))
+  expect apply(dialogue(), [inside]) fails :splits_dialogue(9, Lock { name: "hello", .. })
+}
+
+test "an insertion needs a frame that's kept, layers that exist, and room" {
+  expect apply(solo("A B"), [insert(1, :before, 2)]) fails :past_the_end(9)
+  expect apply(solo("A B"), [cut(0, 1), insert(1, :after, 0)]) fails :beside_a_cut_frame(9, 1)
+  expect apply(solo("A B"), [insert(1, :after, 0, [("cat", "C")])]) fails :no_such_layer(9, "cat")
+  expect apply(solo("A B"), [insert(max_frames - 1, :after, 0)]) fails :too_long
+}
+
+// What the director wants done at one frame, and the lock that begins there.
+type Short = Int where 0 <= it <= 3
+type Note = keep | cut(Short) | insert(Short, Side)
+data Mark { note: Note, locked: Short }
+
+test "edits in any order match a model that goes frame by frame" (marks: List<Mark>) {
+  var edits = List<Edit>(), locks = List<Lock>(), expected = List<Size>(), cut_until = 0
+  for frame, mark in marks {
+    if mark.locked == 3 and frame + 3 <= marks.size {
+      locks.push(Lock { name: "line{frame}", start: frame, end: frame + 3 })
+    }
+
+    if frame < cut_until { continue }
+    match mark.note {
+      :keep => expected.push(frame)
+      :cut(more) => {
+        cut_until = min(frame + 1 + more, marks.size)
+        edits.push(cut(frame, cut_until))
+      }
+      :insert(more, side) => {
+        edits.push(insert(1 + more, side, frame))
+        expected.grow_by(2 + more, frame)
+      }
+    }
+  }
+
+  // Each drawing is named for its frame. A line is split if an edit begins or ends inside it.
+  numbered = solo(List.filled_by(marks.size, frame => "{frame}").join(" "))
+  seams = edits.flat_map(each => match each.change {
+    :cut(cut) => [Int(cut.start), Int(cut.end)]
+    :insert(insertion) =>
+      List.filled(2, insertion.frame + if insertion.side == :after { 1 } else { 0 })
+  })
+
+  ordered = in_frame_order(edits.reversed())
+  whole = locks.filter(lock => not seams.has(lock.start + 1) and not seams.has(lock.start + 2))
+  if whole != locks {
+    expect apply(Sheet { ..numbered, locks }, ordered) fails :splits_dialogue(_, _)
+  }
+
+  after = apply(Sheet { ..numbered, locks: whole }, ordered)
+  shown = after.layers[0].drawings
+  expect shown == expected.map(frame => "{frame}")
+  kept = whole.filter(lock => expected.has(lock.start))
+  expect after.locks.map(lock => (lock.name, shown[lock.start..lock.end].join(" ")))
+    == kept.map(lock => (lock.name, "{lock.start} {lock.start + 1} {lock.start + 2}"))
 }
