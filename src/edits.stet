@@ -49,7 +49,7 @@ fn Edit.splits(self, lock: Lock) -> Bool {
   lock.start < @start() < lock.end or lock.start < @end() < lock.end
 }
 
-pub fn Edit.removes(self, lock: Lock) -> Bool { @start() <= lock.start and lock.end <= @end() }
+fn Edit.removes(self, lock: Lock) -> Bool { @start() <= lock.start and lock.end <= @end() }
 
 // Between two frames, what's inserted after the first comes ahead of what's inserted before the
 // second. Other ties keep their order.

@@ -1,22 +1,28 @@
-// xsheet SHEET [--out FILE] [--frame-by-frame]
+// xsheet SHEET [--edits FILE] [--out FILE] [--frame-by-frame]
 import cli
 import io
 import system
 import ./compact
 import ./comparison
+import ./edit_list
+import ./edits { Refusal }
 import ./legacy { Legacy }
-import ./sheets { Document }
+import ./sheets { Document, Sheet, max_frames }
 
 // Writes an exposure sheet compactly, after checking it against the old writer and reader.
 data Options {
   sheet: cli.File,
+  edits: cli.File?,      // apply a director's cuts and insertions
   out: cli.File?,        // save the sheet here, in place of printing it
   frame_by_frame: Bool,  // output the old writer's version
 }
 
-Options is cli.Cli { sheet as "SHEET", out as "-o --out FILE" }
+Options is cli.Cli {
+  sheet as "SHEET", edits as "-e --edits FILE", out as "-o --out FILE"
+}
 
 table Trouble | exit_code: u8 {
+  refused     | 1
   bad_input   | 2
   not_written | 3
   mismatch    | 4
@@ -35,7 +41,32 @@ fn read_sheet(file: cli.File) -> Document {
   }
 }
 
-// A rewritten sheet has lost its comments, so it mustn't replace an input.
+fn apply_edits(sheet: Sheet, file: cli.File) -> Sheet {
+  text = read_text(file)
+  list = edit_list.parse(text) catch e {
+    fail Failure { trouble: :bad_input, message: "{file}:{e.line}: {e.message}" }
+  }
+
+  edits.apply(sheet, edits.in_frame_order(list)) catch e {
+    fail Failure { trouble: :refused, message: "{file}:{explain(e)}" }
+  }
+}
+
+// Returns what follows the edit list's name in the message.
+fn explain(refusal: Refusal) -> Text {
+  match refusal {
+    :splits_dialogue(line, lock) => {
+      "{line}: this would split the locked line {lock.name}, frames {lock.start + 1} to {lock.end}"
+    }
+    :overlaps(line, other_line) => "{line}: this overlaps the cut on line {other_line}"
+    :beside_a_cut_frame(line, cut_line) => "{line}: that frame is cut on line {cut_line}"
+    :past_the_end(line) => "{line}: this is past the sheet's last frame"
+    :no_such_layer(line, name) => "{line}: the sheet has no layer named {name}"
+    :too_long => " the sheet would have more than {max_frames} frames"
+  }
+}
+
+// The output has no comments and no cut frames, so it mustn't replace an input.
 fn refuse_to_overwrite(input: cli.File, out: cli.File) {
   is_same = io.is_same_file(input.path(), out.path()) catch e {
     fail Failure { trouble: :bad_input, message: e.unquoted() }
@@ -79,8 +110,22 @@ fn publish(intended: Document, options: Options) {
 }
 
 fn run(options: Options) {
-  if options.out is some(out) { refuse_to_overwrite(options.sheet, out) }
-  publish(read_sheet(options.sheet), options)
+  if options.out is some(out) {
+    refuse_to_overwrite(options.sheet, out)
+    if options.edits is some(file) { refuse_to_overwrite(file, out) }
+  }
+
+  original = read_sheet(options.sheet)
+  file = options.edits else return publish(original, options)
+  intended = Document { sheet: apply_edits(original.sheet, file), patterns: original.patterns }
+  publish(intended, options)
+
+  kept = Set.of(intended.sheet.locks.map(lock => lock.name))
+  for lock in original.sheet.locks {
+    if not kept.has(lock.name) {
+      io.print_error("the locked line {lock.name} was cut out whole")
+    }
+  }
 }
 
 fn main() -> u8 {

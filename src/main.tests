@@ -64,3 +64,77 @@ test "whatever fails, the output is the old file or the new one" with scenarios 
     check_all_or_nothing("scene --out new")
   })
 }
+
+const park: [u8] = embed "../examples/park.sheet"
+const park_edits: [u8] = embed "../examples/park.edits"
+
+// The cut takes the second frame of a W1 and the first of a W2, so the walk resumes at its fourth.
+const edited_park = """
+  xsheet 1
+  frames 52
+  track hello H*2 E*3 L*2 O*5
+  cycle hero.1 W1*2 W2*2 W3*2
+  lock greeting 23 34
+  layer park
+    hold PARK 52
+  layer hero
+    hold STAND 4
+    loop hero.1 13
+    loop hero.1 5 from 4
+    hold WAVE 16
+    hold BOW1 2
+    hold BOW2 4
+    hold WAVE 8
+  layer hero_mouth
+    hold REST 22
+    play hello
+    hold REST 18
+  layer twin_mouth
+    hold REST 22
+    play hello
+    hold REST 18
+
+  """
+
+fn edit_park(list: [u8]) -> CommandResult {
+  write_file("park", park)
+  write_file("notes", list)
+  run_command("park --edits notes --out new")
+}
+
+test "the example is edited, and writing it again changes nothing" with scenarios {
+  with_tool(() => {
+    expect edit_park(park_edits).exit_code == 0
+    expect read_file("new") == edited_park
+    expect run_command("new").stdout == edited_park
+  })
+}
+
+test "a refused edit is explained, and nothing is written" with scenarios {
+  with_tool(() => {
+    split = "this would split the locked line greeting, frames 25 to 36"
+    expect edit_park("cut 1 2\ncut 20 25") == failure(1, "notes:2: {split}")
+    expect edit_park("insert 1 before 36") == failure(1, "notes:1: {split}")
+    expect edit_park("cut 3 5\ncut 1 3") == failure(1, "notes:1: this overlaps the cut on line 2")
+    expect edit_park("cut 3 5\ninsert 1 after 5")
+      == failure(1, "notes:2: that frame is cut on line 1")
+    expect edit_park("cut 48 49") == failure(1, "notes:1: this is past the sheet's last frame")
+    expect edit_park("insert 1 after 1\nshow cat C")
+      == failure(1, "notes:1: the sheet has no layer named cat")
+    expect edit_park("insert 999999999 after 1")
+      == failure(1, "notes: the sheet would have more than 999999999 frames")
+    expect edit_park("cut 1") == failure(2, "notes:1: expected 'cut FIRST LAST'")
+    expect read_file("new") is none
+    expect run_command("park -e notes -o notes") == failure(2, "--out would overwrite notes")
+  })
+}
+
+test "a locked line that's cut out whole is named" with scenarios {
+  with_tool(() => {
+    outcome = edit_park("cut 25 36")
+    expect outcome.exit_code == 0
+    expect outcome.stderr.ends_with(
+      "36 frames on 4 layers\nthe locked line greeting was cut out whole\n"
+    )
+  })
+}

@@ -1,0 +1,92 @@
+// Reads a director's list of edits. README.md describes the format.
+import ./edits { Cut, Edit, Fill, Insertion, Side }
+import ./sheets { Frames, max_frames }
+
+pub data BadEdit { line: Size, message: Text }
+
+data Mistake { message: Text }
+
+// Returns the edits in the order that they're listed.
+pub fn parse(text: Str) -> List<Edit> {
+  var list = List<Edit>()
+  for index, whole_line in text.trim_prefix("\u{feff}").lines() {
+    line = index + 1
+    words = whole_line.cut('#').0.words().list()
+    read_line(edit list, line, words) catch e { fail BadEdit { line, message: e.message } }
+  }
+
+  list
+}
+
+fn read_line(edit list: List<Edit>, line: Size, words: [Str]) {
+  match words {
+    [] => {}
+    ["cut", first, last] => list.push(Edit { line, change: :cut(parse_cut(first, last)) })
+    ["insert", count, side, frame] => {
+      list.push(Edit { line, change: :insert(parse_insertion(count, side, frame)) })
+    }
+    ["show", layer, _, ..] => {
+      if list.size > 0 and edit list[list.size - 1].change is :insert(insertion) {
+        add_fill(edit insertion, layer, words[2..])
+      } else {
+        fail Mistake { message: "'show' has to follow an 'insert'" }
+      }
+    }
+    [keyword, ..] => fail Mistake { message: "expected {expected_form(keyword)}" }
+  }
+}
+
+table expected_form(keyword: Str) -> Str {
+  "cut"    => "'cut FIRST LAST'"
+  "insert" => "'insert COUNT after FRAME' or 'insert COUNT before FRAME'"
+  "show"   => "'show LAYER DRAWING[*COUNT]...'"
+  else     => "'cut', 'insert' or 'show'"
+}
+
+fn parse_cut(first: Str, last: Str) -> Cut {
+  start = parse_number(first) - 1
+  end = parse_number(last)
+  if start >= end { fail Mistake { message: "the cut ends before it begins" } }
+  Cut { start, end }
+}
+
+fn parse_insertion(count: Str, side: Str, frame: Str) -> Insertion {
+  Insertion {
+    length: parse_number(count),
+    side: Side.from_name(side) else fail Mistake { message: "expected {expected_form("insert")}" },
+    frame: parse_number(frame) - 1,
+    fills: Map(),
+  }
+}
+
+fn add_fill(edit insertion: Insertion, layer: Str, exposures: [Str]) {
+  require exposures.size > 0
+
+  if insertion.fills.has(layer) {
+    fail Mistake { message: "this insertion already has drawings for {layer}" }
+  }
+
+  var drawings = List<Text>()
+  for exposure in exposures {
+    (drawing, digits) = exposure.cut('*')
+    if drawing.is_empty() or drawing.bytes.any(byte => byte < ' ' or byte == 0x7f) {
+      fail Mistake { message: "'{drawing}' isn't a name" }
+    }
+
+    count = parse_number(digits else "1")
+    if drawings.size + count > insertion.length {
+      fail Mistake { message: "the drawings take more frames than are inserted" }
+    }
+
+    drawings.grow_by(count, drawing)
+  }
+
+  insertion.fills[layer] = Fill { drawings }
+}
+
+fn parse_number(word: Str) -> Frames {
+  claim if succeeds { result >= 1 }
+
+  if word.parse_digits(10) is some(number) and 1 <= number <= max_frames { return Frames(number) }
+  fail Mistake { message: "'{word}' isn't a number from 1 to {max_frames}" }
+}
