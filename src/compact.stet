@@ -6,16 +6,14 @@ import ./sheets { Document, Pattern }
 
 pub fn write(document: Document) -> Text {
   sheet = document.sheet
-  library = discovery.library_for(document)
+  layout = discovery.layout(document)
 
   var text = "xsheet 1\nframes {sheet.length}\n"
-  for pattern in library.patterns { text.add("{definition(pattern)}\n") }
+  for pattern in layout.patterns { text.add("{definition(pattern)}\n") }
   for lock in sheet.locks { text.add("lock {lock.name} {lock.start + 1} {lock.end}\n") }
-  for layer in sheet.layers {
+  for at, layer in sheet.layers {
     text.add("layer {layer.name}\n")
-    for entry in library.entries_for(layer.drawings) {
-      text.add("  {entry_line(entry, library.patterns)}\n")
-    }
+    for entry in layout.layers[at] { text.add("  {entry_line(entry, layout.patterns)}\n") }
   }
 
   text

@@ -79,6 +79,20 @@ test "a locked line that's spoken twice becomes a shared track, and a walk behin
       + "layer ann; play hi.1; hold - 8; layer bo; hold - 8; play hi.1; layer hero; loop hero.1 12"
 }
 
+test "a loop doesn't run on into a track that begins with its next drawing" {
+  patterns = [pattern(:cycle, "chatter", "A B C"), pattern(:track, "hi", "A H I")]
+  expect written(solo("A B C A B C A H I"), patterns).ends_with("loop chatter 6; play hi")
+  expect written(solo("A B C ".repeat(3) + "A H I"), patterns[1..]).ends_with("hero.1 9; play hi")
+}
+
+test "a lock that's wider than the sheet's own track doesn't replace it" {
+  layers = [layer("ann", "- H I O -"), layer("bo", "- H I O -")]
+  sheet = Sheet { length: 5, layers, locks: [Lock { name: "line", start: 0, end: 5 }] }
+  mouth = "hold - 1; play hi; hold - 1"
+  expect written(sheet, [pattern(:track, "hi", "H I O")])
+    == "track hi H I O; lock line 1 5; layer ann; {mouth}; layer bo; {mouth}"
+}
+
 // With so few drawings, generated patterns often match, overlap and nearly match.
 type Drawing = a | b | c
 data Motif { kind: Kind, first: Drawing, rest: List<Drawing>, is_named: Bool }

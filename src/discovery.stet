@@ -1,14 +1,54 @@
 // Finds patterns that a sheet shows but doesn't name, as when the old writer has spelled them out.
-import ./entries { Library }
+import ./entries { Entry, Library }
 import ./exposures { Exposure }
 import ./repeats
 import ./sheets { Document, Kind, Layer, Pattern, Sheet }
 
+// The document's own patterns and then the new ones, with the entries of each layer.
+pub data Layout { patterns: List<Pattern>, layers: List<List<Entry>> }
+
+pub fn layout(document: Document) -> Layout {
+  tracks = Library(document.patterns.filter(pattern => pattern.kind == :track))
+  cycles = Library(document.patterns.filter(pattern => pattern.kind == :cycle))
+  layers = document.sheet.layers
+  breaks = layers.map(layer => track_edges(layer, tracks, cycles))
+
+  library = Library(useful_patterns(document, breaks))
+  entries = List.filled_by(layers.size, at => library.entries_for(layers[at].drawings, breaks[at]))
+  Layout { patterns: library.patterns, layers: entries }
+}
+
+// Returns the frames where the sheet's own tracks begin and end in a layer. These are settled
+// first, so that no other pattern takes a line's frames and leaves it unshared. A track that's
+// only a piece of one of the sheet's own loops doesn't count.
+fn track_edges(layer: Layer, tracks: Library, cycles: Library) -> List<Size> {
+  loops = pattern_spans(layer, cycles)
+  var edges = List<Size>()
+  for play in pattern_spans(layer, tracks) {
+    around = loops.get(loops.partition_point(span => span.end < play.end))
+    if around is some(span) and span.start <= play.start and span != play { continue }
+    edges.extend([play.start, play.end])
+  }
+
+  edges
+}
+
+data Span { start: Size, end: Size }
+
+fn pattern_spans(layer: Layer, library: Library) -> List<Span> {
+  var spans = List<Span>(), start = 0
+  for entry in library.entries_for(layer.drawings) {
+    if entry.source is :pattern(_, _) { spans.push(Span { start, end: start + entry.length }) }
+    start += entry.length
+  }
+
+  spans
+}
+
 // Returns the document's own patterns, and then the new ones that its layers would use.
-pub fn library_for(document: Document) -> Library {
-  named = Library(document.patterns)
-  found = new_cycles(document.sheet, named) + new_tracks(document.sheet)
-  uses = use_counts(document.sheet, Library(document.patterns + found))
+fn useful_patterns(document: Document, breaks: [List<Size>]) -> List<Pattern> {
+  found = new_cycles(document.sheet, breaks) + new_tracks(document.sheet)
+  uses = use_counts(document.sheet, breaks, Library(document.patterns + found))
 
   var patterns = document.patterns, names = Set.of(patterns.map(pattern => pattern.name))
   var last_numbers = Map<Text, Int>()
@@ -24,7 +64,7 @@ pub fn library_for(document: Document) -> Library {
     patterns.push(Pattern { ..pattern, name })
   }
 
-  Library(patterns)
+  patterns
 }
 
 // A track only saves space if it's shared.
@@ -33,10 +73,10 @@ table fewest_uses(kind: Kind) -> Int {
   :track => 2
 }
 
-fn use_counts(sheet: Sheet, library: Library) -> List<Int> {
+fn use_counts(sheet: Sheet, breaks: [List<Size>], library: Library) -> List<Int> {
   var counts = List.filled(library.patterns.size, 0)
-  for layer in sheet.layers {
-    for entry in library.entries_for(layer.drawings) {
+  for at, layer in sheet.layers {
+    for entry in library.entries_for(layer.drawings, breaks[at]) {
       if entry.source is :pattern(index, _) { counts[index] += 1 }
     }
   }
@@ -63,11 +103,13 @@ fn new_tracks(sheet: Sheet) -> List<Pattern> {
   tracks
 }
 
-fn new_cycles(sheet: Sheet, named: Library) -> List<Pattern> {
+fn new_cycles(sheet: Sheet, breaks: [List<Size>]) -> List<Pattern> {
   var cycles = List<Pattern>(), seen = Set<List<Text>>()
-  for layer in sheet.layers {
-    for (start, end) in stretches_between_tracks(layer, named) {
+  for at, layer in sheet.layers {
+    var start = 0
+    for end in breaks[at] + [sheet.length] {
       parts = exposures.list(layer.drawings[start..end])
+      start = end
       for repeat in repeats.worth_naming(parts) {
         drawings = cycle_drawings(parts[repeat.start..repeat.start + repeat.period])
         if seen.has(drawings) { continue }
@@ -78,22 +120,6 @@ fn new_cycles(sheet: Sheet, named: Library) -> List<Pattern> {
   }
 
   cycles
-}
-
-// A line that's spoken again and again has to stay a shared track, and not become a cycle.
-fn stretches_between_tracks(layer: Layer, named: Library) -> List<(Size, Size)> {
-  var stretches = List<(Size, Size)>(), start = 0, frame = 0
-  for entry in named.entries_for(layer.drawings) {
-    if entry.source is :pattern(index, _) and named.patterns[index].kind == :track {
-      stretches.push((start, frame))
-      start = frame + entry.length
-    }
-
-    frame += entry.length
-  }
-
-  stretches.push((start, frame))
-  stretches
 }
 
 // A cycle begins wherever makes its drawings sort first. So a walk begins with W1, and is the same

@@ -32,11 +32,13 @@ pub fn Library.new(take patterns: List<Pattern>) -> Library {
   Library { patterns, cues }
 }
 
-// Returns entries that spell out exactly these drawings.
-pub fn Library.entries_for(self, drawings: [Text]) -> List<Entry> {
+// Returns entries that spell out exactly these drawings. No entry runs across one of the breaks,
+// which are frames in rising order.
+pub fn Library.entries_for(self, drawings: [Text], breaks: [Size] = []) -> List<Entry> {
   var entries = List<Entry>(), frame = 0
   while frame < drawings.size {
-    entry = @first_entry(drawings[frame..])
+    limit = breaks.get(breaks.partition_point(at => at <= frame)) else drawings.size
+    entry = @first_entry(drawings[frame..limit])
     frame += entry.length
     entries.push(entry)
   }
