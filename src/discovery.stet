@@ -1,5 +1,5 @@
 // Finds patterns that a sheet shows but doesn't name, as when the old writer has spelled them out.
-import ./entries { Entry, Library }
+import ./entries { Entry, Library, spells }
 import ./exposures { Exposure }
 import ./repeats
 import ./sheets { Document, Kind, Layer, Pattern, Sheet }
@@ -8,6 +8,12 @@ import ./sheets { Document, Kind, Layer, Pattern, Sheet }
 pub data Layout { patterns: List<Pattern>, layers: List<List<Entry>> }
 
 pub fn layout(document: Document) -> Layout {
+  // However the patterns were chosen, each layer's entries show exactly its drawings.
+  claim result.layers.size == document.sheet.layers.size
+  claim every at, layer in document.sheet.layers {
+    spells(result.layers[at], result.patterns, layer.drawings, document.sheet.length)
+  }
+
   tracks = Library(document.patterns.filter(pattern => pattern.kind == :track))
   cycles = Library(document.patterns.filter(pattern => pattern.kind == :cycle))
   layers = document.sheet.layers
