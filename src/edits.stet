@@ -1,4 +1,8 @@
 // Applies a director's edits. Every edit counts frames as they were before any of them.
+import ./edit_rules {
+  are_allowed, fits, follows, is_cut, is_edited, has_insertion, is_gone, is_in_order, is_whole,
+  new_frame, next_frame, splits, total_gain,
+}
 import ./sheets { Frames, Layer, Lock, Sheet, max_frames }
 
 pub data Cut { start: Frames, end: Frames } where start < end
@@ -61,7 +65,49 @@ pub fn in_frame_order(edits: [Edit]) -> List<Edit> {
 
 // Returns the edited sheet. The edits have to be in the order of their frames.
 pub fn apply(sheet: Sheet, edits: [Edit]) -> Sheet {
+  claim succeeds == (are_allowed(edits, sheet) and sheet.length + total_gain(edits) <= max_frames)
+
+  // Every layer has the new length, and the intended drawing in each frame.
+  claim if succeeds {
+    result.length == sheet.length + total_gain(edits)
+      and result.layers.size == sheet.layers.size
+      and every at, layer in sheet.layers { is_edited(result.layers[at], layer, edits) }
+  }
+
+  // Nobody's line is broken up: it's gone altogether, or it's all there, in one piece and locked.
+  claim if succeeds {
+    every lock in sheet.locks { is_gone(lock, edits) or is_whole(lock, edits, result.locks) }
+  }
+
+  // Nothing else becomes locked.
+  claim if succeeds {
+    every moved in result.locks {
+      any lock in sheet.locks { follows(moved, lock, edits) }
+    }
+  }
+
+  check(sheet, edits)
+  length = Frames.of(sheet.length + edits.sum(each => each.growth())) else fail Refusal.too_long
+  kept_locks = sheet.locks.filter(lock => not edits.any(each => each.removes(lock)))
+  Sheet {
+    length,
+    layers: sheet.layers.map(layer => edited_layer(layer, edits)),
+    locks: kept_locks.map(lock => moved_lock(lock, edits)),
+  }
+}
+
+fn check(sheet: Sheet, edits: [Edit]) {
+  claim succeeds == are_allowed(edits, sheet)
+  claim if succeeds { sheet.length + total_gain(edits) >= 0 }
+
   for index, each in edits {
+    invariant is_in_order(edits[..index])
+    invariant index == 0 or next_frame(edits[index - 1]) + total_gain(edits[..index]) >= 0
+    invariant every done in edits[..index] { fits(done, sheet, edits) }
+    invariant every done in edits[..index] {
+      every lock in sheet.locks { not splits(done, lock) }
+    }
+
     if each.end() > sheet.length { fail Refusal.past_the_end(each.line) }
     if each.change is :insert(insertion) { check_insertion(sheet, edits, each.line, insertion) }
     if index > 0 and each.start() < edits[index - 1].end() {
@@ -71,14 +117,6 @@ pub fn apply(sheet: Sheet, edits: [Edit]) -> Sheet {
     if sheet.locks.first_where(lock => each.splits(lock)) is some(lock) {
       fail Refusal.splits_dialogue(each.line, lock)
     }
-  }
-
-  length = Frames.of(sheet.length + edits.sum(each => each.growth())) else fail Refusal.too_long
-  kept_locks = sheet.locks.filter(lock => not edits.any(each => each.removes(lock)))
-  Sheet {
-    length,
-    layers: sheet.layers.map(layer => edited_layer(layer, edits)),
-    locks: kept_locks.map(lock => moved_lock(lock, edits)),
   }
 }
 
@@ -96,11 +134,36 @@ fn check_insertion(sheet: Sheet, edits: [Edit], line: Size, insertion: Insertion
 }
 
 fn edited_layer(layer: Layer, edits: [Edit]) -> Layer {
+  proved require is_in_order(edits)
+  claim is_edited(result, layer, edits)
+
   var drawings = List<Text>(), next = 0
-  for each in edits {
+  for index, each in edits {
+    invariant next == if index == 0 { 0 } else { next_frame(edits[index - 1]) }
+    invariant drawings.size == next + total_gain(edits[..index])
+    invariant every frame in 0..next {
+      if not is_cut(frame, edits) {
+        drawings.get(new_frame(frame, edits)) == layer.drawings.get(frame)
+      }
+    }
+
+    invariant every at in 0..index { has_insertion(drawings, layer, edits, at) }
+
+    prove every frame in next..each.start() {
+      new_frame(frame, edits) == frame + total_gain(edits[..index])
+    } by {
+      edit_rules.moves_between(edits, index, frame)
+    }
+
     drawings.extend(layer.drawings[next..each.start()])
     if each.change is :insert(insertion) { drawings.append(inserted_drawings(layer, insertion)) }
     next = each.end()
+  }
+
+  prove every frame in next..layer.drawings.size {
+    new_frame(frame, edits) == frame + total_gain(edits)
+  } by {
+    edit_rules.moves_between(edits, edits.size, frame)
   }
 
   drawings.extend(layer.drawings[next..])
@@ -108,6 +171,9 @@ fn edited_layer(layer: Layer, edits: [Edit]) -> Layer {
 }
 
 fn inserted_drawings(layer: Layer, insertion: Insertion) -> List<Text> {
+  claim result.size == insertion.length
+  claim every step, drawing in result { edit_rules.inserted(layer, insertion, step) == drawing }
+
   fill = insertion.fills.get(layer.name)
     else return List.filled(insertion.length, layer.drawings[insertion.frame])
 
@@ -115,6 +181,9 @@ fn inserted_drawings(layer: Layer, insertion: Insertion) -> List<Text> {
 }
 
 fn moved_lock(lock: Lock, edits: [Edit]) -> Lock {
+  proved require every each in edits { not splits(each, lock) and not each.removes(lock) }
+  claim result.name == lock.name and follows(result, lock, edits)
+
   shift = edits.sum(each => if each.end() <= lock.start { each.growth() } else { 0 })
   Lock { name: lock.name, start: lock.start + shift, end: lock.end + shift }
 }

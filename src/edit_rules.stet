@@ -1,0 +1,137 @@
+// What edits mean, in the terms that the claims in edits.stet use. None of this runs, and it shares
+// no helper with the code that it describes.
+import ./edits { Edit, Insertion }
+import ./sheets { Layer, Lock, Sheet }
+
+// How many frames longer the edit makes the sheet.
+pub spec fn gain(each: Edit) -> Int {
+  match each.change {
+    :cut(cut) => cut.start - cut.end
+    :insert(insertion) => insertion.length
+  }
+}
+
+pub spec fn total_gain(edits: [Edit]) -> Int { edits.sum(each => gain(each)) }
+
+pub spec fn cuts(each: Edit, frame: Int) -> Bool {
+  each.change is :cut(cut) and cut.start <= frame < cut.end
+}
+
+pub spec fn is_cut(frame: Int, edits: [Edit]) -> Bool {
+  any each in edits { cuts(each, frame) }
+}
+
+// The first frame that comes after the edit.
+pub spec fn next_frame(each: Edit) -> Int {
+  match each.change {
+    :cut(cut) => cut.end
+    :insert(insertion) => insertion.frame + if insertion.side == :after { 1 } else { 0 }
+  }
+}
+
+// The first frame that doesn't come before the edit.
+pub spec fn first_frame(each: Edit) -> Int {
+  if each.change is :cut(cut) { cut.start } else { next_frame(each) }
+}
+
+// Where a frame ends up, if it isn't cut.
+pub spec fn new_frame(frame: Int, edits: [Edit]) -> Int {
+  frame + edits.sum(each => if next_frame(each) <= frame { gain(each) } else { 0 })
+}
+
+// Where the frames that edits[at] inserts begin.
+pub spec fn new_start(edits: [Edit], at: Int) -> Int {
+  if 0 <= at < edits.size { first_frame(edits[at]) + total_gain(edits[..at]) } else { 0 }
+}
+
+pub spec fn inserted(layer: Layer, insertion: Insertion, step: Int) -> Text? {
+  fill = insertion.fills.get(layer.name) else return layer.drawings.get(insertion.frame)
+  fill.drawings.get(step % fill.drawings.size)
+}
+
+// If edits[at] is an insertion, the new drawings have all its frames, in the right place.
+pub spec fn has_insertion(drawings: [Text], before: Layer, edits: [Edit], at: Int) -> Bool {
+  if edits.get(at) is some(each) and each.change is :insert(insertion) {
+    0 <= new_start(edits, at) <= drawings.size - insertion.length
+      and every step in 0..insertion.length {
+        drawings.get(new_start(edits, at) + step) == inserted(before, insertion, step)
+      }
+  } else {
+    true
+  }
+}
+
+// Each frame that isn't cut has kept its drawing, and each new one has the drawing it was given.
+pub spec fn is_edited(after: Layer, before: Layer, edits: [Edit]) -> Bool {
+  after.name == before.name
+    and after.drawings.size == before.drawings.size + total_gain(edits)
+    and every frame, drawing in before.drawings {
+      if not is_cut(frame, edits) { after.drawings.get(new_frame(frame, edits)) == drawing }
+    }
+    and every at in 0..edits.size { has_insertion(after.drawings, before, edits, at) }
+}
+
+// A cut takes some of the line and leaves some, or new frames go between two of the line's.
+pub spec fn splits(each: Edit, lock: Lock) -> Bool {
+  match each.change {
+    :cut(cut) => {
+      cut.start < lock.end
+        and lock.start < cut.end
+        and (lock.start < cut.start or cut.end < lock.end)
+    }
+    :insert(_) => lock.start < next_frame(each) < lock.end
+  }
+}
+
+pub spec fn is_in_order(edits: [Edit]) -> Bool {
+  every later in 0..edits.size {
+    every earlier in 0..later { next_frame(edits[earlier]) <= first_frame(edits[later]) }
+  }
+}
+
+// The edit names only frames and layers that the sheet has, and holds no frame that's cut.
+pub spec fn fits(each: Edit, sheet: Sheet, edits: [Edit]) -> Bool {
+  match each.change {
+    :cut(cut) => cut.end <= sheet.length
+    :insert(insertion) => {
+      insertion.frame < sheet.length
+        and not is_cut(insertion.frame, edits)
+        and every name, _ in insertion.fills {
+          any layer in sheet.layers { layer.name == name }
+        }
+    }
+  }
+}
+
+pub spec fn are_allowed(edits: [Edit], sheet: Sheet) -> Bool {
+  is_in_order(edits) and every each in edits { fits(each, sheet, edits) } and every each in edits {
+    every lock in sheet.locks { not splits(each, lock) }
+  }
+}
+
+pub spec fn is_gone(lock: Lock, edits: [Edit]) -> Bool {
+  every frame in lock.start..lock.end { is_cut(frame, edits) }
+}
+
+// The line's frames are all kept, still follow one another, and are locked under its name.
+pub spec fn is_whole(lock: Lock, edits: [Edit], new_locks: [Lock]) -> Bool {
+  any moved in new_locks { moved.name == lock.name and follows(moved, lock, edits) }
+}
+
+pub spec fn follows(moved: Lock, lock: Lock, edits: [Edit]) -> Bool {
+  moved.end - moved.start == lock.end - lock.start and every frame in lock.start..lock.end {
+    not is_cut(frame, edits) and new_frame(frame, edits) == moved.start + frame - lock.start
+  }
+}
+
+// A frame that lies between two edits is moved by all the earlier ones, and by no later one.
+pub proof fn moves_between(edits: [Edit], count: Int, frame: Int) {
+  require 0 <= count <= edits.size
+  require every at in 0..edits.size { (next_frame(edits[at]) <= frame) == (at < count) }
+  claim new_frame(frame, edits) == frame + total_gain(edits[..count])
+  decreases edits.size
+
+  if edits.size > 0 {
+    moves_between(edits[..edits.size - 1], min(count, edits.size - 1), frame)
+  }
+}
