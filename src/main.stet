@@ -9,6 +9,11 @@ import ./edits { Refusal }
 import ./legacy { Legacy }
 import ./sheets { Document, Sheet, max_frames }
 
+// A sheet only leaves through `publish`, which checks it first.
+claim never uses deliver except [publish]
+claim never uses files except [files.read, deliver]
+claim never uses Stdout except [deliver, cli.read, cli.report]  // cli prints the help.
+
 // Writes an exposure sheet compactly, after checking it against the old writer and reader.
 data Options {
   sheet: cli.File,
@@ -89,6 +94,16 @@ fn size_of(text: Str) -> Text {
 
 // Has both writers write the document, and outputs one version if both read back as intended.
 fn publish(intended: Document, options: Options) {
+  // What's output has read back as the intended sheet, and so have both writers' versions.
+  claim before deliver(text, _) { comparison.confirm(_, text, intended.sheet) returned _ }
+  claim before deliver(_, _) {
+    any Legacy.write(_) returned text { comparison.confirm(_, text, intended.sheet) returned _ }
+  }
+
+  claim before deliver(_, _) {
+    any compact.write(_) returned text { comparison.confirm(_, text, intended.sheet) returned _ }
+  }
+
   sheet = intended.sheet
   old_text = Legacy.write(sheet)
   new_text = compact.write(intended)
