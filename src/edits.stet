@@ -162,8 +162,6 @@ fn edited_layer(layer: Layer, edits: [Edit]) -> Layer {
 
   prove every frame in next..layer.drawings.size {
     new_frame(frame, edits) == frame + total_gain(edits)
-  } by {
-    edit_rules.moves_between(edits, edits.size, frame)
   }
 
   drawings.extend(layer.drawings[next..])

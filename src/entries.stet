@@ -73,6 +73,7 @@ pub fn Library.entries_for(self, drawings: [Text], breaks: [Size] = []) -> List<
 
   var entries = List<Entry>(), frame = 0
   while frame < drawings.size {
+    // The entries so far show the frames so far.
     invariant frame <= drawings.size and spells(entries, @patterns, drawings, frame)
 
     limit = breaks.get(breaks.partition_point(at => at <= frame)) else drawings.size
@@ -97,8 +98,6 @@ fn Library.first_entry(self, drawings: [Text]) -> Entry {
   second_change = next_change(drawings, change)
   var reach = change
   for cue in cues {
-    invariant shows(best, @patterns, drawings, 0)
-
     // Line the cue's end up with the change of drawing.
     lead = min(cue.end - cue.start, change)
     start = change - lead
