@@ -16,3 +16,26 @@
 3. A frame that isn't cut keeps its drawings, so a walk cycle resumes at the right drawing.
 4. An edit that splits locked dialogue is refused, and a lock stays on the frames that it locked.
 5. Nothing is written unless both writers' versions read back as the intended sheet.
+
+## Other rules
+- A lock covers its frames on every layer. An edit may come right up to it. Two cuts that each take
+  part of a line are refused, even if they take all of it between them.
+- One refused edit refuses the whole list.
+- Cuts may touch but not overlap. An insertion can't name a frame that's cut, so to replace frames,
+  insert beside one that's kept.
+- Between two frames, insertions `after` the first come ahead of those `before` the second, and
+  otherwise keep the list's order.
+- A `show` line's drawings can't take more frames than are inserted.
+- Every frame may be cut, which leaves a sheet of 0 frames.
+- The new writer keeps every named cycle and track, even an unused one. The old writer keeps none.
+  Neither keeps comments, and `--out` can't be one of the inputs.
+- Layers are matched to cycles and tracks by their drawings, and not by how the input was written.
+  Of two that fit equally well, the earlier is used.
+- A track is only played whole, and only if it changes drawing. What's left of an unlocked line that
+  an edit splits is no longer shared. A loop has to show at least three drawings in a row.
+- A new cycle has to go round twice with the same timing, and save space. It's named after its
+  layer, as in `hero.1`, and begins with the drawing that sorts first.
+- A new track is made where a layer shows the same three or more drawings for the whole of a lock as
+  another layer or lock does. It's named after the first such lock, as in `greeting.1`.
+- Sheets are spelled out in memory, at about 150 bytes for each frame of each layer. One that
+  doesn't fit ends the program before anything is written.
