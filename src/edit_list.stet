@@ -9,13 +9,25 @@ data Mistake { message: Text }
 // Returns the edits in the order that they're listed.
 pub fn parse(text: Str) -> List<Edit> {
   var list = List<Edit>()
-  for index, whole_line in text.trim_prefix("\u{feff}").lines() {
+  for index, whole_line in text.lines() {
     line = index + 1
-    words = whole_line.cut('#').0.words().list()
-    read_line(edit list, line, words) catch e { fail BadEdit { line, message: e.message } }
+    read_line(edit list, line, split_words(whole_line)) catch e {
+      fail BadEdit { line, message: e.message }
+    }
   }
 
   list
+}
+
+fn split_words(whole_line: Str) -> List<Str> {
+  content = whole_line.cut('#').0
+
+  // `words` would take it for a space, and a sheet doesn't.
+  if content.has('\x0c') {
+    fail Mistake { message: "a form feed can only be in a comment" }
+  }
+
+  content.words().list()
 }
 
 fn read_line(edit list: List<Edit>, line: Size, words: [Str]) {
@@ -62,6 +74,7 @@ fn parse_insertion(count: Str, side: Str, frame: Str) -> Insertion {
 fn add_fill(edit insertion: Insertion, layer: Str, exposures: [Str]) {
   require exposures.size > 0
 
+  check_name(layer)
   if insertion.fills.has(layer) {
     fail Mistake { message: "this insertion already has drawings for {layer}" }
   }
@@ -69,10 +82,7 @@ fn add_fill(edit insertion: Insertion, layer: Str, exposures: [Str]) {
   var drawings = List<Text>()
   for exposure in exposures {
     (drawing, digits) = exposure.cut('*')
-    if drawing.is_empty() or drawing.bytes.any(byte => byte < ' ' or byte == 0x7f) {
-      fail Mistake { message: "'{drawing}' isn't a name" }
-    }
-
+    check_name(drawing)
     count = parse_number(digits else "1")
     if drawings.size + count > insertion.length {
       fail Mistake { message: "the drawings take more frames than are inserted" }
@@ -84,9 +94,18 @@ fn add_fill(edit insertion: Insertion, layer: Str, exposures: [Str]) {
   insertion.fills[layer] = Fill { drawings }
 }
 
+fn check_name(word: Str) {
+  if word.is_empty() or word.bytes.any(byte => byte < ' ' or byte == 0x7f or byte == '*') {
+    fail Mistake { message: "'{word}' isn't a name" }
+  }
+}
+
 fn parse_number(word: Str) -> Frames {
   claim if succeeds { result >= 1 }
 
-  if word.parse_digits(10) is some(number) and 1 <= number <= max_frames { return Frames(number) }
+  if word.size <= 9 and word.parse_digits(10) is some(number) and 1 <= number <= max_frames {
+    return Frames(number)
+  }
+
   fail Mistake { message: "'{word}' isn't a number from 1 to {max_frames}" }
 }

@@ -1,3 +1,5 @@
+import ./legacy { Legacy }
+
 test "frames are counted from 1, and a cut includes its last" {
   list =
     parse("\u{feff}# notes\r\ncut 3 3\r\n\r\ninsert 4 before 1  # a pause\n\tshow bird F1*2 F2")
@@ -41,4 +43,67 @@ test "a damaged list is read, or refused at one of its lines" (position: u8, new
   bytes[position % bytes.size] = new_byte
   text = bytes.utf8_lossy()
   _ = parse(text) catch e { expect 1 <= e.line <= text.lines().size }
+}
+
+// A sheet's numbers and names are read in Python, and an edit list's here. These compare the two.
+fn expect_same_number(word: Str) {
+  sheet = "xsheet 1\nframes {max_frames}\nlock line 1 {word}"
+  in_sheet: Frames? = Legacy.read(sheet).sheet.locks[0].end catch _ { none }
+  in_list = parse("cut 1 {word}")[0].change catch _ {
+    expect in_sheet is none
+    return
+  }
+
+  expect in_list is :cut(cut) and cut.end == in_sheet
+}
+
+fn expect_same_drawings(words: Str) {
+  sheet = "xsheet 1\nframes 0\ntrack line {words}"
+  in_sheet: List<Text>? = Legacy.read(sheet).patterns[0].drawings catch _ { none }
+  in_list = parse("insert {max_frames} after 1\nshow hero {words}")[0].change catch _ {
+    expect in_sheet is none
+    return
+  }
+
+  expect in_list is :insert(insertion) and insertion.fills["hero"].drawings == in_sheet
+}
+
+test "a number means the same in an edit list as in a sheet" {
+  digits = each("", "0", "1", "10", "999999999", "1000000000", "1_0", "1.0", "1e1", "٣", "²")
+  expect_same_number("{each("", "0", "00000000", "000000000", "+", "-", "0x")}{digits}")
+}
+
+test "any character means the same in an edit list's drawings as in a sheet's" {
+  for code in List.filled_by(0xa1, code => code) + [0x2028, 0x3000, 0xfeff] {
+    character = Char.of(u32(code)) else panic("that isn't a character")
+    for words in ["{character}", "A{character}2", "A*2{character}", "A*{character}2"] {
+      expect_same_drawings(words)
+    }
+  }
+}
+
+table Piece | text: Str {
+  letter    | "A"
+  star      | "*"
+  zero      | "0"
+  zeros     | "00000000"
+  two       | "2"
+  space     | " "
+  hash      | "#"
+}
+
+type Pieces = List<Piece> where it.size <= 6
+
+test "any words mean the same in an edit list as in a sheet" (pieces: Pieces) {
+  words = pieces.map(piece => piece.text).join("")
+  expect_same_number(words)
+  expect_same_drawings(words)
+}
+
+test "as in a sheet, ten digits, a form feed and a second byte order mark are refused" {
+  expect refusal("insert 0000000001 after 5")
+    == "1: '0000000001' isn't a number from 1 to 999999999"
+  expect refusal("insert 2 after 1\nshow a A\x0cB") == "2: a form feed can only be in a comment"
+  expect refusal("\u{feff}\u{feff}cut 1 1") == "1: expected 'cut', 'insert' or 'show'"
+  expect refusal("insert 2 after 1\nshow a*2 A") == "2: 'a*2' isn't a name"
 }
