@@ -15,7 +15,8 @@
 2. All layers have the same length.
 3. A frame that isn't cut keeps its drawings, so a walk cycle resumes at the right drawing.
 4. An edit that splits locked dialogue is refused, and a lock stays on the frames that it locked.
-5. Nothing is written unless both writers' versions read back as the intended sheet.
+5. Nothing is written unless both writers' versions read back as the intended sheet, and the new
+   writer's with every named cycle and track.
 
 ## Other rules
 - A lock covers its frames on every layer. An edit may come right up to it. Two cuts that each take

@@ -1,20 +1,32 @@
 // Reads a writer's text back through the old reader, and compares it with what was intended.
 import ./legacy { Legacy }
-import ./sheets { Sheet }
+import ./sheets { Document, Sheet }
 
 pub data Mismatch { writer: Text, difference: Text }
 
-pub fn confirm(writer: Str, text: Str, intended: Sheet) {
-  claim if succeeds {
-    any Legacy.read(given) returned read { given == text and read.sheet == intended }
-  }
+// The text may name more cycles and tracks, after the intended ones.
+pub spec fn is_as_intended(found: Document, intended: Document) -> Bool {
+  found.sheet == intended.sheet and intended.patterns.is_prefix_of(found.patterns)
+}
+
+pub fn confirm(writer: Str, text: Str, intended: Document) {
+  claim succeeds
+    == any Legacy.read(given) returned found { given == text and is_as_intended(found, intended) }
 
   document = Legacy.read(text) catch e {
     fail Mismatch { writer, difference: "line {e.line} is refused: {e.message}" }
   }
 
-  if document.sheet != intended {
-    fail Mismatch { writer, difference: first_difference(document.sheet, intended) }
+  if document.sheet != intended.sheet {
+    fail Mismatch { writer, difference: first_difference(document.sheet, intended.sheet) }
+  }
+
+  for index, pattern in intended.patterns {
+    invariant intended.patterns[..index].is_prefix_of(document.patterns)
+
+    if document.patterns.get(index) != pattern {
+      fail Mismatch { writer, difference: "it doesn't keep the {pattern.kind.name} {pattern.name}" }
+    }
   }
 }
 

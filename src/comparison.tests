@@ -1,7 +1,11 @@
-import ./samples { solo }
+import ./samples { pattern, solo }
+import ./sheets { Pattern }
 
-fn verdict(body: Str) -> Text {
-  confirm("new", "xsheet 1\n{body}", solo("A A B")) catch e { return e.difference }
+fn verdict(body: Str, patterns: [Pattern] = []) -> Text {
+  confirm("new", "xsheet 1\n{body}", Document { sheet: solo("A A B"), patterns }) catch e {
+    return e.difference
+  }
+
   "same"
 }
 
@@ -14,4 +18,13 @@ test "the first difference is named" {
     == "it has different locks"
   expect verdict("frames 3\nlayer hero\nplay hi")
     == "line 4 is refused: there's no track named hi above this line"
+}
+
+test "a named cycle or track has to be kept as it is, even if no layer uses it" {
+  named = [pattern(:cycle, "walk", "W1 W1 W2"), pattern(:track, "hi", "H I")]
+  head = "frames 3\nlayer hero\nhold A 2\nhold B 1\ncycle walk W1*2 W2\n"
+  expect verdict("{head}track hi H I", named) == "same"
+  expect verdict("{head}track hi H I\ncycle hero.1 A B", named) == "same"
+  last_line = each("", "cycle hi H I", "track ho H I", "track hi H I*2", "track hi I H")
+  expect verdict("{head}{last_line}", named) == "it doesn't keep the track hi"
 }

@@ -14,6 +14,9 @@ pub fn layout(document: Document) -> Layout {
     spells(result.layers[at], result.patterns, layer.drawings, document.sheet.length)
   }
 
+  // Every named cycle and track is kept as it is, even an unused one.
+  claim document.patterns.is_prefix_of(result.patterns)
+
   tracks = Library(document.patterns.filter(pattern => pattern.kind == :track))
   cycles = Library(document.patterns.filter(pattern => pattern.kind == :cycle))
   layers = document.sheet.layers

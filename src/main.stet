@@ -7,7 +7,7 @@ import ./comparison
 import ./edit_list
 import ./edits { Refusal }
 import ./legacy { Legacy }
-import ./sheets { Document, Sheet, max_frames }
+import ./sheets { Document, Pattern, Sheet, max_frames }
 
 // A sheet only leaves through `publish`, which checks it first.
 claim never uses deliver except [publish]
@@ -92,24 +92,33 @@ fn size_of(text: Str) -> Text {
   "{text.count("\n").with_noun("line", "lines")}, {text.size.with_noun("byte", "bytes")}"
 }
 
+// The old reader has found this sheet in the text, with these cycles and tracks ahead of any
+// others.
+spec fn has_read_back(text: Str, sheet: Sheet, patterns: [Pattern]) -> Bool {
+  any Legacy.read(given) returned found {
+    given == text and found.sheet == sheet and patterns.is_prefix_of(found.patterns)
+  }
+}
+
 // Has both writers write the document, and outputs one version if both read back as intended.
 fn publish(intended: Document, options: Options) {
   // What's output has read back as the intended sheet, and so have both writers' versions.
-  claim before deliver(text, _) { comparison.confirm(_, text, intended.sheet) returned _ }
+  claim before deliver(text, _) { has_read_back(text, intended.sheet, []) }
   claim before deliver(_, _) {
-    any Legacy.write(_) returned text { comparison.confirm(_, text, intended.sheet) returned _ }
+    any Legacy.write(_) returned text { has_read_back(text, intended.sheet, []) }
   }
 
+  // The new writer's has also kept every named cycle and track.
   claim before deliver(_, _) {
-    any compact.write(_) returned text { comparison.confirm(_, text, intended.sheet) returned _ }
+    any compact.write(_) returned text { has_read_back(text, intended.sheet, intended.patterns) }
   }
 
   sheet = intended.sheet
   old_text = Legacy.write(sheet)
   new_text = compact.write(intended)
   {
-    comparison.confirm("old", old_text, sheet)
-    comparison.confirm("new", new_text, sheet)
+    comparison.confirm("old", old_text, Document { sheet, patterns: [] })
+    comparison.confirm("new", new_text, intended)
   } catch e {
     message = "the {e.writer} writer's version doesn't read back as intended: {e.difference}"
     fail Failure { trouble: :mismatch, message }

@@ -1,6 +1,6 @@
 // These tests run the real main, and the real Python, on a simulated machine.
 import server/scenarios { CommandResult, check_all_or_nothing, read_file, run_command, write_file }
-import ./samples { solo }
+import ./samples { pattern, solo }
 
 const scene = "xsheet 1\nframes 2\nlayer park\n  hold PARK 2\n"
 const frame_by_frame = "xsheet 1\nframes 2\nlayer park\n  hold PARK 1\n  hold PARK 1\n"
@@ -39,6 +39,19 @@ test "nothing is output unless both versions read back" with scenarios {
 
     problem = "the {writer} writer's version doesn't read back as intended"
     expect run_command("scene") == failure(4, "{problem}: frame 2 of hero shows A, not B")
+  })
+}
+
+// The reader answers that the sheet has a cycle, and then that neither version has.
+test "nothing is output if the new version loses a cycle" with scenarios {
+  with_tool(() => {
+    bare = Document { sheet: solo("A B"), patterns: [] }
+    Legacy.read.answer_next(Document { ..bare, patterns: [pattern(:cycle, "walk", "W1 W2")] })
+    Legacy.read.answer_next(bare)
+    Legacy.read.answer_next(bare)
+
+    problem = "the new writer's version doesn't read back as intended"
+    expect run_command("scene") == failure(4, "{problem}: it doesn't keep the cycle walk")
   })
 }
 
