@@ -103,8 +103,20 @@ pub spec fn fits(each: Edit, sheet: Sheet, edits: [Edit]) -> Bool {
   }
 }
 
+// Some frame is in both cuts.
+pub spec fn overlap(one: Edit, other: Edit) -> Bool {
+  one.change is :cut(a) and other.change is :cut(b) and a.start < b.end and b.start < a.end
+}
+
+pub spec fn are_apart(edits: [Edit]) -> Bool {
+  every later in 0..edits.size {
+    every earlier in 0..later { not overlap(edits[earlier], edits[later]) }
+  }
+}
+
+// This doesn't depend on the order of the edits.
 pub spec fn are_allowed(edits: [Edit], sheet: Sheet) -> Bool {
-  is_in_order(edits) and every each in edits { fits(each, sheet, edits) } and every each in edits {
+  are_apart(edits) and every each in edits { fits(each, sheet, edits) } and every each in edits {
     every lock in sheet.locks { not splits(each, lock) }
   }
 }
@@ -122,6 +134,54 @@ pub spec fn follows(moved: Lock, lock: Lock, edits: [Edit]) -> Bool {
   moved.end - moved.start == lock.end - lock.start and every frame in lock.start..lock.end {
     not is_cut(frame, edits) and new_frame(frame, edits) == moved.start + frame - lock.start
   }
+}
+
+// Every layer has the new length, and the intended drawing in each frame.
+pub spec fn has_edited_frames(after: Sheet, before: Sheet, edits: [Edit]) -> Bool {
+  after.length == before.length + total_gain(edits)
+    and after.layers.size == before.layers.size
+    and every at, layer in before.layers { is_edited(after.layers[at], layer, edits) }
+}
+
+// Nobody's line is broken up: it's gone altogether, or it's all there, in one piece and locked.
+// Nothing else becomes locked.
+pub spec fn has_moved_locks(after: Sheet, before: Sheet, edits: [Edit]) -> Bool {
+  every lock in before.locks { is_gone(lock, edits) or is_whole(lock, edits, after.locks) }
+    and every moved in after.locks {
+      any lock in before.locks { follows(moved, lock, edits) }
+    }
+}
+
+// Edits go by their frames. Between two frames, `after` the first is ahead of `before` the second.
+pub spec fn is_ahead(one: Edit, other: Edit) -> Bool {
+  if first_frame(one) != first_frame(other) { return first_frame(one) < first_frame(other) }
+  if next_frame(one) != next_frame(other) { return next_frame(one) < next_frame(other) }
+  one.change is :insert(a) and other.change is :insert(b) and a.side == :after and b.side == :before
+}
+
+// These are just the listed edits, each of them once. They're in order, and ties keep the list's.
+pub spec fn is_arranged(edits: [Edit], listed: [Edit]) -> Bool {
+  edits.sorted((a, b) => is_ahead(a, b)) and keeps_ties(edits, listed, (a, b) => is_ahead(a, b))
+}
+
+// All that a list of edits, in any order, has to do to a sheet.
+pub spec fn is_outcome(after: Sheet, before: Sheet, listed: [Edit]) -> Bool {
+  any edits: List<Edit> {
+    is_arranged(edits, listed)
+      and has_edited_frames(after, before, edits)
+      and has_moved_locks(after, before, edits)
+  }
+}
+
+// Arranging a list changes neither whether it's allowed nor what it adds, and if it's allowed, each
+// edit then ends before the next begins.
+pub proof fn order_is_no_obstacle(edits: [Edit], listed: [Edit], sheet: Sheet) {
+  require is_arranged(edits, listed)
+  claim total_gain(edits) == total_gain(listed)
+  claim are_allowed(edits, sheet) == are_allowed(listed, sheet)
+  claim if are_allowed(edits, sheet) { is_in_order(edits) }
+
+  permutation_sum(edits, listed, each => gain(each))
 }
 
 // A frame that lies between two edits is moved by all the earlier ones, and by no later one.

@@ -1,7 +1,7 @@
 // Applies a director's edits. Every edit counts frames as they were before any of them.
 import ./edit_rules {
-  are_allowed, fits, follows, is_cut, is_edited, has_insertion, is_gone, is_in_order, is_whole,
-  new_frame, next_frame, splits, total_gain,
+  are_allowed, fits, follows, has_edited_frames, has_insertion, has_moved_locks, is_arranged,
+  is_cut, is_edited, is_in_order, is_outcome, new_frame, next_frame, splits, total_gain,
 }
 import ./sheets { Frames, Layer, Lock, Sheet, max_frames }
 
@@ -55,36 +55,35 @@ fn Edit.splits(self, lock: Lock) -> Bool {
 
 fn Edit.removes(self, lock: Lock) -> Bool { @start() <= lock.start and lock.end <= @end() }
 
+// Returns the edited sheet. The edits may be in any order.
+pub fn apply(sheet: Sheet, listed: [Edit]) -> Sheet {
+  claim succeeds == (are_allowed(listed, sheet) and sheet.length + total_gain(listed) <= max_frames)
+
+  claim if succeeds { is_outcome(result, sheet, listed) }
+
+  edits = in_frame_order(listed)
+  proof edit_rules.order_is_no_obstacle(edits, listed, sheet)
+  apply_in_order(sheet, edits)
+}
+
 // Between two frames, what's inserted after the first comes ahead of what's inserted before the
 // second. Other ties keep their order.
-pub fn in_frame_order(edits: [Edit]) -> List<Edit> {
+fn in_frame_order(edits: [Edit]) -> List<Edit> {
+  claim is_arranged(result, edits)
+
   edits.sorted_by(each => {
     (each.start(), each.end(), each.change is :insert(insertion) and insertion.side == :before)
   })
 }
 
-// Returns the edited sheet. The edits have to be in the order of their frames.
-pub fn apply(sheet: Sheet, edits: [Edit]) -> Sheet {
-  claim succeeds == (are_allowed(edits, sheet) and sheet.length + total_gain(edits) <= max_frames)
+fn apply_in_order(sheet: Sheet, edits: [Edit]) -> Sheet {
+  claim succeeds
+    == (is_in_order(edits)
+      and are_allowed(edits, sheet)
+      and sheet.length + total_gain(edits) <= max_frames)
 
-  // Every layer has the new length, and the intended drawing in each frame.
-  claim if succeeds {
-    result.length == sheet.length + total_gain(edits)
-      and result.layers.size == sheet.layers.size
-      and every at, layer in sheet.layers { is_edited(result.layers[at], layer, edits) }
-  }
-
-  // Nobody's line is broken up: it's gone altogether, or it's all there, in one piece and locked.
-  claim if succeeds {
-    every lock in sheet.locks { is_gone(lock, edits) or is_whole(lock, edits, result.locks) }
-  }
-
-  // Nothing else becomes locked.
-  claim if succeeds {
-    every moved in result.locks {
-      any lock in sheet.locks { follows(moved, lock, edits) }
-    }
-  }
+  claim if succeeds { has_edited_frames(result, sheet, edits) }
+  claim if succeeds { has_moved_locks(result, sheet, edits) }
 
   check(sheet, edits)
   length = Frames.of(sheet.length + edits.sum(each => each.growth())) else fail Refusal.too_long
@@ -97,7 +96,7 @@ pub fn apply(sheet: Sheet, edits: [Edit]) -> Sheet {
 }
 
 fn check(sheet: Sheet, edits: [Edit]) {
-  claim succeeds == are_allowed(edits, sheet)
+  claim succeeds == (is_in_order(edits) and are_allowed(edits, sheet))
   claim if succeeds { sheet.length + total_gain(edits) >= 0 }
 
   for index, each in edits {

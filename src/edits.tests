@@ -48,7 +48,7 @@ test "inserted frames hold still, unless a layer has a fill" {
 
 test "insertions at one place stay beside their frames, and in their order" {
   edits = [insert(1, :before, 1), insert(1, :after, 0), insert(1, :after, 0, [("hero", "X")])]
-  expect apply(solo("A B"), in_frame_order(edits)) == solo("A A X B B")
+  expect apply(solo("A B"), edits) == solo("A A X B B")
 }
 
 test "an insertion can be beside a locked line, but not inside it" {
@@ -99,13 +99,13 @@ test "edits in any order match a model that goes frame by frame" (marks: List<Ma
       List.filled(2, insertion.frame + if insertion.side == :after { 1 } else { 0 })
   })
 
-  ordered = in_frame_order(edits.reversed())
+  listed = edits.reversed()
   whole = locks.filter(lock => not seams.has(lock.start + 1) and not seams.has(lock.start + 2))
   if whole != locks {
-    expect apply(Sheet { ..numbered, locks }, ordered) fails :splits_dialogue(_, _)
+    expect apply(Sheet { ..numbered, locks }, listed) fails :splits_dialogue(_, _)
   }
 
-  after = apply(Sheet { ..numbered, locks: whole }, ordered)
+  after = apply(Sheet { ..numbered, locks: whole }, listed)
   shown = after.layers[0].drawings
   expect shown == expected.map(frame => "{frame}")
   kept = whole.filter(lock => expected.has(lock.start))

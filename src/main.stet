@@ -52,7 +52,7 @@ fn apply_edits(sheet: Sheet, file: cli.File) -> Sheet {
     fail Failure { trouble: :bad_input, message: "{file}:{e.line}: {e.message}" }
   }
 
-  edits.apply(sheet, edits.in_frame_order(list)) catch e {
+  edits.apply(sheet, list) catch e {
     fail Failure { trouble: :refused, message: "{file}:{explain(e)}" }
   }
 }
