@@ -5,11 +5,13 @@ import system
 import ./compact
 import ./comparison
 import ./edit_list
+import ./edit_rules { are_allowed, is_outcome }
 import ./edits { Refusal }
 import ./legacy { Legacy }
 import ./sheets { Document, Pattern, Sheet, max_frames }
 
-// A sheet only leaves through `publish`, which checks it first.
+// A sheet only leaves through `publish`, which checks it first, and only `run` publishes one.
+claim never uses publish except [run]
 claim never uses deliver except [publish]
 claim never uses files except [files.read, deliver]
 claim never uses Stdout except [deliver, cli.read, cli.report]  // cli prints the help.
@@ -36,6 +38,10 @@ table Trouble | exit_code: u8 {
 data Failure { trouble: Trouble, message: Text }
 
 fn read_text(file: cli.File) -> Text {
+  claim if succeeds {
+    any io.read_text(path, _) returned text { path == file.path() and text == result }
+  }
+
   io.read_text(file.path()) catch e { fail Failure { trouble: :bad_input, message: e.unquoted() } }
 }
 
@@ -113,6 +119,16 @@ fn publish(intended: Document, options: Options) {
     any compact.write(_) returned text { has_read_back(text, intended.sheet, intended.patterns) }
   }
 
+  // The version that's output, and where it goes, are the ones that were asked for.
+  claim before deliver(text, out) {
+    identical(out, options.out)
+      and if options.frame_by_frame {
+        Legacy.write returned text
+      } else {
+        compact.write returned text
+      }
+  }
+
   sheet = intended.sheet
   old_text = Legacy.write(sheet)
   new_text = compact.write(intended)
@@ -133,7 +149,39 @@ fn publish(intended: Document, options: Options) {
   io.print_error("both read back as intended: {frames} on {layers}")
 }
 
+// This is the sheet that the options name, with the allowed edits of the list that they name.
+spec fn is_asked_for(intended: Document, options: Options) -> Bool {
+  any read_text(file) returned text {
+    identical(file, options.sheet)
+      and any Legacy.read(given) returned original {
+        given == text and intended.patterns == original.patterns and match options.edits {
+          none => intended.sheet == original.sheet
+          some(list_file) => is_edited_by(list_file, intended.sheet, original.sheet)
+        }
+      }
+  }
+}
+
+spec fn is_edited_by(list_file: cli.File, after: Sheet, before: Sheet) -> Bool {
+  any read_text(file) returned text {
+    identical(file, list_file) and any edit_list.parse(given) returned listed {
+      given == text and are_allowed(listed, before) and is_outcome(after, before, listed)
+    }
+  }
+}
+
 fn run(options: Options) {
+  // What's published is the edited sheet, and nothing is published after a refusal.
+  claim before publish(intended, given) {
+    identical(given, options) and is_asked_for(intended, options)
+  }
+
+  claim before publish(_, _) { edit_list.parse never failed and edits.apply never failed }
+
+  // A run that succeeds has output one sheet.
+  claim deliver.calls.size <= 1
+  claim succeeds == deliver returned _
+
   if options.out is some(out) {
     refuse_to_overwrite(options.sheet, out)
     if options.edits is some(file) { refuse_to_overwrite(file, out) }
@@ -153,6 +201,14 @@ fn run(options: Options) {
 }
 
 fn main() -> u8 {
+  claim before run(given) {
+    any cli.read<Options>(_, _, _, _, _) returned options { identical(given, options) }
+  }
+
+  // A refused edit exits with 1. A run only exits with 0 if it has output the sheet.
+  claim if edits.apply failed _ { result == 1 }
+  claim if run called { (result == 0) == deliver returned _ }
+
   options = cli.read<Options>("xsheet") catch e { return cli.report(e) }
   run(options) catch e {
     return io.report(e.trouble.exit_code, "xsheet: {system.unquoted_line(e.message)}")
