@@ -1,5 +1,5 @@
 // Reads a director's list of edits. README.md describes the format.
-import ./edits { Cut, Edit, Fill, Insertion, Side }
+import ./edits { Cut, Edit, Fill, Hold, Insertion, Side }
 import ./sheets { Frames, max_frames }
 
 pub data BadEdit { line: Size, message: Text }
@@ -79,19 +79,20 @@ fn add_fill(edit insertion: Insertion, layer: Str, exposures: [Str]) {
     fail Mistake { message: "this insertion already has drawings for {layer}" }
   }
 
-  var drawings = List<Text>()
+  var holds = List<Hold>(), total = 0
   for exposure in exposures {
     (drawing, digits) = exposure.cut('*')
     check_name(drawing)
-    count = parse_number(digits else "1")
-    if drawings.size + count > insertion.length {
+    length = parse_number(digits else "1")
+    total += length
+    if total > insertion.length {
       fail Mistake { message: "the drawings take more frames than are inserted" }
     }
 
-    drawings.grow_by(count, drawing)
+    holds.push(Hold { drawing, length })
   }
 
-  insertion.fills[layer] = Fill { drawings }
+  insertion.fills[layer] = Fill { holds }
 }
 
 fn check_name(word: Str) {

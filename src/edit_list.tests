@@ -3,7 +3,8 @@ import ./legacy { Legacy }
 test "frames are counted from 1, and a cut includes its last" {
   list =
     parse("\u{feff}# notes\r\ncut 3 3\r\n\r\ninsert 4 before 1  # a pause\n\tshow bird F1*2 F2")
-  fills = Map<Text, Fill>.of_pairs([("bird", Fill { drawings: ["F1", "F1", "F2"] })])
+  bird = Fill { holds: [Hold { drawing: "F1", length: 2 }, Hold { drawing: "F2", length: 1 }] }
+  fills = Map<Text, Fill>.of_pairs([("bird", bird)])
   expect list == [
     Edit { line: 2, change: :cut(Cut { start: 2, end: 3 }) },
     Edit { line: 4, change: :insert(Insertion { length: 4, side: :before, frame: 0, fills }) },
@@ -38,6 +39,10 @@ test "a fill has to belong to an insertion, and fit in it" {
     == "3: this insertion already has drawings for a"
 }
 
+test "a huge count is read without being spelled out" {
+  expect refusal("insert 999999999 after 1\nshow a A*999999998 B") == "accepted"
+}
+
 test "a damaged list is read, or refused at one of its lines" (position: u8, new_byte: u8) {
   var bytes = copy "cut 3 9\ninsert 4 before 1\nshow bird F1*2 F2".bytes
   bytes[position % bytes.size] = new_byte
@@ -65,7 +70,9 @@ fn expect_same_drawings(words: Str) {
     return
   }
 
-  expect in_list is :insert(insertion) and insertion.fills["hero"].drawings == in_sheet
+  :insert(insertion) = in_list else panic("that isn't an insertion")
+  holds = insertion.fills["hero"].holds
+  expect holds.flat_map(hold => List.filled(hold.length, hold.drawing)) == in_sheet
 }
 
 test "a number means the same in an edit list as in a sheet" {

@@ -1,6 +1,6 @@
 // What edits mean, in the terms that the claims in edits.stet use. None of this runs, and it shares
 // no helper with the code that it describes.
-import ./edits { Edit, Insertion }
+import ./edits { Edit, Fill, Insertion }
 import ./sheets { Layer, Lock, Sheet }
 
 // How many frames longer the edit makes the sheet.
@@ -44,9 +44,16 @@ pub spec fn new_start(edits: [Edit], at: Int) -> Int {
   if 0 <= at < edits.size { first_frame(edits[at]) + total_gain(edits[..at]) } else { 0 }
 }
 
+// The fill's drawings, with one for each frame.
+pub spec fn spelled_out(fill: Fill) -> [Text] {
+  claim result.size > 0
+
+  fill.holds.flat_map(hold => range_list(0, hold.length).map(_ => hold.drawing))
+}
+
 pub spec fn inserted(layer: Layer, insertion: Insertion, step: Int) -> Text? {
   fill = insertion.fills.get(layer.name) else return layer.drawings.get(insertion.frame)
-  fill.drawings.get(step % fill.drawings.size)
+  spelled_out(fill).get(step % spelled_out(fill).size)
 }
 
 // If edits[at] is an insertion, the new drawings have all its frames, in the right place.

@@ -8,7 +8,10 @@ import ./sheets { Frames, Layer, Lock, Sheet, max_frames }
 pub data Cut { start: Frames, end: Frames } where start < end
 
 pub type Side = after | before
-pub data Fill { drawings: List<Text> } where drawings.size > 0
+
+// A fill's holds aren't spelled out until the edits have been accepted, since a count may be huge.
+pub data Hold { drawing: Text, length: Frames } where length > 0
+pub data Fill { holds: List<Hold> } where holds.size > 0
 
 // New frames on one side of an existing one. A layer that has a fill goes round its drawings, and
 // any other holds what it shows in that frame.
@@ -174,7 +177,8 @@ fn inserted_drawings(layer: Layer, insertion: Insertion) -> List<Text> {
   fill = insertion.fills.get(layer.name)
     else return List.filled(insertion.length, layer.drawings[insertion.frame])
 
-  List.filled_by(insertion.length, step => fill.drawings[step % fill.drawings.size])
+  round = fill.holds.flat_map(hold => List.filled(hold.length, hold.drawing))
+  List.filled_by(insertion.length, step => round[step % round.size])
 }
 
 fn moved_lock(lock: Lock, edits: [Edit]) -> Lock {
