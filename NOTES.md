@@ -9,6 +9,9 @@
   may. The program names each line that it removes.
 - **What does an inserted frame show?** SPEC.md doesn't say. Each layer holds still, unless the
   director gives it drawings.
+- **How big may a sheet be?** SPEC.md sets no limit, but one mistyped count could take all of a
+  machine's memory. So the program refuses more than 10,000,000 cells, which is a 90-minute film on
+  77 layers, unless `--max-cells` allows more.
 
 ## Rules that always hold
 1. Every frame reads back, through the old reader, with exactly the intended drawing on every layer.
@@ -38,5 +41,6 @@
   layer, as in `hero.1`, and begins with the drawing that sorts first.
 - A new track is made where a layer shows the same three or more drawings for the whole of a lock as
   another layer or lock does. It's named after the first such lock, as in `greeting.1`.
-- Sheets are spelled out in memory, at about 150 bytes for each frame of each layer. One that
-  doesn't fit ends the program before anything is written.
+- `--max-cells` applies to each of three totals: the layers' cells, both before and after the edits;
+  those of the cycles and tracks that the input names; and each lock's frames on every layer, which
+  only come to more than the first if locks overlap.

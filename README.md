@@ -16,9 +16,20 @@ The comparison goes to standard error:
     new writer: 23 lines, 364 bytes
     both read back as intended: 52 frames on 4 layers
 
-Without `--out`, the sheet is printed. `--frame-by-frame` outputs the old writer's version. The exit
-code is 1 for a refused edit, 2 for a bad option, sheet or edit list, 3 if the output couldn't be
-written, and 4 if a version didn't read back.
+Without `--out`, the sheet is printed. `--frame-by-frame` outputs the old writer's version.
+
+Sheets are spelled out in memory, at up to about 250 bytes for each *cell*, which is one frame of one
+layer. Long drawing names take more. A sheet or an edit that would make more than 10,000,000 cells is
+refused, and `--max-cells N` changes that limit.
+
+| Exit code | Why |
+|-|-|
+| 1 | An edit is refused, or the edits would make the sheet too big |
+| 2 | A bad option, sheet or edit list, or a sheet that's too big |
+| 3 | The output couldn't be written |
+| 4 | A version didn't read back |
+| 101 | Python ran out of memory, or the program has a bug |
+| 102 | The rest of the program ran out of memory |
 
 ## Sheets
 Frames are counted from 1, a range includes both ends, and numbers have up to nine digits. A name is

@@ -3,6 +3,7 @@
 This reader decides what a sheet means. It's plain Python, and knows nothing of the newer writer.
 """
 
+import math
 import re
 from dataclasses import dataclass, field
 
@@ -14,6 +15,10 @@ class SheetError(Exception):
         self.line = line
 
 
+class TooBig(SheetError):
+    """The sheet may be well formed, but it would spell out to more than the caller allows."""
+
+
 @dataclass
 class Sheet:
     length: int
@@ -22,8 +27,13 @@ class Sheet:
     patterns: dict = field(default_factory=dict)  # name -> ("cycle" or "track", drawings)
 
 
-def read(text):
-    """Returns the sheet with every layer spelled out frame by frame, or raises SheetError."""
+def read(text, max_cells=math.inf):
+    """Returns the sheet with every layer spelled out frame by frame, or raises SheetError.
+
+    A cell is one frame of a layer, a cycle or a track. The layers may have max_cells in all, and so
+    may the cycles and tracks.
+    """
+    limit = _Limit(max_cells)
     lines = _numbered_words(text)
     line, words = next(lines, (1, []))
     if words != ["xsheet", "1"]:
@@ -36,11 +46,11 @@ def read(text):
         sheet = Sheet(_number(words[1], lowest=0))
         layer_lines = {}
         for line, words in lines:
-            _read_line(sheet, words)
+            _read_line(sheet, words, limit)
             if words[0] == "layer":
                 layer_lines[words[1]] = line
     except SheetError as error:
-        raise SheetError(error.message, line) from None
+        raise type(error)(error.message, line) from None
 
     for name, frames in sheet.layers.items():
         if len(frames) != sheet.length:
@@ -71,7 +81,20 @@ _WORD = re.compile(r"[^ \t\r]+")
 _NOT_IN_A_NAME = re.compile(r"[\x00-\x1f\x7f*]")
 
 
-def _read_line(sheet, words):
+class _Limit:
+    """Counts cells before they're spelled out."""
+
+    def __init__(self, max_cells):
+        self.max_cells = max_cells
+        self.totals = {}
+
+    def add(self, parts, cells):
+        self.totals[parts] = self.totals.get(parts, 0) + cells
+        if self.totals[parts] > self.max_cells:
+            raise TooBig(f"the {parts} would have more than {self.max_cells} cells")
+
+
+def _read_line(sheet, words, limit):
     match words:
         case ["hold", drawing, count]:
             _expose(sheet, [_name(drawing)], 0, _number(count))
@@ -84,8 +107,9 @@ def _read_line(sheet, words):
             _expose(sheet, track, 0, len(track))
         case ["layer", name]:
             sheet.layers[_new_name(name, sheet.layers)] = []
+            limit.add("layers", sheet.length)
         case ["cycle" | "track" as kind, name, *exposures] if exposures:
-            sheet.patterns[_new_name(name, sheet.patterns)] = (kind, _drawings(exposures))
+            sheet.patterns[_new_name(name, sheet.patterns)] = (kind, _drawings(exposures, limit))
         case ["lock", name, first, last]:
             first, last = _number(first), _number(last)
             if not first <= last <= sheet.length:
@@ -126,11 +150,13 @@ def _expose(sheet, drawings, phase, count):
         frames.append(drawings[(phase + step) % len(drawings)])
 
 
-def _drawings(exposures):
+def _drawings(exposures, limit):
     drawings = []
     for exposure in exposures:
         drawing, star, count = exposure.partition("*")
-        drawings += [_name(drawing)] * (_number(count) if star else 1)
+        drawing, count = _name(drawing), _number(count) if star else 1
+        limit.add("cycles and tracks", count)
+        drawings += [drawing] * count
     return drawings
 
 

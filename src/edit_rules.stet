@@ -1,7 +1,7 @@
 // What edits mean, in the terms that the claims in edits.stet use. None of this runs, and it shares
 // no helper with the code that it describes.
 import ./edits { Edit, Fill, Insertion }
-import ./sheets { Layer, Lock, Sheet }
+import ./sheets { Layer, Lock, Sheet, max_frames }
 
 // How many frames longer the edit makes the sheet.
 pub spec fn gain(each: Edit) -> Int {
@@ -126,6 +126,12 @@ pub spec fn are_allowed(edits: [Edit], sheet: Sheet) -> Bool {
   are_apart(edits) and every each in edits { fits(each, sheet, edits) } and every each in edits {
     every lock in sheet.locks { not splits(each, lock) }
   }
+}
+
+// The edited sheet fits the format, and its layers have no more cells than the limit.
+pub spec fn has_room(edits: [Edit], sheet: Sheet, max_cells: Int) -> Bool {
+  length = sheet.length + total_gain(edits)
+  length <= max_frames and length * sheet.layers.size <= max_cells
 }
 
 pub spec fn is_gone(lock: Lock, edits: [Edit]) -> Bool {

@@ -1,7 +1,8 @@
 // Applies a director's edits. Every edit counts frames as they were before any of them.
 import ./edit_rules {
-  are_allowed, fits, follows, has_edited_frames, has_insertion, has_moved_locks, is_arranged,
-  is_cut, is_edited, is_in_order, is_outcome, new_frame, next_frame, splits, total_gain,
+  are_allowed, fits, has_room, follows, has_edited_frames, has_insertion, has_moved_locks,
+  is_arranged, is_cut, is_edited, is_in_order, is_outcome, new_frame, next_frame, splits,
+  total_gain,
 }
 import ./sheets { Frames, Layer, Lock, Sheet, max_frames }
 
@@ -29,6 +30,7 @@ pub type Refusal =
   | past_the_end(line: Size)
   | no_such_layer(line: Size, name: Text)
   | too_long
+  | too_big(max_cells: Size)
 
 // Either kind of edit replaces the frames in start..end with `added` new ones.
 fn Edit.start(self) -> Size {
@@ -59,14 +61,14 @@ fn Edit.splits(self, lock: Lock) -> Bool {
 fn Edit.removes(self, lock: Lock) -> Bool { @start() <= lock.start and lock.end <= @end() }
 
 // Returns the edited sheet. The edits may be in any order.
-pub fn apply(sheet: Sheet, listed: [Edit]) -> Sheet {
-  claim succeeds == (are_allowed(listed, sheet) and sheet.length + total_gain(listed) <= max_frames)
+pub fn apply(sheet: Sheet, listed: [Edit], max_cells: Size = Size.max_items()) -> Sheet {
+  claim succeeds == (are_allowed(listed, sheet) and has_room(listed, sheet, max_cells))
 
   claim if succeeds { is_outcome(result, sheet, listed) }
 
   edits = in_frame_order(listed)
   proof edit_rules.order_is_no_obstacle(edits, listed, sheet)
-  apply_in_order(sheet, edits)
+  apply_in_order(sheet, edits, max_cells)
 }
 
 // Between two frames, what's inserted after the first comes ahead of what's inserted before the
@@ -79,17 +81,17 @@ fn in_frame_order(edits: [Edit]) -> List<Edit> {
   })
 }
 
-fn apply_in_order(sheet: Sheet, edits: [Edit]) -> Sheet {
+fn apply_in_order(sheet: Sheet, edits: [Edit], max_cells: Size) -> Sheet {
   claim succeeds
-    == (is_in_order(edits)
-      and are_allowed(edits, sheet)
-      and sheet.length + total_gain(edits) <= max_frames)
+    == (is_in_order(edits) and are_allowed(edits, sheet) and has_room(edits, sheet, max_cells))
 
   claim if succeeds { has_edited_frames(result, sheet, edits) }
   claim if succeeds { has_moved_locks(result, sheet, edits) }
 
   check(sheet, edits)
   length = Frames.of(sheet.length + edits.sum(each => each.growth())) else fail Refusal.too_long
+  if i128(length) * sheet.layers.size > max_cells { fail Refusal.too_big(max_cells) }
+
   kept_locks = sheet.locks.filter(lock => not edits.any(each => each.removes(lock)))
   Sheet {
     length,

@@ -1,5 +1,7 @@
 """The Python side of legacy.stet. It only converts between Stet's records and oldsheet's."""
 
+import math
+
 import oldsheet
 from stet import BadSheet, Document, Kind, Layer, Lock, Pattern, Sheet
 
@@ -7,8 +9,14 @@ KINDS = {"cycle": Kind.cycle, "track": Kind.track}
 
 
 def read(text):
+    return read_limited(text, math.inf)
+
+
+def read_limited(text, max_cells):
     try:
-        sheet = oldsheet.read(text)
+        sheet = oldsheet.read(text, max_cells)
+    except oldsheet.TooBig as error:
+        raise BadSheet(error.line, f"{error.message} (see --max-cells)")
     except oldsheet.SheetError as error:
         raise BadSheet(error.line, error.message)
 

@@ -1,4 +1,4 @@
-// xsheet SHEET [--edits FILE] [--out FILE] [--frame-by-frame]
+// xsheet SHEET [--edits FILE] [--out FILE] [--frame-by-frame] [--max-cells N]
 import cli
 import io
 import system
@@ -19,13 +19,14 @@ claim never uses Stdout except [deliver, cli.read, cli.report]  // cli prints th
 // Writes an exposure sheet compactly, after checking it against the old writer and reader.
 data Options {
   sheet: cli.File,
-  edits: cli.File?,      // apply a director's cuts and insertions
-  out: cli.File?,        // save the sheet here, in place of printing it
-  frame_by_frame: Bool,  // output the old writer's version
+  edits: cli.File?,              // apply a director's cuts and insertions
+  out: cli.File?,                // save the sheet here, in place of printing it
+  frame_by_frame: Bool,          // output the old writer's version
+  max_cells: Size = 10_000_000,  // refuse a sheet whose frames times layers come to more
 }
 
 Options is cli.Cli {
-  sheet as "SHEET", edits as "-e --edits FILE", out as "-o --out FILE"
+  sheet as "SHEET", edits as "-e --edits FILE", out as "-o --out FILE", max_cells as "--max-cells N"
 }
 
 table Trouble | exit_code: u8 {
@@ -45,20 +46,32 @@ fn read_text(file: cli.File) -> Text {
   io.read_text(file.path()) catch e { fail Failure { trouble: :bad_input, message: e.unquoted() } }
 }
 
-fn read_sheet(file: cli.File) -> Document {
+fn read_sheet(file: cli.File, max_cells: Size) -> Document {
   text = read_text(file)
-  Legacy.read(text) catch e {
+  document = Legacy.read_limited(text, max_cells) catch e {
     fail Failure { trouble: :bad_input, message: "{file}:{e.line}: {e.message}" }
   }
+
+  // The new writer copies each lock's cells as it looks for tracks, and locks may overlap.
+  sheet = document.sheet
+  if sheet.locks.sum(lock => lock.end - lock.start) * sheet.layers.size > max_cells {
+    fail Failure { trouble: :bad_input, message: "{file}: {too_big("locks", max_cells)}" }
+  }
+
+  document
 }
 
-fn apply_edits(sheet: Sheet, file: cli.File) -> Sheet {
+fn too_big(parts: Str, max_cells: Size) -> Text {
+  "the {parts} would have more than {max_cells} cells (see --max-cells)"
+}
+
+fn apply_edits(sheet: Sheet, file: cli.File, max_cells: Size) -> Sheet {
   text = read_text(file)
   list = edit_list.parse(text) catch e {
     fail Failure { trouble: :bad_input, message: "{file}:{e.line}: {e.message}" }
   }
 
-  edits.apply(sheet, list) catch e {
+  edits.apply(sheet, list, max_cells) catch e {
     fail Failure { trouble: :refused, message: "{file}:{explain(e)}" }
   }
 }
@@ -74,6 +87,7 @@ fn explain(refusal: Refusal) -> Text {
     :past_the_end(line) => "{line}: this is past the sheet's last frame"
     :no_such_layer(line, name) => "{line}: the sheet has no layer named {name}"
     :too_long => " the sheet would have more than {max_frames} frames"
+    :too_big(max_cells) => " {too_big("layers", max_cells)}"
   }
 }
 
@@ -153,7 +167,7 @@ fn publish(intended: Document, options: Options) {
 spec fn is_asked_for(intended: Document, options: Options) -> Bool {
   any read_text(file) returned text {
     identical(file, options.sheet)
-      and any Legacy.read(given) returned original {
+      and any Legacy.read_limited(given, _) returned original {
         given == text and intended.patterns == original.patterns and match options.edits {
           none => intended.sheet == original.sheet
           some(list_file) => is_edited_by(list_file, intended.sheet, original.sheet)
@@ -187,9 +201,10 @@ fn run(options: Options) {
     if options.edits is some(file) { refuse_to_overwrite(file, out) }
   }
 
-  original = read_sheet(options.sheet)
+  original = read_sheet(options.sheet, options.max_cells)
   file = options.edits else return publish(original, options)
-  intended = Document { sheet: apply_edits(original.sheet, file), patterns: original.patterns }
+  edited = apply_edits(original.sheet, file, options.max_cells)
+  intended = Document { sheet: edited, patterns: original.patterns }
   publish(intended, options)
 
   kept = Set.of(intended.sheet.locks.map(lock => lock.name))

@@ -33,7 +33,7 @@ test "nothing is output unless both versions read back" with scenarios {
   writer = each("old", "new")
   with_tool(() => {
     intended = Document { sheet: solo("A B"), patterns: [] }
-    Legacy.read.answer_next(intended)
+    Legacy.read_limited.answer_next(intended)
     if writer == "new" { Legacy.read.answer_next(intended) }
     Legacy.read.answer_next(Document { ..intended, sheet: solo("A A") })
 
@@ -46,7 +46,11 @@ test "nothing is output unless both versions read back" with scenarios {
 test "nothing is output if the new version loses a cycle" with scenarios {
   with_tool(() => {
     bare = Document { sheet: solo("A B"), patterns: [] }
-    Legacy.read.answer_next(Document { ..bare, patterns: [pattern(:cycle, "walk", "W1 W2")] })
+    Legacy.read_limited.answer_next(Document {
+      ..bare,
+      patterns: [pattern(:cycle, "walk", "W1 W2")],
+    })
+
     Legacy.read.answer_next(bare)
     Legacy.read.answer_next(bare)
 
@@ -151,3 +155,39 @@ test "a locked line that's cut out whole is named" with scenarios {
     )
   })
 }
+
+// The park has 48 frames on 4 layers, and its example edits add 4 frames.
+test "layers may have just as many cells as the limit, before and after edits" with scenarios {
+  with_tool(() => {
+    write_file("park", park)
+    write_file("notes", park_edits)
+    expect run_command("park --max-cells 192").exit_code == 0
+    expect run_command("park --max-cells 191") == failure(2, "park:27: the layers {over(191)}")
+    expect run_command("park -e notes --max-cells 208").stdout == edited_park
+    expect run_command("park -e notes --max-cells 207")
+      == failure(1, "notes: the layers {over(207)}")
+  })
+}
+
+test "cycles and tracks share the limit, and so do locks that overlap" with scenarios {
+  with_tool(() => {
+    write_file("named", "{scene}cycle walk A*3 B\ntrack hi H I*2")
+    expect run_command("named --max-cells 7").exit_code == 0
+    expect run_command("named --max-cells 6")
+      == failure(2, "named:6: the cycles and tracks {over(6)}")
+
+    write_file("chorus", "{scene}layer sky\nhold SKY 2\nlock ann 1 2\nlock bo 2 2")
+    expect run_command("chorus --max-cells 6").exit_code == 0
+    expect run_command("chorus --max-cells 5") == failure(2, "chorus: the locks {over(5)}")
+  })
+}
+
+test "the cycles that the new writer adds don't stop its version from reading back" with scenarios {
+  with_tool(() => {
+    walk = "hold A 1\nhold B 1\nhold C 1\n".repeat(3)
+    write_file("full", "xsheet 1\nframes 9\ntrack hi H*9\nlayer hero\n{walk}")
+    expect run_command("full --max-cells 9").stdout.ends_with("loop hero.1 9\n")
+  })
+}
+
+fn over(limit: Int) -> Text { "would have more than {limit} cells (see --max-cells)" }
