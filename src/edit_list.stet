@@ -1,4 +1,7 @@
 // Reads a director's list of edits. README.md describes the format.
+import ./edit_words {
+  gains_fill, is_hold, is_listed, is_name, is_number, stands_alone, takes_line, words_of,
+}
 import ./edits { Cut, Edit, Fill, Hold, Insertion, Side }
 import ./sheets { Frames, max_frames }
 
@@ -8,18 +11,31 @@ data Mistake { message: Text }
 
 // Returns the edits in the order that they're listed.
 pub fn parse(text: Str) -> List<Edit> {
+  claim if succeeds { is_listed(result, text.lines()) }
+
+  // Well-formed cuts and insertions are accepted. That `show` lines are is only tested.
+  claim if every line in text.lines() { stands_alone(line) } { succeeds }
+
   var list = List<Edit>()
-  for index, whole_line in text.lines() {
+  lines = text.lines()
+  for index, whole_line in lines {
+    invariant is_listed(list, lines[..index])
+
+    spec before = list
     line = index + 1
     read_line(edit list, line, split_words(whole_line)) catch e {
       fail BadEdit { line, message: e.message }
     }
+
+    proof edit_words.one_more_line(list, before, lines, index)
   }
 
   list
 }
 
 fn split_words(whole_line: Str) -> List<Str> {
+  claim if succeeds { result == words_of(whole_line) }
+
   content = whole_line.cut('#').0
 
   // `words` would take it for a space, and a sheet doesn't.
@@ -31,15 +47,17 @@ fn split_words(whole_line: Str) -> List<Str> {
 }
 
 fn read_line(edit list: List<Edit>, line: Size, words: [Str]) {
+  claim if succeeds { takes_line(list, old list, line, words) }
+
   match words {
     [] => {}
     ["cut", first, last] => list.push(Edit { line, change: :cut(parse_cut(first, last)) })
     ["insert", count, side, frame] => {
       list.push(Edit { line, change: :insert(parse_insertion(count, side, frame)) })
     }
-    ["show", layer, _, ..] => {
+    ["show", _, _, ..] => {
       if list.size > 0 and edit list[list.size - 1].change is :insert(insertion) {
-        add_fill(edit insertion, layer, words[2..])
+        add_fill(edit insertion, words)
       } else {
         fail Mistake { message: "'show' has to follow an 'insert'" }
       }
@@ -71,38 +89,43 @@ fn parse_insertion(count: Str, side: Str, frame: Str) -> Insertion {
   }
 }
 
-fn add_fill(edit insertion: Insertion, layer: Str, exposures: [Str]) {
-  require exposures.size > 0
+fn add_fill(edit insertion: Insertion, words: [Str]) {
+  require words.size > 2
+  claim if succeeds and words[0] == "show" { gains_fill(insertion, old insertion, words) }
 
+  layer = words[1]
   check_name(layer)
   if insertion.fills.has(layer) {
     fail Mistake { message: "this insertion already has drawings for {layer}" }
   }
 
-  var holds = List<Hold>(), total = 0
-  for exposure in exposures {
-    (drawing, digits) = exposure.cut('*')
-    check_name(drawing)
-    length = parse_number(digits else "1")
-    total += length
-    if total > insertion.length {
-      fail Mistake { message: "the drawings take more frames than are inserted" }
-    }
-
-    holds.push(Hold { drawing, length })
+  holds = words[2..].map(exposure => parse_hold(exposure))
+  if holds.sum(hold => hold.length) > insertion.length {
+    fail Mistake { message: "the drawings take more frames than are inserted" }
   }
 
   insertion.fills[layer] = Fill { holds }
 }
 
+fn parse_hold(exposure: Str) -> Hold {
+  claim if succeeds { is_hold(exposure, result) }
+
+  (drawing, digits) = exposure.cut('*')
+  check_name(drawing)
+  Hold { drawing, length: if digits is some(count) { parse_number(count) } else { 1 } }
+}
+
 fn check_name(word: Str) {
+  claim succeeds == is_name(word)
+
   if word.is_empty() or word.bytes.any(byte => byte < ' ' or byte == 0x7f or byte == '*') {
     fail Mistake { message: "'{word}' isn't a name" }
   }
 }
 
 fn parse_number(word: Str) -> Frames {
-  claim if succeeds { result >= 1 }
+  claim succeeds == is_number(word)
+  claim if succeeds { result >= 1 and result == edit_words.number(word) }
 
   if word.size <= 9 and word.parse_digits(10) is some(number) and 1 <= number <= max_frames {
     return Frames(number)

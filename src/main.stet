@@ -6,6 +6,7 @@ import ./compact
 import ./comparison
 import ./edit_list
 import ./edit_rules { are_allowed, is_outcome }
+import ./edit_words { is_listed }
 import ./edits { Refusal }
 import ./legacy { Legacy }
 import ./sheets { Document, Pattern, Sheet, max_frames }
@@ -178,8 +179,10 @@ spec fn is_asked_for(intended: Document, options: Options) -> Bool {
 
 spec fn is_edited_by(list_file: cli.File, after: Sheet, before: Sheet) -> Bool {
   any read_text(file) returned text {
-    identical(file, list_file) and any edit_list.parse(given) returned listed {
-      given == text and are_allowed(listed, before) and is_outcome(after, before, listed)
+    identical(file, list_file) and any edit_list.parse(_) returned listed {
+      is_listed(listed, text.lines())
+        and are_allowed(listed, before)
+        and is_outcome(after, before, listed)
     }
   }
 }

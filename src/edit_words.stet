@@ -1,0 +1,160 @@
+// What the words of an edit list mean, as README.md gives it, in the terms that the claims in
+// edit_list.stet use. None of this runs, and it shares no helper with the parser.
+import ./edit_rules { cuts, is_cut }
+import ./edits { Edit, Fill, Hold, Insertion }
+
+pub spec fn words_of(line: [u8]) -> List<List<u8>> { line.cut('#').0.word_list() }
+
+pub spec fn number(word: [u8]) -> Int { value_of_digits(word, 10) }
+
+pub spec fn is_number(word: [u8]) -> Bool {
+  word.size <= 9 and every digit in word { '0' <= digit <= '9' } and number(word) >= 1
+}
+
+pub spec fn is_name(word: [u8]) -> Bool {
+  word.size > 0 and every byte in word { byte >= ' ' and byte != 0x7f and byte != '*' }
+}
+
+pub spec fn is_cut_line(words: [List<u8>]) -> Bool {
+  words.size == 3
+    and words[0] == "cut"
+    and is_number(words[1])
+    and is_number(words[2])
+    and number(words[1]) <= number(words[2])
+}
+
+pub spec fn is_insert_line(words: [List<u8>]) -> Bool {
+  words.size == 4
+    and words[0] == "insert"
+    and is_number(words[1])
+    and (words[2] == "after" or words[2] == "before")
+    and is_number(words[3])
+}
+
+// The words count frames from 1, and a cut includes its last. An Edit counts them from 0.
+pub spec fn asks_for(words: [List<u8>], each: Edit) -> Bool {
+  match each.change {
+    :cut(cut) => {
+      is_cut_line(words) and cut.start + 1 == number(words[1]) and cut.end == number(words[2])
+    }
+    :insert(insertion) => {
+      is_insert_line(words)
+        and insertion.length == number(words[1])
+        and (insertion.side == :after) == (words[2] == "after")
+        and insertion.frame + 1 == number(words[3])
+    }
+  }
+}
+
+// The word is DRAWING or DRAWING*COUNT.
+pub spec fn is_hold(word: [u8], hold: Hold) -> Bool {
+  (drawing, count) = word.cut('*')
+  is_name(drawing) and hold.drawing == drawing and match count {
+    none => hold.length == 1
+    some(digits) => is_number(digits) and hold.length == number(digits)
+  }
+}
+
+// The words are a `show` line that gives the layer this fill.
+pub spec fn gives(words: [List<u8>], layer: Text, fill: Fill) -> Bool {
+  words.size == 2 + fill.holds.size
+    and words[0] == "show"
+    and words[1] == layer
+    and every at, hold in fill.holds { is_hold(words[2 + at], hold) }
+}
+
+pub spec fn is_blank(line: [u8]) -> Bool { words_of(line).is_empty() }
+
+// The line is blank, or a well-formed `cut` or `insert`.
+pub spec fn stands_alone(line: [u8]) -> Bool {
+  not line.cut('#').0.has('\x0c')
+    and (is_blank(line) or is_cut_line(words_of(line)) or is_insert_line(words_of(line)))
+}
+
+// The lines below an edit's own give just its fills.
+pub spec fn has_fills(each: Edit, below: [Str]) -> Bool {
+  :insert(insertion) = each.change else return every line in below { is_blank(line) }
+  every line in below {
+    is_blank(line) or any layer, fill in insertion.fills { gives(words_of(line), layer, fill) }
+  }
+    and every layer, fill in insertion.fills {
+      any line in below { gives(words_of(line), layer, fill) }
+    }
+}
+
+// The edits are just what the lines ask for, in their order. No line is passed over.
+pub spec fn is_listed(edits: [Edit], lines: [Str]) -> Bool {
+  last = edits.last() else return every line in lines { is_blank(line) }
+  1 <= last.line <= lines.size
+    and asks_for(words_of(lines[last.line - 1]), last)
+    and has_fills(last, lines[last.line..])
+    and is_listed(edits[..edits.size - 1], lines[..last.line - 1])
+}
+
+// The line is `cut FIRST LAST`, and the frame, counted from 1, is one of those or between them.
+pub spec fn names_for_cutting(line: [u8], frame: Int) -> Bool {
+  words = words_of(line)
+  words.size == 3 and words[0] == "cut" and number(words[1]) <= frame <= number(words[2])
+}
+
+// A director loses every frame that they named in a cut, and no other.
+pub proof fn cuts_just_the_named_frames(edits: [Edit], lines: [Str], frame: Int) {
+  require is_listed(edits, lines)
+  claim is_cut(frame - 1, edits) == any line in lines { names_for_cutting(line, frame) }
+
+  if edits.last() is some(last) {
+    cuts_just_the_named_frames(edits[..edits.size - 1], lines[..last.line - 1], frame)
+    prove cuts(last, frame - 1) == names_for_cutting(lines[last.line - 1], frame)
+    prove every line in lines[last.line..] { not names_for_cutting(line, frame) }
+  }
+}
+
+// The rest describes one step of the parser, for the proof of its loop.
+
+// The only change is one more fill, which the words give.
+pub spec fn gains_fill(after: Insertion, before: Insertion, words: [List<u8>]) -> Bool {
+  (after.length, after.side, after.frame) == (before.length, before.side, before.frame)
+    and any layer, fill in after.fills { gives(words, layer, fill) }
+    and every layer, fill in before.fills { after.fills.get(layer) == fill }
+    and every layer, fill in after.fills {
+      before.fills.get(layer) == fill or gives(words, layer, fill)
+    }
+}
+
+// The words of one more line add an edit, with no fills yet.
+pub spec fn adds_edit(after: [Edit], before: [Edit], line: Int, words: [List<u8>]) -> Bool {
+  after.last() is some(last)
+    and identical(after[..after.size - 1], before)
+    and last.line == line
+    and asks_for(words, last)
+    and if last.change is :insert(insertion) { insertion.fills.is_empty() }
+}
+
+// The words of one more line add a fill to the last edit.
+pub spec fn adds_fill(after: [Edit], before: [Edit], words: [List<u8>]) -> Bool {
+  after.last() is some(last)
+    and before.last() is some(was)
+    and identical(after[..after.size - 1], before[..before.size - 1])
+    and last.line == was.line
+    and last.change is :insert(insertion)
+    and was.change is :insert(earlier)
+    and gains_fill(insertion, earlier, words)
+}
+
+pub spec fn takes_line(after: [Edit], before: [Edit], line: Int, words: [List<u8>]) -> Bool {
+  if words.is_empty() { return identical(after, before) }
+  adds_edit(after, before, line, words) or adds_fill(after, before, words)
+}
+
+pub proof fn one_more_line(after: [Edit], before: [Edit], lines: [Str], index: Int) {
+  require 0 <= index < lines.size, is_listed(before, lines[..index])
+  require takes_line(after, before, index + 1, words_of(lines[index]))
+  claim is_listed(after, lines[..index + 1])
+
+  if after.last() is some(last) {
+    prove 1 <= last.line <= index + 1
+    prove asks_for(words_of(lines[last.line - 1]), last)
+    prove has_fills(last, lines[last.line..index + 1])
+    prove is_listed(after[..after.size - 1], lines[..last.line - 1])
+  }
+}
