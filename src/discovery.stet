@@ -1,5 +1,5 @@
 // Finds patterns that a sheet shows but doesn't name, as when the old writer has spelled them out.
-import ./entries { Entry, Library, spells }
+import ./entries { Entry, Library, spells, takes_every_loop }
 import ./exposures { Exposure }
 import ./repeats
 import ./sheets { Document, Kind, Layer, Pattern, Sheet }
@@ -17,23 +17,61 @@ pub fn layout(document: Document) -> Layout {
   // Every named cycle and track is kept as it is, even an unused one.
   claim document.patterns.is_prefix_of(result.patterns)
 
+  // A walk isn't spelled out as holds. Only the place of a named track can keep a loop out.
+  claim every at, layer in document.sheet.layers {
+    any breaks: List<Size> {
+      are_track_edges(breaks, document.patterns, layer.drawings)
+        and takes_every_loop(
+          result.layers[at],
+          result.patterns,
+          layer.drawings,
+          breaks,
+          document.sheet.length,
+        )
+    }
+  }
+
   tracks = Library(document.patterns.filter(pattern => pattern.kind == :track))
   cycles = Library(document.patterns.filter(pattern => pattern.kind == :cycle))
   layers = document.sheet.layers
   breaks = layers.map(layer => track_edges(layer, tracks, cycles))
+
+  prove every at, layer in layers {
+    are_track_edges(breaks[at], document.patterns, layer.drawings)
+  }
 
   library = Library(useful_patterns(document, breaks))
   entries = List.filled_by(layers.size, at => library.entries_for(layers[at].drawings, breaks[at]))
   Layout { patterns: library.patterns, layers: entries }
 }
 
+// Each of the frames is where the whole of one of the tracks begins or ends.
+spec fn are_track_edges(frames: [Size], patterns: [Pattern], drawings: [Text]) -> Bool {
+  every frame in frames {
+    any track in patterns {
+      track.kind == :track
+        and (is_shown_at(track, drawings, frame)
+          or is_shown_at(track, drawings, frame - track.drawings.size))
+    }
+  }
+}
+
+spec fn is_shown_at(track: Pattern, drawings: [Text], start: Int) -> Bool {
+  0 <= start and every step, drawing in track.drawings { drawings.get(start + step) == drawing }
+}
+
 // Returns the frames where the sheet's own tracks begin and end in a layer. These are settled
 // first, so that no other pattern takes a line's frames and leaves it unshared. A track that's
 // only a piece of one of the sheet's own loops doesn't count.
 fn track_edges(layer: Layer, tracks: Library, cycles: Library) -> List<Size> {
+  proved require every pattern in tracks.patterns { pattern.kind == :track }
+  claim are_track_edges(result, tracks.patterns, layer.drawings)
+
   loops = pattern_spans(layer, cycles)
   var edges = List<Size>()
   for play in pattern_spans(layer, tracks) {
+    invariant are_track_edges(edges, tracks.patterns, layer.drawings)
+
     around = loops.get(loops.partition_point(span => span.end < play.end))
     if around is some(span) and span.start <= play.start and span != play { continue }
     edges.extend([play.start, play.end])
@@ -44,9 +82,26 @@ fn track_edges(layer: Layer, tracks: Library, cycles: Library) -> List<Size> {
 
 data Span { start: Size, end: Size }
 
+spec fn is_pattern_span(span: Span, patterns: [Pattern], drawings: [Text]) -> Bool {
+  any pattern in patterns {
+    pattern.kind == :cycle
+      or (is_shown_at(pattern, drawings, span.start)
+        and span.end == span.start + pattern.drawings.size)
+  }
+}
+
 fn pattern_spans(layer: Layer, library: Library) -> List<Span> {
+  claim every span in result { is_pattern_span(span, library.patterns, layer.drawings) }
+
   var spans = List<Span>(), start = 0
-  for entry in library.entries_for(layer.drawings) {
+  chosen = library.entries_for(layer.drawings)
+  for at, entry in chosen {
+    invariant start == chosen[..at].sum(each => each.length)
+    invariant every span in spans { is_pattern_span(span, library.patterns, layer.drawings) }
+
+    proof entries.each_entry_shows(
+      chosen, library.patterns, layer.drawings, layer.drawings.size, at,
+    )
     if entry.source is :pattern(_, _) { spans.push(Span { start, end: start + entry.length }) }
     start += entry.length
   }

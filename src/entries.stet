@@ -42,24 +42,139 @@ pub spec fn spells(entries: [Entry], patterns: [Pattern], drawings: [Text], end:
     and spells(entries[..entries.size - 1], patterns, drawings, end - last.length)
 }
 
+pub proof fn each_entry_shows(
+  entries: [Entry],
+  patterns: [Pattern],
+  drawings: [Text],
+  end: Int,
+  at: Int,
+) {
+  require spells(entries, patterns, drawings, end), 0 <= at < entries.size
+  claim end == entries.sum(entry => entry.length)
+  claim shows(entries[at], patterns, drawings, entries[..at].sum(entry => entry.length))
+
+  last = entries.size - 1
+  if last > 0 {
+    each_entry_shows(
+      entries[..last],
+      patterns,
+      drawings,
+      end - entries[last].length,
+      min(at, last - 1),
+    )
+  }
+}
+
+// One of the cycles shows the first drawing for a frame, and then the next two that come up.
+spec fn could_loop(patterns: [Pattern], drawings: [Text]) -> Bool {
+  any cycle in patterns {
+    any phase in 0..cycle.drawings.size {
+      any last in 2..drawings.size { loops_to(cycle, phase, drawings, last) }
+    }
+  }
+}
+
+spec fn loops_to(cycle: Pattern, phase: Int, drawings: [Text], last: Int) -> Bool {
+  cycle.kind == :cycle
+    and 0 <= phase < cycle.drawings.size
+    and 2 <= last < drawings.size
+    and drawings[0] != drawings[1]
+    and drawings[last] != drawings[1]
+    and every step in 0..=last {
+      drawings[step] == cycle.drawings[(phase + step) % cycle.drawings.size]
+    }
+}
+
+// The drawings begin with the entry's. A hold doesn't take a frame from which a cycle could loop,
+// and a loop goes on for as long as its cycle fits.
+spec fn loops_if_it_can(entry: Entry, patterns: [Pattern], drawings: [Text]) -> Bool {
+  0 < entry.length <= drawings.size and match entry.source {
+    :hold(_) => not could_loop(patterns, drawings[entry.length - 1..])
+    :pattern(index, _) => {
+      index < patterns.size
+        and if patterns[index].kind == :cycle {
+          shown(entry, patterns, entry.length) != drawings.get(entry.length)
+        }
+    }
+  }
+}
+
+// Each entry before `end` loops if it can, short of running across one of the breaks.
+pub spec fn takes_every_loop(
+  entries: [Entry],
+  patterns: [Pattern],
+  drawings: [Text],
+  breaks: [Size],
+  end: Int,
+) -> Bool {
+  last = entries.last() else return true
+  start = end - last.length
+  0 <= start
+    and any limit in end..=drawings.size {
+      (limit == drawings.size or any at in breaks { at == limit })
+        and loops_if_it_can(last, patterns, drawings[start..limit])
+    }
+    and takes_every_loop(entries[..entries.size - 1], patterns, drawings, breaks, start)
+}
+
 // One of a pattern's exposures, from which a layer may follow the pattern.
 data Cue { index: Size, start: Size, end: Size } where start < end
 
 // Patterns, with their cues filed under the cue's drawing and the one that follows it.
 pub type Library { pub readonly patterns: List<Pattern>, cues: Map<(Text, Text), List<Cue>> }
+  // A layer can join a cycle at any of its changes of drawing.
+  claim every index, pattern in @patterns {
+    if pattern.kind == :cycle {
+      has_cues(@cues, index, pattern.drawings, pattern.drawings.size)
+    }
+  }
+
+// Each change of drawing that follows one of the frames before `end` has its cue.
+spec fn has_cues(cues: Map<(Text, Text), List<Cue>>, index: Int, round: [Text], end: Int) -> Bool {
+  every frame in 0..min(end, round.size) {
+    key = (round[frame], round[(frame + 1) % round.size])
+    key.0 == key.1
+      or (cues.get(key) is some(filed)
+        and any cue in filed { cue.index == index and is_cue_for(cue, round, frame) })
+  }
+}
+
+spec fn is_cue_for(cue: Cue, round: [Text], frame: Int) -> Bool {
+  cue.end == frame + 1 <= round.size
+    and every held in cue.start..cue.end { round[held] == round[frame] }
+}
+
+// The cue's cycle could loop from the cue's last frame.
+spec fn leads_to_loop(cue: Cue, patterns: [Pattern], drawings: [Text]) -> Bool {
+  patterns.get(cue.index) is some(cycle)
+    and is_cue_for(cue, cycle.drawings, cue.end - 1)
+    and any last in 2..drawings.size { loops_to(cycle, cue.end - 1, drawings, last) }
+}
 
 pub fn Library.new(take patterns: List<Pattern>) -> Library {
   var cues = Map<(Text, Text), List<Cue>>()
   for index, pattern in patterns {
-    parts = exposures.list(pattern.drawings)
-    ways_in = match pattern.kind {
-      :cycle => parts.size
-      :track => 1
+    invariant every done in 0..index {
+      if patterns[done].kind == :cycle {
+        has_cues(cues, done, patterns[done].drawings, patterns[done].drawings.size)
+      }
     }
 
-    for at, part in parts[..ways_in] {
-      key = (part.drawing, parts[(at + 1) % parts.size].drawing)
-      cues.get_or_insert(key, []).push(Cue { index, start: part.start, end: part.end })
+    round = pattern.drawings
+    var start = 0
+    while start < round.size {
+      invariant has_cues(cues, index, round, start)
+      invariant every done in 0..index {
+        if patterns[done].kind == :cycle {
+          has_cues(cues, done, patterns[done].drawings, patterns[done].drawings.size)
+        }
+      }
+
+      end = next_change(round, start)
+      cues.get_or_insert((round[start], round[end % round.size]), [])
+        .push(Cue { index, start, end })
+      if pattern.kind == :track { break }  // A track only plays from its start.
+      start = end
     }
   }
 
@@ -70,11 +185,13 @@ pub fn Library.new(take patterns: List<Pattern>) -> Library {
 // which are frames in rising order.
 pub fn Library.entries_for(self, drawings: [Text], breaks: [Size] = []) -> List<Entry> {
   claim spells(result, @patterns, drawings, drawings.size)
+  claim takes_every_loop(result, @patterns, drawings, breaks, drawings.size)
 
   var entries = List<Entry>(), frame = 0
   while frame < drawings.size {
     // The entries so far show the frames so far.
     invariant frame <= drawings.size and spells(entries, @patterns, drawings, frame)
+    invariant takes_every_loop(entries, @patterns, drawings, breaks, frame)
 
     limit = breaks.get(breaks.partition_point(at => at <= frame)) else drawings.size
     entry = @first_entry(drawings[frame..limit])
@@ -89,21 +206,52 @@ pub fn Library.entries_for(self, drawings: [Text], breaks: [Size] = []) -> List<
 fn Library.first_entry(self, drawings: [Text]) -> Entry {
   require drawings.size > 0
   claim shows(result, @patterns, drawings, 0)
+  claim loops_if_it_can(result, @patterns, drawings)
 
   change = next_change(drawings, 0)
+  proof has_a_cue(self, drawings[change - 1..])
   var best = Entry { source: :hold(drawings[0]), length: change }
   if change == drawings.size { return best }
 
   cues = @cues.get((drawings[0], drawings[change])) else return best
   second_change = next_change(drawings, change)
   var reach = change
-  for cue in cues {
+  for at, cue in cues {
+    invariant reach >= change
+    invariant if best.source is :hold(_) {
+      0 < best.length <= change
+    } else {
+      loops_if_it_can(best, @patterns, drawings)
+    }
+
+    invariant if best.source is :hold(_) and best.length == change {
+      reach == change and every tried in cues[..at] {
+        not leads_to_loop(tried, @patterns, drawings[change - 1..])
+      }
+    }
+
     // Line the cue's end up with the change of drawing.
     lead = min(cue.end - cue.start, change)
     start = change - lead
     phase = cue.end - lead
     pattern = @patterns[cue.index]
     length = usable_length(drawings[start..], pattern, phase)
+
+    prove every last in 2..drawings.size {
+      if is_cue_for(cue, pattern.drawings, cue.end - 1)
+          and loops_to(pattern, cue.end - 1, drawings[change - 1..], last) {
+        length >= lead + last
+      }
+    } by {
+      if length < lead {
+        prove (phase + length) % pattern.drawings.size == phase + length
+        prove drawings[change - 1..][0] == pattern.drawings[cue.end - 1]
+        prove drawings[start..][length] == drawings[0]
+      } else if length < lead + last {
+        prove drawings[change - 1..][length - lead + 1]
+          == pattern.drawings[(cue.end - 1 + (length - lead + 1)) % pattern.drawings.size]
+      }
+    }
 
     // Two drawings in a row are too little to call a cycle.
     is_chance = pattern.kind == :cycle and start + length <= second_change
@@ -122,6 +270,14 @@ fn Library.first_entry(self, drawings: [Text]) -> Entry {
   best
 }
 
+// If a cycle could loop, the cue for that is filed under the first two drawings.
+proof fn has_a_cue(library: Library, drawings: [Text]) {
+  claim if could_loop(library.patterns, drawings) {
+    library.cues.get((drawings[0], drawings[1])) is some(filed)
+      and any cue in filed { leads_to_loop(cue, library.patterns, drawings) }
+  }
+}
+
 // Returns how many of the first drawings the pattern can stand for. A track only plays whole, so
 // that a few mouth shapes never tie a layer to a line that it doesn't speak.
 fn usable_length(drawings: [Text], pattern: Pattern, phase: Size) -> Size {
@@ -132,6 +288,9 @@ fn usable_length(drawings: [Text], pattern: Pattern, phase: Size) -> Size {
   }
 
   claim if pattern.kind == :track and result > 0 { phase == 0 and result == pattern.drawings.size }
+  claim if pattern.kind == :cycle and result < drawings.size {
+    drawings[result] != pattern.drawings[(phase + result) % pattern.drawings.size]
+  }
 
   size = pattern.drawings.size
   match pattern.kind {

@@ -7,6 +7,7 @@ pub fn next_change(drawings: [Text], frame: Size) -> Size {
   require frame < drawings.size
   claim frame < result <= drawings.size
   claim every held in frame..result { drawings[held] == drawings[frame] }
+  claim result == drawings.size or drawings[result] != drawings[frame]
 
   var end = frame + 1
   while end < drawings.size and drawings[end] == drawings[frame] { end += 1 }
