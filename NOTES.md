@@ -37,8 +37,9 @@
   Of two that fit equally well, the earlier is used.
 - A track is only played whole, and only if it changes drawing. What's left of an unlocked line that
   an edit splits is no longer shared. A loop has to show at least three drawings in a row.
-- A new cycle has to go round twice with the same timing, and save space. It's named after its
-  layer, as in `hero.1`, and begins with the drawing that sorts first.
+- A new cycle has to go round twice with the same timing, and save space beside the sheet's own
+  cycles and tracks. It's named after its layer, as in `hero.1`, and begins with the drawing that
+  sorts first.
 - A new track is made where a layer shows the same three or more drawings for the whole of a lock as
   another layer or lock does. It's named after the first such lock, as in `greeting.1`.
 - `--max-cells` applies to each of three totals: the layers' cells, both before and after the edits;

@@ -62,6 +62,14 @@ test "a named cycle isn't defined again, and a new one takes a free name" {
     == "track hero.1 X; cycle hero.2 A B C; layer hero; loop hero.2 9"
 }
 
+test "two cuts that happen to repeat don't make a new cycle of a named walk, but many do" {
+  walk = "W1 W1 W2 W2 W3 W3 "
+  stretch = "W2 W2 W3 W3 {walk.repeat(2)}"
+  expect hero(stretch.repeat(3)) == List.filled(3, "loop walk 16 from 3").join("; ")
+  expect written(solo(stretch.repeat(20)), [pattern(:cycle, "walk", walk)])
+    .ends_with("layer hero; loop hero.1 320 from 13")
+}
+
 test "a track that's played over and over stays a track" {
   expect hero("- H I I - X ".repeat(3)) == List.filled(3, "play hi; hold X 1").join("; ")
 }

@@ -2,7 +2,7 @@
 import ./entries { Entry, Library, spells, takes_every_loop }
 import ./exposures { Exposure }
 import ./repeats
-import ./sheets { Document, Kind, Layer, Pattern, Sheet }
+import ./sheets { Document, Layer, Pattern, Sheet }
 
 // The document's own patterns and then the new ones, with the entries of each layer.
 pub data Layout { patterns: List<Pattern>, layers: List<List<Entry>> }
@@ -109,15 +109,15 @@ fn pattern_spans(layer: Layer, library: Library) -> List<Span> {
   spans
 }
 
-// Returns the document's own patterns, and then the new ones that its layers would use.
+// Returns the document's own patterns, and then the new ones that would save space.
 fn useful_patterns(document: Document, breaks: [List<Size>]) -> List<Pattern> {
   found = new_cycles(document.sheet, breaks) + new_tracks(document.sheet)
-  uses = use_counts(document.sheet, breaks, Library(document.patterns + found))
+  used = usages(document, breaks, found)
 
   var patterns = document.patterns, names = Set.of(patterns.map(pattern => pattern.name))
   var last_numbers = Map<Text, Int>()
   for index, pattern in found {
-    if uses[document.patterns.size + index] < fewest_uses(pattern.kind) { continue }
+    if not saves_space(pattern, used[index]) { continue }
 
     // A new pattern is numbered after the place where it was found, as in hero.1.
     edit number = last_numbers.get_or_insert(pattern.name, 0)
@@ -131,21 +131,35 @@ fn useful_patterns(document: Document, breaks: [List<Size>]) -> List<Pattern> {
   patterns
 }
 
-// A track only saves space if it's shared.
-table fewest_uses(kind: Kind) -> Int {
-  :cycle => 1
-  :track => 2
+// How many entries use a pattern, and how many more lines they'd take with just the sheet's own.
+data Usage { count: Int = 0, lines_saved: Int = 0 }
+
+fn saves_space(pattern: Pattern, usage: Usage) -> Bool {
+  match pattern.kind {
+    :cycle => repeats.pays_for_itself(exposures.list(pattern.drawings).size, usage.lines_saved)
+    :track => usage.count >= 2  // A track only saves space if it's shared.
+  }
 }
 
-fn use_counts(sheet: Sheet, breaks: [List<Size>], library: Library) -> List<Int> {
-  var counts = List.filled(library.patterns.size, 0)
-  for at, layer in sheet.layers {
+// Returns the usage of each found pattern, if the layers were laid out with all of them.
+fn usages(document: Document, breaks: [List<Size>], found: [Pattern]) -> List<Usage> {
+  own = Library(document.patterns)
+  library = Library(document.patterns + found)
+  var totals = List.filled(found.size, Usage {})
+  for at, layer in document.sheet.layers {
+    var start = 0
     for entry in library.entries_for(layer.drawings, breaks[at]) {
-      if entry.source is :pattern(index, _) { counts[index] += 1 }
+      if entry.source is :pattern(index, _) and index >= own.patterns.size {
+        edit usage = totals[index - own.patterns.size]
+        usage.count += 1
+        usage.lines_saved += own.entries_for(layer.drawings[start..start + entry.length]).size - 1
+      }
+
+      start += entry.length
     }
   }
 
-  counts
+  totals
 }
 
 // The locks show where lines of dialogue are. What's shown for the whole of one may be a mouth

@@ -184,10 +184,91 @@ test "cycles and tracks share the limit, and so do locks that overlap" with scen
 
 test "the cycles that the new writer adds don't stop its version from reading back" with scenarios {
   with_tool(() => {
-    walk = "hold A 1\nhold B 1\nhold C 1\n".repeat(3)
-    write_file("full", "xsheet 1\nframes 9\ntrack hi H*9\nlayer hero\n{walk}")
+    steps = "hold A 1\nhold B 1\nhold C 1\n".repeat(3)
+    write_file("full", "xsheet 1\nframes 9\ntrack hi H*9\nlayer hero\n{steps}")
     expect run_command("full --max-cells 9").stdout.ends_with("loop hero.1 9\n")
   })
 }
 
 fn over(limit: Int) -> Text { "would have more than {limit} cells (see --max-cells)" }
+
+// A walk with uneven timing, so that edits fall at the start, middle and end of a drawing.
+const walk: List<Text> = ["W1", "W1", "W2", "W3", "W3", "W3", "W4", "W4"]
+
+type Phase = Int where 0 <= it < 8
+type Count = Int where 1 <= it <= 17
+type Break = cut(Count) | insert(Count, edits.Side)
+data Stride { extra: Phase, then: Break }
+type Strides = List<Stride> where it.size <= 6
+
+// What the hero does between two edits. A loop shows `length` frames from the walk's `phase`.
+type Move = walking(phase: Int, length: Int) | hopping(Text, length: Int)
+
+// Adds a frame of the walk. It only begins a loop if the one before wouldn't show that drawing
+// next.
+fn step(edit moves: List<Move>, phase: Int) {
+  if moves.last() is some(:walking(first, length))
+      and walk[(first + length) % walk.size] == walk[phase] {
+    moves[moves.size - 1] = :walking(first, length + 1)
+  } else {
+    moves.push(:walking(phase, 1))
+  }
+}
+
+fn Move.line(self) -> Text {
+  match self {
+    :walking(0, length) => "loop walk {length}"
+    :walking(phase, length) => "loop walk {length} from {phase + 1}"
+    :hopping(drawing, length) => "hold {drawing} {length}"
+  }
+}
+
+fn entries_of(layer: Str, sheet: Str) -> List<Text> {
+  rest = sheet.cut_text("layer {layer}\n").1 else panic("the layer is missing")
+  rest.cut_text("layer ").0.lines().map(line => "{line.trim()}")
+}
+
+// The hero hops during each insertion, and the twin holds still.
+test "a named walk is one loop between edits, and resumes at its phase" (
+  first_phase: Phase,
+  strides: Strides,
+) with scenarios {
+  var notes = List<Text>(), moves = List<Move>(), frames = 0, inserted = 0
+  for index in 0..=strides.size {
+    // Each stretch is longer than the last, or the edits could make a new cycle of their own.
+    for _ in 0..(index + 2) * walk.size + (strides.get(index)?.extra else 0) {
+      step(edit moves, (first_phase + frames) % walk.size)
+      frames += 1
+    }
+
+    match strides.get(index)?.then {
+      none => {}
+      some(:cut(count)) => {
+        notes.push("cut {frames + 1} {frames + count}")
+        frames += count
+      }
+      some(:insert(count, side)) => {
+        frame = if side == :after { frames } else { frames + 1 }
+        notes.push("insert {count} {side} {frame}\nshow hero HOP{index}")
+        moves.push(:hopping("HOP{index}", count))
+        inserted += count
+      }
+    }
+  }
+
+  head = "xsheet 1\nframes {frames}\ncycle walk W1*2 W2 W3*3 W4*2\n"
+  whole = "loop walk {frames} from {first_phase + 1}"
+  with_tool(() => {
+    write_file("walk", "{head}layer hero\n{whole}\nlayer twin\n{whole}")
+    write_file("notes", notes.reversed().join("\n"))
+    outcome = run_command("walk --edits notes")
+    expect outcome.exit_code == 0
+    expect entries_of("hero", outcome.stdout) == moves.map(move => move.line())
+
+    twin = entries_of("twin", outcome.stdout)
+    holds = twin.filter(line => not line.starts_with("loop walk "))
+    expect twin.size - holds.size <= strides.size + 1
+    expect holds.size <= strides.count(stride => stride.then is :insert(_, _))
+    expect holds.sum(line => line.cut_last(' ').1?.to_int() else panic("no count")) <= inserted
+  })
+}
