@@ -272,3 +272,94 @@ test "a named walk is one loop between edits, and resumes at its phase" (
     expect holds.sum(line => line.cut_last(' ').1?.to_int() else panic("no count")) <= inserted
   })
 }
+
+// A small world, where edits often touch, overlap, tie, split the lock or pass the end.
+const last_frame = 7
+
+type FrameNumber = Int where 1 <= it <= last_frame + 1
+type Few = Int where 1 <= it <= 4
+type Note = cut(FrameNumber, Few) | insert(Few, edits.Side, FrameNumber, has_show: Bool)
+type Notes = List<Note> where it.size <= 4
+
+fn Note.cuts(self, frame: Int) -> Bool {
+  self is :cut(first, count) and first <= frame < first + count
+}
+
+// A plain reading of README.md and NOTES.md. Frames 3 to 5 are locked.
+fn is_refused(notes: [Note]) -> Bool {
+  notes.any(note => match note {
+    :cut(first, count) => {
+      frames = List.filled_by(count, step => first + step)
+      frames.any(frame => frame > last_frame or notes.count(other => other.cuts(frame)) > 1)
+        or frames.count(frame => 3 <= frame <= 5) is 1 | 2
+    }
+    :insert(_, side, frame, _) => {
+      frame > last_frame
+        or notes.any(other => other.cuts(frame))
+        or (side, frame) is (:after, 3 | 4) | (:before, 4 | 5)
+    }
+  })
+}
+
+// Returns the hero's drawing and the park's, for each frame that's inserted on this side.
+fn inserted_at(notes: [Note], wanted: edits.Side, frame: Int) -> List<(Text, Text)> {
+  var rows = List<(Text, Text)>()
+  for index, note in notes {
+    :insert(count, side, beside, has_show) = note else continue
+    if side != wanted or beside != frame { continue }
+    for step in 0..count {
+      shown = if step % 3 < 2 { "A{index}" } else { "B{index}" }
+      rows.push((if has_show { shown } else { "H{frame}" }, "P{frame}"))
+    }
+  }
+
+  rows
+}
+
+fn old_version(rows: [(Text, Text)]) -> Text {
+  var text = "xsheet 1\nframes {rows.size}\n"
+  if rows.find_where(row => row.1 == "P4") is some(middle) {
+    text.add("lock line {middle} {middle + 2}\n")
+  }
+
+  hero = rows.map(row => "  hold {row.0} 1\n").join("")
+  back = rows.map(row => "  hold {row.1} 1\n").join("")
+  "{text}layer hero\n{hero}layer park\n{back}"
+}
+
+test "any edit list is refused or applied as a plain model says" (notes: Notes) with scenarios {
+  var list = ""
+  for index, note in notes {
+    match note {
+      :cut(first, count) => list.add("cut {first} {first + count - 1}\n")
+      :insert(count, side, frame, has_show) => {
+        list.add("insert {count} {side} {frame}  # a pause\n\n")
+        drawings = if count < 3 { "A{index}" } else { "A{index}*2 B{index}" }
+        if has_show { list.add("  show hero {drawings}\n") }
+      }
+    }
+  }
+
+  var original = List<(Text, Text)>(), edited = List<(Text, Text)>()
+  for frame in 1..=last_frame {
+    original.push(("H{frame}", "P{frame}"))
+    if notes.any(note => note.cuts(frame)) { continue }
+    edited.append(inserted_at(notes, :before, frame))
+    edited.push(("H{frame}", "P{frame}"))
+    edited.append(inserted_at(notes, :after, frame))
+  }
+
+  with_tool(() => {
+    write_file("old", old_version(original))
+    write_file("notes", list)
+    write_file("new", "an earlier version")
+    outcome = run_command("old --edits notes --out new")
+    expect outcome.stdout == ""
+    if is_refused(notes) {
+      expect outcome.exit_code == 1 and read_file("new") == "an earlier version"
+    } else {
+      expect outcome.exit_code == 0
+      expect run_command("new --frame-by-frame").stdout == old_version(edited)
+    }
+  })
+}
