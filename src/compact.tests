@@ -87,6 +87,40 @@ test "a locked line that's spoken twice becomes a shared track, and a walk behin
       + "layer ann; play hi.1; hold - 8; layer bo; hold - 8; play hi.1; layer hero; loop hero.1 12"
 }
 
+// Returns what's written for two layers that show these drawings during one lock.
+fn duet(words: Str) -> Text {
+  length = solo(words).length
+  layers = [layer("ann", words), layer("bo", words)]
+  written(Sheet { length, layers, locks: [Lock { name: "hi", start: 0, end: length }] })
+}
+
+test "a new track needs three drawings" {
+  expect duet("H I O").starts_with("track hi.1 H I O; lock")
+  expect duet("H I I").starts_with("lock")
+}
+
+test "a new track that only one layer would play isn't defined" {
+  layers = [layer("ann", "X Y A B C"), layer("bo", "- - A B C")]
+  sheet = Sheet { length: 5, layers, locks: [Lock { name: "hi", start: 2, end: 5 }] }
+  expect written(sheet, [pattern(:cycle, "walk", "X Y A")])
+    == "cycle walk X Y A; lock hi 3 5; layer ann; loop walk 3; hold B 1; hold C 1; "
+      + "layer bo; hold - 2; hold A 1; hold B 1; hold C 1"
+}
+
+test "a track stays shared where a cycle would show just the same frames" {
+  patterns = [pattern(:track, "hi", "A B C"), pattern(:cycle, "chatter", "A B C")]
+  expect written(solo("A B C X ".repeat(6)), patterns).ends_with("play hi; hold X 1")
+}
+
+test "a new cycle is defined as soon as it saves space" {
+  expect written(solo("A B A B A")) == "cycle hero.1 A B; layer hero; loop hero.1 5"
+
+  // Each round takes one loop of the named walk, so a cycle of 8 exposures pays from 8 rounds.
+  walk = [pattern(:cycle, "walk", "A B C")]
+  expect not written(solo("A B C A B C A B ".repeat(7)), walk).contains("hero.1")
+  expect written(solo("A B C A B C A B ".repeat(8)), walk).ends_with("hero.1 64 from 3")
+}
+
 test "a loop doesn't run on into a track that begins with its next drawing" {
   patterns = [pattern(:cycle, "chatter", "A B C"), pattern(:track, "hi", "A H I")]
   expect written(solo("A B C A B C A H I"), patterns).ends_with("loop chatter 6; play hi")

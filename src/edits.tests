@@ -36,6 +36,10 @@ test "a cut into a locked line is refused, and a cut of the whole line isn't" {
   expect apply(dialogue(), [cut(2, 5)]) == solo("A B C D")
 }
 
+test "two cuts can't take a locked line between them" {
+  expect apply(dialogue(), [cut(2, 3), cut(3, 5)]) fails :splits_dialogue(_, _)
+}
+
 test "cuts can touch, but can't overlap or pass the end" {
   expect apply(solo("A B C"), [cut(0, 1), cut(1, 2)]) == solo("C")
   expect apply(solo("A B C"), [cut(0, 2), cut(1, 3, line: 2)]) fails :overlaps(2, 1)

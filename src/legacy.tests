@@ -58,6 +58,7 @@ test "a sheet needs its header" {
 test "a layer has to be as long as the sheet" {
   expect body_refusal("layer a\nhold A 3\nlayer b\nhold A 4")
     == "3: layer a has 3 of the sheet's 4 frames"
+  expect body_refusal("layer a\nhold A 4\nhold B 1") == "5: layer a runs past the sheet's 4 frames"
   expect body_refusal("layer a\nhold A 999999999") == "4: layer a runs past the sheet's 4 frames"
 }
 
@@ -76,6 +77,14 @@ test "a mistake is reported with its line" {
   expect body_refusal("lock hi 3 5") == "3: frames 3 to 5 aren't a range of this sheet"
   expect body_refusal("lock hi 3 2") == "3: frames 3 to 2 aren't a range of this sheet"
   expect body_refusal("pan left") == "3: a line can't begin with 'pan'"
+}
+
+test "a name can't be malformed or used twice, and a track can't be looped" {
+  expect body_refusal("lock hi 1 2\nlock hi 3 4") == "4: the name hi is already taken"
+  expect body_refusal("cycle c A B\ntrack c H I") == "4: the name c is already taken"
+  expect body_refusal(each("layer a*", "cycle a* A", "lock a* 1 1")) == "3: 'a*' isn't a name"
+  expect body_refusal("track t A B\nlayer a\nloop t 4")
+    == "5: there's no cycle named t above this line"
 }
 
 test "the old writer takes a line for each frame" {

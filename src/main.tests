@@ -156,6 +156,27 @@ test "a locked line that's cut out whole is named" with scenarios {
   })
 }
 
+test "each layer can have its own drawings, and only the lines that are cut are named"
+    with scenarios {
+  with_tool(() => {
+    locks = "lock one 1 1\nlock two 2 2\nlock three 3 3\n"
+    write_file("talk", "xsheet 1\nframes 3\n{locks}layer ann\nhold A 3\nlayer bo\nhold B 3")
+    write_file("notes", "cut 2 2\ninsert 1 after 3\nshow bo Y\nshow ann X")
+    outcome = run_command("talk --edits notes")
+    expect outcome.stdout
+      == "xsheet 1\nframes 3\nlock one 1 1\nlock three 2 2\n"
+        + "layer ann\n  hold A 2\n  hold X 1\nlayer bo\n  hold B 2\n  hold Y 1\n"
+    expect outcome.stderr.ends_with("2 layers\nthe locked line two was cut out whole\n")
+  })
+}
+
+test "a bad option is refused" with scenarios {
+  with_tool(() => {
+    outcome = run_command(each("", "scene --max-cells -1", "scene --cut"))
+    expect outcome.exit_code == 2 and outcome.stdout == ""
+  })
+}
+
 // The park has 48 frames on 4 layers, and its example edits add 4 frames.
 test "layers may have just as many cells as the limit, before and after edits" with scenarios {
   with_tool(() => {
