@@ -70,8 +70,6 @@ fn track_edges(layer: Layer, tracks: Library, cycles: Library) -> List<Size> {
   loops = pattern_spans(layer, cycles)
   var edges = List<Size>()
   for play in pattern_spans(layer, tracks) {
-    invariant are_track_edges(edges, tracks.patterns, layer.drawings)
-
     around = loops.get(loops.partition_point(span => span.end < play.end))
     if around is some(span) and span.start <= play.start and span != play { continue }
     edges.extend([play.start, play.end])

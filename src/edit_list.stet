@@ -19,6 +19,7 @@ pub fn parse(text: Str) -> List<Edit> {
   var list = List<Edit>()
   lines = text.lines()
   for index, whole_line in lines {
+    // The edits so far are what the lines so far ask for.
     invariant is_listed(list, lines[..index])
 
     spec before = list

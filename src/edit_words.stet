@@ -1,6 +1,6 @@
 // What the words of an edit list mean, as README.md gives it, in the terms that the claims in
 // edit_list.stet use. None of this runs, and it shares no helper with the parser.
-import ./edit_rules { cuts, is_cut }
+import ./edit_rules { is_cut }
 import ./edits { Edit, Fill, Hold, Insertion }
 
 pub spec fn words_of(line: [u8]) -> List<List<u8>> { line.cut('#').0.word_list() }
@@ -104,8 +104,6 @@ pub proof fn cuts_just_the_named_frames(edits: [Edit], lines: [Str], frame: Int)
 
   if edits.last() is some(last) {
     cuts_just_the_named_frames(edits[..edits.size - 1], lines[..last.line - 1], frame)
-    prove cuts(last, frame - 1) == names_for_cutting(lines[last.line - 1], frame)
-    prove every line in lines[last.line..] { not names_for_cutting(line, frame) }
   }
 }
 
@@ -151,10 +149,5 @@ pub proof fn one_more_line(after: [Edit], before: [Edit], lines: [Str], index: I
   require takes_line(after, before, index + 1, words_of(lines[index]))
   claim is_listed(after, lines[..index + 1])
 
-  if after.last() is some(last) {
-    prove 1 <= last.line <= index + 1
-    prove asks_for(words_of(lines[last.line - 1]), last)
-    prove has_fills(last, lines[last.line..index + 1])
-    prove is_listed(after[..after.size - 1], lines[..last.line - 1])
-  }
+  if after.last() is some(last) { prove has_fills(last, lines[last.line..index + 1]) }
 }

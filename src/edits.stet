@@ -105,9 +105,12 @@ fn check(sheet: Sheet, edits: [Edit]) {
   claim if succeeds { sheet.length + total_gain(edits) >= 0 }
 
   for index, each in edits {
+    // The edits so far are in order and fit the sheet.
     invariant is_in_order(edits[..index])
     invariant index == 0 or next_frame(edits[index - 1]) + total_gain(edits[..index]) >= 0
     invariant every done in edits[..index] { fits(done, sheet, edits) }
+
+    // None of them splits a line.
     invariant every done in edits[..index] {
       every lock in sheet.locks { not splits(done, lock) }
     }

@@ -217,13 +217,14 @@ fn Library.first_entry(self, drawings: [Text]) -> Entry {
   second_change = next_change(drawings, change)
   var reach = change
   for at, cue in cues {
-    invariant reach >= change
+    // A hold is never longer than the first drawing, and a loop is never cut short.
     invariant if best.source is :hold(_) {
       0 < best.length <= change
     } else {
       loops_if_it_can(best, @patterns, drawings)
     }
 
+    // The whole drawing is only held if none of the cues so far leads to a loop.
     invariant if best.source is :hold(_) and best.length == change {
       reach == change and every tried in cues[..at] {
         not leads_to_loop(tried, @patterns, drawings[change - 1..])
@@ -236,22 +237,6 @@ fn Library.first_entry(self, drawings: [Text]) -> Entry {
     phase = cue.end - lead
     pattern = @patterns[cue.index]
     length = usable_length(drawings[start..], pattern, phase)
-
-    prove every last in 2..drawings.size {
-      if is_cue_for(cue, pattern.drawings, cue.end - 1)
-          and loops_to(pattern, cue.end - 1, drawings[change - 1..], last) {
-        length >= lead + last
-      }
-    } by {
-      if length < lead {
-        prove (phase + length) % pattern.drawings.size == phase + length
-        prove drawings[change - 1..][0] == pattern.drawings[cue.end - 1]
-        prove drawings[start..][length] == drawings[0]
-      } else if length < lead + last {
-        prove drawings[change - 1..][length - lead + 1]
-          == pattern.drawings[(cue.end - 1 + (length - lead + 1)) % pattern.drawings.size]
-      }
-    }
 
     // Two drawings in a row are too little to call a cycle.
     is_chance = pattern.kind == :cycle and start + length <= second_change
