@@ -18,7 +18,7 @@ The comparison goes to standard error:
 
 Without `--out`, the sheet is printed. `--frame-by-frame` outputs the old writer's version.
 
-Sheets are spelled out in memory, at up to about 250 bytes for each *cell*, which is one frame of one
+Sheets are spelled out in memory, at about 300 bytes for each *cell*, which is one frame of one
 layer. Long drawing names take more. A sheet or an edit that would make more than 10,000,000 cells is
 refused, and `--max-cells N` changes that limit.
 
@@ -49,7 +49,8 @@ any word without `*`, `#` or ASCII control characters. Indentation is optional.
       play hello
 
 ## Edits
-Every edit uses the frame numbers of the sheet as it was given, whatever the others do.
+Numbers and names are as in a sheet. Every edit uses the frame numbers of the sheet as it was given,
+whatever the others do.
 
     cut 5 7
     insert 2 before 1             # Every layer holds what it shows in frame 1.
@@ -57,17 +58,32 @@ Every edit uses the frame numbers of the sheet as it was given, whatever the oth
       show hero HOP1*2 HOP2       # This layer goes round these drawings instead.
 
 ## What's proved
-- After edits, every layer has the same length, each frame that wasn't cut has its drawing in the
-  right place, and each inserted frame has the intended one. So a walk keeps its phase.
-- An edit that splits a locked line is refused. Each line is either cut out whole, or kept in one
-  piece and still locked.
-- Edits that are in frame order are refused only for that, for overlapping, for naming a cut frame
-  or a missing frame or layer, or for making the sheet longer than the format allows.
-- The holds, loops and plays that are chosen for a layer show exactly its drawings.
+- **The edit list.** The edits are just what its words ask for, with frames counted from 1 and both
+  ends of a cut included. No line is passed over, and a `show` belongs to the insertion above it. A
+  list of well-formed cuts and insertions is read. That one with `show` lines is read is only tested.
+- **Edits, in any order.** Afterward every layer has the same length, each frame that wasn't cut has
+  its drawing in the right place, and each inserted frame has the intended one. So a walk keeps its
+  phase.
+- **Refusals.** An edit that splits a locked line is refused. Each line is either cut out whole, or
+  kept in one piece and still locked. A list that has been read is otherwise refused only for cuts
+  that overlap, for naming a cut frame or a missing frame or layer, or for making the sheet too long
+  or too big. What the message says is only tested.
+- **The new writer's choices.** The holds, loops and plays that are chosen for a layer show exactly
+  its drawings, and every named cycle and track is kept. Turning those into text isn't proved, but
+  is read back on every run.
+- **Walks stay loops.** A hold never ends on a frame from which one of the sheet's cycles would show
+  three drawings in a row, and a loop goes on for as long as its cycle fits, except across a place
+  where a named track's drawings begin or end. Finding new cycles and tracks is only tested.
+- **The command.** What's output is the sheet that the command line names, with its edits, in the
+  version that was asked for. A refused edit outputs nothing and exits with 1. Apart from `--help`, a
+  run exits with 0 just when it has output the sheet. These proofs start from what the old reader
+  finds in the input, and stop at the text that's handed over to be printed or saved.
 
 **Checked on every run:** both writers' texts read back, through the old reader, with the intended
-frames and locks. It's proved that no sheet is printed or saved without that check.
+frames and locks, and the new writer's with every named cycle and track. It's proved that no sheet is
+printed or saved without that check. That the check passes is only tested.
 
-**Only tested:** the Python code, reading and sorting the edit list, passing the edited sheet to the
-writers, turning the chosen lines into text, and how compact the result is. test/feature_film.py
-edits a 90-minute film on 10 layers, which takes the program about 8 seconds and 200 MB.
+**Only tested:** the Python code, that sheets and edit lists agree on numbers and names, the limit on
+an input sheet's cells, how short the result is, saving the file whole and never over an input, and
+the other exit codes up to 4. Codes 101 and 102 were only tried by hand. test/feature_film.py edits a
+90-minute film on 10 layers, which takes the program and its Python about 8 seconds and 360 MB.
