@@ -71,13 +71,14 @@ whatever the others do.
 - **The new writer's choices.** The holds, loops and plays that are chosen for a layer show exactly
   its drawings, and every named cycle and track is kept. Turning those into text isn't proved, but
   is read back on every run.
-- **Walks stay loops.** A hold never ends on a frame from which one of the sheet's cycles would show
-  three drawings in a row, and a loop goes on for as long as its cycle fits, except across a place
-  where a named track's drawings begin or end. Finding new cycles and tracks is only tested.
+- **Walks stay loops.** A hold never takes a drawing's last frame if one of the sheet's cycles would
+  show that frame and go on to the next two drawings. A loop goes on for as long as its cycle
+  fits. Neither is promised across a place where a named track's drawings begin or end. Finding new
+  cycles and tracks is only tested.
 - **The command.** What's output is the sheet that the command line names, with its edits, in the
-  version that was asked for. A refused edit outputs nothing and exits with 1. Apart from `--help`, a
-  run exits with 0 just when it has output the sheet. These proofs start from what the old reader
-  finds in the input, and stop at the text that's handed over to be printed or saved.
+  version that was asked for. A refused edit outputs nothing and exits with 1. Once its options are
+  accepted, a run exits with 0 just when it has output the sheet. These proofs start from what the
+  old reader finds in the input, and stop at the text that's handed over to be printed or saved.
 
 **Checked on every run:** both writers' texts read back, through the old reader, with the intended
 frames and locks, and the new writer's with every named cycle and track. It's proved that no sheet is

@@ -85,8 +85,8 @@ spec fn loops_to(cycle: Pattern, phase: Int, drawings: [Text], last: Int) -> Boo
     }
 }
 
-// The drawings begin with the entry's. A hold doesn't take a frame from which a cycle could loop,
-// and a loop goes on for as long as its cycle fits.
+// The drawings begin with the entry's. A hold doesn't take a drawing's last frame if a cycle could
+// loop from there, and a loop goes on for as long as its cycle fits.
 spec fn loops_if_it_can(entry: Entry, patterns: [Pattern], drawings: [Text]) -> Bool {
   0 < entry.length <= drawings.size and match entry.source {
     :hold(_) => not could_loop(patterns, drawings[entry.length - 1..])

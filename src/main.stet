@@ -223,9 +223,9 @@ fn main() -> u8 {
     any cli.read<Options>(_, _, _, _, _) returned options { identical(given, options) }
   }
 
-  // A refused edit exits with 1. A run only exits with 0 if it has output the sheet.
+  // A refused edit exits with 1. With valid options, 0 means just that the sheet was output.
   claim if edits.apply failed _ { result == 1 }
-  claim if run called { (result == 0) == deliver returned _ }
+  claim cli.read<Options> failed _ or (result == 0) == deliver returned _
 
   options = cli.read<Options>("xsheet") catch e { return cli.report(e) }
   run(options) catch e {
