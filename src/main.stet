@@ -219,6 +219,7 @@ fn run(options: Options) {
 }
 
 fn main() -> u8 {
+  claim cli.read<Options> failed _ or run called
   claim before run(given) {
     any cli.read<Options>(_, _, _, _, _) returned options { identical(given, options) }
   }
