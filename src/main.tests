@@ -177,6 +177,18 @@ test "a bad option is refused" with scenarios {
   })
 }
 
+test "a second edit list or output is refused, since it would replace the first" with scenarios {
+  with_tool(() => {
+    write_file("monday", "cut 1 1")
+    write_file("friday", "insert 1 after 2")
+    expect run_command("scene -e monday --edits friday --out new")
+      == failure(2, "--edits was given twice (see --help)")
+    expect run_command("scene -o new --out spare")
+      == failure(2, "--out was given twice (see --help)")
+    expect read_file("new") is none and read_file("spare") is none
+  })
+}
+
 // The park has 48 frames on 4 layers, and its example edits add 4 frames.
 test "layers may have just as many cells as the limit, before and after edits" with scenarios {
   with_tool(() => {
