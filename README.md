@@ -16,7 +16,8 @@ The comparison goes to standard error:
     new writer: 23 lines, 364 bytes
     both read back as intended: 52 frames on 4 layers
 
-Without `--out`, the sheet is printed. `--frame-by-frame` outputs the old writer's version.
+Without `--out`, the sheet is printed. `--frame-by-frame` outputs the old writer's version. No
+option can be given twice, so a run takes one edit list.
 
 Sheets are spelled out in memory, at about 300 bytes for each *cell*, which is one frame of one
 layer. Long drawing names take more. A sheet or an edit that would make more than 10,000,000 cells is

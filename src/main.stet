@@ -228,7 +228,7 @@ fn main() -> u8 {
   claim if edits.apply failed _ { result == 1 }
   claim cli.read<Options> failed _ or (result == 0) == deliver returned _
 
-  options = cli.read<Options>("xsheet") catch e { return cli.report(e) }
+  options = cli.read<Options>("xsheet", reject_repeats: true) catch e { return cli.report(e) }
   run(options) catch e {
     return io.report(e.trouble.exit_code, "xsheet: {system.unquoted_line(e.message)}")
   }
