@@ -189,6 +189,21 @@ test "a second edit list or output is refused, since it would replace the first"
   })
 }
 
+fn odd_line_end(place: Str) -> CommandResult {
+  failure(2, "{place}: lines have to end with LF or CR LF")
+}
+
+test "a bare CR can't hide an edit or a lock in the line before it" with scenarios {
+  with_tool(() => {
+    expect edit_park("# From an old Mac\rcut 1 2\rcut 5 7\r") == odd_line_end("notes:1")
+    expect edit_park("insert 6 after 1\nshow hero A\rcut 5 7\n") == odd_line_end("notes:2")
+
+    write_file("talk", "{scene}# Dialogue\rlock hello 1 2\n")
+    write_file("notes", "cut 1 1")
+    expect run_command("talk --edits notes") == odd_line_end("talk:5")
+  })
+}
+
 // The park has 48 frames on 4 layers, and its example edits add 4 frames.
 test "layers may have just as many cells as the limit, before and after edits" with scenarios {
   with_tool(() => {
