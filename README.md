@@ -34,7 +34,8 @@ refused, and `--max-cells N` changes that limit.
 
 ## Sheets
 Frames are counted from 1, a range includes both ends, and numbers have up to nine digits. A name is
-any word without `*`, `#` or ASCII control characters. Indentation is optional.
+any word without `*`, `#` or ASCII control characters. Indentation is optional. Lines end with LF or
+CR LF, and a file that parts two lines in another way, as with a bare CR, is refused.
 
     xsheet 1
     frames 24                     # Every layer has to be this long.
@@ -50,8 +51,8 @@ any word without `*`, `#` or ASCII control characters. Indentation is optional.
       play hello
 
 ## Edits
-Numbers and names are as in a sheet. Every edit uses the frame numbers of the sheet as it was given,
-whatever the others do.
+Numbers, names and line ends are as in a sheet. Every edit uses the frame numbers of the sheet as it
+was given, whatever the others do.
 
     cut 5 7
     insert 2 before 1             # Every layer holds what it shows in frame 1.

@@ -39,12 +39,27 @@ table Trouble | exit_code: u8 {
 
 data Failure { trouble: Trouble, message: Text }
 
+// An editor may begin a new line at any of these, but the readers only do at LF.
+const other_line_breaks: List<Text> = ["\r", "\x0b", "\x0c", "\u{85}", "\u{2028}", "\u{2029}"]
+
 fn read_text(file: cli.File) -> Text {
   claim if succeeds {
     any io.read_text(path, _) returned text { path == file.path() and text == result }
   }
 
-  io.read_text(file.path()) catch e { fail Failure { trouble: :bad_input, message: e.unquoted() } }
+  text = io.read_text(file.path()) catch e {
+    fail Failure { trouble: :bad_input, message: e.unquoted() }
+  }
+
+  // What looks like a line of its own mustn't be lost in a comment, or taken for more drawings.
+  for index, line in text.lines() {
+    if other_line_breaks.any(line_break => line.trim().contains(line_break)) {
+      message = "{file}:{index + 1}: lines have to end with LF or CR LF"
+      fail Failure { trouble: :bad_input, message }
+    }
+  }
+
+  text
 }
 
 fn read_sheet(file: cli.File, max_cells: Size) -> Document {
