@@ -27,6 +27,14 @@ test "a cycle is joined at the right phase, even partway through a drawing" {
   expect hero("W1 W1 W2 W2 W3 W2 W3 W3 W1 W1") == "loop walk 5; loop walk 5 from 4"
 }
 
+test "a cycle is joined without a hold, even at a drawing that it shows in two places" {
+  blink = [pattern(:cycle, "blink", "O O H S H O O")]
+  expect written(solo("O O O O H S H O"), blink).ends_with("layer hero; loop blink 8 from 6")
+
+  limp = [pattern(:cycle, "limp", "A B C A A A B C")]
+  expect written(solo("A A A B C"), limp).ends_with("layer hero; loop limp 5 from 4")
+}
+
 test "a hold may run into a cycle or a track, and out of it" {
   expect hero("W1 W1 W1 W2 W2 W3 W3 W3") == "hold W1 1; loop walk 6; hold W3 1"
   expect hero("- - - H I I - - H I I - -") == "hold - 2; play hi; play hi; hold - 1"
