@@ -150,29 +150,61 @@ data Passage { motif: u8, phase: u8, length: u8 }
 
 fn Motif.drawings(self) -> List<Text> { ["{@first}"] + @rest.map(drawing => "{drawing}") }
 
-test "any layers read back, whatever patterns are named" (
-  first: Motif,
-  others: List<Motif>,
-  passages: List<Passage>,
-) {
-  motifs: List<Motif> = [first] + others
-  var drawings = List<Text>(), patterns = List<Pattern>()
-  for passage in passages {
+fn played(motifs: [Motif], passages: [Passage]) -> List<Text> {
+  passages.flat_map(passage => {
     source = motifs[passage.motif % motifs.size].drawings()
-    for step in 0..passage.length {
-      drawings.push(source[(Int(passage.phase) + step) % source.size])
-    }
-  }
+    List.filled_by(passage.length, step => source[(passage.phase + step) % source.size])
+  })
+}
 
+fn named(motifs: [Motif]) -> List<Pattern> {
+  var patterns = List<Pattern>()
   for index, motif in motifs {
     if motif.is_named {
       patterns.push(Pattern { kind: motif.kind, name: "p{index}", drawings: motif.drawings() })
     }
   }
 
+  patterns
+}
+
+test "any layers read back, whatever patterns are named" (
+  first: Motif,
+  others: List<Motif>,
+  passages: List<Passage>,
+) {
+  motifs: List<Motif> = [first] + others
+  drawings = played(motifs, passages)
+  patterns = named(motifs)
   layers = [layer("ann", drawings.join(" ")), layer("bo", drawings.reversed().join(" "))]
   sheet = Sheet { length: drawings.size, layers, locks: [] }
   read = Legacy.read(write(Document { sheet, patterns }))
   expect read.sheet == sheet
   expect read.patterns.first_items(patterns.size) == patterns
+}
+
+test "any stretch of any named cycle is one loop" (motif: Motif, phase: u8, length: u8) {
+  round = motif.drawings()
+  drawings = List.filled_by(length, step => round[(phase + step) % round.size])
+  if exposures.list(drawings).size < 3 { return }  // That's too little to call a cycle.
+
+  cycle = Pattern { kind: :cycle, name: "walk", drawings: round }
+  expect written(solo(drawings.join(" ")), [cycle]).contains("layer hero; loop walk {length}")
+}
+
+test "a hold never takes a frame that the loop after it could show" (
+  first: Motif,
+  others: List<Motif>,
+  passages: List<Passage>,
+) {
+  motifs: List<Motif> = [first] + others
+  patterns = named(motifs.map(motif => Motif { ..motif, kind: :cycle }))
+  layout = discovery.layout(Document { sheet: solo(played(motifs, passages).join(" ")), patterns })
+  chosen = layout.layers[0]
+  for at in 1..chosen.size {
+    if (chosen[at - 1].source, chosen[at].source) is (:hold(held), :pattern(index, phase)) {
+      round = layout.patterns[index].drawings
+      expect round[(phase - 1).floor_mod(round.size)] != held
+    }
+  }
 }
