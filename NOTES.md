@@ -34,7 +34,7 @@
 - The new writer keeps every named cycle and track, even an unused one. The old writer keeps none.
   Neither keeps comments, and `--out` can't be one of the inputs.
 - Layers are matched to cycles and tracks by their drawings, and not by how the input was written.
-  Of two that fit equally well, the earlier is used.
+  Of two that would show just the same frames, the earlier is used.
 - A track is only played whole, and only if it changes drawing. What's left of an unlocked line that
   an edit splits is no longer shared. A loop has to show at least three drawings in a row.
 - A new cycle has to go round twice with the same timing, and save space beside the sheet's own

@@ -117,8 +117,9 @@ pub spec fn takes_every_loop(
     and takes_every_loop(entries[..entries.size - 1], patterns, drawings, breaks, start)
 }
 
-// One of a pattern's exposures, from which a layer may follow the pattern.
-data Cue { index: Size, start: Size, end: Size } where start < end
+// One of a pattern's exposures, from which a layer may follow the pattern. Its start is below 0 if
+// the drawing has been up since the end of a cycle's previous round.
+data Cue { index: Size, start: Int, end: Size } where start < end, end > 0
 
 // Patterns, with their cues filed under the cue's drawing and the one that follows it.
 pub type Library { pub readonly patterns: List<Pattern>, cues: Map<(Text, Text), List<Cue>> }
@@ -141,7 +142,9 @@ spec fn has_cues(cues: Map<(Text, Text), List<Cue>>, index: Int, round: [Text], 
 
 spec fn is_cue_for(cue: Cue, round: [Text], frame: Int) -> Bool {
   cue.end == frame + 1 <= round.size
-    and every held in cue.start..cue.end { round[held] == round[frame] }
+    and -round.size <= cue.start
+    and every held in max(cue.start, 0)..cue.end { round[held] == round[frame] }
+    and every carried in cue.start + round.size..round.size { round[carried] == round[frame] }
 }
 
 // The cue's cycle could loop from the cue's last frame.
@@ -171,14 +174,21 @@ pub fn Library.new(take patterns: List<Pattern>) -> Library {
       }
 
       end = next_change(round, start)
+      carried = if start == 0 and pattern.kind == :cycle { frames_carried_over(round) } else { 0 }
       cues.get_or_insert((round[start], round[end % round.size]), [])
-        .push(Cue { index, start, end })
+        .push(Cue { index, start: start - carried, end })
       if pattern.kind == :track { break }  // A track only plays from its start.
       start = end
     }
   }
 
   Library { patterns, cues }
+}
+
+// Returns how many of a cycle's last frames already show its first drawing.
+fn frames_carried_over(round: [Text]) -> Size {
+  last_other = round.find_last_where(drawing => drawing != round[0]) else return 0
+  round.size - 1 - last_other
 }
 
 // Returns entries that spell out exactly these drawings. No entry runs across one of the breaks,
@@ -202,7 +212,8 @@ pub fn Library.entries_for(self, drawings: [Text], breaks: [Size] = []) -> List<
   entries
 }
 
-// Follows whichever pattern reaches furthest, or else holds. Earlier patterns win a tie.
+// Follows whichever pattern reaches furthest, or else holds. A tie goes to the one that begins
+// soonest, and then to the earlier pattern.
 fn Library.first_entry(self, drawings: [Text]) -> Entry {
   require drawings.size > 0
   claim shows(result, @patterns, drawings, 0)
@@ -215,7 +226,7 @@ fn Library.first_entry(self, drawings: [Text]) -> Entry {
 
   cues = @cues.get((drawings[0], drawings[change])) else return best
   second_change = next_change(drawings, change)
-  var reach = change
+  var reach = change, best_start = 0
   for at, cue in cues {
     // A hold is never longer than the first drawing, and a loop is never cut short.
     invariant if best.source is :hold(_) {
@@ -234,17 +245,20 @@ fn Library.first_entry(self, drawings: [Text]) -> Entry {
     // Line the cue's end up with the change of drawing.
     lead = min(cue.end - cue.start, change)
     start = change - lead
-    phase = cue.end - lead
     pattern = @patterns[cue.index]
+    phase = cue.end - lead + if lead > cue.end { pattern.drawings.size } else { 0 }
     length = usable_length(drawings[start..], pattern, phase)
+    proof lines_up(cue, pattern.drawings, lead, phase, length)
 
     // Two drawings in a row are too little to call a cycle.
     is_chance = pattern.kind == :cycle and start + length <= second_change
-    if start + length <= reach or is_chance { continue }
+    is_better = start + length > reach or (start + length == reach and start < best_start)
+    if is_chance or not is_better { continue }
 
     // If the first drawing is up for longer than the pattern has it, the extra frames are a hold,
     // and the next entry finds the pattern again.
     reach = start + length
+    best_start = start
     best = if start > 0 {
       Entry { source: :hold(drawings[0]), length: start }
     } else {
@@ -253,6 +267,25 @@ fn Library.first_entry(self, drawings: [Text]) -> Entry {
   }
 
   best
+}
+
+// From this phase, a cycle shows the cue's drawing for `lead` frames, and then what follows the
+// cue.
+proof fn lines_up(cue: Cue, round: [Text], lead: Int, phase: Int, step: Int) {
+  require 0 < lead <= cue.end - cue.start, 0 <= phase < round.size, step >= 0
+  require phase == cue.end - lead or phase == cue.end - lead + round.size
+  claim if is_cue_for(cue, round, cue.end - 1) and step < lead {
+    round[(phase + step) % round.size] == round[cue.end - 1]
+  }
+
+  claim if step >= lead {
+    (phase + step) % round.size == (cue.end + step - lead) % round.size
+  }
+
+  held = cue.end - lead + step
+  prove if step < lead and held < round.size {
+    (phase + step) % round.size == if held < 0 { held + round.size } else { held }
+  }
 }
 
 // If a cycle could loop, the cue for that is filed under the first two drawings.
