@@ -1,7 +1,7 @@
 // Applies a director's edits. Every edit counts frames as they were before any of them.
 import ./edit_rules {
   are_allowed, fits, has_room, follows, has_edited_frames, has_insertion, has_moved_locks,
-  is_arranged, is_cut, is_edited, is_in_order, is_outcome, new_frame, next_frame, splits,
+  is_arranged, is_cut, is_edited, is_gone, is_in_order, is_outcome, new_frame, next_frame, splits,
   total_gain,
 }
 import ./sheets { Frames, Layer, Lock, Sheet, max_frames }
@@ -92,46 +92,74 @@ fn apply_in_order(sheet: Sheet, edits: [Edit], max_cells: Size) -> Sheet {
   length = Frames.of(sheet.length + edits.sum(each => each.growth())) else fail Refusal.too_long
   if i128(length) * sheet.layers.size > max_cells { fail Refusal.too_big(max_cells) }
 
-  kept_locks = sheet.locks.filter(lock => not edits.any(each => each.removes(lock)))
+  shifts = running_growth(edits)
   Sheet {
     length,
     layers: sheet.layers.map(layer => edited_layer(layer, edits)),
-    locks: kept_locks.map(lock => moved_lock(lock, edits)),
+    locks: sheet.locks.filter_map(lock => moved_lock(lock, edits, shifts)),
   }
+}
+
+// Returns how many of the edits come before the frame. Only the next one can cut it.
+fn count_before(edits: [Edit], frame: Frames) -> Size {
+  proved require is_in_order(edits)
+  claim result <= edits.size
+  claim every at, each in edits { (next_frame(each) <= frame) == (at < result) }
+
+  edits.partition_point(each => each.end() <= frame)
 }
 
 fn check(sheet: Sheet, edits: [Edit]) {
   claim succeeds == (is_in_order(edits) and are_allowed(edits, sheet))
   claim if succeeds { sheet.length + total_gain(edits) >= 0 }
 
+  check_order(sheet, edits)
   for index, each in edits {
-    // The edits so far are in order and fit the sheet.
-    invariant is_in_order(edits[..index])
-    invariant index == 0 or next_frame(edits[index - 1]) + total_gain(edits[..index]) >= 0
     invariant every done in edits[..index] { fits(done, sheet, edits) }
 
-    // None of them splits a line.
-    invariant every done in edits[..index] {
-      every lock in sheet.locks { not splits(done, lock) }
-    }
+    if each.change is :insert(insertion) { check_insertion(sheet, edits, each.line, insertion) }
+  }
+
+  for lock in sheet.locks { check_lock(lock, edits) }
+}
+
+fn check_order(sheet: Sheet, edits: [Edit]) {
+  claim succeeds
+    == (is_in_order(edits) and every each in edits { next_frame(each) <= sheet.length })
+  claim if succeeds { sheet.length + total_gain(edits) >= 0 }
+
+  for index, each in edits {
+    // The edits so far are in order and end within the sheet.
+    invariant is_in_order(edits[..index])
+    invariant index == 0 or next_frame(edits[index - 1]) + total_gain(edits[..index]) >= 0
+    invariant every done in edits[..index] { next_frame(done) <= sheet.length }
 
     if each.end() > sheet.length { fail Refusal.past_the_end(each.line) }
-    if each.change is :insert(insertion) { check_insertion(sheet, edits, each.line, insertion) }
     if index > 0 and each.start() < edits[index - 1].end() {
-      fail Refusal.overlaps(each.line, edits[index - 1].line)
-    }
-
-    if sheet.locks.first_where(lock => each.splits(lock)) is some(lock) {
-      fail Refusal.splits_dialogue(each.line, lock)
+      cut_line = edits[index - 1].line
+      if each.change is :cut(_) { fail Refusal.overlaps(each.line, cut_line) }
+      fail Refusal.beside_a_cut_frame(each.line, cut_line)
     }
   }
 }
 
+fn check_lock(lock: Lock, edits: [Edit]) {
+  proved require is_in_order(edits)
+  claim succeeds == every each in edits { not splits(each, lock) }
+
+  if edits.get(count_before(edits, lock.start)) is some(next) and next.splits(lock) {
+    fail Refusal.splits_dialogue(next.line, lock)
+  }
+}
+
 fn check_insertion(sheet: Sheet, edits: [Edit], line: Size, insertion: Insertion) {
+  proved require is_in_order(edits)
+
   if insertion.frame >= sheet.length { fail Refusal.past_the_end(line) }
 
   // Holding that frame would bring back drawings that the director has cut.
-  if edits.first_where(each => each.start() <= insertion.frame < each.end()) is some(cut) {
+  next = edits.get(count_before(edits, insertion.frame))
+  if next is some(cut) and cut.start() <= insertion.frame {
     fail Refusal.beside_a_cut_frame(line, cut.line)
   }
 
@@ -186,10 +214,42 @@ fn inserted_drawings(layer: Layer, insertion: Insertion) -> List<Text> {
   List.filled_by(insertion.length, step => round[step % round.size])
 }
 
-fn moved_lock(lock: Lock, edits: [Edit]) -> Lock {
-  proved require every each in edits { not splits(each, lock) and not each.removes(lock) }
-  claim result.name == lock.name and follows(result, lock, edits)
+// Returns how much longer the first n edits make the sheet, for each n.
+fn running_growth(edits: [Edit]) -> List<Int> {
+  claim are_running_gains(result, edits)
 
-  shift = edits.sum(each => if each.end() <= lock.start { each.growth() } else { 0 })
-  Lock { name: lock.name, start: lock.start + shift, end: lock.end + shift }
+  var totals: List<Int> = [0]
+  for index, each in edits {
+    invariant are_running_gains(totals, edits[..index])
+
+    totals.push(totals[index] + each.growth())
+  }
+
+  totals
+}
+
+spec fn are_running_gains(totals: [Int], edits: [Edit]) -> Bool {
+  totals.size == edits.size + 1
+    and every count, total in totals { total == total_gain(edits[..count]) }
+}
+
+// Returns none if the line is cut out whole.
+fn moved_lock(lock: Lock, edits: [Edit], shifts: [Int]) -> Lock? {
+  proved require is_in_order(edits), are_running_gains(shifts, edits)
+  proved require every each in edits { not splits(each, lock) }
+  claim match result {
+    none => is_gone(lock, edits)
+    some(moved) => moved.name == lock.name and follows(moved, lock, edits)
+  }
+
+  count = count_before(edits, lock.start)
+  if edits.get(count) is some(next) and next.removes(lock) { return none }
+
+  prove every frame in lock.start..lock.end {
+    new_frame(frame, edits) == frame + total_gain(edits[..count])
+  } by {
+    edit_rules.moves_between(edits, count, frame)
+  }
+
+  Lock { name: lock.name, start: lock.start + shifts[count], end: lock.end + shifts[count] }
 }

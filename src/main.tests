@@ -133,7 +133,7 @@ test "a refused edit is explained, and nothing is written" with scenarios {
     expect edit_park("cut 1 2\ncut 20 25") == failure(1, "notes:2: {split}")
     expect edit_park("insert 1 before 36") == failure(1, "notes:1: {split}")
     expect edit_park("cut 3 5\ncut 1 3") == failure(1, "notes:1: this overlaps the cut on line 2")
-    expect edit_park("cut 3 5\ninsert 1 after 5")
+    expect edit_park("cut 3 5\ninsert 1 {each("before 3", "after 3", "before 5", "after 5")}")
       == failure(1, "notes:2: that frame is cut on line 1")
     expect edit_park("cut 48 49") == failure(1, "notes:1: this is past the sheet's last frame")
     expect edit_park("insert 1 after 1\nshow cat C")
