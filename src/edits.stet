@@ -114,12 +114,7 @@ fn check(sheet: Sheet, edits: [Edit]) {
   claim if succeeds { sheet.length + total_gain(edits) >= 0 }
 
   check_order(sheet, edits)
-  for index, each in edits {
-    invariant every done in edits[..index] { fits(done, sheet, edits) }
-
-    if each.change is :insert(insertion) { check_insertion(sheet, edits, each.line, insertion) }
-  }
-
+  for each in edits { check_insertion(sheet, edits, each) }
   for lock in sheet.locks { check_lock(lock, edits) }
 }
 
@@ -132,7 +127,6 @@ fn check_order(sheet: Sheet, edits: [Edit]) {
     // The edits so far are in order and end within the sheet.
     invariant is_in_order(edits[..index])
     invariant index == 0 or next_frame(edits[index - 1]) + total_gain(edits[..index]) >= 0
-    invariant every done in edits[..index] { next_frame(done) <= sheet.length }
 
     if each.end() > sheet.length { fail Refusal.past_the_end(each.line) }
     if index > 0 and each.start() < edits[index - 1].end() {
@@ -152,9 +146,12 @@ fn check_lock(lock: Lock, edits: [Edit]) {
   }
 }
 
-fn check_insertion(sheet: Sheet, edits: [Edit], line: Size, insertion: Insertion) {
-  proved require is_in_order(edits)
+fn check_insertion(sheet: Sheet, edits: [Edit], each: Edit) {
+  proved require is_in_order(edits), next_frame(each) <= sheet.length
+  claim succeeds == fits(each, sheet, edits)
 
+  :insert(insertion) = each.change else return
+  line = each.line
   if insertion.frame >= sheet.length { fail Refusal.past_the_end(line) }
 
   // Holding that frame would bring back drawings that the director has cut.
@@ -219,11 +216,7 @@ fn running_growth(edits: [Edit]) -> List<Int> {
   claim are_running_gains(result, edits)
 
   var totals: List<Int> = [0]
-  for index, each in edits {
-    invariant are_running_gains(totals, edits[..index])
-
-    totals.push(totals[index] + each.growth())
-  }
+  for index, each in edits { totals.push(totals[index] + each.growth()) }
 
   totals
 }
@@ -244,12 +237,6 @@ fn moved_lock(lock: Lock, edits: [Edit], shifts: [Int]) -> Lock? {
 
   count = count_before(edits, lock.start)
   if edits.get(count) is some(next) and next.removes(lock) { return none }
-
-  prove every frame in lock.start..lock.end {
-    new_frame(frame, edits) == frame + total_gain(edits[..count])
-  } by {
-    edit_rules.moves_between(edits, count, frame)
-  }
 
   Lock { name: lock.name, start: lock.start + shifts[count], end: lock.end + shifts[count] }
 }

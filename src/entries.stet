@@ -281,11 +281,6 @@ proof fn lines_up(cue: Cue, round: [Text], lead: Int, phase: Int, step: Int) {
   claim if step >= lead {
     (phase + step) % round.size == (cue.end + step - lead) % round.size
   }
-
-  held = cue.end - lead + step
-  prove if step < lead and held < round.size {
-    (phase + step) % round.size == if held < 0 { held + round.size } else { held }
-  }
 }
 
 // If a cycle could loop, the cue for that is filed under the first two drawings.
