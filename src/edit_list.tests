@@ -62,9 +62,17 @@ fn expect_same_number(word: Str) {
   expect in_list is :cut(cut) and cut.end == in_sheet
 }
 
+// A sheet's counts are spelled out, so a huge one is refused for its size, as the command does.
+const max_cells = 10_000
+
 fn expect_same_drawings(words: Str) {
   sheet = "xsheet 1\nframes 0\ntrack line {words}"
-  in_sheet: List<Text>? = Legacy.read(sheet).patterns[0].drawings catch _ { none }
+  var is_too_big = false
+  in_sheet: List<Text>? = Legacy.read_limited(sheet, max_cells).patterns[0].drawings catch e {
+    is_too_big = e.message.ends_with("(see --max-cells)")
+    none
+  }
+
   in_list = parse("insert {max_frames} after 1\nshow hero {words}")[0].change catch _ {
     expect in_sheet is none
     return
@@ -72,8 +80,12 @@ fn expect_same_drawings(words: Str) {
 
   :insert(insertion) = in_list else panic("that isn't an insertion")
   holds = insertion.fills["hero"].holds
+  expect is_too_big == (holds.sum(hold => hold.length) > max_cells)
+  if is_too_big { return }
   expect holds.flat_map(hold => List.filled(hold.length, hold.drawing)) == in_sheet
 }
+
+test "a huge count is well formed in both" { expect_same_drawings("20000000000000000*200000000") }
 
 test "a number means the same in an edit list as in a sheet" {
   digits = each("", "0", "1", "10", "999999999", "1000000000", "1_0", "1.0", "1e1", "٣", "²")
