@@ -8,10 +8,21 @@
 - **May a cut remove a whole locked line?** SPEC.md only refuses an edit that splits one, so it
   may. The program names each line that it removes.
 - **What does an inserted frame show?** SPEC.md doesn't say. Each layer holds still, unless the
-  director gives it drawings.
+  director gives it drawings. A `show` line's words are always drawings, so `show hero walk` holds a
+  drawing named `walk`, without warning, even if that's a cycle's name. It could be refused, or loop.
 - **How big may a sheet be?** SPEC.md sets no limit, but one mistyped count could take all of a
   machine's memory. So the program refuses more than 10,000,000 cells, which is a 90-minute film on
-  77 layers, unless `--max-cells` allows more.
+  77 layers, unless `--max-cells` allows more. The limit ignores how long the names are: a
+  million cells take 0.3 GB with short ones, 0.9 GB at 100 bytes and 7 GB at 1,000. Counting bytes
+  would close that gap, but refuse some sheets that run today.
+- **Does a drawing's name mean the same on every layer?** The program takes it so, and matches
+  layers to cycles and tracks by their drawings alone. The frames are always right, but a chance
+  match can tie a layer to the wrong name, which matters if someone later changes that track by hand.
+  The alternative is to keep to the `play` and `loop` lines of the input.
+  - With `track oh 1 2`, a walk 1 2 3 4 that has no name isn't found. Each round becomes `play oh`
+    and two holds. Naming the walk avoids that.
+  - With `cycle chatter A B C D` above `track hi A B C`, a `play hi` becomes `loop chatter 3`.
+  - A new track is a named one in the next run, so writing a sheet again can add a few lines.
 
 ## Rules that always hold
 1. Every frame reads back, through the old reader, with exactly the intended drawing on every layer.
@@ -41,7 +52,9 @@
   cycles and tracks. It's named after its layer, as in `hero.1`, and begins with the drawing that
   sorts first.
 - A new track is made where a layer shows the same three or more drawings for the whole of a lock as
-  another layer or lock does. It's named after the first such lock, as in `greeting.1`.
+  another layer or lock does, unless other cycles and tracks leave it fewer than two places to play.
+  It's named after the first such lock, as in `greeting.1`.
 - `--max-cells` applies to each of three totals: the layers' cells, both before and after the edits;
   those of the cycles and tracks that the input names; and each lock's frames on every layer, which
-  only come to more than the first if locks overlap.
+  only come to more than the first if locks overlap. New cycles and tracks count once the output is
+  an input.

@@ -20,8 +20,8 @@ Without `--out`, the sheet is printed. `--frame-by-frame` outputs the old writer
 option can be given twice, so a run takes one edit list.
 
 Sheets are spelled out in memory, at about 300 bytes for each *cell*, which is one frame of one
-layer. Long drawing names take more. A sheet or an edit that would make more than 10,000,000 cells is
-refused, and `--max-cells N` changes that limit.
+layer, and 7 more for each byte of its drawing's name. A sheet or an edit that would make more than
+10,000,000 cells is refused, and `--max-cells N` changes that limit.
 
 | Exit code | Why |
 |-|-|
@@ -62,7 +62,8 @@ was given, whatever the others do.
 ## What's proved
 - **The edit list.** The edits are just what its words ask for, with frames counted from 1 and both
   ends of a cut included. No line is passed over, and a `show` belongs to the insertion above it. A
-  list of well-formed cuts and insertions is read. That one with `show` lines is read is only tested.
+  list of well-formed cuts and insertions is read. That one with `show` lines is read is only tested,
+  and so is refusing a file with other line ends.
 - **Edits, in any order.** Afterward every layer has the same length, each frame that wasn't cut has
   its drawing in the right place, and each inserted frame has the intended one. So a walk keeps its
   phase.
@@ -75,12 +76,14 @@ was given, whatever the others do.
   is read back on every run.
 - **Walks stay loops.** A hold never takes a drawing's last frame if one of the sheet's cycles would
   show that frame and go on to the next two drawings. A loop goes on for as long as its cycle
-  fits. Neither is promised across a place where a named track's drawings begin or end. Finding new
-  cycles and tracks is only tested.
+  fits. Neither is promised across a place where a named track's drawings begin or end. That the loop
+  also takes that drawing's earlier frames is only tested. So are playing tracks, and finding new
+  cycles and tracks.
 - **The command.** What's output is the sheet that the command line names, with its edits, in the
   version that was asked for. A refused edit outputs nothing and exits with 1. Once its options are
-  accepted, a run exits with 0 just when it has output the sheet. These proofs start from what the
-  old reader finds in the input, and stop at the text that's handed over to be printed or saved.
+  accepted, a run exits with 0 just when it has output the sheet. These proofs start from the options
+  as they were read and from what the old reader finds in the input, and stop at the text that's
+  handed over to be printed or saved. That a good sheet gets that far is only tested.
 
 **Checked on every run:** both writers' texts read back, through the old reader, with the intended
 frames and locks, and the new writer's with every named cycle and track. It's proved that no sheet is
@@ -88,5 +91,11 @@ printed or saved without that check. That the check passes is only tested.
 
 **Only tested:** the Python code, that sheets and edit lists agree on numbers and names, the limit on
 an input sheet's cells, how short the result is, saving the file whole and never over an input, and
-the other exit codes up to 4. Codes 101 and 102 were only tried by hand. test/feature_film.py edits a
-90-minute film on 10 layers, which takes the program and its Python about 8 seconds and 360 MB.
+the other exit codes up to 4. Codes 101 and 102 were only tried by hand.
+
+## Speed
+test/feature_film.py edits a 90-minute film on 10 layers, which takes the program and its Python
+about 8 seconds and 360 MB. test/many_edits.py edits every frame of one.
+
+A very long cycle slows down every other layer that shows the same few drawings. With a 45-minute
+cycle of three drawings in random order, and nine more layers of them, that film takes 100 seconds.

@@ -269,8 +269,7 @@ fn Library.first_entry(self, drawings: [Text]) -> Entry {
   best
 }
 
-// From this phase, a cycle shows the cue's drawing for `lead` frames, and then what follows the
-// cue.
+// From this phase, a cycle shows the cue's drawing for `lead` frames, and then what follows it.
 proof fn lines_up(cue: Cue, round: [Text], lead: Int, phase: Int, step: Int) {
   require 0 < lead <= cue.end - cue.start, 0 <= phase < round.size, step >= 0
   require phase == cue.end - lead or phase == cue.end - lead + round.size
