@@ -9,7 +9,8 @@
   may. The program names each line that it removes.
 - **What does an inserted frame show?** SPEC.md doesn't say. Each layer holds still, unless the
   director gives it drawings. A `show` line's words are always drawings, so `show hero walk` holds a
-  drawing named `walk`, without warning, even if that's a cycle's name. It could be refused, or loop.
+  drawing named `walk`, without warning, even if that's a cycle's name. It could be refused, or
+  loop.
 - **How big may a sheet be?** SPEC.md sets no limit, but one mistyped count could take all of a
   machine's memory. So the program refuses more than 10,000,000 cells, which is a 90-minute film on
   77 layers, unless `--max-cells` allows more. The limit ignores how long the names are: a
@@ -17,8 +18,8 @@
   would close that gap, but refuse some sheets that run today.
 - **Does a drawing's name mean the same on every layer?** The program takes it so, and matches
   layers to cycles and tracks by their drawings alone. The frames are always right, but a chance
-  match can tie a layer to the wrong name, which matters if someone later changes that track by hand.
-  The alternative is to keep to the `play` and `loop` lines of the input.
+  match can tie a layer to the wrong name, which matters if someone later changes that track by
+  hand. The alternative is to keep to the `play` and `loop` lines of the input.
   - With `track oh 1 2`, a walk 1 2 3 4 that has no name isn't found. Each round becomes `play oh`
     and two holds. Naming the walk avoids that.
   - With `cycle chatter A B C D` above `track hi A B C`, a `play hi` becomes `loop chatter 3`.

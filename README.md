@@ -62,8 +62,8 @@ was given, whatever the others do.
 ## What's proved
 - **The edit list.** The edits are just what its words ask for, with frames counted from 1 and both
   ends of a cut included. No line is passed over, and a `show` belongs to the insertion above it. A
-  list of well-formed cuts and insertions is read. That one with `show` lines is read is only tested,
-  and so is refusing a file with other line ends.
+  list of well-formed cuts and insertions is read. That one with `show` lines is read is only
+  tested, and so is refusing a file with other line ends.
 - **Edits, in any order.** Afterward every layer has the same length, each frame that wasn't cut has
   its drawing in the right place, and each inserted frame has the intended one. So a walk keeps its
   phase.
@@ -75,15 +75,15 @@ was given, whatever the others do.
   its drawings, and every named cycle and track is kept. Turning those into text isn't proved, but
   is read back on every run.
 - **Walks stay loops.** A hold never takes a drawing's last frame if one of the sheet's cycles would
-  show that frame and go on to the next two drawings. A loop goes on for as long as its cycle
-  fits. Neither is promised across a place where a named track's drawings begin or end. That the loop
-  also takes that drawing's earlier frames is only tested. So are playing tracks, and finding new
-  cycles and tracks.
+  show that frame and go on to the next two drawings. A loop goes on for as long as its cycle fits.
+  Neither is promised across a place where a named track's drawings begin or end. That the loop also
+  takes that drawing's earlier frames is only tested. So are playing tracks, and finding new cycles
+  and tracks.
 - **The command.** What's output is the sheet that the command line names, with its edits, in the
   version that was asked for. A refused edit outputs nothing and exits with 1. Once its options are
-  accepted, a run exits with 0 just when it has output the sheet. These proofs start from the options
-  as they were read and from what the old reader finds in the input, and stop at the text that's
-  handed over to be printed or saved. That a good sheet gets that far is only tested.
+  accepted, a run exits with 0 just when it has output the sheet. These proofs start from the
+  options as they were read and from what the old reader finds in the input, and stop at the text
+  that's handed over to be printed or saved. That a good sheet gets that far is only tested.
 
 **Checked on every run:** both writers' texts read back, through the old reader, with the intended
 frames and locks, and the new writer's with every named cycle and track. It's proved that no sheet is
@@ -98,4 +98,4 @@ test/feature_film.py edits a 90-minute film on 10 layers, which takes the progra
 about 8 seconds and 360 MB. test/many_edits.py edits every frame of one.
 
 A very long cycle slows down every other layer that shows the same few drawings. With a 45-minute
-cycle of three drawings in random order, and nine more layers of them, that film takes 100 seconds.
+cycle of three drawings in random order, and nine more layers of them, a film takes 100 seconds.
