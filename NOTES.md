@@ -1,21 +1,8 @@
 # Notes
 
 ## Open questions
-- **Which drawing is "right" after a cut?** The program treats a cut like a splice in film: each
-  frame that's left keeps its drawing, so a walk stays in step with the other layers. The walk
-  jumps unless the cut is a whole number of its cycles. The other reading, where the walk carries
-  on from the drawing before the cut, would redraw frames that the director didn't touch.
-- **May a cut remove a whole locked line?** SPEC.md only refuses an edit that splits one, so it
-  may. The program names each line that it removes.
-- **What does an inserted frame show?** SPEC.md doesn't say. Each layer holds still, unless the
-  director gives it drawings. A `show` line's words are always drawings, so `show hero walk` holds a
-  drawing named `walk`, without warning, even if that's a cycle's name. It could be refused, or
-  loop.
-- **How big may a sheet be?** SPEC.md sets no limit, but one mistyped count could take all of a
-  machine's memory. So the program refuses more than 10,000,000 cells, which is a 90-minute film on
-  77 layers, unless `--max-cells` allows more. The limit ignores how long the names are: a
-  million cells take 0.3 GB with short ones, 0.9 GB at 100 bytes and 7 GB at 1,000. Counting bytes
-  would close that gap, but refuse some sheets that run today.
+- **What if a `show` line names a cycle?** Its words are always drawings, so `show hero walk` holds
+  a drawing named `walk`, without warning. It could be refused, or loop.
 - **Does a drawing's name mean the same on every layer?** The program takes it so, and matches
   layers to cycles and tracks by their drawings alone. The frames are always right, but a chance
   match can tie a layer to the wrong name, which matters if someone later changes that track by
@@ -34,6 +21,10 @@
    writer's with every named cycle and track.
 
 ## Other rules
+- A cut is a splice: each frame that's left keeps its drawing. So a walk stays in step with the
+  other layers, and jumps unless the cut is a whole number of its cycles.
+- A cut may take a whole locked line, which is then named on standard error.
+- In an insertion, each layer holds still unless a `show` line gives it drawings.
 - A lock covers its frames on every layer. An edit may come right up to it. Two cuts that each take
   part of a line are refused, even if they take all of it between them.
 - One refused edit refuses the whole list.
@@ -58,4 +49,4 @@
 - `--max-cells` applies to each of three totals: the layers' cells, both before and after the edits;
   those of the cycles and tracks that the input names; and each lock's frames on every layer, which
   only come to more than the first if locks overlap. New cycles and tracks count once the output is
-  an input.
+  an input. The length of names doesn't count.
