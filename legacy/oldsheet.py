@@ -26,6 +26,10 @@ class Sheet:
     locks: dict = field(default_factory=dict)  # name -> (first frame, last frame), counted from 1
     patterns: dict = field(default_factory=dict)  # name -> ("cycle" or "track", drawings)
 
+    # layer's name -> (cycle's or track's name, phase, start, end) for each of its loops and plays.
+    # These count from 0 and leave out the end. They don't change what the sheet means.
+    links: dict = field(default_factory=dict, compare=False)
+
 
 def read(text, max_cells=math.inf):
     """Returns the sheet with every layer spelled out frame by frame, or raises SheetError.
@@ -104,9 +108,10 @@ def _read_line(sheet, words, limit):
             _loop(sheet, name, _number(count), _number(first))
         case ["play", name]:
             track = _pattern(sheet, "track", name)
-            _expose(sheet, track, 0, len(track))
+            _expose(sheet, track, 0, len(track), name)
         case ["layer", name]:
             sheet.layers[_new_name(name, sheet.layers)] = []
+            sheet.links[name] = []
             limit.add("layers", sheet.length)
         case ["cycle" | "track" as kind, name, *exposures] if exposures:
             sheet.patterns[_new_name(name, sheet.patterns)] = (kind, _drawings(exposures, limit))
@@ -136,16 +141,18 @@ def _loop(sheet, name, count, first):
     cycle = _pattern(sheet, "cycle", name)
     if first > len(cycle):
         raise SheetError(f"cycle {name} has no frame {first}")
-    _expose(sheet, cycle, first - 1, count)
+    _expose(sheet, cycle, first - 1, count, name)
 
 
-def _expose(sheet, drawings, phase, count):
+def _expose(sheet, drawings, phase, count, pattern=None):
     """Adds frames to the latest layer, going round the drawings from drawings[phase]."""
     if not sheet.layers:
         raise SheetError("frames have to be in a layer")
     name, frames = next(reversed(sheet.layers.items()))
     if len(frames) + count > sheet.length:
         raise SheetError(f"layer {name} runs past the sheet's {sheet.length} frames")
+    if pattern is not None:
+        sheet.links[name].append((pattern, phase, len(frames), len(frames) + count))
     for step in range(count):
         frames.append(drawings[(phase + step) % len(drawings)])
 

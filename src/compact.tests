@@ -4,7 +4,7 @@ import ./sheets { Kind, Lock, Sheet }
 
 // Returns the lines after the header, on one line, having checked that they read back.
 fn written(sheet: Sheet, patterns: [Pattern] = []) -> Text {
-  text = write(Document { sheet, patterns })
+  text = write(Document.of_holds(sheet, patterns))
   expect Legacy.read(text).sheet == sheet
   text.lines()[2..].map(line => "{line.trim()}").join("; ")
 }
@@ -178,7 +178,7 @@ test "any layers read back, whatever patterns are named" (
   patterns = named(motifs)
   layers = [layer("ann", drawings.join(" ")), layer("bo", drawings.reversed().join(" "))]
   sheet = Sheet { length: drawings.size, layers, locks: [] }
-  read = Legacy.read(write(Document { sheet, patterns }))
+  read = Legacy.read(write(Document.of_holds(sheet, patterns)))
   expect read.sheet == sheet
   expect read.patterns.first_items(patterns.size) == patterns
 }
@@ -199,7 +199,7 @@ test "a hold never takes a frame that the loop after it could show" (
 ) {
   motifs: List<Motif> = [first] + others
   patterns = named(motifs.map(motif => Motif { ..motif, kind: :cycle }))
-  layout = discovery.layout(Document { sheet: solo(played(motifs, passages).join(" ")), patterns })
+  layout = discovery.layout(Document.of_holds(solo(played(motifs, passages).join(" ")), patterns))
   chosen = layout.layers[0]
   for at in 1..chosen.size {
     if (chosen[at - 1].source, chosen[at].source) is (:hold(held), :pattern(index, phase)) {

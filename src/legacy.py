@@ -3,7 +3,7 @@
 import math
 
 import oldsheet
-from stet import BadSheet, Document, Kind, Layer, Lock, Pattern, Sheet
+from stet import BadSheet, Document, Kind, Layer, Link, Lock, Notation, Pattern, Sheet
 
 KINDS = {"cycle": Kind.cycle, "track": Kind.track}
 
@@ -23,7 +23,13 @@ def read_limited(text, max_cells):
     layers = [Layer(name, drawings) for name, drawings in sheet.layers.items()]
     locks = [Lock(name, first - 1, last) for name, (first, last) in sheet.locks.items()]
     patterns = [Pattern(KINDS[kind], name, drawings) for name, (kind, drawings) in sheet.patterns.items()]
-    return Document(Sheet(sheet.length, layers, locks), patterns)
+    indexes = {name: index for index, name in enumerate(sheet.patterns)}
+    notations = [_notation(links, indexes) for links in sheet.links.values()]
+    return Document(Sheet(sheet.length, layers, locks), patterns, notations)
+
+
+def _notation(links, indexes):
+    return Notation([Link(indexes[name], phase, start, end) for name, phase, start, end in links])
 
 
 def write(sheet):

@@ -1,6 +1,6 @@
 // These tests call the real Python code.
 import ./samples { layer, pattern, solo }
-import ./sheets { Lock, Sheet }
+import ./sheets { Link, Lock, Sheet }
 
 test "holds, cycles and a shared track are spelled out" {
   document = Legacy.read("""
@@ -32,6 +32,14 @@ test "holds, cycles and a shared track are spelled out" {
     ],
     locks: [Lock { name: "greeting", start: 1, end: 4 }],
   }
+
+  walk = Link { pattern: 0, phase: 0, start: 0, end: 4 }
+  hi = Link { pattern: 1, phase: 0, start: 0, end: 3 }
+  expect document.notations.map(notation => notation.links) == [
+    [walk, Link { ..walk, phase: 2, start: 4, end: 7 }],
+    [Link { ..hi, start: 1, end: 4 }, Link { ..hi, start: 4, end: 7 }],
+    [hi],
+  ]
 }
 
 test "a sheet from Windows is read, and a name keeps Unicode's spaces" {

@@ -163,7 +163,7 @@ fn publish(intended: Document, options: Options) {
   old_text = Legacy.write(sheet)
   new_text = compact.write(intended)
   {
-    comparison.confirm("old", old_text, Document { sheet, patterns: [] })
+    comparison.confirm("old", old_text, Document.of_holds(sheet))
     comparison.confirm("new", new_text, intended)
   } catch e {
     message = "the {e.writer} writer's version doesn't read back as intended: {e.difference}"
@@ -222,7 +222,7 @@ fn run(options: Options) {
   original = read_sheet(options.sheet, options.max_cells)
   file = options.edits else return publish(original, options)
   edited = apply_edits(original.sheet, file, options.max_cells)
-  intended = Document { sheet: edited, patterns: original.patterns }
+  intended = Document.of_holds(edited, original.patterns)
   publish(intended, options)
 
   kept = Set.of(intended.sheet.locks.map(lock => lock.name))

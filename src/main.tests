@@ -32,7 +32,7 @@ test "a sheet is printed or saved, by either writer" with scenarios {
 test "nothing is output unless both versions read back" with scenarios {
   writer = each("old", "new")
   with_tool(() => {
-    intended = Document { sheet: solo("A B"), patterns: [] }
+    intended = Document.of_holds(solo("A B"))
     Legacy.read_limited.answer_next(intended)
     if writer == "new" { Legacy.read.answer_next(intended) }
     Legacy.read.answer_next(Document { ..intended, sheet: solo("A A") })
@@ -45,7 +45,7 @@ test "nothing is output unless both versions read back" with scenarios {
 // The reader answers that the sheet has a cycle, and then that neither version has.
 test "nothing is output if the new version loses a cycle" with scenarios {
   with_tool(() => {
-    bare = Document { sheet: solo("A B"), patterns: [] }
+    bare = Document.of_holds(solo("A B"))
     Legacy.read_limited.answer_next(Document {
       ..bare,
       patterns: [pattern(:cycle, "walk", "W1 W2")],

@@ -21,5 +21,34 @@ pub type Kind = cycle | track
 // Drawings that layers share by name, with one for each frame.
 pub data Pattern { kind: Kind, name: Text, drawings: List<Text> } where drawings.size > 0
 
-// All that a sheet's file holds, apart from its comments.
-pub data Document { sheet: Sheet, patterns: List<Pattern> }
+// Frames that a `loop` or a `play` ties to one of a document's patterns. The phase is how many
+// frames the pattern has run before the first of them, which may be more than a round.
+pub data Link { pattern: Size, phase: Size, start: Frames, end: Frames } where start < end
+
+// How a layer was written. Any frame outside its links counts as a hold.
+pub data Notation { links: List<Link> = [] }
+  where every at in 1..links.size { links[at - 1].end <= links[at].start }
+
+// All that a sheet's file holds, apart from its comments. Each layer has a notation.
+pub data Document { sheet: Sheet, patterns: List<Pattern>, notations: List<Notation> }
+  where notations.size == sheet.layers.size,
+    every at, notation in notations {
+      every link in notation.links { link.is_true_of(sheet.layers[at].drawings, patterns) }
+    }
+
+// A document with no `loop` and no `play`.
+pub fn Document.of_holds(take sheet: Sheet, take patterns: List<Pattern> = []) -> Document {
+  notations = List.filled(sheet.layers.size, Notation {})
+  Document { sheet, patterns, notations }
+}
+
+// The link's frames show its pattern, and the whole of it if that's a track.
+pub fn Link.is_true_of(self, drawings: [Text], patterns: [Pattern]) -> Bool {
+  pattern = patterns.get(@pattern) else return false
+  size = pattern.drawings.size
+  @end <= drawings.size
+    and (pattern.kind == :cycle or (@phase == 0 and @end - @start == size))
+    and every step in 0..@end - @start {
+      drawings[@start + step] == pattern.drawings[(@phase + step) % size]
+    }
+}
