@@ -1,7 +1,7 @@
 // What edits mean, in the terms that the claims in edits.stet use. None of this runs, and it shares
 // no helper with the code that it describes.
 import ./edits { Edit, Fill, Insertion }
-import ./sheets { Layer, Lock, Sheet, max_frames }
+import ./sheets { Document, Layer, Link, Lock, Notation, Pattern, Sheet, max_frames }
 
 // How many frames longer the edit makes the sheet.
 pub spec fn gain(each: Edit) -> Int {
@@ -165,6 +165,36 @@ pub spec fn has_moved_locks(after: Sheet, before: Sheet, edits: [Edit]) -> Bool 
     }
 }
 
+// None of the link's frames is cut, and nothing is inserted between two of them.
+pub spec fn is_unbroken(link: Link, edits: [Edit]) -> Bool {
+  every each in edits {
+    next_frame(each) <= link.start or link.end <= first_frame(each)
+  }
+}
+
+// Where the link's frame ends up, the moved link ties it to the same place in the same pattern.
+pub spec fn carries(moved: Link, link: Link, frame: Int, edits: [Edit]) -> Bool {
+  moved.pattern == link.pattern
+    and moved.start <= new_frame(frame, edits) < moved.end
+    and moved.phase + new_frame(frame, edits) - moved.start == link.phase + frame - link.start
+}
+
+// Each frame that isn't cut is still linked, if it was in a loop or in a play that's unbroken.
+pub spec fn has_moved_links(
+  after: Notation,
+  before: Notation,
+  patterns: [Pattern],
+  edits: [Edit],
+) -> Bool {
+  every link in before.links {
+    if patterns.get(link.pattern)?.kind == :cycle or is_unbroken(link, edits) {
+      every frame in link.start..link.end {
+        is_cut(frame, edits) or any moved in after.links { carries(moved, link, frame, edits) }
+      }
+    }
+  }
+}
+
 // Edits go by their frames. Between two frames, `after` the first is ahead of `before` the second.
 pub spec fn is_ahead(one: Edit, other: Edit) -> Bool {
   if first_frame(one) != first_frame(other) { return first_frame(one) < first_frame(other) }
@@ -177,12 +207,15 @@ pub spec fn is_arranged(edits: [Edit], listed: [Edit]) -> Bool {
   edits.sorted((a, b) => is_ahead(a, b)) and keeps_ties(edits, listed, (a, b) => is_ahead(a, b))
 }
 
-// All that a list of edits, in any order, has to do to a sheet.
-pub spec fn is_outcome(after: Sheet, before: Sheet, listed: [Edit]) -> Bool {
-  any edits: List<Edit> {
+// All that a list of edits, in any order, has to do to a document.
+pub spec fn is_outcome(after: Document, before: Document, listed: [Edit]) -> Bool {
+  after.patterns == before.patterns and any edits: List<Edit> {
     is_arranged(edits, listed)
-      and has_edited_frames(after, before, edits)
-      and has_moved_locks(after, before, edits)
+      and has_edited_frames(after.sheet, before.sheet, edits)
+      and has_moved_locks(after.sheet, before.sheet, edits)
+      and every at, notation in before.notations {
+        has_moved_links(after.notations[at], notation, before.patterns, edits)
+      }
   }
 }
 

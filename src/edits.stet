@@ -1,10 +1,10 @@
 // Applies a director's edits. Every edit counts frames as they were before any of them.
 import ./edit_rules {
-  are_allowed, fits, has_room, follows, has_edited_frames, has_insertion, has_moved_locks,
-  is_arranged, is_cut, is_edited, is_gone, is_in_order, is_outcome, new_frame, next_frame, splits,
-  total_gain,
+  are_allowed, fits, has_room, follows, has_edited_frames, has_insertion, has_moved_links,
+  has_moved_locks, is_arranged, is_cut, is_edited, is_gone, is_in_order, is_outcome, new_frame,
+  next_frame, splits, total_gain,
 }
-import ./sheets { Frames, Layer, Lock, Sheet, max_frames }
+import ./sheets { Document, Frames, Layer, Link, Lock, Notation, Pattern, Sheet, max_frames }
 
 pub data Cut { start: Frames, end: Frames } where start < end
 
@@ -60,15 +60,21 @@ fn Edit.splits(self, lock: Lock) -> Bool {
 
 fn Edit.removes(self, lock: Lock) -> Bool { @start() <= lock.start and lock.end <= @end() }
 
-// Returns the edited sheet. The edits may be in any order.
-pub fn apply(sheet: Sheet, listed: [Edit], max_cells: Size = Size.max_items()) -> Sheet {
-  claim succeeds == (are_allowed(listed, sheet) and has_room(listed, sheet, max_cells))
+// Returns the edited document. The edits may be in any order.
+pub fn apply(document: Document, listed: [Edit], max_cells: Size = Size.max_items()) -> Document {
+  claim succeeds
+    == (are_allowed(listed, document.sheet) and has_room(listed, document.sheet, max_cells))
 
-  claim if succeeds { is_outcome(result, sheet, listed) }
+  claim if succeeds { is_outcome(result, document, listed) }
 
   edits = in_frame_order(listed)
-  proof edit_rules.order_is_no_obstacle(edits, listed, sheet)
-  apply_in_order(sheet, edits, max_cells)
+  proof edit_rules.order_is_no_obstacle(edits, listed, document.sheet)
+  sheet = apply_in_order(document.sheet, edits, max_cells)
+
+  patterns = document.patterns
+  shifts = running_growth(edits)
+  notations = document.notations.map(notation => edited_notation(notation, patterns, edits, shifts))
+  Document { sheet, patterns, notations }
 }
 
 // Between two frames, what's inserted after the first comes ahead of what's inserted before the
@@ -239,4 +245,55 @@ fn moved_lock(lock: Lock, edits: [Edit], shifts: [Int]) -> Lock? {
   if edits.get(count) is some(next) and next.removes(lock) { return none }
 
   Lock { name: lock.name, start: lock.start + shifts[count], end: lock.end + shifts[count] }
+}
+
+// A loop stays linked in however many pieces, but a play only if it's whole.
+fn edited_notation(
+  notation: Notation,
+  patterns: [Pattern],
+  edits: [Edit],
+  shifts: [Int],
+) -> Notation {
+  proved require is_in_order(edits), are_running_gains(shifts, edits)
+  claim has_moved_links(result, notation, patterns, edits)
+
+  var links = List<Link>()
+  for link in notation.links {
+    if patterns[link.pattern].kind == :cycle or is_untouched(link, edits) {
+      links.append(moved_pieces(link, edits, shifts))
+    }
+  }
+
+  Notation { links }
+}
+
+fn is_untouched(link: Link, edits: [Edit]) -> Bool {
+  proved require is_in_order(edits)
+
+  next = edits.get(count_before(edits, link.start)) else return true
+  link.end <= next.start()
+}
+
+// Returns the stretches of the link that lie between edits, each at its new frames.
+fn moved_pieces(link: Link, edits: [Edit], shifts: [Int]) -> List<Link> {
+  proved require is_in_order(edits), are_running_gains(shifts, edits)
+
+  var pieces = List<Link>(), start: Size = link.start, count = count_before(edits, link.start)
+  while start < link.end {
+    end = min(edits.get(count)?.start() else link.end, link.end)
+    if start < end {
+      pieces.push(Link {
+        pattern: link.pattern,
+        phase: link.phase + start - link.start,
+        start: start + shifts[count],
+        end: end + shifts[count],
+      })
+    }
+
+    next = edits.get(count) else break
+    start = next.end()
+    count += 1
+  }
+
+  pieces
 }

@@ -81,13 +81,13 @@ fn too_big(parts: Str, max_cells: Size) -> Text {
   "the {parts} would have more than {max_cells} cells (see --max-cells)"
 }
 
-fn apply_edits(sheet: Sheet, file: cli.File, max_cells: Size) -> Sheet {
+fn apply_edits(document: Document, file: cli.File, max_cells: Size) -> Document {
   text = read_text(file)
   list = edit_list.parse(text) catch e {
     fail Failure { trouble: :bad_input, message: "{file}:{e.line}: {e.message}" }
   }
 
-  edits.apply(sheet, list, max_cells) catch e {
+  edits.apply(document, list, max_cells) catch e {
     fail Failure { trouble: :refused, message: "{file}:{explain(e)}" }
   }
 }
@@ -184,19 +184,19 @@ spec fn is_asked_for(intended: Document, options: Options) -> Bool {
   any read_text(file) returned text {
     identical(file, options.sheet)
       and any Legacy.read_limited(given, _) returned original {
-        given == text and intended.patterns == original.patterns and match options.edits {
-          none => intended.sheet == original.sheet
-          some(list_file) => is_edited_by(list_file, intended.sheet, original.sheet)
+        given == text and match options.edits {
+          none => intended == original
+          some(list_file) => is_edited_by(list_file, intended, original)
         }
       }
   }
 }
 
-spec fn is_edited_by(list_file: cli.File, after: Sheet, before: Sheet) -> Bool {
+spec fn is_edited_by(list_file: cli.File, after: Document, before: Document) -> Bool {
   any read_text(file) returned text {
     identical(file, list_file) and any edit_list.parse(_) returned listed {
       is_listed(listed, text.lines())
-        and are_allowed(listed, before)
+        and are_allowed(listed, before.sheet)
         and is_outcome(after, before, listed)
     }
   }
@@ -221,8 +221,7 @@ fn run(options: Options) {
 
   original = read_sheet(options.sheet, options.max_cells)
   file = options.edits else return publish(original, options)
-  edited = apply_edits(original.sheet, file, options.max_cells)
-  intended = Document.of_holds(edited, original.patterns)
+  intended = apply_edits(original, file, options.max_cells)
   publish(intended, options)
 
   kept = Set.of(intended.sheet.locks.map(lock => lock.name))
