@@ -287,6 +287,68 @@ test "the cycles that the new writer adds don't stop its version from reading ba
 
 fn over(limit: Int) -> Text { "would have more than {limit} cells (see --max-cells)" }
 
+fn edit_scene(sheet: Str, list: Str) -> CommandResult {
+  write_file("scene.sheet", sheet)
+  write_file("scene.edits", list)
+  run_command("scene.sheet --edits scene.edits")
+}
+
+fn rewritten(sheet: Str) -> Text {
+  write_file("scene.sheet", sheet)
+  run_command("scene.sheet").stdout
+}
+
+// With numbered drawings, these two cycles look just alike.
+fn walkers(frames: Int, hero: [Str], dog: [Str]) -> Text {
+  "xsheet 1\nframes {frames}\ncycle hero_walk 1*2 2*2 3*2 4*2\ncycle dog_trot 1*2 2*2 3*2 4*2\n"
+    + "layer hero\n  {hero.join("\n  ")}\nlayer dog\n  {dog.join("\n  ")}\n"
+}
+
+fn stroll() -> Text {
+  walkers(24, ["loop hero_walk 24"], ["loop dog_trot 24 from 3"])
+}
+
+test "a loop keeps its cycle's name, in however short a piece" with scenarios {
+  with_tool(() => {
+    expect rewritten(stroll()) == stroll()
+    expect edit_scene(stroll(), "cut 2 5\ncut 9 16\n").stdout == walkers(
+      12,
+      ["loop hero_walk 1", "loop hero_walk 11 from 6"],
+      ["loop dog_trot 1 from 3", "loop dog_trot 11 from 8"],
+    )
+  })
+}
+
+test "a play keeps its track's name, even if the track has one drawing" with scenarios {
+  sheet = """
+    xsheet 1
+    frames 20
+    cycle chatter A B C D
+    track pat M*2 A*3 T
+    track bat M*2 A*3 T
+    track hi A B C
+    track hum M*3
+    layer mouth
+      play pat
+      hold X 2
+      play bat
+      play hi
+      play hum
+
+    """
+
+  with_tool(() => { expect rewritten(sheet) == sheet })
+}
+
+test "a play that a cut splits becomes holds, and the next keeps its name" with scenarios {
+  head = "track hullo H*2 E*3 L O*4\ntrack hello H*2 E*3 L O*4\nlayer mouth\n"
+  tail = "  hold X 2\n  play hello\n"
+  with_tool(() => {
+    expect edit_scene("xsheet 1\nframes 22\n{head}  play hello\n{tail}", "cut 3 4\n").stdout
+      == "xsheet 1\nframes 20\n{head}  hold H 2\n  hold E 1\n  hold L 1\n  hold O 4\n{tail}"
+  })
+}
+
 // A walk with uneven timing, so that edits fall at the start, middle and end of a drawing.
 const walk: List<Text> = ["W1", "W1", "W2", "W3", "W3", "W3", "W4", "W4"]
 
