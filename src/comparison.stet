@@ -1,12 +1,32 @@
 // Reads a writer's text back through the old reader, and compares it with what was intended.
 import ./legacy { Legacy }
-import ./sheets { Document, Sheet }
+import ./sheets { Document, Link, Notation, Pattern, Sheet }
 
 pub data Mismatch { writer: Text, difference: Text }
 
-// The text may name more cycles and tracks, after the intended ones.
+// The found link has all of the other's frames, each at the same place in the same pattern.
+spec fn covers(found: Link, link: Link, patterns: [Pattern]) -> Bool {
+  patterns.get(link.pattern) is some(pattern)
+    and found.pattern == link.pattern
+    and found.start <= link.start
+    and link.end <= found.end
+    and (found.phase + link.start - found.start) % pattern.drawings.size
+      == link.phase % pattern.drawings.size
+}
+
+spec fn has_links(found: Notation, intended: Notation, patterns: [Pattern]) -> Bool {
+  every link in intended.links {
+    any other in found.links { covers(other, link, patterns) }
+  }
+}
+
+// The text may name more cycles and tracks, after the intended ones, and link more frames.
 pub spec fn is_as_intended(found: Document, intended: Document) -> Bool {
-  found.sheet == intended.sheet and intended.patterns.is_prefix_of(found.patterns)
+  found.sheet == intended.sheet
+    and intended.patterns.is_prefix_of(found.patterns)
+    and every at, notation in intended.notations {
+      has_links(found.notations[at], notation, intended.patterns)
+    }
 }
 
 pub fn confirm(writer: Str, text: Str, intended: Document) {
@@ -28,6 +48,29 @@ pub fn confirm(writer: Str, text: Str, intended: Document) {
       fail Mismatch { writer, difference: "it doesn't keep the {pattern.kind.name} {pattern.name}" }
     }
   }
+
+  for at, notation in intended.notations {
+    for link in notation.links {
+      if is_kept(link, document.notations[at], intended.patterns) { continue }
+      frames = "frames {link.start + 1} to {link.end} of {intended.sheet.layers[at].name}"
+      fail Mismatch {
+        writer,
+        difference: "{frames} aren't kept in {intended.patterns[link.pattern].name}",
+      }
+    }
+  }
+}
+
+fn is_kept(link: Link, found: Notation, patterns: [Pattern]) -> Bool {
+  claim result == any other in found.links { covers(other, link, patterns) }
+
+  size = patterns[link.pattern].drawings.size
+  around =
+    found.links.get(found.links.partition_point(other => other.end <= link.start)) else return false
+  around.pattern == link.pattern
+    and around.start <= link.start
+    and link.end <= around.end
+    and (around.phase + link.start - around.start) % size == link.phase % size
 }
 
 // The sheets have to differ.

@@ -3,13 +3,13 @@ import cli
 import io
 import system
 import ./compact
-import ./comparison
+import ./comparison { is_as_intended }
 import ./edit_list
 import ./edit_rules { are_allowed, is_outcome }
 import ./edit_words { is_listed }
 import ./edits { Refusal }
 import ./legacy { Legacy }
-import ./sheets { Document, Pattern, Sheet, max_frames }
+import ./sheets { Document, Sheet, max_frames }
 
 // A sheet only leaves through `publish`, which checks it first, and only `run` publishes one.
 claim never uses publish except [run]
@@ -128,25 +128,24 @@ fn size_of(text: Str) -> Text {
   "{text.count("\n").with_noun("line", "lines")}, {text.size.with_noun("byte", "bytes")}"
 }
 
-// The old reader has found this sheet in the text, with these cycles and tracks ahead of any
-// others.
-spec fn has_read_back(text: Str, sheet: Sheet, patterns: [Pattern]) -> Bool {
-  any Legacy.read(given) returned found {
-    given == text and found.sheet == sheet and patterns.is_prefix_of(found.patterns)
-  }
+// The old reader has found this sheet in the text.
+spec fn has_read_back(text: Str, sheet: Sheet) -> Bool {
+  any Legacy.read(given) returned found { given == text and found.sheet == sheet }
 }
 
 // Has both writers write the document, and outputs one version if both read back as intended.
 fn publish(intended: Document, options: Options) {
   // What's output has read back as the intended sheet, and so have both writers' versions.
-  claim before deliver(text, _) { has_read_back(text, intended.sheet, []) }
+  claim before deliver(text, _) { has_read_back(text, intended.sheet) }
   claim before deliver(_, _) {
-    any Legacy.write(_) returned text { has_read_back(text, intended.sheet, []) }
+    any Legacy.write(_) returned text { has_read_back(text, intended.sheet) }
   }
 
-  // The new writer's has also kept every named cycle and track.
+  // The new writer's has also kept every named cycle and track, and each frame's link to one.
   claim before deliver(_, _) {
-    any compact.write(_) returned text { has_read_back(text, intended.sheet, intended.patterns) }
+    any compact.write(_) returned text {
+      any Legacy.read(given) returned found { given == text and is_as_intended(found, intended) }
+    }
   }
 
   // The version that's output, and where it goes, are the ones that were asked for.
