@@ -143,6 +143,42 @@ test "a lock that's wider than the sheet's own track doesn't replace it" {
     == "track hi H I O; lock line 1 5; layer ann; {mouth}; layer bo; {mouth}"
 }
 
+// Takes a sheet's lines after the header, on one line, and returns its last layer's in that form.
+fn rewritten(frames: Int, lines: Str) -> Text {
+  text = write(Legacy.read("xsheet 1\nframes {frames}\n{lines.replace("; ", "\n")}"))
+  entries = text.split_text("layer ").last() else panic("there's no layer")
+  entries.lines()[1..].map(line => "{line.trim()}").join("; ")
+}
+
+fn holds(words: Str) -> Text { words.words().map(word => "hold {word} 1").join("; ") }
+
+test "the animator's loop takes in the holds on both sides, and joins one that's in step" {
+  head = "cycle walk 1*2 2 3; cycle trot 1*2 2 3; layer dog"
+  expect rewritten(10, "{head}; {holds("1 1 1 2 3")}; loop trot 1; {holds("1 2 3 3")}")
+    == "hold 1 1; loop trot 8; hold 3 1"
+  expect rewritten(5, "{head}; loop trot 1; hold 1 1; loop trot 1 from 3; loop trot 2 from 4")
+    == "loop trot 5"
+  expect rewritten(4, "{head}; loop trot 1; loop trot 1; loop walk 2 from 2")
+    == "loop trot 1; loop trot 1; loop walk 2 from 2"
+}
+
+test "the animator's loop takes all of a track that's in the holds beside it, or none of it" {
+  head = "track hi 1 8 3; track count 1 2 3; cycle walk 1 2 3 4; layer hero"
+  expect rewritten(7, "{head}; loop walk 4; {holds("1 8 3")}") == "loop walk 4; play hi"
+  expect rewritten(4, "{head}; {holds("1 8 3")}; loop walk 1 from 4")
+    == "play hi; loop walk 1 from 4"
+  expect rewritten(7, "{head}; {holds("1 2 3")}; loop walk 1 from 4; {holds("1 2 3")}")
+    == "loop walk 7"
+}
+
+test "new cycles and tracks are only found in holds" {
+  strides = List.filled(20, "loop walk 5").join("; ")
+  expect rewritten(100, "cycle walk A B C; layer hero; {strides}") == strides
+
+  line = "track oh H I; lock hi 1 3; layer ann; play oh; hold O 1; layer bo; play oh; hold O 1"
+  expect rewritten(3, line) == "play oh; hold O 1"
+}
+
 // With so few drawings, generated patterns often match, overlap and nearly match.
 type Drawing = a | b | c
 data Motif { kind: Kind, first: Drawing, rest: List<Drawing>, is_named: Bool }

@@ -65,8 +65,7 @@ fn is_kept(link: Link, found: Notation, patterns: [Pattern]) -> Bool {
   claim result == any other in found.links { covers(other, link, patterns) }
 
   size = patterns[link.pattern].drawings.size
-  around =
-    found.links.get(found.links.partition_point(other => other.end <= link.start)) else return false
+  around = found.first_link_in(link.start, link.end) else return false
   around.pattern == link.pattern
     and around.start <= link.start
     and link.end <= around.end

@@ -2,7 +2,7 @@
 import ./entries { Entry, Library, spells, takes_every_loop }
 import ./exposures { Exposure }
 import ./repeats
-import ./sheets { Document, Layer, Pattern, Sheet }
+import ./sheets { Document, Layer, Notation, Pattern }
 
 // The document's own patterns and then the new ones, with the entries of each layer.
 pub data Layout { patterns: List<Pattern>, layers: List<List<Entry>> }
@@ -32,16 +32,20 @@ pub fn layout(document: Document) -> Layout {
   }
 
   tracks = Library(document.patterns.filter(pattern => pattern.kind == :track))
-  cycles = Library(document.patterns.filter(pattern => pattern.kind == :cycle))
+  cycles = Library(document.patterns, finds_tracks: false)
   layers = document.sheet.layers
-  breaks = layers.map(layer => track_edges(layer, tracks, cycles))
+  notations = document.notations
+  breaks = List.filled_by(layers.size, at => track_edges(layers[at], notations[at], tracks, cycles))
 
   prove every at, layer in layers {
     are_track_edges(breaks[at], document.patterns, layer.drawings)
   }
 
   library = Library(useful_patterns(document, breaks))
-  entries = List.filled_by(layers.size, at => library.entries_for(layers[at].drawings, breaks[at]))
+  entries = List.filled_by(layers.size, at => {
+    library.entries_for(layers[at].drawings, breaks[at], notations[at])
+  })
+
   Layout { patterns: library.patterns, layers: entries }
 }
 
@@ -63,13 +67,13 @@ spec fn is_shown_at(track: Pattern, drawings: [Text], start: Int) -> Bool {
 // Returns the frames where the sheet's own tracks begin and end in a layer. These are settled
 // first, so that no other pattern runs into a line's frames and leaves it unshared. A track that's
 // only a piece of one of the sheet's own loops doesn't count.
-fn track_edges(layer: Layer, tracks: Library, cycles: Library) -> List<Size> {
+fn track_edges(layer: Layer, notation: Notation, tracks: Library, cycles: Library) -> List<Size> {
   proved require every pattern in tracks.patterns { pattern.kind == :track }
   claim are_track_edges(result, tracks.patterns, layer.drawings)
 
-  loops = pattern_spans(layer, cycles)
+  loops = pattern_spans(layer, cycles, [], notation)
   var edges = List<Size>()
-  for play in pattern_spans(layer, tracks) {
+  for play in pattern_spans(layer, tracks, notation.edges(), Notation {}) {
     around = loops.get(loops.partition_point(span => span.end < play.end))
     if around is some(span) and span.start <= play.start and span != play { continue }
     edges.extend([play.start, play.end])
@@ -88,11 +92,11 @@ spec fn is_pattern_span(span: Span, patterns: [Pattern], drawings: [Text]) -> Bo
   }
 }
 
-fn pattern_spans(layer: Layer, library: Library) -> List<Span> {
+fn pattern_spans(layer: Layer, library: Library, breaks: [Size], notation: Notation) -> List<Span> {
   claim every span in result { is_pattern_span(span, library.patterns, layer.drawings) }
 
   var spans = List<Span>(), start = 0
-  chosen = library.entries_for(layer.drawings)
+  chosen = library.entries_for(layer.drawings, breaks, notation)
   for at, entry in chosen {
     invariant start == chosen[..at].sum(each => each.length)
     invariant every span in spans { is_pattern_span(span, library.patterns, layer.drawings) }
@@ -109,7 +113,7 @@ fn pattern_spans(layer: Layer, library: Library) -> List<Span> {
 
 // Returns the document's own patterns, and then the new ones that would save space.
 fn useful_patterns(document: Document, breaks: [List<Size>]) -> List<Pattern> {
-  found = new_cycles(document.sheet, breaks) + new_tracks(document.sheet)
+  found = new_cycles(document, breaks) + new_tracks(document)
   used = usages(document, breaks, found)
 
   var patterns = document.patterns, names = Set.of(patterns.map(pattern => pattern.name))
@@ -146,7 +150,7 @@ fn usages(document: Document, breaks: [List<Size>], found: [Pattern]) -> List<Us
   var totals = List.filled(found.size, Usage {})
   for at, layer in document.sheet.layers {
     var start = 0
-    for entry in library.entries_for(layer.drawings, breaks[at]) {
+    for entry in library.entries_for(layer.drawings, breaks[at], document.notations[at]) {
       if entry.source is :pattern(index, _) and index >= own.patterns.size {
         edit usage = totals[index - own.patterns.size]
         usage.count += 1
@@ -160,12 +164,13 @@ fn usages(document: Document, breaks: [List<Size>], found: [Pattern]) -> List<Us
   totals
 }
 
-// The locks show where lines of dialogue are. What's shown for the whole of one may be a mouth
-// track if it's shown again, on another layer or for another line.
-fn new_tracks(sheet: Sheet) -> List<Pattern> {
+// The locks show where lines of dialogue are. What's held for the whole of one may be a mouth
+// track if it's held again, on another layer or for another line.
+fn new_tracks(document: Document) -> List<Pattern> {
   var tracks = List<Pattern>(), sightings = Map<List<Text>, (Text, Int)>()
-  for lock in sheet.locks {
-    for layer in sheet.layers {
+  for lock in document.sheet.locks {
+    for at, layer in document.sheet.layers {
+      if document.notations[at].first_link_in(lock.start, lock.end) is not none { continue }
       drawings = layer.drawings[lock.start..lock.end]
       if exposures.list(drawings).size < 3 { continue }
       sightings.get_or_insert(drawings, (lock.name, 0)).1 += 1
@@ -179,13 +184,11 @@ fn new_tracks(sheet: Sheet) -> List<Pattern> {
   tracks
 }
 
-fn new_cycles(sheet: Sheet, breaks: [List<Size>]) -> List<Pattern> {
+fn new_cycles(document: Document, breaks: [List<Size>]) -> List<Pattern> {
   var cycles = List<Pattern>(), seen = Set<List<Text>>()
-  for at, layer in sheet.layers {
-    var start = 0
-    for end in breaks[at] + [sheet.length] {
-      parts = exposures.list(layer.drawings[start..end])
-      start = end
+  for at, layer in document.sheet.layers {
+    for span in held_spans(document.notations[at], breaks[at], document.sheet.length) {
+      parts = exposures.list(layer.drawings[span.start..span.end])
       for repeat in repeats.worth_naming(parts) {
         drawings = cycle_drawings(parts[repeat.start..repeat.start + repeat.period])
         if seen.has(drawings) { continue }
@@ -196,6 +199,20 @@ fn new_cycles(sheet: Sheet, breaks: [List<Size>]) -> List<Pattern> {
   }
 
   cycles
+}
+
+// Returns the stretches of holds that lie between a layer's links and breaks.
+fn held_spans(notation: Notation, breaks: [Size], length: Size) -> List<Span> {
+  var spans = List<Span>(), start = 0
+  for end in (breaks + notation.edges() + [length]).sorted() {
+    if start < end and notation.first_link_in(start, end) is none {
+      spans.push(Span { start, end })
+    }
+
+    start = end
+  }
+
+  spans
 }
 
 // A cycle begins wherever makes its drawings sort first. So a walk begins with W1, and is the same

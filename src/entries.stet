@@ -1,6 +1,6 @@
 // Chooses the lines that a layer is written as: holds, and uses of cycles and tracks.
 import ./exposures { next_change }
-import ./sheets { Pattern }
+import ./sheets { Link, Notation, Pattern }
 
 pub type Source =
   | hold(drawing: Text)
@@ -154,7 +154,7 @@ spec fn leads_to_loop(cue: Cue, patterns: [Pattern], drawings: [Text]) -> Bool {
     and any last in 2..drawings.size { loops_to(cycle, cue.end - 1, drawings, last) }
 }
 
-pub fn Library.new(take patterns: List<Pattern>) -> Library {
+pub fn Library.new(take patterns: List<Pattern>, finds_tracks: Bool = true) -> Library {
   var cues = Map<(Text, Text), List<Cue>>()
   for index, pattern in patterns {
     invariant every done in 0..index {
@@ -162,6 +162,8 @@ pub fn Library.new(take patterns: List<Pattern>) -> Library {
         has_cues(cues, done, patterns[done].drawings, patterns[done].drawings.size)
       }
     }
+
+    if pattern.kind == :track and not finds_tracks { continue }
 
     round = pattern.drawings
     var start = 0
@@ -191,25 +193,94 @@ fn frames_carried_over(round: [Text]) -> Size {
   round.size - 1 - last_other
 }
 
-// Returns entries that spell out exactly these drawings. No entry runs across one of the breaks,
-// which are frames in rising order.
-pub fn Library.entries_for(self, drawings: [Text], breaks: [Size] = []) -> List<Entry> {
+// Returns entries that spell out exactly these drawings, and keep to the notation's links. Nothing
+// that's found in the holds runs across one of the breaks, which are frames in rising order.
+pub fn Library.entries_for(
+  self,
+  drawings: [Text],
+  breaks: [Size] = [],
+  notation: Notation = Notation {},
+) -> List<Entry> {
   claim spells(result, @patterns, drawings, drawings.size)
   claim takes_every_loop(result, @patterns, drawings, breaks, drawings.size)
 
-  var entries = List<Entry>(), frame = 0
+  links = notation.links
+  var entries = List<Entry>(), frame = 0, next = 0
   while frame < drawings.size {
     // The entries so far show the frames so far.
     invariant frame <= drawings.size and spells(entries, @patterns, drawings, frame)
     invariant takes_every_loop(entries, @patterns, drawings, breaks, frame)
 
-    limit = breaks.get(breaks.partition_point(at => at <= frame)) else drawings.size
-    entry = @first_entry(drawings[frame..limit])
+    entry = if links.get(next) is some(link) and link.start == frame {
+      next += 1
+      limit = next_limit(link.end, breaks, links.get(next), drawings.size)
+      @linked_entry(drawings[frame..limit], link)
+    } else {
+      limit = next_limit(frame + 1, breaks, links.get(next), drawings.size)
+      @lead_in(drawings[..limit], frame, links.get(next)) else @first_entry(drawings[frame..limit])
+    }
+
     frame += entry.length
-    entries.push(entry)
+    add(edit entries, entry, @patterns)
   }
 
   entries
+}
+
+// Returns the first frame from `earliest` on where there's a break, or the next link begins.
+fn next_limit(earliest: Size, breaks: [Size], next: Link?, length: Size) -> Size {
+  limit = next?.start else length
+  min(breaks.get(breaks.partition_point(at => at < earliest)) else limit, limit)
+}
+
+// Loops of one cycle that are side by side and in step become one.
+fn add(edit entries: List<Entry>, take entry: Entry, patterns: [Pattern]) {
+  if entries.last() is some(last) and is_in_step(last, entry, patterns) {
+    entries[entries.size - 1].length += entry.length
+  } else {
+    entries.push(entry)
+  }
+}
+
+fn is_in_step(first: Entry, second: Entry, patterns: [Pattern]) -> Bool {
+  :pattern(index, phase) = first.source else return false
+  patterns[index].kind == :cycle
+    and second.source == :pattern(index, (phase + first.length) % patterns[index].drawings.size)
+}
+
+// The drawings begin with the link's. A loop also takes in as many of the rest as fit its cycle.
+fn Library.linked_entry(self, drawings: [Text], link: Link) -> Entry {
+  pattern = @patterns[link.pattern]
+  phase = link.phase % pattern.drawings.size
+  Entry { source: :pattern(link.pattern, phase), length: usable_length(drawings, pattern, phase) }
+}
+
+// A linked loop takes in the holds before it too. If it can reach back to the drawing that's up at
+// this frame, this returns the loop that leads into it, or else a hold until that can begin.
+fn Library.lead_in(self, drawings: [Text], frame: Size, next: Link?) -> Entry? {
+  link = try next
+  cycle = @patterns[link.pattern]
+  if cycle.kind != :cycle or link.start != drawings.size { return none }
+
+  change = next_change(drawings, frame)
+  var start = change
+  while start > frame and cycle.drawings[phase_at(start - 1, link, cycle)] == drawings[frame] {
+    start -= 1
+  }
+
+  phase = phase_at(start, link, cycle)
+  length = usable_length(drawings[start..], cycle, phase)
+  if start == change or start + length < link.start { return none }
+  if start > frame {
+    return Entry { source: :hold(drawings[frame]), length: start - frame }
+  }
+
+  Entry { source: :pattern(link.pattern, phase), length }
+}
+
+// Returns where the link's cycle would be at this frame, if it had always been running.
+fn phase_at(frame: Size, link: Link, cycle: Pattern) -> Size {
+  (link.phase + frame - link.start).floor_mod(cycle.drawings.size)
 }
 
 // Follows whichever pattern reaches furthest, or else holds. A tie goes to the one that begins

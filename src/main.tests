@@ -361,11 +361,9 @@ type Strides = List<Stride> where it.size <= 6
 // What the hero does between two edits. A loop shows `length` frames from the walk's `phase`.
 type Move = walking(phase: Int, length: Int) | hopping(Text, length: Int)
 
-// Adds a frame of the walk. It only begins a loop if the one before wouldn't show that drawing
-// next.
+// Adds a frame of the walk. It only begins a loop if the one before isn't in step with it.
 fn step(edit moves: List<Move>, phase: Int) {
-  if moves.last() is some(:walking(first, length))
-      and walk[(first + length) % walk.size] == walk[phase] {
+  if moves.last() is some(:walking(first, length)) and (first + length) % walk.size == phase {
     moves[moves.size - 1] = :walking(first, length + 1)
   } else {
     moves.push(:walking(phase, 1))

@@ -29,6 +29,17 @@ pub data Link { pattern: Size, phase: Size, start: Frames, end: Frames } where s
 pub data Notation { links: List<Link> = [] }
   where every at in 1..links.size { links[at - 1].end <= links[at].start }
 
+// Returns the first link that has any of these frames.
+pub fn Notation.first_link_in(self, start: Size, end: Size) -> Link? {
+  link = try @links.get(@links.partition_point(each => each.end <= start))
+  if link.start < end { link } else { none }
+}
+
+// Returns the frames where links begin and end, in order.
+pub fn Notation.edges(self) -> List<Size> {
+  @links.flat_map(link => [Size(link.start), Size(link.end)])
+}
+
 // All that a sheet's file holds, apart from its comments. Each layer has a notation.
 pub data Document { sheet: Sheet, patterns: List<Pattern>, notations: List<Notation> }
   where notations.size == sheet.layers.size,
