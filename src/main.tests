@@ -349,6 +349,16 @@ test "a play that a cut splits becomes holds, and the next keeps its name" with 
   })
 }
 
+test "a short track doesn't break up a walk that's spelled out" with scenarios {
+  head = "xsheet 1\nframes 16\ntrack oh 1 2\n"
+  steps = "  hold 1 1\n  hold 2 1\n  hold 3 1\n  hold 4 1\n".repeat(4)
+  mouth = "layer mouth\n  hold 9 14\n  play oh\n"
+  with_tool(() => {
+    expect rewritten("{head}layer hero\n{steps}{mouth}")
+      == "{head}cycle hero.1 1 2 3 4\nlayer hero\n  loop hero.1 16\n{mouth}"
+  })
+}
+
 // A walk with uneven timing, so that edits fall at the start, middle and end of a drawing.
 const walk: List<Text> = ["W1", "W1", "W2", "W3", "W3", "W3", "W4", "W4"]
 
