@@ -244,3 +244,16 @@ test "a hold never takes a frame that the loop after it could show" (
     }
   }
 }
+
+test "a track of one or two drawings makes no difference to how holds are written" (
+  first: Motif,
+  others: List<Motif>,
+  passages: List<Passage>,
+  opening: Drawing,
+  closing: Drawing,
+) {
+  motifs: List<Motif> = [first] + others
+  sheet = solo(played(motifs, passages).join(" "))
+  oh = pattern(:track, "oh", "{opening} {closing}")
+  expect written(sheet, [oh] + named(motifs)).cut_text("; ").1 == written(sheet, named(motifs))
+}

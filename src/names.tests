@@ -89,7 +89,7 @@ fn scene(passages: [Passage]) -> Scene {
 fn named_in(frame: Frame) -> Named? { Named.from_name(try frame.name) }
 
 fn without_split_plays(frames: [Frame]) -> List<Frame> {
-  frames.chunks_by(frame => frame.line).list().flat_map(piece => {
+  frames.chunks_by(frame => frame.line).flat_map(piece => {
     is_split =
       named_in(piece[0]) is some(named) and named.keyword == "track" and piece.size < named.size()
     piece.map(frame => if is_split { Frame { ..frame, name: none } } else { frame })
@@ -165,5 +165,17 @@ test "loops in step are one line, and the animator's loops take in the holds tha
         expect beside.drawing != cycle.drawing(frame.place + step)
       }
     }
+  }
+}
+
+test "holds only become a cycle or a track that shows three drawings in a row" (
+  passages: Passages,
+) {
+  given = scene(passages)
+  frames = written(given)
+  own_lines = lines_kept(frames, given)
+  for piece in frames.chunks_by(frame => frame.line) {
+    if piece[0].name is none or own_lines.has(piece[0].line) { continue }
+    expect piece.chunks_by(frame => frame.drawing).size >= 3
   }
 }
