@@ -36,8 +36,8 @@
 - A loop takes in the holds beside it that fit its cycle. Holds that two loops could take go to the
   one that begins first. It leaves those of a named track, unless it can take them all.
 - Of two cycles or tracks that would show just the same holds, the earlier is used.
-- Holds only become a track if they show all of it, and it changes drawing. They only become a loop
-  of their own if it shows at least three drawings in a row.
+- Holds only become a play, or a loop of their own, if it shows at least three drawings in a row.
+  A track is only played whole.
 - A new cycle has to go round twice with the same timing, and save space beside the sheet's own
   cycles and tracks. It's named after its layer, as in `hero.1`, and begins with the drawing that
   sorts first.

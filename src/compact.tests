@@ -47,8 +47,9 @@ test "part of a track, or two drawings of a cycle, are holds" {
 }
 
 test "the pattern that reaches furthest wins" {
-  patterns = [pattern(:track, "oh", "A B"), pattern(:cycle, "chatter", "A B C")]
-  expect written(solo("A B C A B X A B"), patterns).ends_with("loop chatter 5; hold X 1; play oh")
+  patterns = [pattern(:track, "hi", "A B C"), pattern(:cycle, "chatter", "A B C D")]
+  expect written(solo("A B C D A B C X A B C"), patterns)
+    .ends_with("loop chatter 7; hold X 1; play hi")
 }
 
 test "a cycle is rediscovered, and resumed at its phase after a jump" {

@@ -321,8 +321,8 @@ fn Library.first_entry(self, drawings: [Text]) -> Entry {
     length = usable_length(drawings[start..], pattern, phase)
     proof lines_up(cue, pattern.drawings, lead, phase, length)
 
-    // Two drawings in a row are too little to call a cycle.
-    is_chance = pattern.kind == :cycle and start + length <= second_change
+    // Two drawings in a row are too little to call a cycle or a track.
+    is_chance = start + length <= second_change
     is_better = start + length > reach or (start + length == reach and start < best_start)
     if is_chance or not is_better { continue }
 
