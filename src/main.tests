@@ -359,6 +359,17 @@ test "a short track doesn't break up a walk that's spelled out" with scenarios {
   })
 }
 
+test "inserted frames become the cycle that their layer uses" with scenarios {
+  sheet = walkers(16, ["loop hero_walk 16"], ["loop dog_trot 6", "hold 4 2", "hold SIT 8"])
+  with_tool(() => {
+    expect edit_scene(sheet, "insert 8 after 16\n  show dog 1*2 2*2 3*2 4*2\n").stdout == walkers(
+      24,
+      ["loop hero_walk 16", "hold 4 8"],
+      ["loop dog_trot 8", "hold SIT 8", "loop dog_trot 8"],
+    )
+  })
+}
+
 // A walk with uneven timing, so that edits fall at the start, middle and end of a drawing.
 const walk: List<Text> = ["W1", "W1", "W2", "W3", "W3", "W3", "W4", "W4"]
 
