@@ -179,3 +179,26 @@ test "holds only become a cycle or a track that shows three drawings in a row" (
     expect piece.chunks_by(frame => frame.drawing).size >= 3
   }
 }
+
+fn Named.could_show(self, frames: [Frame]) -> Bool {
+  shown = frames.map(frame => frame.drawing)
+  if @keyword == "track" { return shown == drawings(@words) }
+  List
+    .filled_by(@size(), phase => List.filled_by(shown.size, step => @drawing(phase + step)))
+    .has(shown)
+}
+
+// A pattern that the input uses counts even if all its frames are cut.
+test "of those that could show the same holds, one that the layer uses wins, and then the earlier" (
+  passages: Passages,
+) {
+  given = scene(passages)
+  frames = written(given)
+  own_lines = lines_kept(frames, given)
+  used = passages.filter(passage => not passage.is_spelled_out).map(passage => passage.named)
+  for piece in frames.chunks_by(frame => frame.line) {
+    if piece[0].name is none or own_lines.has(piece[0].line) { continue }
+    rivals = Named.all.filter(named => named.could_show(piece))
+    expect named_in(piece[0]) == (rivals.first_where(named => used.has(named)) else rivals.first())
+  }
+}
