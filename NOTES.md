@@ -35,7 +35,8 @@
   of a play that an edit splits. Cycles and tracks are only found in holds, by their drawings.
 - A loop takes in the holds beside it that fit its cycle. Holds that two loops could take go to the
   one that begins first. It leaves those of a named track, unless it can take them all.
-- Of two cycles or tracks that would show just the same holds, the earlier is used.
+- Of two cycles or tracks that would show just the same holds, one that the input uses on that
+  layer wins, even if it's all cut out, and otherwise the earlier.
 - Holds only become a play, or a loop of their own, if it shows at least three drawings in a row.
   A track is only played whole.
 - A new cycle has to go round twice with the same timing, and save space beside the sheet's own

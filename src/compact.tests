@@ -172,6 +172,12 @@ test "the animator's loop takes all of a track that's in the holds beside it, or
     == "loop walk 7"
 }
 
+test "holds go to a cycle that the layer uses, but not to one that another layer does" {
+  head = "cycle walk 1 2 3; cycle trot 1 2 3; layer cat; loop trot 5; layer dog"
+  expect rewritten(5, "{head}; {holds("1 2 3 X")}; loop trot 1").starts_with("loop trot 3; hold X")
+  expect rewritten(5, "{head}; {holds("1 2 3 X X")}") == "loop walk 3; hold X 2"
+}
+
 test "new cycles and tracks are only found in holds" {
   strides = List.filled(20, "loop walk 5").join("; ")
   expect rewritten(100, "cycle walk A B C; layer hero; {strides}") == strides

@@ -264,7 +264,7 @@ fn edited_notation(
     }
   }
 
-  Notation { links }
+  Notation { links, used: notation.used }
 }
 
 fn is_untouched(link: Link, edits: [Edit]) -> Bool {

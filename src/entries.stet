@@ -217,7 +217,8 @@ pub fn Library.entries_for(
       @linked_entry(drawings[frame..limit], link)
     } else {
       limit = next_limit(frame + 1, breaks, links.get(next), drawings.size)
-      @lead_in(drawings[..limit], frame, links.get(next)) else @first_entry(drawings[frame..limit])
+      @lead_in(drawings[..limit], frame, links.get(next))
+        else @first_entry(drawings[frame..limit], notation.used)
     }
 
     frame += entry.length
@@ -284,8 +285,8 @@ fn phase_at(frame: Size, link: Link, cycle: Pattern) -> Size {
 }
 
 // Follows whichever pattern reaches furthest, or else holds. A tie goes to the one that begins
-// soonest, and then to the earlier pattern.
-fn Library.first_entry(self, drawings: [Text]) -> Entry {
+// soonest, then to one that the layer has used, and then to the earlier pattern.
+fn Library.first_entry(self, drawings: [Text], used: Set<Size>) -> Entry {
   require drawings.size > 0
   claim shows(result, @patterns, drawings, 0)
   claim loops_if_it_can(result, @patterns, drawings)
@@ -297,7 +298,7 @@ fn Library.first_entry(self, drawings: [Text]) -> Entry {
 
   cues = @cues.get((drawings[0], drawings[change])) else return best
   second_change = next_change(drawings, change)
-  var reach = change, best_start = 0
+  var reach = change, best_start = 0, best_is_used = false
   for at, cue in cues {
     // A hold is never longer than the first drawing, and a loop is never cut short.
     invariant if best.source is :hold(_) {
@@ -322,14 +323,16 @@ fn Library.first_entry(self, drawings: [Text]) -> Entry {
     proof lines_up(cue, pattern.drawings, lead, phase, length)
 
     // Two drawings in a row are too little to call a cycle or a track.
-    is_chance = start + length <= second_change
-    is_better = start + length > reach or (start + length == reach and start < best_start)
-    if is_chance or not is_better { continue }
+    if start + length <= second_change { continue }
+
+    is_used = used.has(cue.index)
+    if (start + length, -start, is_used) <= (reach, -best_start, best_is_used) { continue }
 
     // If the first drawing is up for longer than the pattern has it, the extra frames are a hold,
     // and the next entry finds the pattern again.
     reach = start + length
     best_start = start
+    best_is_used = is_used
     best = if start > 0 {
       Entry { source: :hold(drawings[0]), length: start }
     } else {

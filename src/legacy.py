@@ -28,8 +28,9 @@ def read_limited(text, max_cells):
     return Document(Sheet(sheet.length, layers, locks), patterns, notations)
 
 
-def _notation(links, indexes):
-    return Notation([Link(indexes[name], phase, start, end) for name, phase, start, end in links])
+def _notation(named_links, indexes):
+    links = [Link(indexes[name], phase, start, end) for name, phase, start, end in named_links]
+    return Notation(links, {link.pattern for link in links})
 
 
 def write(sheet):

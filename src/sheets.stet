@@ -25,8 +25,9 @@ pub data Pattern { kind: Kind, name: Text, drawings: List<Text> } where drawings
 // frames the pattern has run before the first of them, which may be more than a round.
 pub data Link { pattern: Size, phase: Size, start: Frames, end: Frames } where start < end
 
-// How a layer was written. Any frame outside its links counts as a hold.
-pub data Notation { links: List<Link> = [] }
+// How a layer was written. Any frame outside its links counts as a hold. A pattern that the layer
+// used is still among `used` when edits have left it no link.
+pub data Notation { links: List<Link> = [], used: Set<Size> = Set() }
   where every at in 1..links.size { links[at - 1].end <= links[at].start }
 
 // Returns the first link that has any of these frames.
