@@ -370,6 +370,24 @@ test "inserted frames become the cycle that their layer uses" with scenarios {
   })
 }
 
+fn not_a_drawing(line: Int, word: Str, layer: Str) -> CommandResult {
+  failure(
+    1,
+    "scene.edits:{line}: {word} is a cycle or a track, and not a drawing that {layer} shows",
+  )
+}
+
+test "a show line can't name a cycle, unless its layer has a drawing of that name" with scenarios {
+  with_tool(() => {
+    expect edit_scene(stroll(), "insert 8 after 8\n  show hero hero_walk\n")
+      == not_a_drawing(2, "hero_walk", "hero")
+
+    eyes = "cycle blink open*3 blink\nlayer eyes\n  loop blink 8\n"
+    expect edit_scene("xsheet 1\nframes 8\n{eyes}", "insert 2 after 8\n  show eyes blink\n").stdout
+      == "xsheet 1\nframes 10\n{eyes}  hold blink 2\n"
+  })
+}
+
 // A walk with uneven timing, so that edits fall at the start, middle and end of a drawing.
 const walk: List<Text> = ["W1", "W1", "W2", "W3", "W3", "W3", "W4", "W4"]
 
