@@ -128,6 +128,25 @@ pub spec fn are_allowed(edits: [Edit], sheet: Sheet) -> Bool {
   }
 }
 
+// The word names a cycle or a track, and the layer has no drawing of that name.
+pub spec fn is_no_drawing(word: Text, layer_name: Text, document: Document) -> Bool {
+  any pattern in document.patterns { pattern.name == word }
+    and every layer in document.sheet.layers {
+      layer.name != layer_name or not layer.drawings.has(word)
+    }
+}
+
+// No `show` line takes a cycle or a track for a drawing.
+pub spec fn shows_only_drawings(edits: [Edit], document: Document) -> Bool {
+  every each in edits {
+    if each.change is :insert(insertion) {
+      every name, fill in insertion.fills {
+        every hold in fill.holds { not is_no_drawing(hold.drawing, name, document) }
+      }
+    }
+  }
+}
+
 // The edited sheet fits the format, and its layers have no more cells than the limit.
 pub spec fn has_room(edits: [Edit], sheet: Sheet, max_cells: Int) -> Bool {
   length = sheet.length + total_gain(edits)

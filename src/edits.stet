@@ -2,7 +2,7 @@
 import ./edit_rules {
   are_allowed, fits, has_room, follows, has_edited_frames, has_insertion, has_moved_links,
   has_moved_locks, is_arranged, is_cut, is_edited, is_gone, is_in_order, is_outcome, new_frame,
-  next_frame, splits, total_gain,
+  next_frame, shows_only_drawings, splits, total_gain,
 }
 import ./sheets { Document, Frames, Layer, Link, Lock, Notation, Pattern, Sheet, max_frames }
 
@@ -63,7 +63,9 @@ fn Edit.removes(self, lock: Lock) -> Bool { @start() <= lock.start and lock.end 
 // Returns the edited document. The edits may be in any order.
 pub fn apply(document: Document, listed: [Edit], max_cells: Size = Size.max_items()) -> Document {
   claim succeeds
-    == (are_allowed(listed, document.sheet) and has_room(listed, document.sheet, max_cells))
+    == (are_allowed(listed, document.sheet)
+      and has_room(listed, document.sheet, max_cells)
+      and shows_only_drawings(listed, document))
 
   claim if succeeds { is_outcome(result, document, listed) }
 

@@ -5,7 +5,7 @@ import system
 import ./compact
 import ./comparison { is_as_intended }
 import ./edit_list
-import ./edit_rules { are_allowed, is_outcome }
+import ./edit_rules { are_allowed, is_outcome, shows_only_drawings }
 import ./edit_words { is_listed }
 import ./edits { Refusal }
 import ./legacy { Legacy }
@@ -196,6 +196,7 @@ spec fn is_edited_by(list_file: cli.File, after: Document, before: Document) -> 
     identical(file, list_file) and any edit_list.parse(_) returned listed {
       is_listed(listed, text.lines())
         and are_allowed(listed, before.sheet)
+        and shows_only_drawings(listed, before)
         and is_outcome(after, before, listed)
     }
   }

@@ -388,6 +388,28 @@ test "a show line can't name a cycle, unless its layer has a drawing of that nam
   })
 }
 
+// Only the eyes show `blink`, and only in a frame that's cut. No layer uses the track, and `open`
+// is a lock's name too.
+test "any word of any show line is refused just if it's a name that its layer doesn't show"
+    with scenarios {
+  word = each("blink", "hi", "open", "shut", "eyes")
+  layer = each("eyes", "mouth")
+  words = each("{word}", "open {word}*2")
+  other_layer = if layer == "eyes" { "mouth" } else { "eyes" }
+  sheet = "xsheet 1\nframes 2\ncycle blink open blink\ntrack hi H hi\nlock open 1 1\n"
+    + "layer eyes\nloop blink 2\nlayer mouth\nhold M 2"
+  list =
+    "cut 2 2\ninsert 3 after 1\nshow {other_layer} M\n\nshow {layer} {words}\ninsert 1 before 1"
+  with_tool(() => {
+    outcome = edit_scene(sheet, list)
+    if word == "hi" or (word == "blink" and layer == "mouth") {
+      expect outcome == not_a_drawing(5, word, layer)
+    } else {
+      expect outcome.exit_code == 0 and outcome.stdout.contains("hold {word} ")
+    }
+  })
+}
+
 // A walk with uneven timing, so that edits fall at the start, middle and end of a drawing.
 const walk: List<Text> = ["W1", "W1", "W2", "W3", "W3", "W3", "W4", "W4"]
 
