@@ -1,8 +1,7 @@
 # Notes
 
 ## Open questions
-- **What if a `show` line names a cycle?** Its words are always drawings, so `show hero walk` holds
-  a drawing named `walk`, without warning. It could be refused, or loop.
+None.
 
 ## Rules that always hold
 1. Every frame reads back, through the old reader, with exactly the intended drawing on every layer.
@@ -27,6 +26,9 @@
 - Between two frames, insertions `after` the first come ahead of those `before` the second, and
   otherwise keep the list's order.
 - A `show` line's drawings can't take more frames than are inserted.
+- A `show` line is refused if one of its drawings has the name of a cycle or track, unless that
+  layer shows a drawing of that name somewhere in the input, even in frames that are cut. The
+  message names the `show` line and the word.
 - Every frame may be cut, which leaves a sheet of 0 frames.
 - The new writer keeps every named cycle and track, even an unused one. The old writer keeps none.
   Neither keeps comments, and `--out` can't be one of the inputs.

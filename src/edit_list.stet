@@ -58,7 +58,7 @@ fn read_line(edit list: List<Edit>, line: Size, words: [Str]) {
     }
     ["show", _, _, ..] => {
       if list.size > 0 and edit list[list.size - 1].change is :insert(insertion) {
-        add_fill(edit insertion, words)
+        add_fill(edit insertion, line, words)
       } else {
         fail Mistake { message: "'show' has to follow an 'insert'" }
       }
@@ -90,7 +90,7 @@ fn parse_insertion(count: Str, side: Str, frame: Str) -> Insertion {
   }
 }
 
-fn add_fill(edit insertion: Insertion, words: [Str]) {
+fn add_fill(edit insertion: Insertion, line: Size, words: [Str]) {
   require words.size > 2
   claim if succeeds and words[0] == "show" { gains_fill(insertion, old insertion, words) }
 
@@ -105,7 +105,7 @@ fn add_fill(edit insertion: Insertion, words: [Str]) {
     fail Mistake { message: "the drawings take more frames than are inserted" }
   }
 
-  insertion.fills[layer] = Fill { holds }
+  insertion.fills[layer] = Fill { line, holds }
 }
 
 fn parse_hold(exposure: Str) -> Hold {

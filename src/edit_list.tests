@@ -3,7 +3,11 @@ import ./legacy { Legacy }
 test "frames are counted from 1, and a cut includes its last" {
   list =
     parse("\u{feff}# notes\r\ncut 3 3\r\n\r\ninsert 4 before 1  # a pause\n\tshow bird F1*2 F2")
-  bird = Fill { holds: [Hold { drawing: "F1", length: 2 }, Hold { drawing: "F2", length: 1 }] }
+  bird = Fill {
+    line: 5,
+    holds: [Hold { drawing: "F1", length: 2 }, Hold { drawing: "F2", length: 1 }],
+  }
+
   fills = Map<Text, Fill>.of_pairs([("bird", bird)])
   expect list == [
     Edit { line: 2, change: :cut(Cut { start: 2, end: 3 }) },

@@ -12,7 +12,7 @@ pub type Side = after | before
 
 // A fill's holds aren't spelled out until the edits have been accepted, since a count may be huge.
 pub data Hold { drawing: Text, length: Frames } where length > 0
-pub data Fill { holds: List<Hold> } where holds.size > 0
+pub data Fill { line: Size, holds: List<Hold> } where holds.size > 0
 
 // New frames on one side of an existing one. A layer that has a fill goes round its drawings, and
 // any other holds what it shows in that frame.
@@ -29,6 +29,7 @@ pub type Refusal =
   | beside_a_cut_frame(line: Size, cut_line: Size)
   | past_the_end(line: Size)
   | no_such_layer(line: Size, name: Text)
+  | not_a_drawing(line: Size, word: Text, layer: Text)
   | too_long
   | too_big(max_cells: Size)
 
@@ -72,6 +73,7 @@ pub fn apply(document: Document, listed: [Edit], max_cells: Size = Size.max_item
   edits = in_frame_order(listed)
   proof edit_rules.order_is_no_obstacle(edits, listed, document.sheet)
   sheet = apply_in_order(document.sheet, edits, max_cells)
+  check_fills(document, listed)
 
   patterns = document.patterns
   shifts = running_growth(edits)
@@ -171,6 +173,37 @@ fn check_insertion(sheet: Sheet, edits: [Edit], each: Edit) {
   for name, _ in insertion.fills {
     if not sheet.layers.any(layer => layer.name == name) { fail Refusal.no_such_layer(line, name) }
   }
+}
+
+// A `show` line's words are drawings, so a cycle's or a track's name there is a mistake, unless the
+// layer has a drawing of that name.
+fn check_fills(document: Document, edits: [Edit]) {
+  claim succeeds == shows_only_drawings(edits, document)
+
+  names = Set.of(document.patterns.map(pattern => pattern.name))
+  namesakes = drawings_among(names, document.sheet)
+  for each in edits {
+    :insert(insertion) = each.change else continue
+    for layer, fill in insertion.fills {
+      for hold in fill.holds {
+        if names.has(hold.drawing) and not namesakes.has((layer, hold.drawing)) {
+          fail Refusal.not_a_drawing(fill.line, hold.drawing, layer)
+        }
+      }
+    }
+  }
+}
+
+// Returns each layer's name with each of these names that it shows as a drawing.
+fn drawings_among(names: Set<Text>, sheet: Sheet) -> Set<(Text, Text)> {
+  var found = Set<(Text, Text)>()
+  for layer in sheet.layers {
+    for drawing in layer.drawings {
+      if names.has(drawing) { found.add((layer.name, drawing)) }
+    }
+  }
+
+  found
 }
 
 fn edited_layer(layer: Layer, edits: [Edit]) -> Layer {

@@ -7,7 +7,10 @@ fn cut(start: Frames, end: Frames, line: Size = 1) -> Edit {
 // Each fill is a layer's name and its drawings.
 fn insert(length: Frames, side: Side, frame: Frames, fills: [(Str, Str)] = []) -> Edit {
   by_layer = Map.of(fills, ((name, words)) => {
-    ("{name}", Fill { holds: drawings(words).map(drawing => Hold { drawing, length: 1 }) })
+    (
+      "{name}",
+      Fill { line: 10, holds: drawings(words).map(drawing => Hold { drawing, length: 1 }) },
+    )
   })
 
   Edit { line: 9, change: :insert(Insertion { length, side, frame, fills: by_layer }) }

@@ -102,6 +102,9 @@ fn explain(refusal: Refusal) -> Text {
     :beside_a_cut_frame(line, cut_line) => "{line}: that frame is cut on line {cut_line}"
     :past_the_end(line) => "{line}: this is past the sheet's last frame"
     :no_such_layer(line, name) => "{line}: the sheet has no layer named {name}"
+    :not_a_drawing(line, word, layer) => {
+      "{line}: {word} is a cycle or a track, and not a drawing that {layer} shows"
+    }
     :too_long => " the sheet would have more than {max_frames} frames"
     :too_big(max_cells) => " {too_big("layers", max_cells)}"
   }
