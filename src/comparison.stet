@@ -50,6 +50,10 @@ pub fn confirm(writer: Str, text: Str, intended: Document) {
   }
 
   for at, notation in intended.notations {
+    invariant every done in 0..at {
+      has_links(document.notations[done], intended.notations[done], intended.patterns)
+    }
+
     for link in notation.links {
       if is_kept(link, document.notations[at], intended.patterns) { continue }
       frames = "frames {link.start + 1} to {link.end} of {intended.sheet.layers[at].name}"

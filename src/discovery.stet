@@ -1,5 +1,5 @@
 // Finds patterns that a sheet shows but doesn't name, as when the old writer has spelled them out.
-import ./entries { Entry, Library, spells, takes_every_loop }
+import ./entries { Entry, Library, keeps, spells, takes_every_loop }
 import ./exposures { Exposure }
 import ./repeats
 import ./sheets { Document, Layer, Notation, Pattern }
@@ -17,7 +17,15 @@ pub fn layout(document: Document) -> Layout {
   // Every named cycle and track is kept as it is, even an unused one.
   claim document.patterns.is_prefix_of(result.patterns)
 
-  // A walk isn't spelled out as holds. Only the place of a named track can keep a loop out.
+  // No frame of the animator's loops and plays comes out under another name, or as a hold.
+  claim every at, notation in document.notations {
+    every link in notation.links {
+      keeps(result.layers[at], result.patterns, link, document.sheet.length)
+    }
+  }
+
+  // A walk isn't spelled out as holds. Only a link or the place of a named track can keep a loop
+  // out.
   claim every at, layer in document.sheet.layers {
     any breaks: List<Size> {
       are_track_edges(breaks, document.patterns, layer.drawings)
@@ -26,6 +34,7 @@ pub fn layout(document: Document) -> Layout {
           result.patterns,
           layer.drawings,
           breaks,
+          document.notations[at].links,
           document.sheet.length,
         )
     }
@@ -69,6 +78,7 @@ spec fn is_shown_at(track: Pattern, drawings: [Text], start: Int) -> Bool {
 // only a piece of one of the sheet's own loops doesn't count.
 fn track_edges(layer: Layer, notation: Notation, tracks: Library, cycles: Library) -> List<Size> {
   proved require every pattern in tracks.patterns { pattern.kind == :track }
+  proved require every link in notation.links { link.is_true_of(layer.drawings, cycles.patterns) }
   claim are_track_edges(result, tracks.patterns, layer.drawings)
 
   loops = pattern_spans(layer, cycles, [], notation)
@@ -93,6 +103,7 @@ spec fn is_pattern_span(span: Span, patterns: [Pattern], drawings: [Text]) -> Bo
 }
 
 fn pattern_spans(layer: Layer, library: Library, breaks: [Size], notation: Notation) -> List<Span> {
+  proved require every link in notation.links { link.is_true_of(layer.drawings, library.patterns) }
   claim every span in result { is_pattern_span(span, library.patterns, layer.drawings) }
 
   var spans = List<Span>(), start = 0

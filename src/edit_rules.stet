@@ -198,20 +198,27 @@ pub spec fn carries(moved: Link, link: Link, frame: Int, edits: [Edit]) -> Bool 
     and moved.phase + new_frame(frame, edits) - moved.start == link.phase + frame - link.start
 }
 
+// Each of the link's frames before `end` is cut, or else carried by one of the new links.
+pub spec fn is_carried(new_links: [Link], link: Link, end: Int, edits: [Edit]) -> Bool {
+  every frame in link.start..min(end, link.end) {
+    is_cut(frame, edits) or any moved in new_links { carries(moved, link, frame, edits) }
+  }
+}
+
 // Each frame that isn't cut is still linked, if it was in a loop or in a play that's unbroken.
+pub spec fn is_moved(new_links: [Link], link: Link, patterns: [Pattern], edits: [Edit]) -> Bool {
+  if patterns.get(link.pattern)?.kind == :cycle or is_unbroken(link, edits) {
+    is_carried(new_links, link, link.end, edits)
+  }
+}
+
 pub spec fn has_moved_links(
   after: Notation,
   before: Notation,
   patterns: [Pattern],
   edits: [Edit],
 ) -> Bool {
-  every link in before.links {
-    if patterns.get(link.pattern)?.kind == :cycle or is_unbroken(link, edits) {
-      every frame in link.start..link.end {
-        is_cut(frame, edits) or any moved in after.links { carries(moved, link, frame, edits) }
-      }
-    }
-  }
+  every link in before.links { is_moved(after.links, link, patterns, edits) }
 }
 
 // Edits go by their frames. Between two frames, `after` the first is ahead of `before` the second.

@@ -1,8 +1,8 @@
 // Applies a director's edits. Every edit counts frames as they were before any of them.
 import ./edit_rules {
   are_allowed, fits, has_room, follows, has_edited_frames, has_insertion, has_moved_links,
-  has_moved_locks, is_arranged, is_cut, is_edited, is_gone, is_in_order, is_outcome, new_frame,
-  next_frame, shows_only_drawings, splits, total_gain,
+  has_moved_locks, is_arranged, is_carried, is_cut, is_edited, is_moved, is_no_drawing, is_unbroken,
+  is_gone, is_in_order, is_outcome, new_frame, next_frame, shows_only_drawings, splits, total_gain,
 }
 import ./sheets { Document, Frames, Layer, Link, Lock, Notation, Pattern, Sheet, max_frames }
 
@@ -181,29 +181,21 @@ fn check_fills(document: Document, edits: [Edit]) {
   claim succeeds == shows_only_drawings(edits, document)
 
   names = Set.of(document.patterns.map(pattern => pattern.name))
-  namesakes = drawings_among(names, document.sheet)
+  namesakes = Set.of(document.sheet.layers.flat_map(layer => {
+    layer.drawings.filter(drawing => names.has(drawing)).map(drawing => (layer.name, drawing))
+  }))
+
   for each in edits {
     :insert(insertion) = each.change else continue
     for layer, fill in insertion.fills {
       for hold in fill.holds {
         if names.has(hold.drawing) and not namesakes.has((layer, hold.drawing)) {
+          prove is_no_drawing(hold.drawing, layer, document)
           fail Refusal.not_a_drawing(fill.line, hold.drawing, layer)
         }
       }
     }
   }
-}
-
-// Returns each layer's name with each of these names that it shows as a drawing.
-fn drawings_among(names: Set<Text>, sheet: Sheet) -> Set<(Text, Text)> {
-  var found = Set<(Text, Text)>()
-  for layer in sheet.layers {
-    for drawing in layer.drawings {
-      if names.has(drawing) { found.add((layer.name, drawing)) }
-    }
-  }
-
-  found
 }
 
 fn edited_layer(layer: Layer, edits: [Edit]) -> Layer {
@@ -293,7 +285,9 @@ fn edited_notation(
   claim has_moved_links(result, notation, patterns, edits)
 
   var links = List<Link>()
-  for link in notation.links {
+  for at, link in notation.links {
+    invariant every done in notation.links[..at] { is_moved(links, done, patterns, edits) }
+
     if patterns[link.pattern].kind == :cycle or is_untouched(link, edits) {
       links.append(moved_pieces(link, edits, shifts))
     }
@@ -304,6 +298,7 @@ fn edited_notation(
 
 fn is_untouched(link: Link, edits: [Edit]) -> Bool {
   proved require is_in_order(edits)
+  claim result == is_unbroken(link, edits)
 
   next = edits.get(count_before(edits, link.start)) else return true
   link.end <= next.start()
@@ -312,10 +307,20 @@ fn is_untouched(link: Link, edits: [Edit]) -> Bool {
 // Returns the stretches of the link that lie between edits, each at its new frames.
 fn moved_pieces(link: Link, edits: [Edit], shifts: [Int]) -> List<Link> {
   proved require is_in_order(edits), are_running_gains(shifts, edits)
+  claim is_carried(result, link, link.end, edits)
 
   var pieces = List<Link>(), start: Size = link.start, count = count_before(edits, link.start)
   while start < link.end {
+    // The pieces so far carry the frames so far, and just `count` edits come before the rest.
+    invariant link.start <= start and is_carried(pieces, link, start, edits)
+    invariant count <= edits.size and every each in edits[..count] { next_frame(each) <= start }
+    invariant count == edits.size or start <= next_frame(edits[count])
+
     end = min(edits.get(count)?.start() else link.end, link.end)
+    prove every frame in start..end { new_frame(frame, edits) == frame + shifts[count] } by {
+      edit_rules.moves_between(edits, count, frame)
+    }
+
     if start < end {
       pieces.push(Link {
         pattern: link.pattern,

@@ -99,22 +99,53 @@ spec fn loops_if_it_can(entry: Entry, patterns: [Pattern], drawings: [Text]) -> 
   }
 }
 
-// Each entry before `end` loops if it can, short of running across one of the breaks.
+// The entry loops if it can, short of running across a break or into a link.
+spec fn loops_to_a_limit(
+  entry: Entry,
+  patterns: [Pattern],
+  drawings: [Text],
+  breaks: [Size],
+  links: [Link],
+  start: Int,
+) -> Bool {
+  0 <= start and any limit in start + entry.length..=drawings.size {
+    (limit == drawings.size
+        or any at in breaks { at == limit }
+        or any link in links { link.start == limit })
+      and loops_if_it_can(entry, patterns, drawings[start..limit])
+  }
+}
+
+// So does each entry before `end`.
 pub spec fn takes_every_loop(
   entries: [Entry],
   patterns: [Pattern],
   drawings: [Text],
   breaks: [Size],
+  links: [Link],
   end: Int,
 ) -> Bool {
   last = entries.last() else return true
   start = end - last.length
-  0 <= start
-    and any limit in end..=drawings.size {
-      (limit == drawings.size or any at in breaks { at == limit })
-        and loops_if_it_can(last, patterns, drawings[start..limit])
-    }
-    and takes_every_loop(entries[..entries.size - 1], patterns, drawings, breaks, start)
+  loops_to_a_limit(last, patterns, drawings, breaks, links, start)
+    and takes_every_loop(entries[..entries.size - 1], patterns, drawings, breaks, links, start)
+}
+
+// The entry has all of the link's frames, each at the same place in the same pattern.
+spec fn covers(entry: Entry, start: Int, link: Link, patterns: [Pattern]) -> Bool {
+  entry.source is :pattern(index, phase)
+    and index == link.pattern
+    and start <= link.start
+    and link.end <= start + entry.length
+    and patterns.get(index) is some(pattern)
+    and (phase + link.start - start) % pattern.drawings.size == link.phase % pattern.drawings.size
+}
+
+// One of the entries before `end` covers the link.
+pub spec fn keeps(entries: [Entry], patterns: [Pattern], link: Link, end: Int) -> Bool {
+  last = entries.last() else return false
+  start = end - last.length
+  covers(last, start, link, patterns) or keeps(entries[..entries.size - 1], patterns, link, start)
 }
 
 // One of a pattern's exposures, from which a layer may follow the pattern. Its start is below 0 if
@@ -201,28 +232,36 @@ pub fn Library.entries_for(
   breaks: [Size] = [],
   notation: Notation = Notation {},
 ) -> List<Entry> {
+  proved require every link in notation.links { link.is_true_of(drawings, @patterns) }
   claim spells(result, @patterns, drawings, drawings.size)
-  claim takes_every_loop(result, @patterns, drawings, breaks, drawings.size)
+  claim takes_every_loop(result, @patterns, drawings, breaks, notation.links, drawings.size)
+  claim every link in notation.links { keeps(result, @patterns, link, drawings.size) }
 
   links = notation.links
   var entries = List<Entry>(), frame = 0, next = 0
   while frame < drawings.size {
     // The entries so far show the frames so far.
     invariant frame <= drawings.size and spells(entries, @patterns, drawings, frame)
-    invariant takes_every_loop(entries, @patterns, drawings, breaks, frame)
+    invariant takes_every_loop(entries, @patterns, drawings, breaks, links, frame)
+
+    // They keep the links so far, and haven't reached into the next.
+    invariant 0 <= next <= links.size and (next == links.size or frame <= links[next].start)
+    invariant every link in links[..next] { keeps(entries, @patterns, link, frame) }
 
     entry = if links.get(next) is some(link) and link.start == frame {
       next += 1
       limit = next_limit(link.end, breaks, links.get(next), drawings.size)
-      @linked_entry(drawings[frame..limit], link)
+      @linked_entry(drawings[..limit], link)
     } else {
       limit = next_limit(frame + 1, breaks, links.get(next), drawings.size)
       @lead_in(drawings[..limit], frame, links.get(next))
         else @first_entry(drawings[frame..limit], notation.used)
     }
 
-    frame += entry.length
+    spec before = entries
     add(edit entries, entry, @patterns)
+    proof one_more_entry(entries, before, entry, @patterns, drawings, breaks, links, frame)
+    frame += entry.length
   }
 
   entries
@@ -236,10 +275,75 @@ fn next_limit(earliest: Size, breaks: [Size], next: Link?, length: Size) -> Size
 
 // Loops of one cycle that are side by side and in step become one.
 fn add(edit entries: List<Entry>, take entry: Entry, patterns: [Pattern]) {
+  claim is_added(entries, old entries, old entry, patterns)
+
   if entries.last() is some(last) and is_in_step(last, entry, patterns) {
     entries[entries.size - 1].length += entry.length
   } else {
     entries.push(entry)
+  }
+}
+
+// The entry follows the others, or else makes the last of them longer.
+spec fn is_added(after: [Entry], before: [Entry], entry: Entry, patterns: [Pattern]) -> Bool {
+  last = after.last() else return false
+  others = after[..after.size - 1]
+  (identical(others, before) and last == entry)
+    or (before.last() is some(was)
+      and identical(others, before[..before.size - 1])
+      and is_joined(last, was, entry, patterns))
+}
+
+spec fn is_joined(whole: Entry, first: Entry, second: Entry, patterns: [Pattern]) -> Bool {
+  whole.source == first.source
+    and whole.length == first.length + second.length
+    and first.source is :pattern(index, phase)
+    and second.source is :pattern(same_index, next_phase)
+    and same_index == index
+    and patterns.get(index) is some(cycle)
+    and cycle.kind == :cycle
+    and next_phase == (phase + first.length) % cycle.drawings.size
+}
+
+// Whether or not it's joined to the last, an entry does for the layer what it would do alone.
+proof fn one_more_entry(
+  after: [Entry],
+  before: [Entry],
+  entry: Entry,
+  patterns: [Pattern],
+  drawings: [Text],
+  breaks: [Size],
+  links: [Link],
+  frame: Int,
+) {
+  require is_added(after, before, entry, patterns)
+  require spells(before, patterns, drawings, frame), shows(entry, patterns, drawings, frame)
+  require takes_every_loop(before, patterns, drawings, breaks, links, frame)
+  require loops_to_a_limit(entry, patterns, drawings, breaks, links, frame)
+  claim spells(after, patterns, drawings, frame + entry.length)
+  claim takes_every_loop(after, patterns, drawings, breaks, links, frame + entry.length)
+  claim every link in links {
+    if keeps(before, patterns, link, frame) or covers(entry, frame, link, patterns) {
+      keeps(after, patterns, link, frame + entry.length)
+    }
+  }
+
+  if after.size == before.size {
+    whole = after[after.size - 1]
+    first = before[before.size - 1]
+    start = frame - first.length
+    prove is_joined(whole, first, entry, patterns)
+    prove every step in first.length..=whole.length {
+      shown(whole, patterns, step) == shown(entry, patterns, step - first.length)
+    }
+
+    prove shows(whole, patterns, drawings, start)
+    prove loops_to_a_limit(whole, patterns, drawings, breaks, links, start)
+    prove every link in links {
+      if covers(first, start, link, patterns) or covers(entry, frame, link, patterns) {
+        covers(whole, start, link, patterns)
+      }
+    }
   }
 }
 
@@ -249,16 +353,28 @@ fn is_in_step(first: Entry, second: Entry, patterns: [Pattern]) -> Bool {
     and second.source == :pattern(index, (phase + first.length) % patterns[index].drawings.size)
 }
 
-// The drawings begin with the link's. A loop also takes in as many of the rest as fit its cycle.
+// A linked loop also takes in as many of the drawings after it as fit its cycle.
 fn Library.linked_entry(self, drawings: [Text], link: Link) -> Entry {
+  proved require link.is_true_of(drawings, @patterns)
+  claim shows(result, @patterns, drawings, link.start)
+    and covers(result, link.start, link, @patterns)
+  claim loops_if_it_can(result, @patterns, drawings[link.start..])
+
   pattern = @patterns[link.pattern]
   phase = link.phase % pattern.drawings.size
-  Entry { source: :pattern(link.pattern, phase), length: usable_length(drawings, pattern, phase) }
+  length = usable_length(drawings[link.start..], pattern, phase)
+  Entry { source: :pattern(link.pattern, phase), length }
 }
 
 // A linked loop takes in the holds before it too. If it can reach back to the drawing that's up at
 // this frame, this returns the loop that leads into it, or else a hold until that can begin.
 fn Library.lead_in(self, drawings: [Text], frame: Size, next: Link?) -> Entry? {
+  require frame < drawings.size
+  claim if result is some(entry) {
+    shows(entry, @patterns, drawings, frame)
+      and loops_if_it_can(entry, @patterns, drawings[frame..])
+  }
+
   link = try next
   cycle = @patterns[link.pattern]
   if cycle.kind != :cycle or link.start != drawings.size { return none }
