@@ -206,19 +206,17 @@ pub spec fn is_carried(new_links: [Link], link: Link, end: Int, edits: [Edit]) -
 }
 
 // Each frame that isn't cut is still linked, if it was in a loop or in a play that's unbroken.
-pub spec fn is_moved(new_links: [Link], link: Link, patterns: [Pattern], edits: [Edit]) -> Bool {
-  if patterns.get(link.pattern)?.kind == :cycle or is_unbroken(link, edits) {
-    is_carried(new_links, link, link.end, edits)
-  }
-}
-
 pub spec fn has_moved_links(
   after: Notation,
   before: Notation,
   patterns: [Pattern],
   edits: [Edit],
 ) -> Bool {
-  every link in before.links { is_moved(after.links, link, patterns, edits) }
+  every link in before.links {
+    if patterns.get(link.pattern)?.kind == :cycle or is_unbroken(link, edits) {
+      is_carried(after.links, link, link.end, edits)
+    }
+  }
 }
 
 // Edits go by their frames. Between two frames, `after` the first is ahead of `before` the second.

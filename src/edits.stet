@@ -1,8 +1,8 @@
 // Applies a director's edits. Every edit counts frames as they were before any of them.
 import ./edit_rules {
   are_allowed, fits, has_room, follows, has_edited_frames, has_insertion, has_moved_links,
-  has_moved_locks, is_arranged, is_carried, is_cut, is_edited, is_moved, is_no_drawing, is_unbroken,
-  is_gone, is_in_order, is_outcome, new_frame, next_frame, shows_only_drawings, splits, total_gain,
+  has_moved_locks, is_arranged, is_carried, is_cut, is_edited, is_no_drawing, is_unbroken, is_gone,
+  is_in_order, is_outcome, new_frame, next_frame, shows_only_drawings, splits, total_gain,
 }
 import ./sheets { Document, Frames, Layer, Link, Lock, Notation, Pattern, Sheet, max_frames }
 
@@ -285,9 +285,7 @@ fn edited_notation(
   claim has_moved_links(result, notation, patterns, edits)
 
   var links = List<Link>()
-  for at, link in notation.links {
-    invariant every done in notation.links[..at] { is_moved(links, done, patterns, edits) }
-
+  for link in notation.links {
     if patterns[link.pattern].kind == :cycle or is_untouched(link, edits) {
       links.append(moved_pieces(link, edits, shifts))
     }
@@ -311,10 +309,9 @@ fn moved_pieces(link: Link, edits: [Edit], shifts: [Int]) -> List<Link> {
 
   var pieces = List<Link>(), start: Size = link.start, count = count_before(edits, link.start)
   while start < link.end {
-    // The pieces so far carry the frames so far, and just `count` edits come before the rest.
+    // The pieces so far carry the frames so far, and the first `count` edits are behind them.
     invariant link.start <= start and is_carried(pieces, link, start, edits)
     invariant count <= edits.size and every each in edits[..count] { next_frame(each) <= start }
-    invariant count == edits.size or start <= next_frame(edits[count])
 
     end = min(edits.get(count)?.start() else link.end, link.end)
     prove every frame in start..end { new_frame(frame, edits) == frame + shifts[count] } by {

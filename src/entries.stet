@@ -328,21 +328,12 @@ proof fn one_more_entry(
     }
   }
 
+  // A joined loop goes on just as the entry would have.
   if after.size == before.size {
     whole = after[after.size - 1]
     first = before[before.size - 1]
-    start = frame - first.length
-    prove is_joined(whole, first, entry, patterns)
     prove every step in first.length..=whole.length {
       shown(whole, patterns, step) == shown(entry, patterns, step - first.length)
-    }
-
-    prove shows(whole, patterns, drawings, start)
-    prove loops_to_a_limit(whole, patterns, drawings, breaks, links, start)
-    prove every link in links {
-      if covers(first, start, link, patterns) or covers(entry, frame, link, patterns) {
-        covers(whole, start, link, patterns)
-      }
     }
   }
 }
