@@ -1,10 +1,10 @@
 import ./legacy { Legacy }
-import ./samples { layer, pattern, solo }
+import ./samples { all_holds, layer, pattern, solo }
 import ./sheets { Kind, Lock, Sheet }
 
 // Returns the lines after the header, on one line, having checked that they read back.
 fn written(sheet: Sheet, patterns: [Pattern] = []) -> Text {
-  text = write(Document.of_holds(sheet, patterns))
+  text = write(all_holds(sheet, patterns))
   expect Legacy.read(text).sheet == sheet
   text.lines()[2..].map(line => "{line.trim()}").join("; ")
 }
@@ -221,7 +221,7 @@ test "any layers read back, whatever patterns are named" (
   patterns = named(motifs)
   layers = [layer("ann", drawings.join(" ")), layer("bo", drawings.reversed().join(" "))]
   sheet = Sheet { length: drawings.size, layers, locks: [] }
-  read = Legacy.read(write(Document.of_holds(sheet, patterns)))
+  read = Legacy.read(write(all_holds(sheet, patterns)))
   expect read.sheet == sheet
   expect read.patterns.first_items(patterns.size) == patterns
 }
@@ -242,7 +242,7 @@ test "a hold never takes a frame that the loop after it could show" (
 ) {
   motifs: List<Motif> = [first] + others
   patterns = named(motifs.map(motif => Motif { ..motif, kind: :cycle }))
-  layout = discovery.layout(Document.of_holds(solo(played(motifs, passages).join(" ")), patterns))
+  layout = discovery.layout(all_holds(solo(played(motifs, passages).join(" ")), patterns))
   chosen = layout.layers[0]
   for at in 1..chosen.size {
     if (chosen[at - 1].source, chosen[at].source) is (:hold(held), :pattern(index, phase)) {

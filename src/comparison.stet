@@ -29,18 +29,27 @@ pub spec fn is_as_intended(found: Document, intended: Document) -> Bool {
     }
 }
 
-pub fn confirm(writer: Str, text: Str, intended: Document) {
+// Returns all that the old reader finds in the text, if that has the intended frames and locks.
+pub fn confirm_sheet(writer: Str, text: Str, intended: Sheet) -> Document {
   claim succeeds
-    == any Legacy.read(given) returned found { given == text and is_as_intended(found, intended) }
+    == any Legacy.read(given) returned found { given == text and found.sheet == intended }
 
   document = Legacy.read(text) catch e {
     fail Mismatch { writer, difference: "line {e.line} is refused: {e.message}" }
   }
 
-  if document.sheet != intended.sheet {
-    fail Mismatch { writer, difference: first_difference(document.sheet, intended.sheet) }
+  if document.sheet != intended {
+    fail Mismatch { writer, difference: first_difference(document.sheet, intended) }
   }
 
+  document
+}
+
+pub fn confirm(writer: Str, text: Str, intended: Document) {
+  claim succeeds
+    == any Legacy.read(given) returned found { given == text and is_as_intended(found, intended) }
+
+  document = confirm_sheet(writer, text, intended.sheet)
   for index, pattern in intended.patterns {
     invariant intended.patterns[..index].is_prefix_of(document.patterns)
 

@@ -1,8 +1,8 @@
-import ./samples { pattern, solo }
+import ./samples { all_holds, pattern, solo }
 import ./sheets { Pattern }
 
 fn verdict(body: Str, patterns: [Pattern] = []) -> Text {
-  confirm("new", "xsheet 1\n{body}", Document.of_holds(solo("A A B"), patterns)) catch e {
+  confirm("new", "xsheet 1\n{body}", all_holds(solo("A A B"), patterns)) catch e {
     return e.difference
   }
 

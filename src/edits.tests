@@ -1,4 +1,4 @@
-import ./samples { drawings, layer, pattern, solo }
+import ./samples { all_holds, drawings, layer, pattern, solo }
 
 fn cut(start: Frames, end: Frames, line: Size = 1) -> Edit {
   Edit { line, change: :cut(Cut { start, end }) }
@@ -16,7 +16,7 @@ fn insert(length: Frames, side: Side, frame: Frames, fills: [(Str, Str)] = []) -
   Edit { line: 9, change: :insert(Insertion { length, side, frame, fills: by_layer }) }
 }
 
-fn edited(sheet: Sheet, edits: [Edit]) -> Sheet { apply(Document.of_holds(sheet), edits).sheet }
+fn edited(sheet: Sheet, edits: [Edit]) -> Sheet { apply(all_holds(sheet), edits).sheet }
 
 const hello = Lock { name: "hello", start: 2, end: 5 }
 

@@ -165,7 +165,7 @@ fn publish(intended: Document, options: Options) {
   old_text = Legacy.write(sheet)
   new_text = compact.write(intended)
   {
-    comparison.confirm("old", old_text, Document.of_holds(sheet))
+    _ = comparison.confirm_sheet("old", old_text, sheet)
     comparison.confirm("new", new_text, intended)
   } catch e {
     message = "the {e.writer} writer's version doesn't read back as intended: {e.difference}"

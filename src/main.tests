@@ -1,6 +1,6 @@
 // These tests run the real main, and the real Python, on a simulated machine.
 import server/scenarios { CommandResult, check_all_or_nothing, read_file, run_command, write_file }
-import ./samples { pattern, solo }
+import ./samples { all_holds, pattern, solo }
 
 const scene = "xsheet 1\nframes 2\nlayer park\n  hold PARK 2\n"
 const frame_by_frame = "xsheet 1\nframes 2\nlayer park\n  hold PARK 1\n  hold PARK 1\n"
@@ -32,7 +32,7 @@ test "a sheet is printed or saved, by either writer" with scenarios {
 test "nothing is output unless both versions read back" with scenarios {
   writer = each("old", "new")
   with_tool(() => {
-    intended = Document.of_holds(solo("A B"))
+    intended = all_holds(solo("A B"))
     Legacy.read_limited.answer_next(intended)
     if writer == "new" { Legacy.read.answer_next(intended) }
     Legacy.read.answer_next(Document { ..intended, sheet: solo("A A") })
@@ -45,7 +45,7 @@ test "nothing is output unless both versions read back" with scenarios {
 // The reader answers that the sheet has a cycle, and then that neither version has.
 test "nothing is output if the new version loses a cycle" with scenarios {
   with_tool(() => {
-    bare = Document.of_holds(solo("A B"))
+    bare = all_holds(solo("A B"))
     Legacy.read_limited.answer_next(Document {
       ..bare,
       patterns: [pattern(:cycle, "walk", "W1 W2")],

@@ -1,5 +1,5 @@
 // Short ways for tests to build sheets.
-import ./sheets { Kind, Layer, Pattern, Sheet }
+import ./sheets { Document, Kind, Layer, Notation, Pattern, Sheet }
 
 // Takes a word for each frame, as in "A A B".
 pub fn drawings(words: Str) -> List<Text> { words.words().map(word => "{word}") }
@@ -14,4 +14,10 @@ pub fn pattern(kind: Kind, name: Str, words: Str) -> Pattern {
 pub fn solo(words: Str) -> Sheet {
   hero = layer("hero", words)
   Sheet { length: hero.drawings.size, layers: [hero], locks: [] }
+}
+
+// A document with no `loop` and no `play`.
+pub fn all_holds(take sheet: Sheet, take patterns: List<Pattern> = []) -> Document {
+  notations = List.filled(sheet.layers.size, Notation {})
+  Document { sheet, patterns, notations }
 }

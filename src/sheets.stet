@@ -48,12 +48,6 @@ pub data Document { sheet: Sheet, patterns: List<Pattern>, notations: List<Notat
       every link in notation.links { link.is_true_of(sheet.layers[at].drawings, patterns) }
     }
 
-// A document with no `loop` and no `play`.
-pub fn Document.of_holds(take sheet: Sheet, take patterns: List<Pattern> = []) -> Document {
-  notations = List.filled(sheet.layers.size, Notation {})
-  Document { sheet, patterns, notations }
-}
-
 // The link's frames show its pattern, and the whole of it if that's a track.
 pub fn Link.is_true_of(self, drawings: [Text], patterns: [Pattern]) -> Bool {
   pattern = patterns.get(@pattern) else return false
