@@ -9,7 +9,7 @@ None.
 3. A frame that isn't cut keeps its drawings, so a walk cycle resumes at the right drawing.
 4. An edit that splits locked dialogue is refused, and a lock stays on the frames that it locked.
 5. Nothing is written unless both writers' versions read back as the intended sheet, and the new
-   writer's with every named cycle and track.
+   writer's with every named cycle and track, and the frames of rule 6.
 6. A frame that an animator put in a loop, or in a play that no edit splits, never comes out of the
    new writer under another name or as a hold. A loop's frame keeps its place in the cycle.
 
@@ -35,8 +35,9 @@ None.
 - Loops of one cycle that are side by side and in step are one line.
 - All frames but those of rule 6 count as holds: the input's own, inserted frames, and what's left
   of a play that an edit splits. Cycles and tracks are only found in holds, by their drawings.
-- A loop takes in the holds beside it that fit its cycle. Holds that two loops could take go to the
-  one that begins first. It leaves those of a named track, unless it can take them all.
+- A loop takes in the holds beside it that fit its cycle. Where two loops meet, the first goes on
+  for as long as it fits. Holds that show a named track are left to the track, unless a loop of a
+  named cycle takes them all and more, or wins a tie for them.
 - Of two cycles or tracks that would show just the same holds, one that the input uses on that
   layer wins, even if it's all cut out, and otherwise the earlier.
 - Holds only become a play, or a loop of their own, if it shows at least three drawings in a row.
@@ -46,8 +47,9 @@ None.
   sorts first.
 - A new track is made where a layer holds the same three or more drawings for the whole of a lock as
   another layer or lock does, unless other cycles and tracks leave it fewer than two places to play.
-  It's named after the first such lock, as in `greeting.1`. It's a named one in the next run,
-  so writing a sheet again can add a few lines.
+  It's named after the first such lock, as in `greeting.1`.
+- New cycles and tracks are named ones in the next run, and the loops and plays that were found
+  count as the animator's. So writing a sheet again can change a few lines.
 - `--max-cells` applies to each of three totals: the layers' cells, both before and after the edits;
   those of the cycles and tracks that the input names; and each lock's frames on every layer, which
   only come to more than the first if locks overlap. New cycles and tracks count once the output is

@@ -1,9 +1,10 @@
 # xsheet
 
 Writes compact exposure sheets, which say what drawing each layer of a cartoon shows in each frame.
-It applies a director's cuts and insertions, and rediscovers holds, cycles and shared mouth tracks.
-Before it outputs anything, it has the old Python writer write the sheet too, and reads both
-versions back through the old reader (legacy/oldsheet.py).
+It applies a director's cuts and insertions, keeps the animator's own loops and plays, and finds
+cycles and shared mouth tracks in the holds. Before it outputs anything, it has the old Python
+writer write the sheet too, and reads both versions back through the old reader
+(legacy/oldsheet.py).
 
 Building it takes Python 3.11 and a C compiler. Keep the folder xsheet.foreign beside the program.
 
@@ -59,6 +60,19 @@ was given, whatever the others do.
     insert 6 after 12
       show hero HOP1*2 HOP2       # This layer goes round these drawings instead.
 
+A `show` line takes drawings. A cycle's or a track's name there is refused, unless that layer
+already shows a drawing of that name.
+
+## Loops and plays
+A `loop` stays a loop of its cycle, in however many pieces the edits leave. A `play` stays a play of
+its track, unless an edit splits it. All other frames count as holds, and are matched to cycles and
+tracks by their drawings alone.
+
+So holds can match a cycle, or a track of three drawings or more, by chance, above all if drawings
+are numbered. With `track count 1 2 3`, a walk 1 2 3 4 that's spelled out in holds comes out as
+`play count` and a hold, round after round. The frames are right, but they'd change with that track.
+To avoid that, name the walk and write it as a `loop`.
+
 ## What's proved
 - **The edit list.** The edits are just what its words ask for, with frames counted from 1 and both
   ends of a cut included. No line is passed over, and a `show` belongs to the insertion above it. A
@@ -68,17 +82,23 @@ was given, whatever the others do.
   its drawing in the right place, and each inserted frame has the intended one. So a walk keeps its
   phase.
 - **Refusals.** An edit that splits a locked line is refused. Each line is either cut out whole, or
-  kept in one piece and still locked. A list that has been read is otherwise refused only for cuts
-  that overlap, for naming a cut frame or a missing frame or layer, or for making the sheet too long
-  or too big. What the message says is only tested.
+  kept in one piece and still locked. A `show` line is refused if it names a cycle or a track, and
+  its layer has no drawing of that name. A list that has been read is otherwise refused only for
+  cuts that overlap, for naming a cut frame or a missing frame or layer, or for making the sheet too
+  long or too big. What the message says is only tested.
 - **The new writer's choices.** The holds, loops and plays that are chosen for a layer show exactly
   its drawings, and every named cycle and track is kept. Turning those into text isn't proved, but
   is read back on every run.
+- **The animator's loops and plays.** Each frame of a loop that isn't cut, and each frame of a play
+  that no edit splits, is laid out under the same name, at the same place in its cycle or track.
+  That starts from the loops and plays that the old reader reports, which is only tested. So is
+  joining loops that are in step, and that what's left of a split play counts as holds.
 - **Walks stay loops.** A hold never takes a drawing's last frame if one of the sheet's cycles would
   show that frame and go on to the next two drawings. A loop goes on for as long as its cycle fits.
-  Neither is promised across a place where a named track's drawings begin or end. That the loop also
-  takes that drawing's earlier frames is only tested. So are playing tracks, and finding new cycles
-  and tracks.
+  Neither is promised across a place where a named track's drawings begin or end, or where one of
+  the animator's loops or plays begins. That a loop also takes in the holds before it is only
+  tested. So are finding named tracks in holds, passing over short ones, breaking ties, and finding
+  new cycles and tracks.
 - **The command.** What's output is the sheet that the command line names, with its edits, in the
   version that was asked for. A refused edit outputs nothing and exits with 1. Once its options are
   accepted, a run exits with 0 just when it has output the sheet. These proofs start from the
@@ -86,8 +106,9 @@ was given, whatever the others do.
   that's handed over to be printed or saved. That a good sheet gets that far is only tested.
 
 **Checked on every run:** both writers' texts read back, through the old reader, with the intended
-frames and locks, and the new writer's with every named cycle and track. It's proved that no sheet is
-printed or saved without that check. That the check passes is only tested.
+frames and locks. The new writer's also has every named cycle and track, and the animator's loops
+and plays. It's proved that no sheet is printed or saved without that check. That the check passes
+is only tested.
 
 **Only tested:** the Python code, that sheets and edit lists agree on numbers and names, the limit on
 an input sheet's cells, how short the result is, saving the file whole and never over an input, and
@@ -95,7 +116,10 @@ the other exit codes up to 4. Codes 101 and 102 were only tried by hand.
 
 ## Speed
 test/feature_film.py edits a 90-minute film on 10 layers, which takes the program and its Python
-about 8 seconds and 360 MB. test/many_edits.py edits every frame of one.
+about 8 seconds and 360 MB. test/many_edits.py edits every frame of one, and test/many_links.py does
+that to loops and plays. Every line that's written is read back, so a film whose edits cut each loop
+into single frames takes about twice as long as one whose loops stay whole.
 
 A very long cycle slows down every other layer that shows the same few drawings. With a 45-minute
-cycle of three drawings in random order, and nine more layers of them, a film takes 100 seconds.
+cycle of three drawings in random order, and nine more layers of them in holds, a film takes 100
+seconds.
