@@ -110,9 +110,9 @@ frames and locks. The new writer's also has every named cycle and track, and the
 and plays. It's proved that no sheet is printed or saved without that check. That the check passes
 is only tested.
 
-**Only tested:** the Python code, that sheets and edit lists agree on numbers and names, the limit on
-an input sheet's cells, how short the result is, saving the file whole and never over an input, and
-the other exit codes up to 4. Codes 101 and 102 were only tried by hand.
+**Only tested:** the Python code, that sheets and edit lists agree on numbers and names, the limit
+on an input sheet's cells, how short the result is, saving the file whole and never over an input,
+and the other exit codes up to 4. Codes 101 and 102 were only tried by hand.
 
 ## Speed
 test/feature_film.py edits a 90-minute film on 10 layers, which takes the program and its Python

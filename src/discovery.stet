@@ -75,7 +75,7 @@ spec fn is_shown_at(track: Pattern, drawings: [Text], start: Int) -> Bool {
 
 // Returns the frames where the sheet's own tracks begin and end in a layer. These are settled
 // first, so that no other pattern runs into a line's frames and leaves it unshared. A track that's
-// only a piece of one of the sheet's own loops doesn't count.
+// only a piece of one of the sheet's own loops, or of a linked play, doesn't count.
 fn track_edges(layer: Layer, notation: Notation, tracks: Library, cycles: Library) -> List<Size> {
   proved require every pattern in tracks.patterns { pattern.kind == :track }
   proved require every link in notation.links { link.is_true_of(layer.drawings, cycles.patterns) }

@@ -185,6 +185,7 @@ spec fn leads_to_loop(cue: Cue, patterns: [Pattern], drawings: [Text]) -> Bool {
     and any last in 2..drawings.size { loops_to(cycle, cue.end - 1, drawings, last) }
 }
 
+// A library that doesn't find tracks still plays those that a layer is linked to.
 pub fn Library.new(take patterns: List<Pattern>, finds_tracks: Bool = true) -> Library {
   var cues = Map<(Text, Text), List<Cue>>()
   for index, pattern in patterns {
