@@ -6,18 +6,35 @@ None.
 ## Rules that always hold
 1. Every frame reads back, through the old reader, with exactly the intended drawing on every layer.
 2. All layers have the same length.
-3. A frame that isn't cut keeps its drawings, so a walk cycle resumes at the right drawing.
+3. A frame that isn't cut keeps its drawings, so a walk cycle resumes at the right drawing. Only
+   carrying changes that, as rules 7 and 8 say.
 4. An edit that splits locked dialogue is refused, and a lock stays on the frames that it locked.
 5. Nothing is written unless both writers' versions read back as the intended sheet, and the new
    writer's with every named cycle and track, and the frames of rule 6.
 6. A frame that an animator put in a loop, or in a play that no edit splits, never comes out of the
-   new writer under another name or as a hold. A loop's frame keeps its place in the cycle.
+   new writer under another name or as a hold. A loop's frame keeps its place in the cycle, unless
+   its run has been carried. Carried frames, and those of an insertion's `loop` line, are written in
+   a loop of that very cycle too.
+7. At an edit that carries it, a layer never skips or repeats a frame of its cycle.
+8. Carrying changes no drawing outside the runs that it carries and the insertions at their frames,
+   and moves no frame or lock.
 
 ## Other rules
-- A cut is a splice: each frame that's left keeps its drawing. So a walk stays in step with the
-  other layers, and jumps unless the cut is a whole number of its cycles.
+- A cut that doesn't carry a run is a splice: it skips that many frames of the cycle, from wherever
+  earlier carrying has brought it. So the walk jumps unless the cut is a whole number of its cycles.
 - A cut may take a whole locked line, which is then named on standard error.
-- In an insertion, each layer holds still unless a `show` line gives it drawings.
+- In an insertion, each layer holds still unless it's carried, or a `show` or `loop` line fills it.
+  In a run, it holds the cycle's last drawing so far for `after`, and its next for `before`. The
+  cycle waits through any insertion that doesn't carry it, even one that loops the same cycle.
+- Runs are those of the sheet as it was given. Two that a cut brings into step are still two, and a
+  `loop` line's frames are in none.
+- Cuts that touch count as one only for carrying. Each of them may name the same layer, or have its
+  own bare `carry`. A cut that takes the first or the last frame can carry nothing.
+- A run is carried through locked frames, and carrying lets no edit split a lock.
+- A carried run's last pose is reported once the sheet has been output, by layer and then by frame.
+  Its last frame may be an inserted one, if that's carried. Drawings are compared by name, so a run
+  that ends elsewhere in its cycle on the same drawing isn't reported.
+- A `carry` or `loop` line that's refused is named by its own number.
 - A lock covers its frames on every layer. An edit may come right up to it. Two cuts that each take
   part of a line are refused, even if they take all of it between them.
 - One refused edit refuses the whole list.
@@ -33,13 +50,14 @@ None.
 - The new writer keeps every named cycle and track, even an unused one. The old writer keeps none.
   Neither keeps comments, and `--out` can't be one of the inputs.
 - Loops of one cycle that are side by side and in step are one line.
-- All frames but those of rule 6 count as holds: the input's own, inserted frames, and what's left
-  of a play that an edit splits. Cycles and tracks are only found in holds, by their drawings.
+- All frames but those of rule 6 count as holds: the input's own, other inserted frames, and what's
+  left of a play that an edit splits. Cycles and tracks are only found in holds, by their drawings.
 - A loop takes in the holds beside it that fit its cycle. Where two loops meet, the first goes on
   for as long as it fits. Holds that show a named track are left to the track, unless a loop of a
   named cycle takes them all and more, or wins a tie for them.
 - Of two cycles or tracks that would show just the same holds, one that the input uses on that
-  layer wins, even if it's all cut out, and otherwise the earlier.
+  layer wins, even if it's all cut out, and otherwise the earlier. A `loop` line in the edit list
+  doesn't count as such a use.
 - Holds only become a play, or a loop of their own, if it shows at least three drawings in a row.
   A track is only played whole.
 - A new cycle has to go round twice with the same timing, and save space beside the sheet's own
