@@ -1,8 +1,9 @@
 // Reads a director's list of edits. README.md describes the format.
 import ./edit_words {
-  gains_fill, is_hold, is_listed, is_name, is_number, stands_alone, takes_line, words_of,
+  gains_fill, is_fill_line, is_hold, is_listed, is_name, is_number, stands_alone, takes_line,
+  words_of,
 }
-import ./edits { Cut, Edit, Fill, Hold, Insertion, Side }
+import ./edits { Cut, Edit, Fill, Hold, Insertion, Side, Source }
 import ./sheets { Frames, max_frames }
 
 pub data BadEdit { line: Size, message: Text }
@@ -13,7 +14,7 @@ data Mistake { message: Text }
 pub fn parse(text: Str) -> List<Edit> {
   claim if succeeds { is_listed(result, text.lines()) }
 
-  // Well-formed cuts and insertions are accepted. That `show` lines are is only tested.
+  // Well-formed cuts and insertions are accepted. That the lines under them are is only tested.
   claim if every line in text.lines() { stands_alone(line) } { succeeds }
 
   var list = List<Edit>()
@@ -56,11 +57,11 @@ fn read_line(edit list: List<Edit>, line: Size, words: [Str]) {
     ["insert", count, side, frame] => {
       list.push(Edit { line, change: :insert(parse_insertion(count, side, frame)) })
     }
-    ["show", _, _, ..] => {
+    ["show", _, _, ..] | ["loop", _, _] | ["loop", _, _, "from", _] => {
       if list.size > 0 and edit list[list.size - 1].change is :insert(insertion) {
         add_fill(edit insertion, line, words)
       } else {
-        fail Mistake { message: "'show' has to follow an 'insert'" }
+        fail Mistake { message: "'{words[0]}' has to follow an 'insert'" }
       }
     }
     [keyword, ..] => fail Mistake { message: "expected {expected_form(keyword)}" }
@@ -71,7 +72,8 @@ table expected_form(keyword: Str) -> Str {
   "cut"    => "'cut FIRST LAST'"
   "insert" => "'insert COUNT after FRAME' or 'insert COUNT before FRAME'"
   "show"   => "'show LAYER DRAWING[*COUNT]...'"
-  else     => "'cut', 'insert' or 'show'"
+  "loop"   => "'loop LAYER CYCLE [from FRAME]'"
+  else     => "'cut', 'insert', 'show' or 'loop'"
 }
 
 fn parse_cut(first: Str, last: Str) -> Cut {
@@ -92,7 +94,7 @@ fn parse_insertion(count: Str, side: Str, frame: Str) -> Insertion {
 
 fn add_fill(edit insertion: Insertion, line: Size, words: [Str]) {
   require words.size > 2
-  claim if succeeds and words[0] == "show" { gains_fill(insertion, old insertion, words) }
+  claim if succeeds and is_fill_line(words) { gains_fill(insertion, old insertion, words) }
 
   layer = words[1]
   check_name(layer)
@@ -100,12 +102,29 @@ fn add_fill(edit insertion: Insertion, line: Size, words: [Str]) {
     fail Mistake { message: "this insertion already has drawings for {layer}" }
   }
 
-  holds = words[2..].map(exposure => parse_hold(exposure))
-  if holds.sum(hold => hold.length) > insertion.length {
+  source = if words[0] == "show" {
+    parse_holds(words[2..], insertion.length)
+  } else {
+    parse_loop(words[2], words.get(4))
+  }
+
+  insertion.fills[layer] = Fill { line, source }
+}
+
+fn parse_holds(exposures: [Str], inserted: Frames) -> Source {
+  require exposures.size > 0
+
+  holds = exposures.map(exposure => parse_hold(exposure))
+  if holds.sum(hold => hold.length) > inserted {
     fail Mistake { message: "the drawings take more frames than are inserted" }
   }
 
-  insertion.fills[layer] = Fill { line, holds }
+  :holds(holds)
+}
+
+fn parse_loop(cycle: Str, first: Str?) -> Source {
+  check_name(cycle)
+  :cycle(cycle, if first is some(word) { parse_number(word) - 1 } else { 0 })
 }
 
 fn parse_hold(exposure: Str) -> Hold {

@@ -5,7 +5,7 @@ test "frames are counted from 1, and a cut includes its last" {
     parse("\u{feff}# notes\r\ncut 3 3\r\n\r\ninsert 4 before 1  # a pause\n\tshow bird F1*2 F2")
   bird = Fill {
     line: 5,
-    holds: [Hold { drawing: "F1", length: 2 }, Hold { drawing: "F2", length: 1 }],
+    source: :holds([Hold { drawing: "F1", length: 2 }, Hold { drawing: "F2", length: 1 }]),
   }
 
   fills = Map<Text, Fill>.of_pairs([("bird", bird)])
@@ -22,7 +22,7 @@ fn refusal(text: Str) -> Text {
 }
 
 test "a mistake is reported with its line" {
-  expect refusal("\ntrim 1 2") == "2: expected 'cut', 'insert' or 'show'"
+  expect refusal("\ntrim 1 2") == "2: expected 'cut', 'insert', 'show' or 'loop'"
   expect refusal("cut 1") == "1: expected 'cut FIRST LAST'"
   expect refusal("cut 2 1") == "1: the cut ends before it begins"
   number = each("0", "-1", "1000000000", "99999999999999999999999")
@@ -40,6 +40,26 @@ test "a fill has to belong to an insertion, and fit in it" {
   expect refusal("insert 2 after 1\nshow a A B*2")
     == "2: the drawings take more frames than are inserted"
   expect refusal("insert 2 after 1\nshow a A\nshow a B")
+    == "3: this insertion already has drawings for a"
+}
+
+test "a loop line starts from its cycle's first frame, unless it gives another" {
+  :insert(insertion) = parse("insert 1 after 1\nloop a from\nloop from walk from 3")[0].change
+    else panic("that isn't an insertion")
+
+  expect insertion.fills["a"] == Fill { line: 2, source: :cycle("from", 0) }
+  expect insertion.fills["from"] == Fill { line: 3, source: :cycle("walk", 2) }
+}
+
+test "a loop line has to be well formed, under an insertion, and its layer's only fill" {
+  expect refusal("\nloop a walk") == "2: 'loop' has to follow an 'insert'"
+  expect refusal("insert 2 after 1\ncut 5 5\nloop a walk") == "3: 'loop' has to follow an 'insert'"
+  expect refusal(
+    "insert 2 after 1\nloop {each("", "a", "a w 3", "a w from", "a w at 3", "a w from 3 4")}"
+  ) == "2: expected 'loop LAYER CYCLE [from FRAME]'"
+  expect refusal("insert 2 after 1\nloop a w from 0") == "2: '0' isn't a number from 1 to 999999999"
+  expect refusal("insert 2 after 1\nloop a w*2") == "2: 'w*2' isn't a name"
+  expect refusal("insert 2 after 1\n{each("show", "loop")} a A\n{each("show", "loop")} a B")
     == "3: this insertion already has drawings for a"
 }
 
@@ -83,7 +103,7 @@ fn expect_same_drawings(words: Str) {
   }
 
   :insert(insertion) = in_list else panic("that isn't an insertion")
-  holds = insertion.fills["hero"].holds
+  :holds(holds) = insertion.fills["hero"].source else panic("that isn't a show line")
   expect is_too_big == (holds.sum(hold => hold.length) > max_cells)
   if is_too_big { return }
   expect holds.flat_map(hold => List.filled(hold.length, hold.drawing)) == in_sheet
@@ -127,6 +147,6 @@ test "as in a sheet, ten digits, a form feed and a second byte order mark are re
   expect refusal("insert 0000000001 after 5")
     == "1: '0000000001' isn't a number from 1 to 999999999"
   expect refusal("insert 2 after 1\nshow a A\x0cB") == "2: a form feed can only be in a comment"
-  expect refusal("\u{feff}\u{feff}cut 1 1") == "1: expected 'cut', 'insert' or 'show'"
+  expect refusal("\u{feff}\u{feff}cut 1 1") == "1: expected 'cut', 'insert', 'show' or 'loop'"
   expect refusal("insert 2 after 1\nshow a*2 A") == "2: 'a*2' isn't a name"
 }

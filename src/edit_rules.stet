@@ -1,6 +1,6 @@
 // What edits mean, in the terms that the claims in edits.stet use. None of this runs, and it shares
 // no helper with the code that it describes.
-import ./edits { Edit, Fill, Insertion }
+import ./edits { Edit, Holds, Insertion }
 import ./sheets { Document, Layer, Link, Lock, Notation, Pattern, Sheet, max_frames }
 
 // How many frames longer the edit makes the sheet.
@@ -44,24 +44,43 @@ pub spec fn new_start(edits: [Edit], at: Int) -> Int {
   if 0 <= at < edits.size { first_frame(edits[at]) + total_gain(edits[..at]) } else { 0 }
 }
 
-// The fill's drawings, with one for each frame.
-pub spec fn spelled_out(fill: Fill) -> [Text] {
+// The holds' drawings, with one for each frame.
+pub spec fn spelled_out(holds: Holds) -> [Text] {
   claim result.size > 0
 
-  fill.holds.flat_map(hold => range_list(0, hold.length).map(_ => hold.drawing))
+  holds.flat_map(hold => range_list(0, hold.length).map(_ => hold.drawing))
 }
 
-pub spec fn inserted(layer: Layer, insertion: Insertion, step: Int) -> Text? {
+pub spec fn cycle_named(name: Text, patterns: [Pattern]) -> Int? {
+  patterns.find_where(pattern => pattern.kind == :cycle and pattern.name == name)
+}
+
+// What a cycle shows after it has run for this many frames.
+pub spec fn drawing_in(patterns: [Pattern], cycle: Int, place: Int) -> Text? {
+  round = (try patterns.get(cycle)).drawings
+  round.get(place % round.size)
+}
+
+pub spec fn inserted(layer: Layer, patterns: [Pattern], insertion: Insertion, step: Int) -> Text? {
   fill = insertion.fills.get(layer.name) else return layer.drawings.get(insertion.frame)
-  spelled_out(fill).get(step % spelled_out(fill).size)
+  match fill.source {
+    :holds(holds) => spelled_out(holds).get(step % spelled_out(holds).size)
+    :cycle(name, phase) => drawing_in(patterns, try cycle_named(name, patterns), phase + step)
+  }
 }
 
 // If edits[at] is an insertion, the new drawings have all its frames, in the right place.
-pub spec fn has_insertion(drawings: [Text], before: Layer, edits: [Edit], at: Int) -> Bool {
+pub spec fn has_insertion(
+  drawings: [Text],
+  before: Layer,
+  patterns: [Pattern],
+  edits: [Edit],
+  at: Int,
+) -> Bool {
   if edits.get(at) is some(each) and each.change is :insert(insertion) {
     0 <= new_start(edits, at) <= drawings.size - insertion.length
       and every step in 0..insertion.length {
-        drawings.get(new_start(edits, at) + step) == inserted(before, insertion, step)
+        drawings.get(new_start(edits, at) + step) == inserted(before, patterns, insertion, step)
       }
   } else {
     true
@@ -69,13 +88,13 @@ pub spec fn has_insertion(drawings: [Text], before: Layer, edits: [Edit], at: In
 }
 
 // Each frame that isn't cut has kept its drawing, and each new one has the drawing it was given.
-pub spec fn is_edited(after: Layer, before: Layer, edits: [Edit]) -> Bool {
+pub spec fn is_edited(after: Layer, before: Layer, patterns: [Pattern], edits: [Edit]) -> Bool {
   after.name == before.name
     and after.drawings.size == before.drawings.size + total_gain(edits)
     and every frame, drawing in before.drawings {
       if not is_cut(frame, edits) { after.drawings.get(new_frame(frame, edits)) == drawing }
     }
-    and every at in 0..edits.size { has_insertion(after.drawings, before, edits, at) }
+    and every at in 0..edits.size { has_insertion(after.drawings, before, patterns, edits, at) }
 }
 
 // A cut takes some of the line and leaves some, or new frames go between two of the line's.
@@ -141,7 +160,22 @@ pub spec fn shows_only_drawings(edits: [Edit], document: Document) -> Bool {
   every each in edits {
     if each.change is :insert(insertion) {
       every name, fill in insertion.fills {
-        every hold in fill.holds { not is_no_drawing(hold.drawing, name, document) }
+        if fill.source is :holds(holds) {
+          every hold in holds { not is_no_drawing(hold.drawing, name, document) }
+        }
+      }
+    }
+  }
+}
+
+// Each `loop` line names a cycle, and starts from a frame that the cycle has.
+pub spec fn loops_only_cycles(edits: [Edit], patterns: [Pattern]) -> Bool {
+  every each in edits {
+    if each.change is :insert(insertion) {
+      every _, fill in insertion.fills {
+        if fill.source is :cycle(name, phase) {
+          cycle_named(name, patterns) is some(index) and phase < patterns[index].drawings.size
+        }
       }
     }
   }
@@ -169,10 +203,15 @@ pub spec fn follows(moved: Lock, lock: Lock, edits: [Edit]) -> Bool {
 }
 
 // Every layer has the new length, and the intended drawing in each frame.
-pub spec fn has_edited_frames(after: Sheet, before: Sheet, edits: [Edit]) -> Bool {
+pub spec fn has_edited_frames(
+  after: Sheet,
+  before: Sheet,
+  patterns: [Pattern],
+  edits: [Edit],
+) -> Bool {
   after.length == before.length + total_gain(edits)
     and after.layers.size == before.layers.size
-    and every at, layer in before.layers { is_edited(after.layers[at], layer, edits) }
+    and every at, layer in before.layers { is_edited(after.layers[at], layer, patterns, edits) }
 }
 
 // Nobody's line is broken up: it's gone altogether, or it's all there, in one piece and locked.
@@ -235,7 +274,7 @@ pub spec fn is_arranged(edits: [Edit], listed: [Edit]) -> Bool {
 pub spec fn is_outcome(after: Document, before: Document, listed: [Edit]) -> Bool {
   after.patterns == before.patterns and any edits: List<Edit> {
     is_arranged(edits, listed)
-      and has_edited_frames(after.sheet, before.sheet, edits)
+      and has_edited_frames(after.sheet, before.sheet, before.patterns, edits)
       and has_moved_locks(after.sheet, before.sheet, edits)
       and every at, notation in before.notations {
         has_moved_links(after.notations[at], notation, before.patterns, edits)

@@ -55,12 +55,30 @@ pub spec fn is_hold(word: [u8], hold: Hold) -> Bool {
   }
 }
 
-// The words are a `show` line that gives the layer this fill.
+// The line has the keywords of `show LAYER DRAWING...` or `loop LAYER CYCLE [from FRAME]`.
+pub spec fn is_fill_line(words: [List<u8>]) -> Bool {
+  (words.size > 2 and words[0] == "show")
+    or ((words.size == 3 or (words.size == 5 and words[3] == "from")) and words[0] == "loop")
+}
+
+// The words are a `show` or `loop` line that gives the layer this fill.
 pub spec fn gives(words: [List<u8>], layer: Text, fill: Fill) -> Bool {
-  words.size == 2 + fill.holds.size
-    and words[0] == "show"
-    and words[1] == layer
-    and every at, hold in fill.holds { is_hold(words[2 + at], hold) }
+  is_fill_line(words) and words[1] == layer and match fill.source {
+    :holds(holds) => {
+      words[0] == "show"
+        and words.size == 2 + holds.size
+        and every at, hold in holds { is_hold(words[2 + at], hold) }
+    }
+    :cycle(name, phase) => {
+      words[0] == "loop"
+        and words[2] == name
+        and if words.size == 3 {
+          phase == 0
+        } else {
+          is_number(words[4]) and phase + 1 == number(words[4])
+        }
+    }
+  }
 }
 
 pub spec fn is_blank(line: [u8]) -> Bool { words_of(line).is_empty() }

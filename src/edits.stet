@@ -1,8 +1,8 @@
 // Applies a director's edits. Every edit counts frames as they were before any of them.
 import ./edit_rules {
-  are_allowed, fits, has_room, follows, has_edited_frames, has_insertion, has_moved_links,
-  has_moved_locks, is_arranged, is_carried, is_cut, is_edited, is_no_drawing, is_unbroken, is_gone,
-  is_in_order, is_outcome, new_frame, next_frame, shows_only_drawings, splits, total_gain,
+  are_allowed, fits, has_room, follows, has_insertion, has_moved_links, is_arranged, is_carried,
+  is_cut, is_edited, is_no_drawing, is_unbroken, is_gone, is_in_order, is_outcome,
+  loops_only_cycles, new_frame, next_frame, shows_only_drawings, splits, total_gain,
 }
 import ./sheets { Document, Frames, Layer, Link, Lock, Notation, Pattern, Sheet, max_frames }
 
@@ -12,7 +12,11 @@ pub type Side = after | before
 
 // A fill's holds aren't spelled out until the edits have been accepted, since a count may be huge.
 pub data Hold { drawing: Text, length: Frames } where length > 0
-pub data Fill { line: Size, holds: List<Hold> } where holds.size > 0
+pub type Holds = List<Hold> where it.size > 0
+
+// A `show` line gives holds, and a `loop` line a cycle and the frame of it that's shown first.
+pub type Source = holds(Holds) | cycle(name: Text, phase: Frames)
+pub data Fill { line: Size, source: Source }
 
 // New frames on one side of an existing one. A layer that has a fill goes round its drawings, and
 // any other holds what it shows in that frame.
@@ -30,6 +34,8 @@ pub type Refusal =
   | past_the_end(line: Size)
   | no_such_layer(line: Size, name: Text)
   | not_a_drawing(line: Size, word: Text, layer: Text)
+  | not_a_cycle(line: Size, word: Text)
+  | past_the_cycle(line: Size, cycle: Text, phase: Frames)
   | too_long
   | too_big(max_cells: Size)
 
@@ -66,19 +72,34 @@ pub fn apply(document: Document, listed: [Edit], max_cells: Size = Size.max_item
   claim succeeds
     == (are_allowed(listed, document.sheet)
       and has_room(listed, document.sheet, max_cells)
-      and shows_only_drawings(listed, document))
+      and shows_only_drawings(listed, document)
+      and loops_only_cycles(listed, document.patterns))
 
   claim if succeeds { is_outcome(result, document, listed) }
 
-  edits = in_frame_order(listed)
-  proof edit_rules.order_is_no_obstacle(edits, listed, document.sheet)
-  sheet = apply_in_order(document.sheet, edits, max_cells)
-  check_fills(document, listed)
-
+  sheet = document.sheet
   patterns = document.patterns
+  edits = in_frame_order(listed)
+  proof edit_rules.order_is_no_obstacle(edits, listed, sheet)
+  check(sheet, edits)
+  length = new_length(sheet, edits, max_cells)
+  check_fills(document, listed)
+  cycles = cycles_by_name(patterns)
+  check_loops(listed, patterns, cycles)
+
   shifts = running_growth(edits)
-  notations = document.notations.map(notation => edited_notation(notation, patterns, edits, shifts))
-  Document { sheet, patterns, notations }
+  var layers = List<Layer>(), notations = List<Notation>()
+  for at, layer in sheet.layers {
+    loops = List.filled_by(edits.size, index => {
+      inserted_loop(layer.name, edits[index], shifts[index], cycles)
+    })
+
+    layers.push(edited_layer(layer, patterns, edits, loops))
+    notations.push(edited_notation(document.notations[at], patterns, edits, shifts, loops))
+  }
+
+  locks = sheet.locks.filter_map(lock => moved_lock(lock, edits, shifts))
+  Document { sheet: Sheet { length, layers, locks }, patterns, notations }
 }
 
 // Between two frames, what's inserted after the first comes ahead of what's inserted before the
@@ -91,23 +112,14 @@ fn in_frame_order(edits: [Edit]) -> List<Edit> {
   })
 }
 
-fn apply_in_order(sheet: Sheet, edits: [Edit], max_cells: Size) -> Sheet {
-  claim succeeds
-    == (is_in_order(edits) and are_allowed(edits, sheet) and has_room(edits, sheet, max_cells))
+fn new_length(sheet: Sheet, edits: [Edit], max_cells: Size) -> Frames {
+  proved require sheet.length + total_gain(edits) >= 0
+  claim succeeds == has_room(edits, sheet, max_cells)
+  claim if succeeds { result == sheet.length + total_gain(edits) }
 
-  claim if succeeds { has_edited_frames(result, sheet, edits) }
-  claim if succeeds { has_moved_locks(result, sheet, edits) }
-
-  check(sheet, edits)
   length = Frames.of(sheet.length + edits.sum(each => each.growth())) else fail Refusal.too_long
   if i128(length) * sheet.layers.size > max_cells { fail Refusal.too_big(max_cells) }
-
-  shifts = running_growth(edits)
-  Sheet {
-    length,
-    layers: sheet.layers.map(layer => edited_layer(layer, edits)),
-    locks: sheet.locks.filter_map(lock => moved_lock(lock, edits, shifts)),
-  }
+  length
 }
 
 // Returns how many of the edits come before the frame. Only the next one can cut it.
@@ -170,8 +182,10 @@ fn check_insertion(sheet: Sheet, edits: [Edit], each: Edit) {
     fail Refusal.beside_a_cut_frame(line, cut.line)
   }
 
-  for name, _ in insertion.fills {
-    if not sheet.layers.any(layer => layer.name == name) { fail Refusal.no_such_layer(line, name) }
+  for name, fill in insertion.fills {
+    if not sheet.layers.any(layer => layer.name == name) {
+      fail Refusal.no_such_layer(if fill.source is :holds(_) { line } else { fill.line }, name)
+    }
   }
 }
 
@@ -188,7 +202,8 @@ fn check_fills(document: Document, edits: [Edit]) {
   for each in edits {
     :insert(insertion) = each.change else continue
     for layer, fill in insertion.fills {
-      for hold in fill.holds {
+      :holds(holds) = fill.source else continue
+      for hold in holds {
         if names.has(hold.drawing) and not namesakes.has((layer, hold.drawing)) {
           prove is_no_drawing(hold.drawing, layer, document)
           fail Refusal.not_a_drawing(fill.line, hold.drawing, layer)
@@ -198,9 +213,42 @@ fn check_fills(document: Document, edits: [Edit]) {
   }
 }
 
-fn edited_layer(layer: Layer, edits: [Edit]) -> Layer {
+// Returns each cycle's index among the patterns.
+fn cycles_by_name(patterns: [Pattern]) -> Map<Text, Size> {
+  var cycles = Map<Text, Size>()
+  for index, pattern in patterns {
+    if pattern.kind == :cycle and not cycles.has(pattern.name) { cycles[pattern.name] = index }
+  }
+
+  cycles
+}
+
+fn check_loops(edits: [Edit], patterns: [Pattern], cycles: Map<Text, Size>) {
+  for each in edits {
+    :insert(insertion) = each.change else continue
+    for _, fill in insertion.fills {
+      :cycle(name, phase) = fill.source else continue
+      index = cycles.get(name) else fail Refusal.not_a_cycle(fill.line, name)
+      if phase >= patterns[index].drawings.size {
+        fail Refusal.past_the_cycle(fill.line, name, phase)
+      }
+    }
+  }
+}
+
+// If the edit inserts frames of a cycle in the layer, this returns their link. The shift is how far
+// the earlier edits have moved them.
+fn inserted_loop(layer_name: Text, each: Edit, shift: Int, cycles: Map<Text, Size>) -> Link? {
+  :insert(insertion) = each.change else return none
+  :cycle(name, phase) = (try insertion.fills.get(layer_name)).source else return none
+  start = each.start() + shift
+  Link { pattern: cycles[name], phase, start, end: start + insertion.length }
+}
+
+// Each edit has its place in `loops`.
+fn edited_layer(layer: Layer, patterns: [Pattern], edits: [Edit], loops: [Link?]) -> Layer {
   proved require is_in_order(edits)
-  claim is_edited(result, layer, edits)
+  claim is_edited(result, layer, patterns, edits)
 
   var drawings = List<Text>(), next = 0
   for index, each in edits {
@@ -212,7 +260,7 @@ fn edited_layer(layer: Layer, edits: [Edit]) -> Layer {
       }
     }
 
-    invariant every at in 0..index { has_insertion(drawings, layer, edits, at) }
+    invariant every at in 0..index { has_insertion(drawings, layer, patterns, edits, at) }
 
     prove every frame in next..each.start() {
       new_frame(frame, edits) == frame + total_gain(edits[..index])
@@ -221,7 +269,12 @@ fn edited_layer(layer: Layer, edits: [Edit]) -> Layer {
     }
 
     drawings.extend(layer.drawings[next..each.start()])
-    if each.change is :insert(insertion) { drawings.append(inserted_drawings(layer, insertion)) }
+    if loops[index] is some(link) {
+      drawings.append(looped_drawings(link, patterns))
+    } else if each.change is :insert(insertion) {
+      drawings.append(inserted_drawings(layer, insertion))
+    }
+
     next = each.end()
   }
 
@@ -233,14 +286,17 @@ fn edited_layer(layer: Layer, edits: [Edit]) -> Layer {
   Layer { name: layer.name, drawings }
 }
 
+fn looped_drawings(link: Link, patterns: [Pattern]) -> List<Text> {
+  List.filled_by(link.end - link.start, step => link.drawing_at(link.start + step, patterns))
+}
+
 fn inserted_drawings(layer: Layer, insertion: Insertion) -> List<Text> {
   claim result.size == insertion.length
-  claim every step, drawing in result { edit_rules.inserted(layer, insertion, step) == drawing }
 
-  fill = insertion.fills.get(layer.name)
+  some(:holds(holds)) = insertion.fills.get(layer.name)?.source
     else return List.filled(insertion.length, layer.drawings[insertion.frame])
 
-  round = fill.holds.flat_map(hold => List.filled(hold.length, hold.drawing))
+  round = holds.flat_map(hold => List.filled(hold.length, hold.drawing))
   List.filled_by(insertion.length, step => round[step % round.size])
 }
 
@@ -280,6 +336,7 @@ fn edited_notation(
   patterns: [Pattern],
   edits: [Edit],
   shifts: [Int],
+  loops: [Link?],
 ) -> Notation {
   proved require is_in_order(edits), are_running_gains(shifts, edits)
   claim has_moved_links(result, notation, patterns, edits)
@@ -291,6 +348,8 @@ fn edited_notation(
     }
   }
 
+  links.append(loops.filter_map(link => link))
+  links.sort_by_int(link => link.start)
   Notation { links, used: notation.used }
 }
 

@@ -9,7 +9,10 @@ fn insert(length: Frames, side: Side, frame: Frames, fills: [(Str, Str)] = []) -
   by_layer = Map.of(fills, ((name, words)) => {
     (
       "{name}",
-      Fill { line: 10, holds: drawings(words).map(drawing => Hold { drawing, length: 1 }) },
+      Fill {
+        line: 10,
+        source: :holds(drawings(words).map(drawing => Hold { drawing, length: 1 })),
+      },
     )
   })
 

@@ -105,6 +105,8 @@ fn explain(refusal: Refusal) -> Text {
     :not_a_drawing(line, word, layer) => {
       "{line}: {word} is a cycle or a track, and not a drawing that {layer} shows"
     }
+    :not_a_cycle(line, word) => "{line}: the sheet has no cycle named {word}"
+    :past_the_cycle(line, cycle, phase) => "{line}: the cycle {cycle} has no frame {phase + 1}"
     :too_long => " the sheet would have more than {max_frames} frames"
     :too_big(max_cells) => " {too_big("layers", max_cells)}"
   }

@@ -579,3 +579,48 @@ test "any edit list is refused or applied as a plain model says" (notes: Notes) 
     }
   })
 }
+
+const street = """
+  xsheet 1
+  frames 40
+  cycle walk W1*2 W2*2 W3*2 W4*2
+  cycle wave F1 F2 F3
+  track hello H*2 E*3 L O*4
+  lock greeting 21 30
+  layer street
+    hold STREET 40
+  layer hero
+    loop walk 32
+    hold STAND 8
+  layer flag
+    loop wave 40
+  layer mouth
+    hold REST 20
+    play hello
+    hold REST 10
+
+  """
+
+// The hero's walk would show the same drawings, and comes first.
+test "a loop line is written as that very cycle, however few its frames" with scenarios {
+  sheet = walkers(4, ["loop hero_walk 4"], ["hold SIT 4"])
+  list = "insert 1 before 1\nloop dog dog_trot\ninsert 10 after 2\nloop dog dog_trot from 8"
+  with_tool(() => {
+    expect entries_of("dog", edit_scene(sheet, list).stdout)
+      == ["loop dog_trot 1", "hold SIT 2", "loop dog_trot 10 from 8", "hold SIT 2"]
+  })
+}
+
+test "a loop line needs a layer, a cycle and a frame of it" with scenarios {
+  (words, problem) = each(
+    ("cat walk", "the sheet has no layer named cat"),
+    ("mouth hello", "the sheet has no cycle named hello"),
+    ("hero W1", "the sheet has no cycle named W1"),
+    ("hero walk from 9", "the cycle walk has no frame 9"),
+  )
+
+  with_tool(() => {
+    expect edit_scene(street, "insert 10 after 40\n  loop {words}\n")
+      == failure(1, "scene.edits:2: {problem}")
+  })
+}

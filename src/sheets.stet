@@ -25,6 +25,12 @@ pub data Pattern { kind: Kind, name: Text, drawings: List<Text> } where drawings
 // frames the pattern has run before the first of them, which may be more than a round.
 pub data Link { pattern: Size, phase: Size, start: Frames, end: Frames } where start < end
 
+// Returns the drawing that the link gives a frame, if it has gone on round its pattern that far.
+pub fn Link.drawing_at(self, frame: Size, patterns: [Pattern]) -> Str {
+  round = patterns[@pattern].drawings
+  round[(@phase + frame - @start) % round.size]
+}
+
 // How a layer was written. Any frame outside its links counts as a hold. A pattern that the layer
 // used is still among `used` when edits have left it no link.
 pub data Notation { links: List<Link> = [], used: Set<Size> = Set() }
