@@ -1,8 +1,5 @@
 // Reads a director's list of edits. README.md describes the format.
-import ./edit_words {
-  gains_fill, is_fill_line, is_hold, is_listed, is_name, is_number, stands_alone, takes_line,
-  words_of,
-}
+import ./edit_words { is_hold, is_listed, is_name, is_number, stands_alone, takes_line, words_of }
 import ./edits { Cut, Edit, Fill, Hold, Insertion, Side, Source }
 import ./sheets { Frames, max_frames }
 
@@ -58,14 +55,19 @@ fn read_line(edit list: List<Edit>, line: Size, words: [Str]) {
       list.push(Edit { line, change: :insert(parse_insertion(count, side, frame)) })
     }
     ["show", _, _, ..] | ["loop", _, _] | ["loop", _, _, "from", _] => {
-      if list.size > 0 and edit list[list.size - 1].change is :insert(insertion) {
-        add_fill(edit insertion, line, words)
-      } else {
-        fail Mistake { message: "'{words[0]}' has to follow an 'insert'" }
-      }
+      if list.is_empty() { fail outside_an_insertion(words[0]) }
+      add_fill(edit list[list.size - 1], line, words)
+    }
+    ["carry", _, ..] => {
+      if list.last()?.change is not some(:insert(_)) { fail outside_an_insertion("carry") }
+      add_carry(edit list[list.size - 1], line, words[1..])
     }
     [keyword, ..] => fail Mistake { message: "expected {expected_form(keyword)}" }
   }
+}
+
+fn outside_an_insertion(keyword: Str) -> Mistake {
+  Mistake { message: "'{keyword}' has to follow an 'insert'" }
 }
 
 table expected_form(keyword: Str) -> Str {
@@ -73,7 +75,8 @@ table expected_form(keyword: Str) -> Str {
   "insert" => "'insert COUNT after FRAME' or 'insert COUNT before FRAME'"
   "show"   => "'show LAYER DRAWING[*COUNT]...'"
   "loop"   => "'loop LAYER CYCLE [from FRAME]'"
-  else     => "'cut', 'insert', 'show' or 'loop'"
+  "carry"  => "'carry LAYER...'"
+  else     => "'cut', 'insert', 'show', 'loop' or 'carry'"
 }
 
 fn parse_cut(first: Str, last: Str) -> Cut {
@@ -92,16 +95,31 @@ fn parse_insertion(count: Str, side: Str, frame: Str) -> Insertion {
   }
 }
 
-fn add_fill(edit insertion: Insertion, line: Size, words: [Str]) {
-  require words.size > 2
-  claim if succeeds and is_fill_line(words) { gains_fill(insertion, old insertion, words) }
-
-  layer = words[1]
+// Only one word under an edit may name each layer.
+fn check_new_layer(layer: Str, is_filled: Bool, is_carried: Bool) {
   check_name(layer)
-  if insertion.fills.has(layer) {
-    fail Mistake { message: "this insertion already has drawings for {layer}" }
+  if is_carried {
+    fail Mistake { message: "this edit already carries {layer}" }
   }
 
+  if is_filled {
+    fail Mistake { message: "this insertion already has drawings for {layer}" }
+  }
+}
+
+fn add_carry(edit above: Edit, line: Size, layers: [Str]) {
+  for layer in layers {
+    check_new_layer(layer, above.has_fill(layer), above.carried.has(layer))
+    above.carried[layer] = line
+  }
+}
+
+fn add_fill(edit above: Edit, line: Size, words: [Str]) {
+  require words.size > 2
+
+  :insert(insertion) = edit above.change else fail outside_an_insertion(words[0])
+  layer = words[1]
+  check_new_layer(layer, insertion.fills.has(layer), above.carried.has(layer))
   source = if words[0] == "show" {
     parse_holds(words[2..], insertion.length)
   } else {

@@ -22,7 +22,7 @@ fn refusal(text: Str) -> Text {
 }
 
 test "a mistake is reported with its line" {
-  expect refusal("\ntrim 1 2") == "2: expected 'cut', 'insert', 'show' or 'loop'"
+  expect refusal("\ntrim 1 2") == "2: expected 'cut', 'insert', 'show', 'loop' or 'carry'"
   expect refusal("cut 1") == "1: expected 'cut FIRST LAST'"
   expect refusal("cut 2 1") == "1: the cut ends before it begins"
   number = each("0", "-1", "1000000000", "99999999999999999999999")
@@ -61,6 +61,21 @@ test "a loop line has to be well formed, under an insertion, and its layer's onl
   expect refusal("insert 2 after 1\nloop a w*2") == "2: 'w*2' isn't a name"
   expect refusal("insert 2 after 1\n{each("show", "loop")} a A\n{each("show", "loop")} a B")
     == "3: this insertion already has drawings for a"
+}
+
+test "each carried layer has the line that names it" {
+  expect parse("insert 1 after 1\ncarry a b\nshow c C\ncarry d")[0].carried
+    == Map<Text, Size>.of_pairs([("a", 2), ("b", 2), ("d", 4)])
+  expect refusal("insert 1 after 1\ncarry a b*2") == "2: 'b*2' isn't a name"
+}
+
+test "a layer can't be named twice under one edit" {
+  fill = each("show a A", "loop a walk")
+  expect refusal("insert 1 after 1\ncarry a b a") == "2: this edit already carries a"
+  expect refusal("insert 1 after 1\ncarry a\n{fill}") == "3: this edit already carries a"
+  expect refusal("insert 1 after 1\n{fill}\ncarry a")
+    == "3: this insertion already has drawings for a"
+  expect refusal("insert 1 after 1\n{fill}\ninsert 1 after 1\ncarry a") == "accepted"
 }
 
 test "a huge count is read without being spelled out" {
@@ -147,6 +162,7 @@ test "as in a sheet, ten digits, a form feed and a second byte order mark are re
   expect refusal("insert 0000000001 after 5")
     == "1: '0000000001' isn't a number from 1 to 999999999"
   expect refusal("insert 2 after 1\nshow a A\x0cB") == "2: a form feed can only be in a comment"
-  expect refusal("\u{feff}\u{feff}cut 1 1") == "1: expected 'cut', 'insert', 'show' or 'loop'"
+  expect refusal("\u{feff}\u{feff}cut 1 1")
+    == "1: expected 'cut', 'insert', 'show', 'loop' or 'carry'"
   expect refusal("insert 2 after 1\nshow a*2 A") == "2: 'a*2' isn't a name"
 }

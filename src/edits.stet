@@ -1,4 +1,5 @@
 // Applies a director's edits. Every edit counts frames as they were before any of them.
+import ./carrying { Carry, Course }
 import ./edit_rules {
   are_allowed, fits, has_room, follows, has_insertion, has_moved_links, is_arranged, is_carried,
   is_cut, is_edited, is_no_drawing, is_unbroken, is_gone, is_in_order, is_outcome,
@@ -18,14 +19,15 @@ pub type Holds = List<Hold> where it.size > 0
 pub type Source = holds(Holds) | cycle(name: Text, phase: Frames)
 pub data Fill { line: Size, source: Source }
 
-// New frames on one side of an existing one. A layer that has a fill goes round its drawings, and
-// any other holds what it shows in that frame.
+// New frames on one side of an existing one. A layer that has a fill goes round its drawings, one
+// that's carried goes on round its cycle, and any other holds what it shows in that frame.
 pub data Insertion { length: Frames, side: Side, frame: Frames, fills: Map<Text, Fill> }
 
 pub type Change = cut(Cut) | insert(Insertion)
 
-// The line is where the edit list asks for the change.
-pub data Edit { line: Size, change: Change }
+// The line is where the edit list asks for the change. Each carried layer has the line that names
+// it.
+pub data Edit { line: Size, change: Change, carried: Map<Text, Size> = Map() }
 
 pub type Refusal =
   | splits_dialogue(line: Size, lock: Lock)
@@ -36,11 +38,12 @@ pub type Refusal =
   | not_a_drawing(line: Size, word: Text, layer: Text)
   | not_a_cycle(line: Size, word: Text)
   | past_the_cycle(line: Size, cycle: Text, phase: Frames)
+  | not_in_a_run(line: Size, layer: Text)
   | too_long
   | too_big(max_cells: Size)
 
 // Either kind of edit replaces the frames in start..end with `added` new ones.
-fn Edit.start(self) -> Size {
+pub fn Edit.start(self) -> Size {
   match @change {
     :cut(cut) => cut.start
     :insert(insertion) => if insertion.side == :after {
@@ -55,8 +58,12 @@ fn Edit.end(self) -> Size {
   if @change is :cut(cut) { cut.end } else { @start() }
 }
 
-fn Edit.added(self) -> Frames {
+pub fn Edit.added(self) -> Frames {
   if @change is :insert(insertion) { insertion.length } else { 0 }
+}
+
+pub fn Edit.has_fill(self, layer_name: Str) -> Bool {
+  @change is :insert(insertion) and insertion.fills.has(layer_name)
 }
 
 fn Edit.growth(self) -> Int { @added() - (@end() - @start()) }
@@ -86,16 +93,19 @@ pub fn apply(document: Document, listed: [Edit], max_cells: Size = Size.max_item
   check_fills(document, listed)
   cycles = cycles_by_name(patterns)
   check_loops(listed, patterns, cycles)
+  check_carried_names(listed, sheet)
 
   shifts = running_growth(edits)
   var layers = List<Layer>(), notations = List<Notation>()
   for at, layer in sheet.layers {
+    notation = document.notations[at]
+    course = Course(layer.name, notation, patterns, edits)
     loops = List.filled_by(edits.size, index => {
-      inserted_loop(layer.name, edits[index], shifts[index], cycles)
+      inserted_loop(layer.name, edits[index], course.carries[index], shifts[index], cycles)
     })
 
-    layers.push(edited_layer(layer, patterns, edits, loops))
-    notations.push(edited_notation(document.notations[at], patterns, edits, shifts, loops))
+    layers.push(edited_layer(layer, patterns, edits, course, loops))
+    notations.push(edited_notation(notation, patterns, edits, shifts, course, loops))
   }
 
   locks = sheet.locks.filter_map(lock => moved_lock(lock, edits, shifts))
@@ -236,17 +246,43 @@ fn check_loops(edits: [Edit], patterns: [Pattern], cycles: Map<Text, Size>) {
   }
 }
 
+fn check_carried_names(edits: [Edit], sheet: Sheet) {
+  names = Set.of(sheet.layers.map(layer => layer.name))
+  for each in edits {
+    for name, line in each.carried {
+      if not names.has(name) { fail Refusal.no_such_layer(line, name) }
+    }
+  }
+}
+
 // If the edit inserts frames of a cycle in the layer, this returns their link. The shift is how far
 // the earlier edits have moved them.
-fn inserted_loop(layer_name: Text, each: Edit, shift: Int, cycles: Map<Text, Size>) -> Link? {
+fn inserted_loop(
+  layer_name: Text,
+  each: Edit,
+  carry: Carry?,
+  shift: Int,
+  cycles: Map<Text, Size>,
+) -> Link? {
   :insert(insertion) = each.change else return none
-  :cycle(name, phase) = (try insertion.fills.get(layer_name)).source else return none
   start = each.start() + shift
-  Link { pattern: cycles[name], phase, start, end: start + insertion.length }
+  end = start + insertion.length
+  if carry is some(carried) {
+    return Link { pattern: carried.run.pattern, phase: carried.place, start, end }
+  }
+
+  :cycle(name, phase) = (try insertion.fills.get(layer_name)).source else return none
+  Link { pattern: cycles[name], phase, start, end }
 }
 
 // Each edit has its place in `loops`.
-fn edited_layer(layer: Layer, patterns: [Pattern], edits: [Edit], loops: [Link?]) -> Layer {
+fn edited_layer(
+  layer: Layer,
+  patterns: [Pattern],
+  edits: [Edit],
+  course: Course,
+  loops: [Link?],
+) -> Layer {
   proved require is_in_order(edits)
   claim is_edited(result, layer, patterns, edits)
 
@@ -268,11 +304,12 @@ fn edited_layer(layer: Layer, patterns: [Pattern], edits: [Edit], loops: [Link?]
       edit_rules.moves_between(edits, index, frame)
     }
 
-    drawings.extend(layer.drawings[next..each.start()])
+    drawings.append(kept_drawings(layer, patterns, course, next, each.start(), index))
     if loops[index] is some(link) {
       drawings.append(looped_drawings(link, patterns))
     } else if each.change is :insert(insertion) {
-      drawings.append(inserted_drawings(layer, insertion))
+      still = course.drawing(layer, patterns, insertion.frame, index)
+      drawings.append(held_drawings(layer.name, insertion, still))
     }
 
     next = each.end()
@@ -282,19 +319,31 @@ fn edited_layer(layer: Layer, patterns: [Pattern], edits: [Edit], loops: [Link?]
     new_frame(frame, edits) == frame + total_gain(edits)
   }
 
-  drawings.extend(layer.drawings[next..])
+  drawings.append(kept_drawings(layer, patterns, course, next, layer.drawings.size, edits.size))
   Layer { name: layer.name, drawings }
+}
+
+// The frames in start..end lie between the first `count` edits and the rest.
+fn kept_drawings(
+  layer: Layer,
+  patterns: [Pattern],
+  course: Course,
+  start: Size,
+  end: Size,
+  count: Size,
+) -> List<Text> {
+  List.filled_by(end - start, step => course.drawing(layer, patterns, start + step, count))
 }
 
 fn looped_drawings(link: Link, patterns: [Pattern]) -> List<Text> {
   List.filled_by(link.end - link.start, step => link.drawing_at(link.start + step, patterns))
 }
 
-fn inserted_drawings(layer: Layer, insertion: Insertion) -> List<Text> {
+fn held_drawings(layer_name: Text, insertion: Insertion, still: Str) -> List<Text> {
   claim result.size == insertion.length
 
-  some(:holds(holds)) = insertion.fills.get(layer.name)?.source
-    else return List.filled(insertion.length, layer.drawings[insertion.frame])
+  some(:holds(holds)) =
+    insertion.fills.get(layer_name)?.source else return List<Text>.filled(insertion.length, still)
 
   round = holds.flat_map(hold => List.filled(hold.length, hold.drawing))
   List.filled_by(insertion.length, step => round[step % round.size])
@@ -336,6 +385,7 @@ fn edited_notation(
   patterns: [Pattern],
   edits: [Edit],
   shifts: [Int],
+  course: Course,
   loops: [Link?],
 ) -> Notation {
   proved require is_in_order(edits), are_running_gains(shifts, edits)
@@ -344,7 +394,7 @@ fn edited_notation(
   var links = List<Link>()
   for link in notation.links {
     if patterns[link.pattern].kind == :cycle or is_untouched(link, edits) {
-      links.append(moved_pieces(link, edits, shifts))
+      links.append(moved_pieces(link, edits, shifts, course))
     }
   }
 
@@ -362,7 +412,7 @@ fn is_untouched(link: Link, edits: [Edit]) -> Bool {
 }
 
 // Returns the stretches of the link that lie between edits, each at its new frames.
-fn moved_pieces(link: Link, edits: [Edit], shifts: [Int]) -> List<Link> {
+fn moved_pieces(link: Link, edits: [Edit], shifts: [Int], course: Course) -> List<Link> {
   proved require is_in_order(edits), are_running_gains(shifts, edits)
   claim is_carried(result, link, link.end, edits)
 
@@ -380,7 +430,7 @@ fn moved_pieces(link: Link, edits: [Edit], shifts: [Int]) -> List<Link> {
     if start < end {
       pieces.push(Link {
         pattern: link.pattern,
-        phase: link.phase + start - link.start,
+        phase: link.place_at(start) + course.lead(start, count),
         start: start + shifts[count],
         end: end + shifts[count],
       })

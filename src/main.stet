@@ -107,6 +107,8 @@ fn explain(refusal: Refusal) -> Text {
     }
     :not_a_cycle(line, word) => "{line}: the sheet has no cycle named {word}"
     :past_the_cycle(line, cycle, phase) => "{line}: the cycle {cycle} has no frame {phase + 1}"
+    :not_in_a_run(line, layer) =>
+      "{line}: {layer} can't be carried, since that frame isn't in a loop"
     :too_long => " the sheet would have more than {max_frames} frames"
     :too_big(max_cells) => " {too_big("layers", max_cells)}"
   }

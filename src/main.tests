@@ -624,3 +624,61 @@ test "a loop line needs a layer, a cycle and a frame of it" with scenarios {
       == failure(1, "scene.edits:2: {problem}")
   })
 }
+
+test "a carried walk goes on through an insertion, and through the locked line after it"
+    with scenarios {
+  with_tool(() => {
+    outcome = edit_scene(street, "insert 12 after 9\n  carry hero\n")
+    expect outcome.stdout == street_with(
+      52,
+      "33 42",
+      ["loop walk 44", "hold STAND 8"],
+      ["loop wave 9", "hold F3 11", "loop wave 32 from 3"],
+    )
+  })
+}
+
+// The street once it has been edited ahead of the greeting, which the lock's frames give.
+fn street_with(frames: Int, lock: Str, hero: [Str], flag: [Str]) -> Text {
+  "xsheet 1\nframes {frames}\ncycle walk W1*2 W2*2 W3*2 W4*2\ncycle wave F1 F2 F3\n"
+    + "track hello H*2 E*3 L O*4\nlock greeting {lock}\nlayer street\n  hold STREET {frames}\n"
+    + "layer hero\n  {hero.join("\n  ")}\nlayer flag\n  {flag.join("\n  ")}\n"
+    + "layer mouth\n  hold REST {frames - 20}\n  play hello\n  hold REST 10\n"
+}
+
+// Returns what the flag shows in each frame, by the old writer, if it's A to F and then G.
+fn flag_after(list: Str) -> Text {
+  write_file(
+    "flag",
+    "xsheet 1\nframes 7\ncycle wave A B C D E F\nlayer flag\nloop wave 6\nhold G 1",
+  )
+  write_file("notes", list)
+  lines = entries_of("flag", run_command("flag --edits notes --frame-by-frame").stdout)
+  lines.map(line => line.trim_prefix("hold ").trim_suffix(" 1")).join("")
+}
+
+test "a layer that holds still in a carried run has its last drawing so far, or its next"
+    with scenarios {
+  with_tool(() => {
+    expect flag_after("insert 2 after 2\ncarry flag\ninsert 2 after 2") == "ABCDDDEFABG"
+    expect flag_after("insert 2 after 2\ninsert 2 after 2\ncarry flag") == "ABBBCDEFABG"
+    expect flag_after("insert 2 before 2\ncarry flag\ninsert 2 before 2") == "ABCDDDEFABG"
+    expect flag_after("insert 1 before 3\ninsert 2 after 2\ncarry flag") == "ABCDEEFABG"
+    expect flag_after("insert 2 after 6\ncarry flag\ninsert 1 before 7") == "ABCDEFABGG"
+  })
+}
+
+test "a layer can't be carried through an insertion at a hold or a play, or be named twice"
+    with scenarios {
+  with_tool(() => {
+    for (place, layer) in [("before 33", "hero"), ("after 30", "mouth")] {
+      expect edit_scene(street, "insert 1 {place}\ncarry flag\ncarry {layer}")
+        == failure(1, "scene.edits:3: {layer} can't be carried, since that frame isn't in a loop")
+    }
+
+    expect edit_scene(street, "insert 1 after 1\ncarry hero cat")
+      == failure(1, "scene.edits:2: the sheet has no layer named cat")
+    expect edit_scene(street, "insert 4 after 9\n  show hero HOP\n  carry hero\n")
+      == failure(2, "scene.edits:3: this insertion already has drawings for hero")
+  })
+}

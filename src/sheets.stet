@@ -25,10 +25,14 @@ pub data Pattern { kind: Kind, name: Text, drawings: List<Text> } where drawings
 // frames the pattern has run before the first of them, which may be more than a round.
 pub data Link { pattern: Size, phase: Size, start: Frames, end: Frames } where start < end
 
-// Returns the drawing that the link gives a frame, if it has gone on round its pattern that far.
+pub fn Link.has(self, frame: Size) -> Bool { @start <= frame < @end }
+
+// Returns how many frames the pattern has run before this one, which may be past the link's end.
+pub fn Link.place_at(self, frame: Size) -> Size { @phase + frame - @start }
+
 pub fn Link.drawing_at(self, frame: Size, patterns: [Pattern]) -> Str {
   round = patterns[@pattern].drawings
-  round[(@phase + frame - @start) % round.size]
+  round[@place_at(frame) % round.size]
 }
 
 // How a layer was written. Any frame outside its links counts as a hold. A pattern that the layer
