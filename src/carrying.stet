@@ -2,8 +2,9 @@
 import ./edits { Edit, Refusal }
 import ./sheets { Layer, Link, Notation, Pattern }
 
-// An edit carries the run on from this place in its cycle.
-pub data Carry { run: Link, place: Size }
+// An edit carries a cycle on from the place where the earlier run left off, and the later one
+// follows on. They're the same run, unless the edit is a cut that joins two.
+pub data Carry { earlier: Link, later: Link, place: Size }
 
 // What's left of the run is this many frames further round its cycle than the input had it.
 data Lead { run: Link, frames: Size }
@@ -22,16 +23,9 @@ pub fn Course.new(
   runs = runs_of(notation, patterns)
   var carries = List<Carry?>(), leads: List<Lead?> = [none]
   for index, each in edits {
-    lead = leads[index]
-    run = carried_run(layer_name, runs, each) else {
-      carries.push(none)
-      leads.push(lead)
-      continue
-    }
-
-    frames = lead_at(run.start, lead)
-    carries.push(Carry { run, place: run.place_at(each.start()) + frames })
-    leads.push(Lead { run, frames: frames + each.added() })
+    carry = carry_through(layer_name, runs, taking_effect(edits, index), leads[index])
+    carries.push(carry)
+    leads.push(if carry is some(made) { lead_after(made, each, patterns) } else { leads[index] })
   }
 
   Course { carries, leads }
@@ -59,11 +53,46 @@ fn is_in_step(run: Link, next: Link, patterns: [Pattern]) -> Bool {
     and next.phase % size == run.place_at(run.end) % size
 }
 
-fn carried_run(layer_name: Text, runs: Notation, each: Edit) -> Link? {
-  :insert(insertion) = each.change else return none
-  line = try each.carried.get(layer_name)
-  runs.first_link_in(insertion.frame, insertion.frame + 1)
-    else fail Refusal.not_in_a_run(line, layer_name)
+// Returns the edits that take effect with this one. Cuts that touch all do so with the last of
+// them.
+fn taking_effect(edits: [Edit], index: Size) -> [Edit] {
+  if index + 1 < edits.size and touch(edits[index], edits[index + 1]) { return edits[..0] }
+
+  var first = index
+  while first > 0 and touch(edits[first - 1], edits[first]) { first -= 1 }
+  edits[first..index + 1]
+}
+
+fn touch(one: Edit, next: Edit) -> Bool {
+  one.change is :cut(a) and next.change is :cut(b) and a.end == b.start
+}
+
+// Returns how edits that count as one carry the layer, if they do.
+fn carry_through(layer_name: Text, runs: Notation, joined: [Edit], lead: Lead?) -> Carry? {
+  line = try joined.filter_map(each => each.carried.get(layer_name)).first()
+  start = joined[0].start()
+  end = joined[joined.size - 1].end()
+  (before, after) = match joined[0].change {
+    :cut(_) => (start - 1, end)
+    :insert(insertion) => (Int(insertion.frame), insertion.frame)
+  }
+
+  if run_at(before, runs) is some(earlier)
+      and run_at(after, runs) is some(later)
+      and earlier.pattern == later.pattern {
+    return Carry { earlier, later, place: earlier.place_at(start) + lead_at(before, lead) }
+  }
+
+  if joined[0].change is :cut(_) { fail Refusal.not_between_runs(line, layer_name) }
+  fail Refusal.not_in_a_run(line, layer_name)
+}
+
+fn run_at(frame: Int, runs: Notation) -> Link? { runs.first_link_in(try Size.of(frame), frame + 1) }
+
+fn lead_after(carry: Carry, each: Edit, patterns: [Pattern]) -> Lead {
+  run = carry.later
+  frames = carry.place + each.added() - run.place_at(each.end())
+  Lead { run, frames: frames.floor_mod(patterns[run.pattern].drawings.size) }
 }
 
 fn lead_at(frame: Size, latest: Lead?) -> Size {

@@ -59,7 +59,10 @@ fn read_line(edit list: List<Edit>, line: Size, words: [Str]) {
       add_fill(edit list[list.size - 1], line, words)
     }
     ["carry", _, ..] => {
-      if list.last()?.change is not some(:insert(_)) { fail outside_an_insertion("carry") }
+      if list.is_empty() {
+        fail Mistake { message: "'carry' has to follow a 'cut' or an 'insert'" }
+      }
+
       add_carry(edit list[list.size - 1], line, words[1..])
     }
     [keyword, ..] => fail Mistake { message: "expected {expected_form(keyword)}" }

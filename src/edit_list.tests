@@ -69,6 +69,10 @@ test "each carried layer has the line that names it" {
   expect refusal("insert 1 after 1\ncarry a b*2") == "2: 'b*2' isn't a name"
 }
 
+test "a carry line needs an edit above it" {
+  expect refusal("# Notes\ncarry a\ncut 1 1") == "2: 'carry' has to follow a 'cut' or an 'insert'"
+}
+
 test "a layer can't be named twice under one edit" {
   fill = each("show a A", "loop a walk")
   expect refusal("insert 1 after 1\ncarry a b a") == "2: this edit already carries a"

@@ -39,6 +39,7 @@ pub type Refusal =
   | not_a_cycle(line: Size, word: Text)
   | past_the_cycle(line: Size, cycle: Text, phase: Frames)
   | not_in_a_run(line: Size, layer: Text)
+  | not_between_runs(line: Size, layer: Text)
   | too_long
   | too_big(max_cells: Size)
 
@@ -54,7 +55,7 @@ pub fn Edit.start(self) -> Size {
   }
 }
 
-fn Edit.end(self) -> Size {
+pub fn Edit.end(self) -> Size {
   if @change is :cut(cut) { cut.end } else { @start() }
 }
 
@@ -268,7 +269,7 @@ fn inserted_loop(
   start = each.start() + shift
   end = start + insertion.length
   if carry is some(carried) {
-    return Link { pattern: carried.run.pattern, phase: carried.place, start, end }
+    return Link { pattern: carried.later.pattern, phase: carried.place, start, end }
   }
 
   :cycle(name, phase) = (try insertion.fills.get(layer_name)).source else return none

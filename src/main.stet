@@ -109,6 +109,8 @@ fn explain(refusal: Refusal) -> Text {
     :past_the_cycle(line, cycle, phase) => "{line}: the cycle {cycle} has no frame {phase + 1}"
     :not_in_a_run(line, layer) =>
       "{line}: {layer} can't be carried, since that frame isn't in a loop"
+    :not_between_runs(line, layer) =>
+      "{line}: {layer} can't be carried, since the cut isn't between loops of one cycle"
     :too_long => " the sheet would have more than {max_frames} frames"
     :too_big(max_cells) => " {too_big("layers", max_cells)}"
   }

@@ -682,3 +682,62 @@ test "a layer can't be carried through an insertion at a hold or a play, or be n
       == failure(2, "scene.edits:3: this insertion already has drawings for hero")
   })
 }
+
+fn walker(frames: Int, lines: [Str]) -> Text {
+  "xsheet 1\nframes {frames}\ncycle walk W1*2 W2*2 W3*2 W4*2\nlayer hero\n  {lines.join("\n  ")}\n"
+}
+
+fn two_walks() -> Text {
+  walker(40, ["loop walk 11", "hold STAND 13", "loop walk 16"])
+    + "layer sky\n  hold DAY 18\n  hold DUSK 22\n"
+}
+
+test "cuts that touch carry a walk into a second run, whichever of them says so" with scenarios {
+  list = each(
+    "cut 19 24\n  carry hero\ncut 12 18\n",
+    "cut 19 24\ncut 12 18\n  carry hero\n",
+    "cut 19 24\n  carry hero\ncut 13 18\ncut 12 12\n  carry hero\n",
+  )
+
+  with_tool(() => {
+    outcome = edit_scene(two_walks(), list)
+    expect outcome.stdout
+      == walker(27, ["loop walk 27"]) + "layer sky\n  hold DAY 11\n  hold DUSK 16\n"
+  })
+}
+
+// The first two loops are in step, and the third isn't.
+test "later edits find a run where carrying has brought it, and the next run is left alone"
+    with scenarios {
+  sheet = walker(48, ["loop walk 12", "loop walk 20 from 5", "loop walk 16 from 5"])
+  with_tool(() => {
+    outcome = edit_scene(sheet, "insert 4 after 26\ncut 17 18\ncut 3 5\n  carry hero\n")
+    expect outcome.stdout == walker(47, [
+      "loop walk 13",
+      "loop walk 9 from 8",
+      "hold W4 2",
+      "loop walk 7 from 7",
+      "loop walk 16 from 5",
+    ])
+  })
+}
+
+test "a layer is only carried through a cut that has loops of one cycle on both sides"
+    with scenarios {
+  problem = "scene.edits:2: hero can't be carried, since the cut isn't between loops of one cycle"
+  two_cycles = walkers(8, ["loop hero_walk 4", "loop dog_trot 4 from 5"], ["hold SIT 8"])
+  with_tool(() => {
+    expect edit_scene(street, "cut 31 34\n  carry flag hero\n") == failure(1, problem)
+    expect edit_scene(street, "cut 31 31\n  carry hero\ncut 32 32\n") == failure(1, problem)
+    expect edit_scene(two_cycles, "cut 4 5\n  carry hero\n") == failure(1, problem)
+    expect edit_scene(stroll(), "cut {each("1 2", "23 24")}\n  carry hero\n") == failure(1, problem)
+  })
+}
+
+test "carrying doesn't let an edit split a locked line" with scenarios {
+  split = "this would split the locked line greeting, frames 21 to 30"
+  with_tool(() => {
+    expect edit_scene(street, "{each("cut 20 21", "insert 1 after 25")}\ncarry hero")
+      == failure(1, "scene.edits:1: {split}")
+  })
+}
