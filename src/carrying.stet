@@ -69,7 +69,8 @@ fn touch(one: Edit, next: Edit) -> Bool {
 
 // Returns how edits that count as one carry the layer, if they do.
 fn carry_through(layer_name: Text, runs: Notation, joined: [Edit], lead: Lead?) -> Carry? {
-  line = try joined.filter_map(each => each.carried.get(layer_name)).first()
+  if not joined.any(each => asks_to_carry(each, layer_name)) { return none }
+
   start = joined[0].start()
   end = joined[joined.size - 1].end()
   (before, after) = match joined[0].change {
@@ -83,8 +84,14 @@ fn carry_through(layer_name: Text, runs: Notation, joined: [Edit], lead: Lead?) 
     return Carry { earlier, later, place: earlier.place_at(start) + lead_at(before, lead) }
   }
 
+  // A bare `carry` passes over the layers that can't be carried.
+  line = try joined.filter_map(each => each.carried.get(layer_name)).first()
   if joined[0].change is :cut(_) { fail Refusal.not_between_runs(line, layer_name) }
   fail Refusal.not_in_a_run(line, layer_name)
+}
+
+fn asks_to_carry(each: Edit, layer_name: Text) -> Bool {
+  (each.carries_others or each.carried.has(layer_name)) and not each.has_fill(layer_name)
 }
 
 fn run_at(frame: Int, runs: Notation) -> Link? { runs.first_link_in(try Size.of(frame), frame + 1) }

@@ -58,7 +58,7 @@ fn read_line(edit list: List<Edit>, line: Size, words: [Str]) {
       if list.is_empty() { fail outside_an_insertion(words[0]) }
       add_fill(edit list[list.size - 1], line, words)
     }
-    ["carry", _, ..] => {
+    ["carry", ..] => {
       if list.is_empty() {
         fail Mistake { message: "'carry' has to follow a 'cut' or an 'insert'" }
       }
@@ -78,7 +78,6 @@ table expected_form(keyword: Str) -> Str {
   "insert" => "'insert COUNT after FRAME' or 'insert COUNT before FRAME'"
   "show"   => "'show LAYER DRAWING[*COUNT]...'"
   "loop"   => "'loop LAYER CYCLE [from FRAME]'"
-  "carry"  => "'carry LAYER...'"
   else     => "'cut', 'insert', 'show', 'loop' or 'carry'"
 }
 
@@ -111,6 +110,14 @@ fn check_new_layer(layer: Str, is_filled: Bool, is_carried: Bool) {
 }
 
 fn add_carry(edit above: Edit, line: Size, layers: [Str]) {
+  if layers.is_empty() {
+    if above.carries_others {
+      fail Mistake { message: "this edit already has a bare 'carry'" }
+    }
+
+    above.carries_others = true
+  }
+
   for layer in layers {
     check_new_layer(layer, above.has_fill(layer), above.carried.has(layer))
     above.carried[layer] = line

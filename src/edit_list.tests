@@ -73,6 +73,14 @@ test "a carry line needs an edit above it" {
   expect refusal("# Notes\ncarry a\ncut 1 1") == "2: 'carry' has to follow a 'cut' or an 'insert'"
 }
 
+test "an edit can have one bare carry, beside those that name layers" {
+  change = each("cut 1 1", "insert 1 after 1")
+  expect parse("{change}\ncarry a\ncarry  # the rest\n{change}\ncarry a")
+      .map(one => one.carries_others)
+    == [true, false]
+  expect refusal("{change}\ncarry\ncarry a\ncarry") == "4: this edit already has a bare 'carry'"
+}
+
 test "a layer can't be named twice under one edit" {
   fill = each("show a A", "loop a walk")
   expect refusal("insert 1 after 1\ncarry a b a") == "2: this edit already carries a"

@@ -25,9 +25,13 @@ pub data Insertion { length: Frames, side: Side, frame: Frames, fills: Map<Text,
 
 pub type Change = cut(Cut) | insert(Insertion)
 
-// The line is where the edit list asks for the change. Each carried layer has the line that names
-// it.
-pub data Edit { line: Size, change: Change, carried: Map<Text, Size> = Map() }
+// The line is where the edit list asks for the change.
+pub data Edit {
+  line: Size,
+  change: Change,
+  carried: Map<Text, Size> = Map(),  // Each layer that `carry` names, with that line.
+  carries_others: Bool = false,      // It has a bare `carry`.
+}
 
 pub type Refusal =
   | splits_dialogue(line: Size, lock: Lock)

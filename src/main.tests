@@ -741,3 +741,29 @@ test "carrying doesn't let an edit split a locked line" with scenarios {
       == failure(1, "scene.edits:1: {split}")
   })
 }
+
+test "a bare carry takes every layer that's in a run, and there may be none" with scenarios {
+  with_tool(() => {
+    outcome = edit_scene(street, "cut 4 8\n  carry\n")
+    expect outcome.stdout
+      == street_with(35, "16 25", ["loop walk 27", "hold STAND 8"], ["loop wave 35"])
+    expect edit_scene(street, "cut 1 8\n  carry\n") == edit_scene(street, "cut 1 8\n")
+  })
+}
+
+test "a bare carry leaves the layers that other lines name" with scenarios {
+  head = "cycle hero_walk 1*2 2*2 3*2 4*2\ncycle dog_trot 1*2 2*2 3*2 4*2\ncycle wave F1 F2 F3\n"
+  sheet = "xsheet 1\nframes 16\n{head}layer hero\n  hold STAND 8\n  loop hero_walk 8\n"
+    + "layer dog\n  hold SIT 16\nlayer flag\n  loop wave 16\nlayer sun\n  hold SUN 16\n"
+  with_tool(() => {
+    outcome = edit_scene(
+      sheet,
+      "insert 3 before 9\n  carry\n  loop dog dog_trot from 3\n  show flag LIMP\n",
+    )
+    expect outcome.stdout
+      == "xsheet 1\nframes 19\n{head}layer hero\n  hold STAND 8\n  loop hero_walk 11\n"
+        + "layer dog\n  hold SIT 8\n  loop dog_trot 3 from 3\n  hold SIT 8\n"
+        + "layer flag\n  loop wave 8\n  hold LIMP 3\n  loop wave 8 from 3\n"
+        + "layer sun\n  hold SUN 19\n"
+  })
+}
