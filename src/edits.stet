@@ -5,6 +5,7 @@ import ./edit_rules {
   is_cut, is_edited, is_no_drawing, is_unbroken, is_gone, is_in_order, is_outcome,
   loops_only_cycles, new_frame, next_frame, shows_only_drawings, splits, total_gain,
 }
+import ./endings { Ending }
 import ./sheets { Document, Frames, Layer, Link, Lock, Notation, Pattern, Sheet, max_frames }
 
 pub data Cut { start: Frames, end: Frames } where start < end
@@ -79,15 +80,17 @@ fn Edit.splits(self, lock: Lock) -> Bool {
 
 fn Edit.removes(self, lock: Lock) -> Bool { @start() <= lock.start and lock.end <= @end() }
 
-// Returns the edited document. The edits may be in any order.
-pub fn apply(document: Document, listed: [Edit], max_cells: Size = Size.max_items()) -> Document {
+pub data Edited { document: Document, endings: List<Ending> }
+
+// The edits may be in any order.
+pub fn apply(document: Document, listed: [Edit], max_cells: Size = Size.max_items()) -> Edited {
   claim succeeds
     == (are_allowed(listed, document.sheet)
       and has_room(listed, document.sheet, max_cells)
       and shows_only_drawings(listed, document)
       and loops_only_cycles(listed, document.patterns))
 
-  claim if succeeds { is_outcome(result, document, listed) }
+  claim if succeeds { is_outcome(result.document, document, listed) }
 
   sheet = document.sheet
   patterns = document.patterns
@@ -101,7 +104,7 @@ pub fn apply(document: Document, listed: [Edit], max_cells: Size = Size.max_item
   check_carried_names(listed, sheet)
 
   shifts = running_growth(edits)
-  var layers = List<Layer>(), notations = List<Notation>()
+  var layers = List<Layer>(), notations = List<Notation>(), changed_endings = List<Ending>()
   for at, layer in sheet.layers {
     notation = document.notations[at]
     course = Course(layer.name, notation, patterns, edits)
@@ -111,10 +114,12 @@ pub fn apply(document: Document, listed: [Edit], max_cells: Size = Size.max_item
 
     layers.push(edited_layer(layer, patterns, edits, course, loops))
     notations.push(edited_notation(notation, patterns, edits, shifts, course, loops))
+    changed_endings.append(endings.changed(layer, layers[at], patterns, edits, shifts, course))
   }
 
   locks = sheet.locks.filter_map(lock => moved_lock(lock, edits, shifts))
-  Document { sheet: Sheet { length, layers, locks }, patterns, notations }
+  edited = Document { sheet: Sheet { length, layers, locks }, patterns, notations }
+  Edited { document: edited, endings: changed_endings }
 }
 
 // Between two frames, what's inserted after the first comes ahead of what's inserted before the
@@ -138,7 +143,7 @@ fn new_length(sheet: Sheet, edits: [Edit], max_cells: Size) -> Frames {
 }
 
 // Returns how many of the edits come before the frame. Only the next one can cut it.
-fn count_before(edits: [Edit], frame: Frames) -> Size {
+pub fn count_before(edits: [Edit], frame: Frames) -> Size {
   proved require is_in_order(edits)
   claim result <= edits.size
   claim every at, each in edits { (next_frame(each) <= frame) == (at < result) }

@@ -19,7 +19,7 @@ fn insert(length: Frames, side: Side, frame: Frames, fills: [(Str, Str)] = []) -
   Edit { line: 9, change: :insert(Insertion { length, side, frame, fills: by_layer }) }
 }
 
-fn edited(sheet: Sheet, edits: [Edit]) -> Sheet { apply(all_holds(sheet), edits).sheet }
+fn edited(sheet: Sheet, edits: [Edit]) -> Sheet { apply(all_holds(sheet), edits).document.sheet }
 
 const hello = Lock { name: "hello", start: 2, end: 5 }
 
@@ -90,7 +90,7 @@ fn links_after(edits: [Edit]) -> List<Link> {
     notations: [Notation { links: [walking, greeting] }],
   }
 
-  apply(document, edits).notations[0].links
+  apply(document, edits).document.notations[0].links
 }
 
 test "each piece of a loop keeps its place in the cycle, and inserted frames aren't linked" {

@@ -7,7 +7,8 @@ import ./comparison { is_as_intended }
 import ./edit_list
 import ./edit_rules { are_allowed, is_outcome, shows_only_drawings }
 import ./edit_words { is_listed }
-import ./edits { Refusal }
+import ./edits { Edited, Refusal }
+import ./endings { Ending }
 import ./legacy { Legacy }
 import ./sheets { Document, Sheet, max_frames }
 
@@ -81,7 +82,7 @@ fn too_big(parts: Str, max_cells: Size) -> Text {
   "the {parts} would have more than {max_cells} cells (see --max-cells)"
 }
 
-fn apply_edits(document: Document, file: cli.File, max_cells: Size) -> Document {
+fn apply_edits(document: Document, file: cli.File, max_cells: Size) -> Edited {
   text = read_text(file)
   list = edit_list.parse(text) catch e {
     fail Failure { trouble: :bad_input, message: "{file}:{e.line}: {e.message}" }
@@ -114,6 +115,11 @@ fn explain(refusal: Refusal) -> Text {
     :too_long => " the sheet would have more than {max_frames} frames"
     :too_big(max_cells) => " {too_big("layers", max_cells)}"
   }
+}
+
+fn last_pose(ending: Ending) -> Text {
+  place = "at frame {ending.frame + 1} on {ending.drawing}"
+  "{ending.layer} now ends {ending.cycle} {place}, not {ending.old_drawing}"
 }
 
 // The output has no comments and no cut frames, so it mustn't replace an input.
@@ -230,7 +236,8 @@ fn run(options: Options) {
 
   original = read_sheet(options.sheet, options.max_cells)
   file = options.edits else return publish(original, options)
-  intended = apply_edits(original, file, options.max_cells)
+  edited = apply_edits(original, file, options.max_cells)
+  intended = edited.document
   publish(intended, options)
 
   kept = Set.of(intended.sheet.locks.map(lock => lock.name))
@@ -239,6 +246,8 @@ fn run(options: Options) {
       io.print_error("the locked line {lock.name} was cut out whole")
     }
   }
+
+  for ending in edited.endings { io.print_error(last_pose(ending)) }
 }
 
 fn main() -> u8 {

@@ -625,6 +625,11 @@ test "a loop line needs a layer, a cycle and a frame of it" with scenarios {
   })
 }
 
+// Returns what standard error has after the comparison of the two writers.
+fn last_poses(outcome: CommandResult) -> List<Text> {
+  outcome.stderr.lines()[3..].map(line => "{line}")
+}
+
 test "a carried walk goes on through an insertion, and through the locked line after it"
     with scenarios {
   with_tool(() => {
@@ -635,6 +640,7 @@ test "a carried walk goes on through an insertion, and through the locked line a
       ["loop walk 44", "hold STAND 8"],
       ["loop wave 9", "hold F3 11", "loop wave 32 from 3"],
     )
+    expect last_poses(outcome) == ["hero now ends walk at frame 44 on W2, not W4"]
   })
 }
 
@@ -703,6 +709,7 @@ test "cuts that touch carry a walk into a second run, whichever of them says so"
     outcome = edit_scene(two_walks(), list)
     expect outcome.stdout
       == walker(27, ["loop walk 27"]) + "layer sky\n  hold DAY 11\n  hold DUSK 16\n"
+    expect last_poses(outcome) == ["hero now ends walk at frame 27 on W2, not W4"]
   })
 }
 
@@ -719,6 +726,7 @@ test "later edits find a run where carrying has brought it, and the next run is 
       "loop walk 7 from 7",
       "loop walk 16 from 5",
     ])
+    expect last_poses(outcome) == ["hero now ends walk at frame 31 on W3, not W4"]
   })
 }
 
@@ -747,6 +755,10 @@ test "a bare carry takes every layer that's in a run, and there may be none" wit
     outcome = edit_scene(street, "cut 4 8\n  carry\n")
     expect outcome.stdout
       == street_with(35, "16 25", ["loop walk 27", "hold STAND 8"], ["loop wave 35"])
+    expect last_poses(outcome) == [
+      "hero now ends walk at frame 27 on W2, not W4",
+      "flag now ends wave at frame 35 on F2, not F1",
+    ]
     expect edit_scene(street, "cut 1 8\n  carry\n") == edit_scene(street, "cut 1 8\n")
   })
 }
@@ -765,5 +777,39 @@ test "a bare carry leaves the layers that other lines name" with scenarios {
         + "layer dog\n  hold SIT 8\n  loop dog_trot 3 from 3\n  hold SIT 8\n"
         + "layer flag\n  loop wave 8\n  hold LIMP 3\n  loop wave 8 from 3\n"
         + "layer sun\n  hold SUN 19\n"
+    expect last_poses(outcome) == ["hero now ends hero_walk at frame 19 on 2, not 4"]
+  })
+}
+
+fn poses_after(list: Str) -> List<Text> {
+  last_poses(edit_scene(walker(16, ["loop walk 8", "hold STAND 8"]), list))
+}
+
+test "a run's last pose is at its last kept frame, or the last that's carried after that"
+    with scenarios {
+  with_tool(() => {
+    expect poses_after("insert 2 after 1\ncarry\ncut 5 6\ncut 7 9")
+      == ["hero now ends walk at frame 6 on W3, not W2"]
+    expect poses_after("insert 4 after 8\ninsert 3 after 8\ncarry\ninsert 5 after 8")
+      == ["hero now ends walk at frame 15 on W2, not W4"]
+    expect poses_after("insert 3 before 8\ncarry\ninsert 5 before 8")
+      == ["hero now ends walk at frame 16 on W2, not W4"]
+  })
+}
+
+test "a run that ends on the same drawing isn't reported" with scenarios {
+  with_tool(() => {
+    expect poses_after(each("cut 2 2\ncarry", "insert 8 after 8\ncarry", "cut 2 4")) == []
+  })
+}
+
+test "the first of two runs is reported, unless it's carried on into the second" with scenarios {
+  list = "insert 2 after 1\ncarry\ninsert 2 after 30\ncarry\ncut 12 24\n"
+  with_tool(() => {
+    expect last_poses(edit_scene(two_walks(), list)) == [
+      "hero now ends walk at frame 13 on W3, not W2",
+      "hero now ends walk at frame 31 on W1, not W4",
+    ]
+    expect last_poses(edit_scene(two_walks(), "{list}carry")) == []
   })
 }

@@ -1,0 +1,56 @@
+// Finds where carried runs now stop, since the animator has to check those poses.
+import ./carrying { Course }
+import ./edit_rules { is_in_order }
+import ./edits { Edit, count_before }
+import ./sheets { Layer, Link, Pattern }
+
+// A run of the cycle ends at this new frame, on another drawing than its last kept frame had.
+pub data Ending { layer: Text, cycle: Text, frame: Size, drawing: Text, old_drawing: Text }
+
+// Takes the layer before and after the edits, and how far the first n of them move a frame.
+pub fn changed(
+  before: Layer,
+  after: Layer,
+  patterns: [Pattern],
+  edits: [Edit],
+  shifts: [Int],
+  course: Course,
+) -> List<Ending> {
+  proved require is_in_order(edits)
+
+  last_carries(course).filter_map(((index, run)) => {
+    kept = last_kept_frame(run, edits)
+
+    // The run goes on past that frame if it's carried through an insertion after it.
+    frame =
+      max(kept + shifts[count_before(edits, kept)], edits[index].end() + shifts[index + 1] - 1)
+    drawing = after.drawings[frame]
+    old_drawing = before.drawings[kept]
+    if drawing == old_drawing { return none }
+    Ending { layer: before.name, cycle: patterns[run.pattern].name, frame, drawing, old_drawing }
+  })
+}
+
+// Returns each carried run with the last edit that carries it, unless that's on into a second run.
+fn last_carries(course: Course) -> List<(Size, Link)> {
+  var lasts = List<(Size, Link)>()
+  for index, maybe in course.carries {
+    carry = maybe else continue
+    if lasts.last()?.1 == carry.earlier { _ = lasts.pop() }
+    lasts.push((index, carry.later))
+  }
+
+  lasts
+}
+
+// A run that's carried always has one.
+fn last_kept_frame(run: Link, edits: [Edit]) -> Size {
+  proved require is_in_order(edits)
+
+  var frame = run.end - 1
+  while edits.get(count_before(edits, frame)) is some(cut) and cut.start() <= frame {
+    frame = cut.start() - 1
+  }
+
+  frame
+}
