@@ -1,5 +1,8 @@
 // Reads a director's list of edits. README.md describes the format.
-import ./edit_words { is_hold, is_listed, is_name, is_number, stands_alone, takes_line, words_of }
+import ./edit_words {
+  gains_carry, gains_fill, is_fill_line, is_hold, is_listed, is_name, is_number, stands_alone,
+  takes_line, words_of,
+}
 import ./edits { Cut, Edit, Fill, Hold, Insertion, Side, Source }
 import ./sheets { Frames, max_frames }
 
@@ -63,7 +66,7 @@ fn read_line(edit list: List<Edit>, line: Size, words: [Str]) {
         fail Mistake { message: "'carry' has to follow a 'cut' or an 'insert'" }
       }
 
-      add_carry(edit list[list.size - 1], line, words[1..])
+      add_carry(edit list[list.size - 1], line, words)
     }
     [keyword, ..] => fail Mistake { message: "expected {expected_form(keyword)}" }
   }
@@ -109,8 +112,11 @@ fn check_new_layer(layer: Str, is_filled: Bool, is_carried: Bool) {
   }
 }
 
-fn add_carry(edit above: Edit, line: Size, layers: [Str]) {
-  if layers.is_empty() {
+fn add_carry(edit above: Edit, line: Size, words: [Str]) {
+  require words.size > 0
+  claim if succeeds and words[0] == "carry" { gains_carry(above, old above, words) }
+
+  if words.size == 1 {
     if above.carries_others {
       fail Mistake { message: "this edit already has a bare 'carry'" }
     }
@@ -118,7 +124,7 @@ fn add_carry(edit above: Edit, line: Size, layers: [Str]) {
     above.carries_others = true
   }
 
-  for layer in layers {
+  for layer in words[1..] {
     check_new_layer(layer, above.has_fill(layer), above.carried.has(layer))
     above.carried[layer] = line
   }
@@ -126,6 +132,7 @@ fn add_carry(edit above: Edit, line: Size, layers: [Str]) {
 
 fn add_fill(edit above: Edit, line: Size, words: [Str]) {
   require words.size > 2
+  claim if succeeds and is_fill_line(words) { gains_fill(above, old above, words) }
 
   :insert(insertion) = edit above.change else fail outside_an_insertion(words[0])
   layer = words[1]

@@ -1,7 +1,7 @@
 // What the words of an edit list mean, as README.md gives it, in the terms that the claims in
 // edit_list.stet use. None of this runs, and it shares no helper with the parser.
 import ./edit_rules { is_cut }
-import ./edits { Edit, Fill, Hold, Insertion }
+import ./edits { Edit, Fill, Hold }
 
 pub spec fn words_of(line: [u8]) -> List<List<u8>> { line.cut('#').0.word_list() }
 
@@ -89,14 +89,46 @@ pub spec fn stands_alone(line: [u8]) -> Bool {
     and (is_blank(line) or is_cut_line(words_of(line)) or is_insert_line(words_of(line)))
 }
 
-// The lines below an edit's own give just its fills.
-pub spec fn has_fills(each: Edit, below: [Str]) -> Bool {
-  :insert(insertion) = each.change else return every line in below { is_blank(line) }
-  every line in below {
-    is_blank(line) or any layer, fill in insertion.fills { gives(words_of(line), layer, fill) }
+// The words are a `carry` line that names the layer.
+pub spec fn names_for_carrying(words: [List<u8>], layer: Text) -> Bool {
+  words.size > 1 and words[0] == "carry" and any at in 1..words.size { words[at] == layer }
+}
+
+pub spec fn is_bare_carry(words: [List<u8>]) -> Bool { words.size == 1 and words[0] == "carry" }
+
+// The words are a `show`, `loop` or `carry` line, and the edit has all that they ask for.
+pub spec fn is_heeded(words: [List<u8>], each: Edit) -> Bool {
+  if words.size > 0 and words[0] == "carry" {
+    return (words.size > 1 or each.carries_others) and every at in 1..words.size {
+      any layer, _ in each.carried { words[at] == layer }
+    }
   }
-    and every layer, fill in insertion.fills {
-      any line in below { gives(words_of(line), layer, fill) }
+
+  each.change is :insert(insertion)
+    and any layer, fill in insertion.fills { gives(words, layer, fill) }
+}
+
+// No layer is both filled and carried.
+pub spec fn is_consistent(each: Edit) -> Bool {
+  if each.change is :insert(insertion) {
+    every layer, _ in each.carried { not insertion.fills.has(layer) }
+  } else {
+    true
+  }
+}
+
+// The lines below an edit's own give just its fills, and what it carries.
+pub spec fn has_lines(each: Edit, below: [Str]) -> Bool {
+  is_consistent(each)
+    and every line in below { is_blank(line) or is_heeded(words_of(line), each) }
+    and (not each.carries_others or any line in below { is_bare_carry(words_of(line)) })
+    and every layer, _ in each.carried {
+      any line in below { names_for_carrying(words_of(line), layer) }
+    }
+    and if each.change is :insert(insertion) {
+      every layer, fill in insertion.fills {
+        any line in below { gives(words_of(line), layer, fill) }
+      }
     }
 }
 
@@ -105,7 +137,7 @@ pub spec fn is_listed(edits: [Edit], lines: [Str]) -> Bool {
   last = edits.last() else return every line in lines { is_blank(line) }
   1 <= last.line <= lines.size
     and asks_for(words_of(lines[last.line - 1]), last)
-    and has_fills(last, lines[last.line..])
+    and has_lines(last, lines[last.line..])
     and is_listed(edits[..edits.size - 1], lines[..last.line - 1])
 }
 
@@ -128,38 +160,57 @@ pub proof fn cuts_just_the_named_frames(edits: [Edit], lines: [Str], frame: Int)
 // The rest describes one step of the parser, for the proof of its loop.
 
 // The only change is one more fill, which the words give.
-pub spec fn gains_fill(after: Insertion, before: Insertion, words: [List<u8>]) -> Bool {
-  (after.length, after.side, after.frame) == (before.length, before.side, before.frame)
-    and any layer, fill in after.fills { gives(words, layer, fill) }
-    and every layer, fill in before.fills { after.fills.get(layer) == fill }
-    and every layer, fill in after.fills {
-      before.fills.get(layer) == fill or gives(words, layer, fill)
+pub spec fn gains_fill(after: Edit, before: Edit, words: [List<u8>]) -> Bool {
+  after.change is :insert(now)
+    and before.change is :insert(was)
+    and identical(after, Edit { ..before, change: after.change })
+    and (now.length, now.side, now.frame) == (was.length, was.side, was.frame)
+    and any layer, fill in now.fills { gives(words, layer, fill) }
+    and every layer, fill in was.fills { now.fills.get(layer) == fill }
+    and every layer, fill in now.fills {
+      was.fills.get(layer) == fill or (gives(words, layer, fill) and not before.carried.has(layer))
     }
 }
 
-// The words of one more line add an edit, with no fills yet.
+// The only change is that the edit also carries what the words say.
+pub spec fn gains_carry(after: Edit, before: Edit, words: [List<u8>]) -> Bool {
+  words.size > 0
+    and words[0] == "carry"
+    and after.line == before.line
+    and identical(after.change, before.change)
+    and after.carries_others == (before.carries_others or words.size == 1)
+    and every at in 1..words.size {
+      any layer, _ in after.carried { words[at] == layer }
+    }
+    and every layer, _ in before.carried { after.carried.has(layer) }
+    and every layer, _ in after.carried {
+      before.carried.has(layer) or names_for_carrying(words, layer)
+    }
+    and (is_consistent(after) or not is_consistent(before))
+}
+
+// The words of one more line add an edit, with nothing under it yet.
 pub spec fn adds_edit(after: [Edit], before: [Edit], line: Int, words: [List<u8>]) -> Bool {
   after.last() is some(last)
     and identical(after[..after.size - 1], before)
     and last.line == line
     and asks_for(words, last)
+    and last.carried.is_empty()
+    and not last.carries_others
     and if last.change is :insert(insertion) { insertion.fills.is_empty() }
 }
 
-// The words of one more line add a fill to the last edit.
-pub spec fn adds_fill(after: [Edit], before: [Edit], words: [List<u8>]) -> Bool {
+// The words of one more line add to the last edit.
+pub spec fn adds_to_last(after: [Edit], before: [Edit], words: [List<u8>]) -> Bool {
   after.last() is some(last)
     and before.last() is some(was)
     and identical(after[..after.size - 1], before[..before.size - 1])
-    and last.line == was.line
-    and last.change is :insert(insertion)
-    and was.change is :insert(earlier)
-    and gains_fill(insertion, earlier, words)
+    and (gains_fill(last, was, words) or gains_carry(last, was, words))
 }
 
 pub spec fn takes_line(after: [Edit], before: [Edit], line: Int, words: [List<u8>]) -> Bool {
   if words.is_empty() { return identical(after, before) }
-  adds_edit(after, before, line, words) or adds_fill(after, before, words)
+  adds_edit(after, before, line, words) or adds_to_last(after, before, words)
 }
 
 pub proof fn one_more_line(after: [Edit], before: [Edit], lines: [Str], index: Int) {
@@ -167,5 +218,5 @@ pub proof fn one_more_line(after: [Edit], before: [Edit], lines: [Str], index: I
   require takes_line(after, before, index + 1, words_of(lines[index]))
   claim is_listed(after, lines[..index + 1])
 
-  if after.last() is some(last) { prove has_fills(last, lines[last.line..index + 1]) }
+  if after.last() is some(last) { prove has_lines(last, lines[last.line..index + 1]) }
 }
