@@ -1,5 +1,6 @@
 // What edits mean, in the terms that the claims in edits.stet use. None of this runs, and it shares
 // no helper with the code that it describes.
+import ./carry_rules { Strip, added, are_runs, drawing_in, goes_forward, is_loop, place_in, run_at }
 import ./edits { Edit, Holds, Insertion }
 import ./sheets { Document, Layer, Link, Lock, Notation, Pattern, Sheet, max_frames }
 
@@ -55,46 +56,62 @@ pub spec fn cycle_named(name: Text, patterns: [Pattern]) -> Int? {
   patterns.find_where(pattern => pattern.kind == :cycle and pattern.name == name)
 }
 
-// What a cycle shows after it has run for this many frames.
-pub spec fn drawing_in(patterns: [Pattern], cycle: Int, place: Int) -> Text? {
-  round = (try patterns.get(cycle)).drawings
-  round.get(place % round.size)
+// If edits[at] inserts frames of a cycle, this is that cycle and the place that they start from.
+pub spec fn inserted_cycle(strip: Strip, at: Int) -> (Int, Int)? {
+  :insert(insertion) = (try strip.edits.get(at)).change else return none
+  if strip.is_carried_by(at) {
+    return ((try run_at(insertion.frame, strip.runs)).pattern, strip.left_off(at))
+  }
+
+  :cycle(name, phase) = (try insertion.fills.get(strip.layer.name)).source else return none
+  (try cycle_named(name, strip.patterns), phase)
 }
 
-pub spec fn inserted(layer: Layer, patterns: [Pattern], insertion: Insertion, step: Int) -> Text? {
-  fill = insertion.fills.get(layer.name) else return layer.drawings.get(insertion.frame)
-  match fill.source {
-    :holds(holds) => spelled_out(holds).get(step % spelled_out(holds).size)
-    :cycle(name, phase) => drawing_in(patterns, try cycle_named(name, patterns), phase + step)
+pub spec fn inserted(strip: Strip, at: Int, insertion: Insertion, step: Int) -> Text? {
+  if inserted_cycle(strip, at) is some((cycle, place)) {
+    return drawing_in(strip.patterns, cycle, place + step)
   }
+
+  some(:holds(holds)) =
+    insertion.fills.get(strip.layer.name)?.source else return strip.shown(insertion.frame, at)
+  spelled_out(holds).get(step % spelled_out(holds).size)
 }
 
 // If edits[at] is an insertion, the new drawings have all its frames, in the right place.
-pub spec fn has_insertion(
-  drawings: [Text],
-  before: Layer,
-  patterns: [Pattern],
-  edits: [Edit],
-  at: Int,
-) -> Bool {
-  if edits.get(at) is some(each) and each.change is :insert(insertion) {
-    0 <= new_start(edits, at) <= drawings.size - insertion.length
+pub spec fn has_insertion(drawings: [Text], strip: Strip, at: Int) -> Bool {
+  if strip.edits.get(at) is some(each) and each.change is :insert(insertion) {
+    0 <= new_start(strip.edits, at) <= drawings.size - insertion.length
       and every step in 0..insertion.length {
-        drawings.get(new_start(edits, at) + step) == inserted(before, patterns, insertion, step)
+        drawings.get(new_start(strip.edits, at) + step) == inserted(strip, at, insertion, step)
       }
   } else {
     true
   }
 }
 
-// Each frame that isn't cut has kept its drawing, and each new one has the drawing it was given.
-pub spec fn is_edited(after: Layer, before: Layer, patterns: [Pattern], edits: [Edit]) -> Bool {
-  after.name == before.name
-    and after.drawings.size == before.drawings.size + total_gain(edits)
-    and every frame, drawing in before.drawings {
-      if not is_cut(frame, edits) { after.drawings.get(new_frame(frame, edits)) == drawing }
-    }
-    and every at in 0..edits.size { has_insertion(after.drawings, before, patterns, edits, at) }
+// How many of the edits come before the frame.
+pub spec fn edits_before(frame: Int, edits: [Edit]) -> Int {
+  edits.count(each => next_frame(each) <= frame)
+}
+
+// Each frame before `end` that isn't cut has its drawing, from wherever the edits before it have
+// carried its run.
+pub spec fn has_kept_frames(drawings: [Text], strip: Strip, end: Int) -> Bool {
+  every frame in 0..end {
+    is_cut(frame, strip.edits)
+      or (0 <= new_frame(frame, strip.edits) < drawings.size
+        and drawings[new_frame(frame, strip.edits)]
+          == strip.shown(frame, edits_before(frame, strip.edits)))
+  }
+}
+
+// So does every frame of the layer, and each new one has the drawing it was given.
+pub spec fn is_edited(after: Layer, strip: Strip) -> Bool {
+  length = strip.layer.drawings.size
+  after.name == strip.layer.name
+    and after.drawings.size == length + total_gain(strip.edits)
+    and has_kept_frames(after.drawings, strip, length)
+    and every at in 0..strip.edits.size { has_insertion(after.drawings, strip, at) }
 }
 
 // A cut takes some of the line and leaves some, or new frames go between two of the line's.
@@ -181,6 +198,23 @@ pub spec fn loops_only_cycles(edits: [Edit], patterns: [Pattern]) -> Bool {
   }
 }
 
+pub spec fn carries_only_layers(edits: [Edit], sheet: Sheet) -> Bool {
+  every each in edits {
+    every name, _ in each.carried {
+      any layer in sheet.layers { layer.name == name }
+    }
+  }
+}
+
+// All the checks that don't depend on a layer's runs.
+pub spec fn are_acceptable(edits: [Edit], document: Document, max_cells: Int) -> Bool {
+  are_allowed(edits, document.sheet)
+    and has_room(edits, document.sheet, max_cells)
+    and shows_only_drawings(edits, document)
+    and loops_only_cycles(edits, document.patterns)
+    and carries_only_layers(edits, document.sheet)
+}
+
 // The edited sheet fits the format, and its layers have no more cells than the limit.
 pub spec fn has_room(edits: [Edit], sheet: Sheet, max_cells: Int) -> Bool {
   length = sheet.length + total_gain(edits)
@@ -202,18 +236,6 @@ pub spec fn follows(moved: Lock, lock: Lock, edits: [Edit]) -> Bool {
   }
 }
 
-// Every layer has the new length, and the intended drawing in each frame.
-pub spec fn has_edited_frames(
-  after: Sheet,
-  before: Sheet,
-  patterns: [Pattern],
-  edits: [Edit],
-) -> Bool {
-  after.length == before.length + total_gain(edits)
-    and after.layers.size == before.layers.size
-    and every at, layer in before.layers { is_edited(after.layers[at], layer, patterns, edits) }
-}
-
 // Nobody's line is broken up: it's gone altogether, or it's all there, in one piece and locked.
 // Nothing else becomes locked.
 pub spec fn has_moved_locks(after: Sheet, before: Sheet, edits: [Edit]) -> Bool {
@@ -230,32 +252,46 @@ pub spec fn is_unbroken(link: Link, edits: [Edit]) -> Bool {
   }
 }
 
-// Where the link's frame ends up, the moved link ties it to the same place in the same pattern.
-pub spec fn carries(moved: Link, link: Link, frame: Int, edits: [Edit]) -> Bool {
+// Where the link's frame ends up, the moved link ties it to the same pattern. It's at the same
+// place there, or as far ahead as its run has been carried.
+pub spec fn keeps(moved: Link, link: Link, frame: Int, strip: Strip) -> Bool {
   moved.pattern == link.pattern
-    and moved.start <= new_frame(frame, edits) < moved.end
-    and moved.phase + new_frame(frame, edits) - moved.start == link.phase + frame - link.start
+    and moved.start <= new_frame(frame, strip.edits) < moved.end
+    and place_in(moved, new_frame(frame, strip.edits))
+      == place_in(link, frame) + strip.lead_at(frame, edits_before(frame, strip.edits))
 }
 
-// Each of the link's frames before `end` is cut, or else carried by one of the new links.
-pub spec fn is_carried(new_links: [Link], link: Link, end: Int, edits: [Edit]) -> Bool {
+// Each of the link's frames before `end` is cut, or else kept by one of the new links.
+pub spec fn is_kept(new_links: [Link], link: Link, end: Int, strip: Strip) -> Bool {
   every frame in link.start..min(end, link.end) {
-    is_cut(frame, edits) or any moved in new_links { carries(moved, link, frame, edits) }
+    is_cut(frame, strip.edits) or any moved in new_links { keeps(moved, link, frame, strip) }
   }
+}
+
+// This is the link for the frames of a cycle that edits[at] inserts, if it inserts any.
+pub spec fn is_inserted_loop(maybe: Link?, strip: Strip, at: Int) -> Bool {
+  (cycle, place) = inserted_cycle(strip, at) else return maybe is none
+  maybe is some(link)
+    and link.pattern == cycle
+    and link.phase == place
+    and link.start == new_start(strip.edits, at)
+    and link.end == link.start + added(strip.edits[at])
 }
 
 // Each frame that isn't cut is still linked, if it was in a loop or in a play that's unbroken.
-pub spec fn has_moved_links(
-  after: Notation,
-  before: Notation,
-  patterns: [Pattern],
-  edits: [Edit],
-) -> Bool {
-  every link in before.links {
-    if patterns.get(link.pattern)?.kind == :cycle or is_unbroken(link, edits) {
-      is_carried(after.links, link, link.end, edits)
+pub spec fn is_moved(new_links: [Link], link: Link, strip: Strip) -> Bool {
+  not (is_loop(link, strip.patterns) or is_unbroken(link, strip.edits))
+    or is_kept(new_links, link, link.end, strip)
+}
+
+// That goes for every link. New frames are linked too, if they're carried or a `loop` line fills
+// them.
+pub spec fn has_moved_links(after: Notation, before: Notation, strip: Strip) -> Bool {
+  every link in before.links { is_moved(after.links, link, strip) }
+    and every at in 0..strip.edits.size {
+      inserted_cycle(strip, at) is none
+        or any link in after.links { is_inserted_loop(link, strip, at) }
     }
-  }
 }
 
 // Edits go by their frames. Between two frames, `after` the first is ahead of `before` the second.
@@ -270,16 +306,50 @@ pub spec fn is_arranged(edits: [Edit], listed: [Edit]) -> Bool {
   edits.sorted((a, b) => is_ahead(a, b)) and keeps_ties(edits, listed, (a, b) => is_ahead(a, b))
 }
 
+// The document's layer at this index, with these runs.
+pub spec fn strip_of(document: Document, at: Int, runs: [Link], edits: [Edit]) -> Strip? {
+  layer = try document.sheet.layers.get(at)
+  if not are_runs(runs, document.notations[at].links, document.patterns) { return none }
+  Strip { layer, runs, patterns: document.patterns, edits }
+}
+
+// The layer has the intended drawings and links, and was carried wherever it was named.
+pub spec fn is_layer_outcome(
+  layer: Layer,
+  notation: Notation,
+  before: Document,
+  at: Int,
+  edits: [Edit],
+) -> Bool {
+  any runs: List<Link> {
+    strip_of(before, at, runs, edits) is some(strip)
+      and not strip.is_refused()
+      and is_edited(layer, strip)
+      and has_moved_links(notation, before.notations[at], strip)
+  }
+}
+
+// A `carry` line names a layer where it can't be carried.
+pub spec fn names_the_uncarriable(edits: [Edit], document: Document) -> Bool {
+  any at in 0..document.notations.size {
+    any runs: List<Link> {
+      strip_of(document, at, runs, edits) is some(strip) and strip.is_refused()
+    }
+  }
+}
+
 // All that a list of edits, in any order, has to do to a document.
 pub spec fn is_outcome(after: Document, before: Document, listed: [Edit]) -> Bool {
-  after.patterns == before.patterns and any edits: List<Edit> {
-    is_arranged(edits, listed)
-      and has_edited_frames(after.sheet, before.sheet, before.patterns, edits)
-      and has_moved_locks(after.sheet, before.sheet, edits)
-      and every at, notation in before.notations {
-        has_moved_links(after.notations[at], notation, before.patterns, edits)
-      }
-  }
+  after.patterns == before.patterns
+    and after.sheet.layers.size == before.sheet.layers.size
+    and any edits: List<Edit> {
+      is_arranged(edits, listed)
+        and after.sheet.length == before.sheet.length + total_gain(edits)
+        and has_moved_locks(after.sheet, before.sheet, edits)
+        and every at, layer in after.sheet.layers {
+          is_layer_outcome(layer, after.notations[at], before, at, edits)
+        }
+    }
 }
 
 // Arranging a list changes neither whether it's allowed nor what it adds, and if it's allowed, each
@@ -288,7 +358,7 @@ pub proof fn order_is_no_obstacle(edits: [Edit], listed: [Edit], sheet: Sheet) {
   require is_arranged(edits, listed)
   claim total_gain(edits) == total_gain(listed)
   claim are_allowed(edits, sheet) == are_allowed(listed, sheet)
-  claim if are_allowed(edits, sheet) { is_in_order(edits) }
+  claim if are_allowed(edits, sheet) { is_in_order(edits) and goes_forward(edits) }
 
   permutation_sum(edits, listed, each => gain(each))
 }
@@ -298,6 +368,7 @@ pub proof fn moves_between(edits: [Edit], count: Int, frame: Int) {
   require 0 <= count <= edits.size
   require every at in 0..edits.size { (next_frame(edits[at]) <= frame) == (at < count) }
   claim new_frame(frame, edits) == frame + total_gain(edits[..count])
+  claim edits_before(frame, edits) == count
   decreases edits.size
 
   if edits.size > 0 {

@@ -1,9 +1,12 @@
 // Applies a director's edits. Every edit counts frames as they were before any of them.
-import ./carrying { Carry, Course }
+import ./carry_rules
+import ./carrying { Course }
 import ./edit_rules {
-  are_allowed, fits, has_room, follows, has_insertion, has_moved_links, is_arranged, is_carried,
-  is_cut, is_edited, is_no_drawing, is_unbroken, is_gone, is_in_order, is_outcome,
-  loops_only_cycles, new_frame, next_frame, shows_only_drawings, splits, total_gain,
+  are_acceptable, are_allowed, carries_only_layers, cycle_named, edits_before, fits, follows,
+  has_insertion, has_kept_frames, has_moved_links, has_room, is_arranged, is_cut, is_edited,
+  is_gone, is_in_order, is_inserted_loop, is_kept, is_layer_outcome, is_moved, is_no_drawing,
+  is_outcome, is_unbroken, loops_only_cycles, names_the_uncarriable, new_frame, next_frame,
+  shows_only_drawings, splits, total_gain,
 }
 import ./endings { Ending }
 import ./sheets { Document, Frames, Layer, Link, Lock, Notation, Pattern, Sheet, max_frames }
@@ -84,12 +87,13 @@ pub data Edited { document: Document, endings: List<Ending> }
 
 // The edits may be in any order.
 pub fn apply(document: Document, listed: [Edit], max_cells: Size = Size.max_items()) -> Edited {
-  claim succeeds
-    == (are_allowed(listed, document.sheet)
-      and has_room(listed, document.sheet, max_cells)
-      and shows_only_drawings(listed, document)
-      and loops_only_cycles(listed, document.patterns))
+  claim if fails {
+    not are_acceptable(listed, document, max_cells) or any edits: List<Edit> {
+      is_arranged(edits, listed) and names_the_uncarriable(edits, document)
+    }
+  }
 
+  claim if succeeds { are_acceptable(listed, document, max_cells) }
   claim if succeeds { is_outcome(result.document, document, listed) }
 
   sheet = document.sheet
@@ -106,19 +110,26 @@ pub fn apply(document: Document, listed: [Edit], max_cells: Size = Size.max_item
   shifts = running_growth(edits)
   var layers = List<Layer>(), notations = List<Notation>(), changed_endings = List<Ending>()
   for at, layer in sheet.layers {
-    notation = document.notations[at]
-    course = Course(layer.name, notation, patterns, edits)
-    loops = List.filled_by(edits.size, index => {
-      inserted_loop(layer.name, edits[index], course.carries[index], shifts[index], cycles)
-    })
+    invariant layers.size == at and notations.size == at
+    invariant every done in 0..at {
+      is_layer_outcome(layers[done], notations[done], document, done, edits)
+    }
 
-    layers.push(edited_layer(layer, patterns, edits, course, loops))
-    notations.push(edited_notation(notation, patterns, edits, shifts, course, loops))
-    changed_endings.append(endings.changed(layer, layers[at], patterns, edits, shifts, course))
+    notation = document.notations[at]
+    course = Course(layer, notation, patterns, edits)
+    loops = List.filled_by(edits.size, index => inserted_loop(course, index, shifts, cycles))
+    layers.push(edited_layer(course, loops))
+    notations.push(edited_notation(notation, course, shifts, loops))
+    changed_endings.append(endings.changed(course, layers[at], shifts))
   }
 
   locks = sheet.locks.filter_map(lock => moved_lock(lock, edits, shifts))
   edited = Document { sheet: Sheet { length, layers, locks }, patterns, notations }
+  prove edit_rules.has_moved_locks(edited.sheet, sheet, edits)
+  prove every at, layer in edited.sheet.layers {
+    is_layer_outcome(layer, edited.notations[at], document, at, edits)
+  }
+
   Edited { document: edited, endings: changed_endings }
 }
 
@@ -235,15 +246,26 @@ fn check_fills(document: Document, edits: [Edit]) {
 
 // Returns each cycle's index among the patterns.
 fn cycles_by_name(patterns: [Pattern]) -> Map<Text, Size> {
+  claim are_cycles(result, patterns)
+
   var cycles = Map<Text, Size>()
   for index, pattern in patterns {
+    invariant are_cycles(cycles, patterns[..index])
+
     if pattern.kind == :cycle and not cycles.has(pattern.name) { cycles[pattern.name] = index }
   }
 
   cycles
 }
 
+spec fn are_cycles(cycles: Map<Text, Size>, patterns: [Pattern]) -> Bool {
+  every name: Text { cycles.get(name) == cycle_named(name, patterns) }
+}
+
 fn check_loops(edits: [Edit], patterns: [Pattern], cycles: Map<Text, Size>) {
+  proved require are_cycles(cycles, patterns)
+  claim succeeds == loops_only_cycles(edits, patterns)
+
   for each in edits {
     :insert(insertion) = each.change else continue
     for _, fill in insertion.fills {
@@ -257,6 +279,8 @@ fn check_loops(edits: [Edit], patterns: [Pattern], cycles: Map<Text, Size>) {
 }
 
 fn check_carried_names(edits: [Edit], sheet: Sheet) {
+  claim succeeds == carries_only_layers(edits, sheet)
+
   names = Set.of(sheet.layers.map(layer => layer.name))
   for each in edits {
     for name, line in each.carried {
@@ -265,95 +289,105 @@ fn check_carried_names(edits: [Edit], sheet: Sheet) {
   }
 }
 
-// If the edit inserts frames of a cycle in the layer, this returns their link. The shift is how far
-// the earlier edits have moved them.
-fn inserted_loop(
-  layer_name: Text,
-  each: Edit,
-  carry: Carry?,
-  shift: Int,
-  cycles: Map<Text, Size>,
-) -> Link? {
+// If the edit at this index inserts frames of a cycle in the layer, this returns their link.
+fn inserted_loop(course: Course, index: Size, shifts: [Int], cycles: Map<Text, Size>) -> Link? {
+  proved require are_running_gains(shifts, course.edits), are_cycles(cycles, course.patterns)
+  claim is_inserted_loop(result, course.strip(), index)
+
+  each = course.edits[index]
   :insert(insertion) = each.change else return none
-  start = each.start() + shift
+  start = each.start() + shifts[index]
   end = start + insertion.length
-  if carry is some(carried) {
-    return Link { pattern: carried.later.pattern, phase: carried.place, start, end }
+  if course.carries[index] is some(carry) {
+    return Link { pattern: carry.later.pattern, phase: carry.place, start, end }
   }
 
-  :cycle(name, phase) = (try insertion.fills.get(layer_name)).source else return none
+  :cycle(name, phase) = (try insertion.fills.get(course.layer.name)).source else return none
   Link { pattern: cycles[name], phase, start, end }
 }
 
-// Each edit has its place in `loops`.
-fn edited_layer(
-  layer: Layer,
-  patterns: [Pattern],
-  edits: [Edit],
-  course: Course,
-  loops: [Link?],
-) -> Layer {
-  proved require is_in_order(edits)
-  claim is_edited(result, layer, patterns, edits)
+spec fn are_inserted_loops(loops: [Link?], course: Course) -> Bool {
+  loops.size == course.edits.size
+    and every at, maybe in loops { is_inserted_loop(maybe, course.strip(), at) }
+}
 
+fn edited_layer(course: Course, loops: [Link?]) -> Layer {
+  proved require is_in_order(course.edits), are_inserted_loops(loops, course)
+  claim is_edited(result, course.strip())
+
+  edits = course.edits
   var drawings = List<Text>(), next = 0
   for index, each in edits {
     invariant next == if index == 0 { 0 } else { next_frame(edits[index - 1]) }
     invariant drawings.size == next + total_gain(edits[..index])
-    invariant every frame in 0..next {
-      if not is_cut(frame, edits) {
-        drawings.get(new_frame(frame, edits)) == layer.drawings.get(frame)
-      }
-    }
-
-    invariant every at in 0..index { has_insertion(drawings, layer, patterns, edits, at) }
+    invariant has_kept_frames(drawings, course.strip(), next)
+    invariant every at in 0..index { has_insertion(drawings, course.strip(), at) }
 
     prove every frame in next..each.start() {
       new_frame(frame, edits) == frame + total_gain(edits[..index])
+        and edits_before(frame, edits) == index
     } by {
       edit_rules.moves_between(edits, index, frame)
     }
 
-    drawings.append(kept_drawings(layer, patterns, course, next, each.start(), index))
-    if loops[index] is some(link) {
-      drawings.append(looped_drawings(link, patterns))
-    } else if each.change is :insert(insertion) {
-      still = course.drawing(layer, patterns, insertion.frame, index)
-      drawings.append(held_drawings(layer.name, insertion, still))
+    drawings.append(kept_drawings(course, next, each.start(), index))
+    prove every frame in next..each.start() {
+      drawings.get(frame + total_gain(edits[..index])) == course.strip().shown(frame, index)
+    }
+
+    prove has_kept_frames(drawings, course.strip(), each.start())
+
+    if each.change is :insert(insertion) {
+      drawings.append(inserted_drawings(course, index, insertion, loops[index]))
     }
 
     next = each.end()
   }
 
-  prove every frame in next..layer.drawings.size {
+  length = course.layer.drawings.size
+  prove every frame in next..length {
     new_frame(frame, edits) == frame + total_gain(edits)
+      and edits_before(frame, edits) == edits.size
+  } by {
+    edit_rules.moves_between(edits, edits.size, frame)
   }
 
-  drawings.append(kept_drawings(layer, patterns, course, next, layer.drawings.size, edits.size))
-  Layer { name: layer.name, drawings }
+  drawings.append(kept_drawings(course, next, length, edits.size))
+  Layer { name: course.layer.name, drawings }
 }
 
 // The frames in start..end lie between the first `count` edits and the rest.
-fn kept_drawings(
-  layer: Layer,
-  patterns: [Pattern],
+fn kept_drawings(course: Course, start: Size, end: Size, count: Size) -> List<Text> {
+  proved require carrying.is_to_come(start, course.edits, count)
+  claim result.size == end - start
+  claim every step, drawing in result { course.strip().shown(start + step, count) == drawing }
+
+  List.filled_by(end - start, step => course.drawing(start + step, count))
+}
+
+fn inserted_drawings(
   course: Course,
-  start: Size,
-  end: Size,
-  count: Size,
+  index: Size,
+  insertion: Insertion,
+  looped: Link?,
 ) -> List<Text> {
-  List.filled_by(end - start, step => course.drawing(layer, patterns, start + step, count))
-}
-
-fn looped_drawings(link: Link, patterns: [Pattern]) -> List<Text> {
-  List.filled_by(link.end - link.start, step => link.drawing_at(link.start + step, patterns))
-}
-
-fn held_drawings(layer_name: Text, insertion: Insertion, still: Str) -> List<Text> {
+  proved require index < course.edits.size,
+    course.edits[index].change is :insert(listed) and identical(listed, insertion)
+  proved require is_inserted_loop(looped, course.strip(), index)
   claim result.size == insertion.length
+  claim every step, drawing in result {
+    edit_rules.inserted(course.strip(), index, insertion, step) == drawing
+  }
 
-  some(:holds(holds)) =
-    insertion.fills.get(layer_name)?.source else return List<Text>.filled(insertion.length, still)
+  if looped is some(link) {
+    return List.filled_by(
+      insertion.length,
+      step => link.drawing_at(link.start + step, course.patterns),
+    )
+  }
+
+  some(:holds(holds)) = insertion.fills.get(course.layer.name)?.source
+    else return List<Text>.filled(insertion.length, course.drawing(insertion.frame, index))
 
   round = holds.flat_map(hold => List.filled(hold.length, hold.drawing))
   List.filled_by(insertion.length, step => round[step % round.size])
@@ -390,26 +424,31 @@ fn moved_lock(lock: Lock, edits: [Edit], shifts: [Int]) -> Lock? {
 }
 
 // A loop stays linked in however many pieces, but a play only if it's whole.
-fn edited_notation(
-  notation: Notation,
-  patterns: [Pattern],
-  edits: [Edit],
-  shifts: [Int],
-  course: Course,
-  loops: [Link?],
-) -> Notation {
-  proved require is_in_order(edits), are_running_gains(shifts, edits)
-  claim has_moved_links(result, notation, patterns, edits)
+fn edited_notation(notation: Notation, course: Course, shifts: [Int], loops: [Link?]) -> Notation {
+  proved require is_in_order(course.edits),
+    are_running_gains(shifts, course.edits),
+    are_inserted_loops(loops, course)
+  proved require carry_rules.are_runs(course.runs.links, notation.links, course.patterns)
+  claim has_moved_links(result, notation, course.strip())
 
   var links = List<Link>()
-  for link in notation.links {
-    if patterns[link.pattern].kind == :cycle or is_untouched(link, edits) {
-      links.append(moved_pieces(link, edits, shifts, course))
+  for at, link in notation.links {
+    invariant every done in notation.links[..at] { is_moved(links, done, course.strip()) }
+
+    proof carry_rules.lies_in_one_run(link, notation, course.strip())
+    if course.patterns[link.pattern].kind == :cycle or is_untouched(link, course.edits) {
+      links.append(moved_pieces(link, course, shifts))
     }
   }
 
+  spec moved = links
   links.append(loops.filter_map(link => link))
   links.sort_by_int(link => link.start)
+  prove every link in moved { links.has(link) }
+  prove every maybe in loops {
+    if maybe is some(link) { links.has(link) }
+  }
+
   Notation { links, used: notation.used }
 }
 
@@ -422,18 +461,26 @@ fn is_untouched(link: Link, edits: [Edit]) -> Bool {
 }
 
 // Returns the stretches of the link that lie between edits, each at its new frames.
-fn moved_pieces(link: Link, edits: [Edit], shifts: [Int], course: Course) -> List<Link> {
-  proved require is_in_order(edits), are_running_gains(shifts, edits)
-  claim is_carried(result, link, link.end, edits)
+fn moved_pieces(link: Link, course: Course, shifts: [Int]) -> List<Link> {
+  proved require is_in_order(course.edits), are_running_gains(shifts, course.edits)
+  proved require every frame in link.start..link.end {
+    carry_rules.run_at(frame, course.runs.links)
+      == carry_rules.run_at(link.start, course.runs.links)
+  }
 
+  claim is_kept(result, link, link.end, course.strip())
+
+  edits = course.edits
   var pieces = List<Link>(), start: Size = link.start, count = count_before(edits, link.start)
   while start < link.end {
-    // The pieces so far carry the frames so far, and the first `count` edits are behind them.
-    invariant link.start <= start and is_carried(pieces, link, start, edits)
+    // The pieces so far keep the frames so far, and the first `count` edits are behind them.
+    invariant link.start <= start and is_kept(pieces, link, start, course.strip())
     invariant count <= edits.size and every each in edits[..count] { next_frame(each) <= start }
 
     end = min(edits.get(count)?.start() else link.end, link.end)
-    prove every frame in start..end { new_frame(frame, edits) == frame + shifts[count] } by {
+    prove every frame in start..end {
+      new_frame(frame, edits) == frame + shifts[count] and edits_before(frame, edits) == count
+    } by {
       edit_rules.moves_between(edits, count, frame)
     }
 

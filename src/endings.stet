@@ -2,22 +2,16 @@
 import ./carrying { Course }
 import ./edit_rules { is_in_order }
 import ./edits { Edit, count_before }
-import ./sheets { Layer, Link, Pattern }
+import ./sheets { Layer, Link }
 
 // A run of the cycle ends at this new frame, on another drawing than its last kept frame had.
 pub data Ending { layer: Text, cycle: Text, frame: Size, drawing: Text, old_drawing: Text }
 
-// Takes the layer before and after the edits, and how far the first n of them move a frame.
-pub fn changed(
-  before: Layer,
-  after: Layer,
-  patterns: [Pattern],
-  edits: [Edit],
-  shifts: [Int],
-  course: Course,
-) -> List<Ending> {
-  proved require is_in_order(edits)
+// Takes the edited layer, and how far the first n edits move a frame.
+pub fn changed(course: Course, after: Layer, shifts: [Int]) -> List<Ending> {
+  proved require is_in_order(course.edits)
 
+  edits = course.edits
   last_carries(course).filter_map(((index, run)) => {
     kept = last_kept_frame(run, edits)
 
@@ -25,9 +19,15 @@ pub fn changed(
     frame =
       max(kept + shifts[count_before(edits, kept)], edits[index].end() + shifts[index + 1] - 1)
     drawing = after.drawings[frame]
-    old_drawing = before.drawings[kept]
+    old_drawing = course.layer.drawings[kept]
     if drawing == old_drawing { return none }
-    Ending { layer: before.name, cycle: patterns[run.pattern].name, frame, drawing, old_drawing }
+    Ending {
+      layer: after.name,
+      cycle: course.patterns[run.pattern].name,
+      frame,
+      drawing,
+      old_drawing,
+    }
   })
 }
 

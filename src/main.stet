@@ -5,7 +5,9 @@ import system
 import ./compact
 import ./comparison { is_as_intended }
 import ./edit_list
-import ./edit_rules { are_allowed, is_outcome, shows_only_drawings }
+import ./edit_rules {
+  are_allowed, carries_only_layers, is_outcome, loops_only_cycles, shows_only_drawings,
+}
 import ./edit_words { is_listed }
 import ./edits { Edited, Refusal }
 import ./endings { Ending }
@@ -212,6 +214,8 @@ spec fn is_edited_by(list_file: cli.File, after: Document, before: Document) -> 
       is_listed(listed, text.lines())
         and are_allowed(listed, before.sheet)
         and shows_only_drawings(listed, before)
+        and loops_only_cycles(listed, before.patterns)
+        and carries_only_layers(listed, before.sheet)
         and is_outcome(after, before, listed)
     }
   }
