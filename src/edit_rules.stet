@@ -323,6 +323,7 @@ pub spec fn is_layer_outcome(
 ) -> Bool {
   any runs: List<Link> {
     strip_of(before, at, runs, edits) is some(strip)
+      and strip.has_true_runs()
       and not strip.is_refused()
       and is_edited(layer, strip)
       and has_moved_links(notation, before.notations[at], strip)
