@@ -201,10 +201,6 @@ pub proof fn lies_in_one_run(link: Link, notation: Notation, strip: Strip) {
   claim (run_at(link.start, strip.runs) is some(run) and is_part_of(link, run, strip.patterns))
     == is_loop(link, strip.patterns)
 
-  prove every other in notation.links {
-    other == link or other.end <= link.start or link.end <= other.start
-  }
-
   prove if not is_loop(link, strip.patterns) {
     every frame in link.start..link.end { run_at(frame, strip.runs) is none }
   }

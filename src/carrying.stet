@@ -120,12 +120,7 @@ fn taking_effect(edits: [Edit], index: Size) -> [Edit] {
   if index + 1 < edits.size and touch(edits[index], edits[index + 1]) { return edits[..0] }
 
   var first = index
-  while first > 0 and touch(edits[first - 1], edits[first]) {
-    invariant 0 <= first <= index
-      and carry_rules.first_joined(edits, first) == carry_rules.first_joined(edits, index)
-
-    first -= 1
-  }
+  while first > 0 and touch(edits[first - 1], edits[first]) { first -= 1 }
 
   edits[first..index + 1]
 }

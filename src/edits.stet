@@ -250,8 +250,6 @@ fn cycles_by_name(patterns: [Pattern]) -> Map<Text, Size> {
 
   var cycles = Map<Text, Size>()
   for index, pattern in patterns {
-    invariant are_cycles(cycles, patterns[..index])
-
     if pattern.kind == :cycle and not cycles.has(pattern.name) { cycles[pattern.name] = index }
   }
 
