@@ -1,10 +1,10 @@
 # xsheet
 
 Writes compact exposure sheets, which say what drawing each layer of a cartoon shows in each frame.
-It applies a director's cuts and insertions, keeps the animator's own loops and plays, and finds
-cycles and shared mouth tracks in the holds. Before it outputs anything, it has the old Python
-writer write the sheet too, and reads both versions back through the old reader
-(legacy/oldsheet.py).
+It applies a director's cuts and insertions, carrying walks on through them if asked. It keeps the
+animator's own loops and plays, and finds cycles and shared mouth tracks in the holds. Before it
+outputs anything, it has the old Python writer write the sheet too, and reads both versions back
+through the old reader (legacy/oldsheet.py).
 
 Building it takes Python 3.11 and a C compiler. Keep the folder xsheet.foreign beside the program.
 
@@ -59,13 +59,44 @@ was given, whatever the others do.
     insert 2 before 1             # Every layer holds what it shows in frame 1.
     insert 6 after 12
       show hero HOP1*2 HOP2       # This layer goes round these drawings instead.
+      loop dog trot from 3        # This one loops a cycle, as in a sheet. `from` is optional.
+      carry                       # Any other that's in a loop goes on round it.
+    cut 30 36
+      carry hero flag             # These take their cycles up where they left off.
 
 A `show` line takes drawings. A cycle's or a track's name there is refused, unless that layer
-already shows a drawing of that name.
+already shows a drawing of that name. A `loop` line takes a cycle. Under one edit, a layer can only
+be named once, and there can only be one bare `carry`.
+
+## Carrying
+An insertion freezes a walk, and most cuts make it jump, unless the edit carries it. A *run* is the
+frames that a layer shows by one `loop` of the input, or by loops of one cycle that are side by side
+and in step.
+
+- **Under an insertion,** the frame that it names has to be in a run. The new frames go on round the
+  cycle, following that frame for `after`, and starting where it would have been for `before`. The
+  rest of the run follows on from them.
+- **Under a cut,** the kept frames on either side have to be in runs of the same cycle, whether one
+  run or two. The later side takes the cycle up where the earlier left off, and the rest of its run
+  follows on. Cuts that touch count as one, which carries a layer if any of them does.
+- **`carry` alone** carries every layer that can be carried there and isn't named under that edit.
+  A layer that's named and can't be carried is refused.
+
+Edits take effect in frame order, so each finds a run wherever earlier carrying has brought it. A
+run is carried through locked frames too, but an edit still can't split a lock.
+
+Holds aren't a run, even if they spell out a walk. Write such a sheet once without edits, which
+makes them loops, and then edit that.
+
+Check where a carried walk stops. Standard error names each run that now ends on another drawing
+than its last kept frame had, unless it's carried on into a second run. The frame is the new one.
+
+    hero now ends walk at frame 40 on W3, not W1
 
 ## Loops and plays
 A `loop` stays a loop of its cycle, in however many pieces the edits leave. A `play` stays a play of
-its track, unless an edit splits it. All other frames count as holds, and are matched to cycles and
+its track, unless an edit splits it. Carried frames, and those of an insertion's `loop` line, are
+written in a loop of that very cycle. All other frames count as holds, and are matched to cycles and
 tracks by their drawings alone.
 
 So holds can match a cycle, or a track of three drawings or more, by chance, above all if drawings
@@ -75,24 +106,32 @@ To avoid that, name the walk and write it as a `loop`.
 
 ## What's proved
 - **The edit list.** The edits are just what its words ask for, with frames counted from 1 and both
-  ends of a cut included. No line is passed over, and a `show` belongs to the insertion above it. A
-  list of well-formed cuts and insertions is read. That one with `show` lines is read is only
-  tested, and so is refusing a file with other line ends.
-- **Edits, in any order.** Afterward every layer has the same length, each frame that wasn't cut has
-  its drawing in the right place, and each inserted frame has the intended one. So a walk keeps its
-  phase.
+  ends of a cut included. No line is passed over, and a `show`, `loop` or `carry` belongs to the
+  edit above it. A list of well-formed cuts and insertions is read. That one with those other lines
+  is read is only tested. So is refusing a layer that's named twice, a second bare `carry`, and a
+  file with other line ends.
+- **Edits, in any order.** Afterward every layer has the same length, each frame that wasn't cut is
+  in the right place, and each inserted frame has the intended drawing. A kept frame has its old
+  drawing, unless its run is carried, and then the one that the rules of carrying give.
+- **Carrying.** At an edit that carries it, a layer never skips or repeats a frame of its cycle,
+  even if other edits are at the same place. Carrying changes no drawing outside the runs that it
+  carries and the insertions at their frames, and moves no frame or lock. The report of last poses
+  is only tested, against a model that goes frame by frame.
 - **Refusals.** An edit that splits a locked line is refused. Each line is either cut out whole, or
   kept in one piece and still locked. A `show` line is refused if it names a cycle or a track, and
-  its layer has no drawing of that name. A list that has been read is otherwise refused only for
-  cuts that overlap, for naming a cut frame or a missing frame or layer, or for making the sheet too
-  long or too big. What the message says is only tested.
+  its layer has no drawing of that name. So is a `loop` line that doesn't name a cycle and a frame
+  of it, and a `carry` that names a layer where it can't be carried. A list that has been read is
+  otherwise refused only for cuts that overlap, for naming a cut frame or a missing frame or layer,
+  or for making the sheet too long or too big. What the message says is only tested.
 - **The new writer's choices.** The holds, loops and plays that are chosen for a layer show exactly
   its drawings, and every named cycle and track is kept. Turning those into text isn't proved, but
   is read back on every run.
 - **The animator's loops and plays.** Each frame of a loop that isn't cut, and each frame of a play
-  that no edit splits, is laid out under the same name, at the same place in its cycle or track.
-  That starts from the loops and plays that the old reader reports, which is only tested. So is
-  joining loops that are in step, and that what's left of a split play counts as holds.
+  that no edit splits, is laid out under the same name, at the same place in its cycle or track, or
+  as far ahead as its run was carried. Inserted frames that are carried, or that a `loop` line
+  fills, are laid out under their cycle's name too. That starts from the loops and plays that the
+  old reader reports, which is only tested. So is writing loops that are in step as one line, and
+  that what's left of a split play counts as holds.
 - **Walks stay loops.** A hold never takes a drawing's last frame if one of the sheet's cycles would
   show that frame and go on to the next two drawings. A loop goes on for as long as its cycle fits.
   Neither is promised across a place where a named track's drawings begin or end, or where one of
@@ -118,7 +157,8 @@ and the other exit codes up to 4. Codes 101 and 102 were only tried by hand.
 test/feature_film.py edits a 90-minute film on 10 layers, which takes the program and its Python
 about 8 seconds and 360 MB. test/many_edits.py edits every frame of one, and test/many_links.py does
 that to loops and plays. Every line that's written is read back, so a film whose edits cut each loop
-into single frames takes about twice as long as one whose loops stay whole.
+into single frames takes about twice as long as one whose loops stay whole. A film with `carry`
+under every edit, as in test/carried_film.py, takes about as long as one without.
 
 A very long cycle slows down every other layer that shows the same few drawings. With a 45-minute
 cycle of three drawings in random order, and nine more layers of them in holds, a film takes 100
