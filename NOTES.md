@@ -1,7 +1,10 @@
 # Notes
 
 ## Open questions
-None.
+- Should `length` be able to end a sheet inside a locked line? Its ticket says that the frames after
+  N are dropped, and doesn't mention locks. Rule 4 outranks that, so such a list is refused.
+- Should the message for an unknown keyword in an edit list offer `length` too? It doesn't, since
+  lists without `length` have to give just what they did before.
 
 ## Rules that always hold
 1. Every frame reads back, through the old reader, with exactly the intended drawing on every layer.
@@ -9,6 +12,7 @@ None.
 3. A frame that isn't cut keeps its drawings, so a walk cycle resumes at the right drawing. Only
    carrying changes that, as rules 7 and 8 say.
 4. An edit that splits locked dialogue is refused, and a lock stays on the frames that it locked.
+   That goes for `length` too.
 5. Nothing is written unless both writers' versions read back as the intended sheet, and the new
    writer's with every named cycle and track, and the frames of rule 6.
 6. A frame that an animator put in a loop, or in a play that no edit splits, never comes out of the
@@ -18,11 +22,13 @@ None.
 7. At an edit that carries it, a layer never skips or repeats a frame of its cycle.
 8. Carrying changes no drawing outside the runs that it carries and the insertions at their frames,
    and moves no frame or lock.
+9. With `length N`, a sheet that's output has exactly N frames on every layer.
+10. `length` changes no drawing in a frame that it keeps.
 
 ## Other rules
 - A cut that doesn't carry a run is a splice: it skips that many frames of the cycle, from wherever
   earlier carrying has brought it. So the walk jumps unless the cut is a whole number of its cycles.
-- A cut may take a whole locked line, which is then named on standard error.
+- A cut or `length` may take a whole locked line, which is then named on standard error.
 - In an insertion, each layer holds still unless it's carried, or a `show` or `loop` line fills it.
   In a run, it holds the cycle's last drawing so far for `after`, and its next for `before`. The
   cycle waits through any insertion that doesn't carry it, even one that loops the same cycle.
@@ -35,6 +41,10 @@ None.
   Its last frame may be an inserted one, if that's carried. Drawings are compared by name, so a run
   that ends elsewhere in its cycle on the same drawing isn't reported.
 - A `carry` or `loop` line that's refused is named by its own number.
+- `length` drops frames as a cut does: what's left of a loop stays a loop, and a play that it ends
+  partway is split. If it would split a locked line, the message gives that line's new frames.
+- The other edits have to be allowed by themselves, even in frames that `length` drops.
+- The line about frames that were dropped or added is the last on standard error.
 - A lock covers its frames on every layer. An edit may come right up to it. Two cuts that each take
   part of a line are refused, even if they take all of it between them.
 - One refused edit refuses the whole list.
@@ -50,8 +60,9 @@ None.
 - The new writer keeps every named cycle and track, even an unused one. The old writer keeps none.
   Neither keeps comments, and `--out` can't be one of the inputs.
 - Loops of one cycle that are side by side and in step are one line.
-- All frames but those of rule 6 count as holds: the input's own, other inserted frames, and what's
-  left of a play that an edit splits. Cycles and tracks are only found in holds, by their drawings.
+- All frames but those of rule 6 count as holds: the input's own, other inserted frames, those that
+  `length` adds, and what's left of a play that an edit splits. Cycles and tracks are only found in
+  holds, by their drawings.
 - A loop takes in the holds beside it that fit its cycle. Where two loops meet, the first goes on
   for as long as it fits. Holds that show a named track are left to the track, unless a loop of a
   named cycle takes them all and more, or wins a tie for them.
@@ -68,7 +79,7 @@ None.
   It's named after the first such lock, as in `greeting.1`.
 - New cycles and tracks are named ones in the next run, and the loops and plays that were found
   count as the animator's. So writing a sheet again can change a few lines.
-- `--max-cells` applies to each of three totals: the layers' cells, both before and after the edits;
-  those of the cycles and tracks that the input names; and each lock's frames on every layer, which
-  only come to more than the first if locks overlap. New cycles and tracks count once the output is
-  an input. The length of names doesn't count.
+- `--max-cells` applies to each of three totals: the layers' cells, in the input, after the cuts and
+  insertions, and after `length`; those of the cycles and tracks that the input names; and each
+  lock's frames on every layer, which only come to more than the first if locks overlap. New cycles
+  and tracks count once the output is an input. The length of names doesn't count.
