@@ -48,6 +48,8 @@ pub type Refusal =
   | past_the_cycle(line: Size, cycle: Text, phase: Frames)
   | not_in_a_run(line: Size, layer: Text)
   | not_between_runs(line: Size, layer: Text)
+  | nothing_to_hold(line: Size)
+  | ends_in_dialogue(line: Size, lock: Lock)  // The lock is where the other edits have put it.
   | too_long
   | too_big(max_cells: Size)
 
@@ -83,7 +85,11 @@ fn Edit.splits(self, lock: Lock) -> Bool {
 
 fn Edit.removes(self, lock: Lock) -> Bool { @start() <= lock.start and lock.end <= @end() }
 
-pub data Edited { document: Document, endings: List<Ending> }
+pub data Edited {
+  document: Document,
+  endings: List<Ending>,
+  growth_at_end: Int = 0,  // The frames that `length` has added, or below 0, has dropped.
+}
 
 // The edits may be in any order.
 pub fn apply(document: Document, listed: [Edit], max_cells: Size = Size.max_items()) -> Edited {

@@ -114,6 +114,11 @@ fn explain(refusal: Refusal) -> Text {
       "{line}: {layer} can't be carried, since that frame isn't in a loop"
     :not_between_runs(line, layer) =>
       "{line}: {layer} can't be carried, since the cut isn't between loops of one cycle"
+    :nothing_to_hold(line) => "{line}: the sheet has no frame left to hold"
+    :ends_in_dialogue(line, lock) => {
+      frames = "frames {lock.start + 1} to {lock.end} after the other edits"
+      "{line}: this would split the locked line {lock.name}, {frames}"
+    }
     :too_long => " the sheet would have more than {max_frames} frames"
     :too_big(max_cells) => " {too_big("layers", max_cells)}"
   }
