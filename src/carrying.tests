@@ -199,7 +199,7 @@ fn modeled(marks: [Mark]) -> Model {
 }
 
 fn applied(model: Model, notes: [Text]) -> edits.Edited {
-  edits.apply(Legacy.read(sheet_text(model.input)), edit_list.parse(notes.join("")))
+  edits.apply(Legacy.read(sheet_text(model.input)), edit_list.parse(notes.join("")).edits)
 }
 
 test "carrying gives the model's drawings, in loops of the model's cycles" (marks: Marks) {

@@ -4,24 +4,27 @@ import ./edit_words {
   takes_line, words_of,
 }
 import ./edits { Cut, Edit, Fill, Hold, Insertion, Side, Source }
+import ./running_time { Target }
 import ./sheets { Frames, max_frames }
 
 pub data BadEdit { line: Size, message: Text }
 
 data Mistake { message: Text }
 
-// Returns the edits in the order that they're listed.
-pub fn parse(text: Str) -> List<Edit> {
-  claim if succeeds { is_listed(result, text.lines()) }
+// The cuts and insertions in the order that they're listed, and what any `length` line asks for.
+pub data EditList { edits: List<Edit> = [], target: Target? = none }
+
+pub fn parse(text: Str) -> EditList {
+  claim if succeeds { is_listed(result.edits, text.lines()) }
 
   // Well-formed cuts and insertions are accepted. That the lines under them are is only tested.
   claim if every line in text.lines() { stands_alone(line) } { succeeds }
 
-  var list = List<Edit>()
+  var list = EditList {}
   lines = text.lines()
   for index, whole_line in lines {
     // The edits so far are what the lines so far ask for.
-    invariant is_listed(list, lines[..index])
+    invariant is_listed(list.edits, lines[..index])
 
     spec before = list
     line = index + 1
@@ -29,7 +32,7 @@ pub fn parse(text: Str) -> List<Edit> {
       fail BadEdit { line, message: e.message }
     }
 
-    proof edit_words.one_more_line(list, before, lines, index)
+    proof edit_words.one_more_line(list.edits, before.edits, lines, index)
   }
 
   list
@@ -48,28 +51,41 @@ fn split_words(whole_line: Str) -> List<Str> {
   content.words().list()
 }
 
-fn read_line(edit list: List<Edit>, line: Size, words: [Str]) {
-  claim if succeeds { takes_line(list, old list, line, words) }
+fn read_line(edit list: EditList, line: Size, words: [Str]) {
+  claim if succeeds { takes_line(list.edits, old list.edits, line, words) }
 
   match words {
     [] => {}
-    ["cut", first, last] => list.push(Edit { line, change: :cut(parse_cut(first, last)) })
+    ["cut", first, last] => list.edits.push(Edit { line, change: :cut(parse_cut(first, last)) })
     ["insert", count, side, frame] => {
-      list.push(Edit { line, change: :insert(parse_insertion(count, side, frame)) })
+      list.edits.push(Edit { line, change: :insert(parse_insertion(count, side, frame)) })
+    }
+    ["length", count] => {
+      if list.target is some(first) {
+        fail Mistake { message: "line {first.line} already gives the length" }
+      }
+
+      list.target = Target { line, length: parse_number(count) }
     }
     ["show", _, _, ..] | ["loop", _, _] | ["loop", _, _, "from", _] => {
-      if list.is_empty() { fail outside_an_insertion(words[0]) }
-      add_fill(edit list[list.size - 1], line, words)
+      if not list.ends_with_an_edit() { fail outside_an_insertion(words[0]) }
+      add_fill(edit list.edits[list.edits.size - 1], line, words)
     }
     ["carry", ..] => {
-      if list.is_empty() {
+      if not list.ends_with_an_edit() {
         fail Mistake { message: "'carry' has to follow a 'cut' or an 'insert'" }
       }
 
-      add_carry(edit list[list.size - 1], line, words)
+      add_carry(edit list.edits[list.edits.size - 1], line, words)
     }
     [keyword, ..] => fail Mistake { message: "expected {expected_form(keyword)}" }
   }
+}
+
+// There's a cut or an insertion for the next line to belong to, with no `length` line since.
+fn EditList.ends_with_an_edit(self) -> Bool {
+  last = @edits.last() else return false
+  if @target is some(target) { target.line < last.line } else { true }
 }
 
 fn outside_an_insertion(keyword: Str) -> Mistake {
@@ -79,6 +95,7 @@ fn outside_an_insertion(keyword: Str) -> Mistake {
 table expected_form(keyword: Str) -> Str {
   "cut"    => "'cut FIRST LAST'"
   "insert" => "'insert COUNT after FRAME' or 'insert COUNT before FRAME'"
+  "length" => "'length COUNT'"
   "show"   => "'show LAYER DRAWING[*COUNT]...'"
   "loop"   => "'loop LAYER CYCLE [from FRAME]'"
   else     => "'cut', 'insert', 'show', 'loop' or 'carry'"

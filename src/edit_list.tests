@@ -9,11 +9,11 @@ test "frames are counted from 1, and a cut includes its last" {
   }
 
   fills = Map<Text, Fill>.of_pairs([("bird", bird)])
-  expect list == [
+  expect list.edits == [
     Edit { line: 2, change: :cut(Cut { start: 2, end: 3 }) },
     Edit { line: 4, change: :insert(Insertion { length: 4, side: :before, frame: 0, fills }) },
   ]
-  expect parse("") == []
+  expect parse("") == EditList { edits: [], target: none }
 }
 
 fn refusal(text: Str) -> Text {
@@ -44,7 +44,7 @@ test "a fill has to belong to an insertion, and fit in it" {
 }
 
 test "a loop line starts from its cycle's first frame, unless it gives another" {
-  :insert(insertion) = parse("insert 1 after 1\nloop a from\nloop from walk from 3")[0].change
+  :insert(insertion) = parse("insert 1 after 1\nloop a from\nloop from walk from 3").edits[0].change
     else panic("that isn't an insertion")
 
   expect insertion.fills["a"] == Fill { line: 2, source: :cycle("from", 0) }
@@ -64,7 +64,7 @@ test "a loop line has to be well formed, under an insertion, and its layer's onl
 }
 
 test "each carried layer has the line that names it" {
-  expect parse("insert 1 after 1\ncarry a b\nshow c C\ncarry d")[0].carried
+  expect parse("insert 1 after 1\ncarry a b\nshow c C\ncarry d").edits[0].carried
     == Map<Text, Size>.of_pairs([("a", 2), ("b", 2), ("d", 4)])
   expect refusal("insert 1 after 1\ncarry a b*2") == "2: 'b*2' isn't a name"
 }
@@ -75,7 +75,7 @@ test "a carry line needs an edit above it" {
 
 test "an edit can have one bare carry, beside those that name layers" {
   change = each("cut 1 1", "insert 1 after 1")
-  expect parse("{change}\ncarry a\ncarry  # the rest\n{change}\ncarry a")
+  expect parse("{change}\ncarry a\ncarry  # the rest\n{change}\ncarry a").edits
       .map(one => one.carries_others)
     == [true, false]
   expect refusal("{change}\ncarry\ncarry a\ncarry") == "4: this edit already has a bare 'carry'"
@@ -88,6 +88,29 @@ test "a layer can't be named twice under one edit" {
   expect refusal("insert 1 after 1\n{fill}\ncarry a")
     == "3: this insertion already has drawings for a"
   expect refusal("insert 1 after 1\n{fill}\ninsert 1 after 1\ncarry a") == "accepted"
+}
+
+test "a length line can stand anywhere, and the edits around it keep their own lines" {
+  expect parse("length 9") == EditList { target: Target { line: 1, length: 9 } }
+
+  list = parse("cut 1 1\ncarry a\n  length 9  # the slot\ncut 3 3\ncarry b")
+  expect list.target == Target { line: 3, length: 9 }
+  expect list.edits.map(one => one.carried.keys()) == [["a"], ["b"]]
+}
+
+test "a length line has to be well formed, and the only one" {
+  expect refusal("length {each("", "1 2", "9 frames")}") == "1: expected 'length COUNT'"
+  number = each("0", "-1", "+1", "1000000000", "nine")
+  expect refusal("length {number}") == "1: '{number}' isn't a number from 1 to 999999999"
+  expect refusal("length 9\ncut 1 1\nlength {each(8, 9)}") == "3: line 1 already gives the length"
+}
+
+test "no line belongs to a length line, or reaches past it to an edit" {
+  above = "{each("", "insert 2 after 1")}\nlength 9\n# Notes\n"
+  expect refusal("{above}show a A") == "4: 'show' has to follow an 'insert'"
+  expect refusal("{above}loop a walk") == "4: 'loop' has to follow an 'insert'"
+  expect refusal("{above}carry {each("", "a")}")
+    == "4: 'carry' has to follow a 'cut' or an 'insert'"
 }
 
 test "a huge count is read without being spelled out" {
@@ -105,7 +128,7 @@ test "a damaged list is read, or refused at one of its lines" (position: u8, new
 fn expect_same_number(word: Str) {
   sheet = "xsheet 1\nframes {max_frames}\nlock line 1 {word}"
   in_sheet: Frames? = Legacy.read(sheet).sheet.locks[0].end catch _ { none }
-  in_list = parse("cut 1 {word}")[0].change catch _ {
+  in_list = parse("cut 1 {word}").edits[0].change catch _ {
     expect in_sheet is none
     return
   }
@@ -124,7 +147,7 @@ fn expect_same_drawings(words: Str) {
     none
   }
 
-  in_list = parse("insert {max_frames} after 1\nshow hero {words}")[0].change catch _ {
+  in_list = parse("insert {max_frames} after 1\nshow hero {words}").edits[0].change catch _ {
     expect in_sheet is none
     return
   }

@@ -12,6 +12,7 @@ import ./edit_words { is_listed }
 import ./edits { Edited, Refusal }
 import ./endings { Ending }
 import ./legacy { Legacy }
+import ./running_time
 import ./sheets { Document, Sheet, max_frames }
 
 // A sheet only leaves through `publish`, which checks it first, and only `run` publishes one.
@@ -90,7 +91,10 @@ fn apply_edits(document: Document, file: cli.File, max_cells: Size) -> Edited {
     fail Failure { trouble: :bad_input, message: "{file}:{e.line}: {e.message}" }
   }
 
-  edits.apply(document, list, max_cells) catch e {
+  {
+    edited = edits.apply(document, list.edits, max_cells)
+    if list.target is some(target) { running_time.fit(edited, target, max_cells) } else { edited }
+  } catch e {
     fail Failure { trouble: :refused, message: "{file}:{explain(e)}" }
   }
 }
@@ -127,6 +131,11 @@ fn explain(refusal: Refusal) -> Text {
 fn last_pose(ending: Ending) -> Text {
   place = "at frame {ending.frame + 1} on {ending.drawing}"
   "{ending.layer} now ends {ending.cycle} {place}, not {ending.old_drawing}"
+}
+
+fn change_of_length(growth: Int) -> Text {
+  frames = growth.abs().with_noun("frame", "frames")
+  if growth < 0 { "dropped {frames} from the end" } else { "added {frames} at the end" }
 }
 
 // The output has no comments and no cut frames, so it mustn't replace an input.
@@ -215,7 +224,8 @@ spec fn is_asked_for(intended: Document, options: Options) -> Bool {
 
 spec fn is_edited_by(list_file: cli.File, after: Document, before: Document) -> Bool {
   any read_text(file) returned text {
-    identical(file, list_file) and any edit_list.parse(_) returned listed {
+    identical(file, list_file) and any edit_list.parse(_) returned list {
+      listed = list.edits
       is_listed(listed, text.lines())
         and are_allowed(listed, before.sheet)
         and shows_only_drawings(listed, before)
@@ -257,6 +267,7 @@ fn run(options: Options) {
   }
 
   for ending in edited.endings { io.print_error(last_pose(ending)) }
+  if edited.growth_at_end != 0 { io.print_error(change_of_length(edited.growth_at_end)) }
 }
 
 fn main() -> u8 {

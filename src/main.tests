@@ -626,7 +626,7 @@ test "a loop line needs a layer, a cycle and a frame of it" with scenarios {
 }
 
 // Returns what standard error has after the comparison of the two writers.
-fn last_poses(outcome: CommandResult) -> List<Text> {
+fn remarks(outcome: CommandResult) -> List<Text> {
   outcome.stderr.lines()[3..].map(line => "{line}")
 }
 
@@ -640,7 +640,7 @@ test "a carried walk goes on through an insertion, and through the locked line a
       ["loop walk 44", "hold STAND 8"],
       ["loop wave 9", "hold F3 11", "loop wave 32 from 3"],
     )
-    expect last_poses(outcome) == ["hero now ends walk at frame 44 on W2, not W4"]
+    expect remarks(outcome) == ["hero now ends walk at frame 44 on W2, not W4"]
   })
 }
 
@@ -709,7 +709,7 @@ test "cuts that touch carry a walk into a second run, whichever of them says so"
     outcome = edit_scene(two_walks(), list)
     expect outcome.stdout
       == walker(27, ["loop walk 27"]) + "layer sky\n  hold DAY 11\n  hold DUSK 16\n"
-    expect last_poses(outcome) == ["hero now ends walk at frame 27 on W2, not W4"]
+    expect remarks(outcome) == ["hero now ends walk at frame 27 on W2, not W4"]
   })
 }
 
@@ -726,7 +726,7 @@ test "later edits find a run where carrying has brought it, and the next run is 
       "loop walk 7 from 7",
       "loop walk 16 from 5",
     ])
-    expect last_poses(outcome) == ["hero now ends walk at frame 31 on W3, not W4"]
+    expect remarks(outcome) == ["hero now ends walk at frame 31 on W3, not W4"]
   })
 }
 
@@ -755,7 +755,7 @@ test "a bare carry takes every layer that's in a run, and there may be none" wit
     outcome = edit_scene(street, "cut 4 8\n  carry\n")
     expect outcome.stdout
       == street_with(35, "16 25", ["loop walk 27", "hold STAND 8"], ["loop wave 35"])
-    expect last_poses(outcome) == [
+    expect remarks(outcome) == [
       "hero now ends walk at frame 27 on W2, not W4",
       "flag now ends wave at frame 35 on F2, not F1",
     ]
@@ -777,12 +777,12 @@ test "a bare carry leaves the layers that other lines name" with scenarios {
         + "layer dog\n  hold SIT 8\n  loop dog_trot 3 from 3\n  hold SIT 8\n"
         + "layer flag\n  loop wave 8\n  hold LIMP 3\n  loop wave 8 from 3\n"
         + "layer sun\n  hold SUN 19\n"
-    expect last_poses(outcome) == ["hero now ends hero_walk at frame 19 on 2, not 4"]
+    expect remarks(outcome) == ["hero now ends hero_walk at frame 19 on 2, not 4"]
   })
 }
 
 fn poses_after(list: Str) -> List<Text> {
-  last_poses(edit_scene(walker(16, ["loop walk 8", "hold STAND 8"]), list))
+  remarks(edit_scene(walker(16, ["loop walk 8", "hold STAND 8"]), list))
 }
 
 test "a run's last pose is at its last kept frame, or the last that's carried after that"
@@ -806,10 +806,138 @@ test "a run that ends on the same drawing isn't reported" with scenarios {
 test "the first of two runs is reported, unless it's carried on into the second" with scenarios {
   list = "insert 2 after 1\ncarry\ninsert 2 after 30\ncarry\ncut 12 24\n"
   with_tool(() => {
-    expect last_poses(edit_scene(two_walks(), list)) == [
+    expect remarks(edit_scene(two_walks(), list)) == [
       "hero now ends walk at frame 13 on W3, not W2",
       "hero now ends walk at frame 31 on W1, not W4",
     ]
-    expect last_poses(edit_scene(two_walks(), "{list}carry")) == []
+    expect remarks(edit_scene(two_walks(), "{list}carry")) == []
+  })
+}
+
+fn parade_with(frames: Int, hero: [Str], flag: [Str]) -> Text {
+  "xsheet 1\nframes {frames}\ncycle walk W1*2 W2*2 W3*2 W4*2\ncycle wave F1 F2 F3\n"
+    + "layer street\n  hold STREET {frames}\n"
+    + "layer hero\n  {hero.join("\n  ")}\nlayer flag\n  {flag.join("\n  ")}\n"
+}
+
+fn parade() -> Text {
+  parade_with(40, ["loop walk 32", "hold STAND 8"], ["loop wave 40"])
+}
+
+test "a length line drops the last frames, whether they were inserted or not" with scenarios {
+  with_tool(() => {
+    plain = edit_scene(parade(), "length 36\n")
+    expect plain.stdout == parade_with(36, ["loop walk 32", "hold STAND 4"], ["loop wave 36"])
+    expect remarks(plain) == ["dropped 4 frames from the end"]
+
+    list = "insert 6 after 40\n  show hero BOW1*2 BOW2*4\n  carry flag\nlength 35\ncut 1 8\n"
+    bowing = edit_scene(parade(), list)
+    expect bowing.stdout == parade_with(
+      35,
+      ["loop walk 24", "hold STAND 8", "hold BOW1 2", "hold BOW2 1"],
+      ["loop wave 35 from 3"],
+    )
+    expect remarks(bowing) == ["dropped 3 frames from the end"]
+  })
+}
+
+test "a length line holds the last frame, after the edits that are listed below it" with scenarios {
+  with_tool(() => {
+    outcome = edit_scene(parade(), "length 40\ncut 4 8\n  carry\n")
+    expect outcome.stdout
+      == parade_with(40, ["loop walk 27", "hold STAND 13"], ["loop wave 35", "hold F2 5"])
+    expect remarks(outcome) == [
+      "hero now ends walk at frame 27 on W2, not W4",
+      "flag now ends wave at frame 35 on F2, not F1",
+      "added 5 frames at the end",
+    ]
+  })
+}
+
+test "a length that the sheet already has changes nothing, and isn't reported" with scenarios {
+  with_tool(() => {
+    expect edit_scene(street, "length 35\ncut 4 8\ncarry") == edit_scene(street, "cut 4 8\ncarry")
+  })
+}
+
+test "a last pose isn't reported if its frame is dropped" with scenarios {
+  list = "insert 12 after 9\n  carry\n"
+  with_tool(() => {
+    outcome = edit_scene(parade(), "{list}length 41\n")
+    expect outcome.stdout == parade_with(41, ["loop walk 41"], ["loop wave 41"])
+    expect remarks(outcome) == ["dropped 11 frames from the end"]
+    expect remarks(edit_scene(parade(), "{list}length 43")) == ["dropped 9 frames from the end"]
+    expect remarks(edit_scene(parade(), "{list}length 44"))
+      == ["hero now ends walk at frame 44 on W2, not W4", "dropped 8 frames from the end"]
+  })
+}
+
+test "the old writer's version has the added frames too" with scenarios {
+  with_tool(() => {
+    write_file("flag", "xsheet 1\nframes 2\ncycle wave F1 F2 F3\nlayer flag\n  loop wave 2\n")
+    write_file("notes", "length 3\n")
+    outcome = run_command("flag --edits notes --frame-by-frame")
+    expect outcome.stdout
+      == "xsheet 1\nframes 3\nlayer flag\n  hold F1 1\n  hold F2 1\n  hold F2 1\n"
+    expect remarks(outcome) == ["added 1 frame at the end"]
+  })
+}
+
+test "added frames count as holds, so a loop takes in those that fit it" with scenarios {
+  with_tool(() => {
+    expect edit_scene(walker(3, ["loop walk 3"]), "length 6").stdout
+      == walker(6, ["loop walk 4", "hold W2 2"])
+  })
+}
+
+test "a length line needs a frame to hold, and can't be repeated or have lines under it"
+    with scenarios {
+  nothing = "the sheet has no frame left to hold"
+  with_tool(() => {
+    expect edit_scene(parade(), "cut 1 40\nlength 8\n") == failure(1, "scene.edits:2: {nothing}")
+    expect edit_scene("xsheet 1\nframes 0\nlayer hero\n", "length 8\n")
+      == failure(1, "scene.edits:1: {nothing}")
+    expect edit_scene(parade(), "length 36\ncut 4 8\nlength 36\n")
+      == failure(2, "scene.edits:3: line 1 already gives the length")
+    expect edit_scene(parade(), "cut 4 8\nlength 40\n  carry\n")
+      == failure(2, "scene.edits:3: 'carry' has to follow a 'cut' or an 'insert'")
+  })
+}
+
+// The cut brings the greeting to frames 16 to 25.
+test "a length line can drop a locked line whole, but can't split it" with scenarios {
+  split = "this would split the locked line greeting, frames 16 to 25 after the other edits"
+  with_tool(() => {
+    expect remarks(edit_scene(street, "cut 4 8\nlength 15"))
+      == ["the locked line greeting was cut out whole", "dropped 20 frames from the end"]
+    expect edit_scene(street, "cut 4 8\nlength {each(16, 24)}")
+      == failure(1, "scene.edits:2: {split}")
+    expect edit_scene(street, "cut 4 8\nlength 25").stdout.contains("lock greeting 16 25\n")
+  })
+}
+
+test "a play that a length line splits becomes holds" with scenarios {
+  head = "track hello H*2 E*3 L O*4\nlayer mouth\n"
+  with_tool(() => {
+    outcome = edit_scene("xsheet 1\nframes 10\n{head}  play hello\n", "length 9")
+    expect outcome.stdout
+      == "xsheet 1\nframes 9\n{head}  hold H 2\n  hold E 3\n  hold L 1\n  hold O 3\n"
+    expect remarks(outcome) == ["dropped 1 frame from the end"]
+  })
+}
+
+test "the limit on cells applies before and after the change of length" with scenarios {
+  with_tool(() => {
+    write_file("notes", each("length 9", "insert 7 after 2\nlength 1"))
+    expect run_command("scene -e notes --max-cells 9").exit_code == 0
+    expect run_command("scene -e notes --max-cells 8") == failure(1, "notes: the layers {over(8)}")
+  })
+}
+
+test "a change of length isn't reported unless the sheet is output" with scenarios {
+  with_tool(() => {
+    write_file("notes", "length 1")
+    expect run_command("scene -e notes --out gone/new")
+      == failure(3, "the sheet wasn't written: gone/new: no such file or folder")
   })
 }

@@ -98,7 +98,9 @@ fn without_split_plays(frames: [Frame]) -> List<Frame> {
 
 // Returns the frames of what the new writer makes of the scene.
 fn written(given: Scene) -> List<Frame> {
-  text = compact.write(edits.apply(Legacy.read(given.sheet), edit_list.parse(given.notes)).document)
+  text = compact.write(
+    edits.apply(Legacy.read(given.sheet), edit_list.parse(given.notes).edits).document
+  )
   rounds = Map.of(Legacy.read(text).patterns, pattern => (pattern.name, pattern.drawings))
   var frames = List<Frame>()
   for line, whole in text.lines() {
