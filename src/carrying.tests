@@ -2,6 +2,7 @@ import ./compact
 import ./edit_list
 import ./edits { Side }
 import ./legacy { Legacy }
+import ./running_time
 import ./samples { drawings, pattern }
 
 fn link(pattern: Size, phase: Size, start: Size, end: Size) -> Link {
@@ -199,11 +200,12 @@ fn modeled(marks: [Mark]) -> Model {
 }
 
 fn applied(model: Model, notes: [Text]) -> edits.Edited {
-  edits.apply(Legacy.read(sheet_text(model.input)), edit_list.parse(notes.join("")).edits)
+  list = edit_list.parse(notes.join(""))
+  edited = edits.apply(Legacy.read(sheet_text(model.input)), list.edits)
+  if list.target is some(target) { running_time.fit(edited, target) } else { edited }
 }
 
-test "carrying gives the model's drawings, in loops of the model's cycles" (marks: Marks) {
-  model = modeled(marks)
+fn expect_frames(model: Model) {
   written = Legacy.read(compact.write(applied(model, model.notes).document))
   expect written.sheet.layers[0].drawings == model.output.map(frame => frame.drawing)
   for at, frame in model.output {
@@ -214,8 +216,11 @@ test "carrying gives the model's drawings, in loops of the model's cycles" (mark
   }
 }
 
-test "the last poses that are reported are the model's" (marks: Marks) {
-  model = modeled(marks)
+test "carrying gives the model's drawings, in loops of the model's cycles" (marks: Marks) {
+  expect_frames(modeled(marks))
+}
+
+fn expect_poses(model: Model) {
   expected = model.stops.values().sorted_by(stop => stop.frame).filter_map(stop => {
     last = model.output[stop.frame]
     if last.drawing == stop.old_drawing { return none }
@@ -225,6 +230,35 @@ test "the last poses that are reported are the model's" (marks: Marks) {
   expect applied(model, model.notes).endings
       .map(end => (end.cycle, end.frame, end.drawing, end.old_drawing))
     == expected
+}
+
+test "the last poses that are reported are the model's" (marks: Marks) {
+  expect_poses(modeled(marks))
+}
+
+fn Model.fit(edit self, length: Size) {
+  @notes.push("length {length}\n")
+  @output.truncate(length)
+  while @output.size < length {
+    @output.push(Frame { drawing: @output[@output.size - 1].drawing })
+  }
+
+  @stops.retain((_, stop) => stop.frame < length)
+}
+
+test "a length line keeps the loops and last poses of the frames that it keeps" (
+  marks: Marks,
+  choice: u8,
+) {
+  var model = modeled(marks)
+  if model.output.is_empty() {
+    expect applied(model, model.notes + ["length 1"]) fails edits.Refusal.nothing_to_hold(_)
+    return
+  }
+
+  model.fit(1 + choice % (model.output.size + 4))
+  expect_frames(model)
+  expect_poses(model)
 }
 
 test "a layer is refused wherever the model can't carry it" (marks: Marks) {

@@ -543,41 +543,87 @@ fn old_version(rows: [(Text, Text)]) -> Text {
   "{text}layer hero\n{hero}layer park\n{back}"
 }
 
-test "any edit list is refused or applied as a plain model says" (notes: Notes) with scenarios {
-  var list = ""
-  for index, note in notes {
-    match note {
-      :cut(first, count) => list.add("cut {first} {first + count - 1}\n")
-      :insert(count, side, frame, has_show) => {
-        list.add("insert {count} {side} {frame}  # a pause\n\n")
-        drawings = if count < 3 { "A{index}" } else { "A{index}*2 B{index}" }
-        if has_show { list.add("  show hero {drawings}\n") }
-      }
+// Returns each edit's lines.
+fn written_notes(notes: [Note]) -> List<Text> {
+  List.filled_by(notes.size, index => match notes[index] {
+    :cut(first, count) => "cut {first} {first + count - 1}\n"
+    :insert(count, side, frame, has_show) => {
+      drawings = if count < 3 { "A{index}" } else { "A{index}*2 B{index}" }
+      "insert {count} {side} {frame}  # a pause\n\n"
+        + if has_show { "  show hero {drawings}\n" } else { "" }
     }
-  }
+  })
+}
 
-  var original = List<(Text, Text)>(), edited = List<(Text, Text)>()
+fn rows_after(notes: [Note]) -> List<(Text, Text)> {
+  var edited = List<(Text, Text)>()
   for frame in 1..=last_frame {
-    original.push(("H{frame}", "P{frame}"))
     if notes.any(note => note.cuts(frame)) { continue }
     edited.append(inserted_at(notes, :before, frame))
     edited.push(("H{frame}", "P{frame}"))
     edited.append(inserted_at(notes, :after, frame))
   }
 
-  with_tool(() => {
-    write_file("old", old_version(original))
-    write_file("notes", list)
-    write_file("new", "an earlier version")
-    outcome = run_command("old --edits notes --out new")
-    expect outcome.stdout == ""
-    if is_refused(notes) {
-      expect outcome.exit_code == 1 and read_file("new") == "an earlier version"
-    } else {
-      expect outcome.exit_code == 0
-      expect run_command("new --frame-by-frame").stdout == old_version(edited)
-    }
-  })
+  edited
+}
+
+// The list has to give these rows, or be refused if there are none.
+fn expect_rows(list: Str, rows: List<(Text, Text)>?) -> CommandResult {
+  write_file("old", old_version(rows_after([])))
+  write_file("notes", list)
+  write_file("new", "an earlier version")
+  outcome = run_command("old --edits notes --out new")
+  expect outcome.stdout == ""
+  if rows is some(edited) {
+    expect outcome.exit_code == 0
+    expect run_command("new --frame-by-frame").stdout == old_version(edited)
+  } else {
+    expect outcome.exit_code == 1 and read_file("new") == "an earlier version"
+  }
+
+  outcome
+}
+
+test "any edit list is refused or applied as a plain model says" (notes: Notes) with scenarios {
+  rows = if is_refused(notes) { none } else { rows_after(notes) }
+  with_tool(() => { _ = expect_rows(written_notes(notes).join(""), rows) })
+}
+
+type Slot = Int where 1 <= it <= 16
+
+test "so is one with a length line anywhere in it" (notes: Notes, slot: Slot, place: u8)
+    with scenarios {
+  var list = written_notes(notes), rows = rows_after(notes)
+  list.insert(place % (list.size + 1), "length {slot}\n")
+
+  // The park shows P4 just once, in the middle of the locked line.
+  splits_line = rows.find_where(row => row.1 == "P4") is some(middle) and slot - middle is 0 | 1
+  if is_refused(notes) or rows.is_empty() or splits_line {
+    return with_tool(() => { _ = expect_rows(list.join(""), none) })
+  }
+
+  var dropped = 0, added = 0
+  while rows.size > slot {
+    _ = rows.pop()
+    dropped += 1
+  }
+
+  while rows.size < slot {
+    rows.push(rows[rows.size - 1])
+    added += 1
+  }
+
+  var expected = List<Text>()
+  if not rows.any(row => row.1 == "P4") { expected.push("the locked line line was cut out whole") }
+  if dropped > 0 {
+    expected.push("dropped {dropped.with_noun("frame", "frames")} from the end")
+  }
+
+  if added > 0 {
+    expected.push("added {added.with_noun("frame", "frames")} at the end")
+  }
+
+  with_tool(() => { expect remarks(expect_rows(list.join(""), rows)) == expected })
 }
 
 const street = """
