@@ -44,7 +44,8 @@
 - `length` drops frames as a cut does: what's left of a loop stays a loop, and a play that it ends
   partway is split. If it would split a locked line, the message gives that line's new frames.
 - The other edits have to be allowed by themselves, even in frames that `length` drops.
-- The line about frames that were dropped or added is the last on standard error.
+- The line about frames that were dropped or added is the last on standard error. Its count has no
+  commas, as in an edit list.
 - A lock covers its frames on every layer. An edit may come right up to it. Two cuts that each take
   part of a line are refused, even if they take all of it between them.
 - One refused edit refuses the whole list.

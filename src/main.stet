@@ -133,8 +133,10 @@ fn last_pose(ending: Ending) -> Text {
   "{ending.layer} now ends {ending.cycle} {place}, not {ending.old_drawing}"
 }
 
+// The count has no commas, so that it can be copied into an edit list.
 fn change_of_length(growth: Int) -> Text {
-  frames = growth.abs().with_noun("frame", "frames")
+  count = growth.abs()
+  frames = if count == 1 { "1 frame" } else { "{count} frames" }
   if growth < 0 { "dropped {frames} from the end" } else { "added {frames} at the end" }
 }
 

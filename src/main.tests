@@ -918,6 +918,12 @@ test "a last pose isn't reported if its frame is dropped" with scenarios {
   })
 }
 
+test "a count of added frames has no commas" with scenarios {
+  with_tool(() => {
+    expect remarks(edit_scene(scene, "length 1002")) == ["added 1000 frames at the end"]
+  })
+}
+
 test "the old writer's version has the added frames too" with scenarios {
   with_tool(() => {
     write_file("flag", "xsheet 1\nframes 2\ncycle wave F1 F2 F3\nlayer flag\n  loop wave 2\n")

@@ -31,3 +31,6 @@ refused 1 'pause: the layers' scene --edits pause
 
 printf 'insert 900000000 after 1\n  show park A*900000000\n' > filled
 refused 1 'filled: the layers' scene --edits filled
+
+echo 'length 999999999' > slot
+refused 1 'slot: the layers' scene --edits slot
