@@ -15,7 +15,7 @@ data Mistake { message: Text }
 pub data EditList { edits: List<Edit> = [], target: Target? = none }
 
 pub fn parse(text: Str) -> EditList {
-  claim if succeeds { is_listed(result.edits, text.lines()) }
+  claim if succeeds { is_listed(result.edits, result.target, text.lines()) }
 
   // Well-formed cuts and insertions are accepted. That the lines under them are is only tested.
   claim if every line in text.lines() { stands_alone(line) } { succeeds }
@@ -24,7 +24,7 @@ pub fn parse(text: Str) -> EditList {
   lines = text.lines()
   for index, whole_line in lines {
     // The edits so far are what the lines so far ask for.
-    invariant is_listed(list.edits, lines[..index])
+    invariant is_listed(list.edits, list.target, lines[..index])
 
     spec before = list
     line = index + 1
@@ -32,7 +32,7 @@ pub fn parse(text: Str) -> EditList {
       fail BadEdit { line, message: e.message }
     }
 
-    proof edit_words.one_more_line(list.edits, before.edits, lines, index)
+    proof edit_words.one_more_line(list, before, lines, index)
   }
 
   list
@@ -52,7 +52,7 @@ fn split_words(whole_line: Str) -> List<Str> {
 }
 
 fn read_line(edit list: EditList, line: Size, words: [Str]) {
-  claim if succeeds { takes_line(list.edits, old list.edits, line, words) }
+  claim if succeeds { takes_line(list, old list, line, words) }
 
   match words {
     [] => {}

@@ -1,7 +1,9 @@
 // What the words of an edit list mean, as README.md gives it, in the terms that the claims in
 // edit_list.stet use. None of this runs, and it shares no helper with the parser.
+import ./edit_list { EditList }
 import ./edit_rules { is_cut }
 import ./edits { Edit, Fill, Hold }
+import ./running_time { Target }
 
 pub spec fn words_of(line: [u8]) -> List<List<u8>> { line.cut('#').0.word_list() }
 
@@ -29,6 +31,14 @@ pub spec fn is_insert_line(words: [List<u8>]) -> Bool {
     and is_number(words[1])
     and (words[2] == "after" or words[2] == "before")
     and is_number(words[3])
+}
+
+pub spec fn is_length_line(words: [List<u8>]) -> Bool {
+  words.size == 2 and words[0] == "length" and is_number(words[1])
+}
+
+pub spec fn sets(words: [List<u8>], target: Target) -> Bool {
+  is_length_line(words) and target.length == number(words[1])
 }
 
 // The words count frames from 1, and a cut includes its last. An Edit counts them from 0.
@@ -132,13 +142,28 @@ pub spec fn has_lines(each: Edit, below: [Str]) -> Bool {
     }
 }
 
-// The edits are just what the lines ask for, in their order. No line is passed over.
-pub spec fn is_listed(edits: [Edit], lines: [Str]) -> Bool {
+// No edit is listed below the target's line.
+pub spec fn is_last(target: Target, edits: [Edit]) -> Bool {
+  if edits.last() is some(last) { last.line <= target.line } else { true }
+}
+
+// The edits and the target are just what the lines ask for, in their order. No line is passed over,
+// and none belongs to the `length` line.
+pub spec fn is_listed(edits: [Edit], maybe: Target?, lines: [Str]) -> Bool {
+  decreases lines.size
+
+  if maybe is some(target) and is_last(target, edits) {
+    return 1 <= target.line <= lines.size
+      and sets(words_of(lines[target.line - 1]), target)
+      and every line in lines[target.line..] { is_blank(line) }
+      and is_listed(edits, none, lines[..target.line - 1])
+  }
+
   last = edits.last() else return every line in lines { is_blank(line) }
   1 <= last.line <= lines.size
     and asks_for(words_of(lines[last.line - 1]), last)
     and has_lines(last, lines[last.line..])
-    and is_listed(edits[..edits.size - 1], lines[..last.line - 1])
+    and is_listed(edits[..edits.size - 1], maybe, lines[..last.line - 1])
 }
 
 // The line is `cut FIRST LAST`, and the frame, counted from 1, is one of those or between them.
@@ -148,12 +173,38 @@ pub spec fn names_for_cutting(line: [u8], frame: Int) -> Bool {
 }
 
 // A director loses every frame that they named in a cut, and no other.
-pub proof fn cuts_just_the_named_frames(edits: [Edit], lines: [Str], frame: Int) {
-  require is_listed(edits, lines)
+pub proof fn cuts_just_the_named_frames(edits: [Edit], maybe: Target?, lines: [Str], frame: Int) {
+  require is_listed(edits, maybe, lines)
   claim is_cut(frame - 1, edits) == any line in lines { names_for_cutting(line, frame) }
+  decreases lines.size
 
-  if edits.last() is some(last) {
-    cuts_just_the_named_frames(edits[..edits.size - 1], lines[..last.line - 1], frame)
+  if maybe is some(target) and is_last(target, edits) {
+    cuts_just_the_named_frames(edits, none, lines[..target.line - 1], frame)
+  } else if edits.last() is some(last) {
+    cuts_just_the_named_frames(edits[..edits.size - 1], maybe, lines[..last.line - 1], frame)
+  }
+}
+
+pub spec fn begins_with_length(line: [u8]) -> Bool {
+  words_of(line).size > 0 and words_of(line)[0] == "length"
+}
+
+// Wherever a `length` line stands, it's the only one and gives the target.
+pub proof fn heeds_any_length_line(edits: [Edit], maybe: Target?, lines: [Str]) {
+  require is_listed(edits, maybe, lines)
+  claim every at, line in lines {
+    if begins_with_length(line) {
+      maybe is some(target) and target.line == at + 1 and sets(words_of(line), target)
+    }
+  }
+
+  claim maybe is none or any line in lines { begins_with_length(line) }
+  decreases lines.size
+
+  if maybe is some(target) and is_last(target, edits) {
+    heeds_any_length_line(edits, none, lines[..target.line - 1])
+  } else if edits.last() is some(last) {
+    heeds_any_length_line(edits[..edits.size - 1], maybe, lines[..last.line - 1])
   }
 }
 
@@ -208,15 +259,30 @@ pub spec fn adds_to_last(after: [Edit], before: [Edit], words: [List<u8>]) -> Bo
     and (gains_fill(last, was, words) or gains_carry(last, was, words))
 }
 
-pub spec fn takes_line(after: [Edit], before: [Edit], line: Int, words: [List<u8>]) -> Bool {
-  if words.is_empty() { return identical(after, before) }
-  adds_edit(after, before, line, words) or adds_to_last(after, before, words)
+// The words of one more line give the list its first target.
+pub spec fn adds_target(after: EditList, before: EditList, line: Int, words: [List<u8>]) -> Bool {
+  identical(after.edits, before.edits)
+    and before.target is none
+    and after.target is some(target)
+    and target.line == line
+    and sets(words, target)
 }
 
-pub proof fn one_more_line(after: [Edit], before: [Edit], lines: [Str], index: Int) {
-  require 0 <= index < lines.size, is_listed(before, lines[..index])
-  require takes_line(after, before, index + 1, words_of(lines[index]))
-  claim is_listed(after, lines[..index + 1])
+pub spec fn takes_line(after: EditList, before: EditList, line: Int, words: [List<u8>]) -> Bool {
+  if words.is_empty() { return identical(after, before) }
+  if after.target != before.target { return adds_target(after, before, line, words) }
+  is_under_length = before.target is some(target) and is_last(target, before.edits)
+  adds_edit(after.edits, before.edits, line, words)
+    or (adds_to_last(after.edits, before.edits, words) and not is_under_length)
+}
 
-  if after.last() is some(last) { prove has_lines(last, lines[last.line..index + 1]) }
+pub proof fn one_more_line(after: EditList, before: EditList, lines: [Str], index: Int) {
+  require 0 <= index < lines.size, is_listed(before.edits, before.target, lines[..index])
+  require takes_line(after, before, index + 1, words_of(lines[index]))
+  claim is_listed(after.edits, after.target, lines[..index + 1])
+
+  if after.edits.last() is some(last)
+      and not (after.target is some(target) and is_last(target, after.edits)) {
+    prove has_lines(last, lines[last.line..index + 1])
+  }
 }

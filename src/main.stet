@@ -12,6 +12,7 @@ import ./edit_words { is_listed }
 import ./edits { Edited, Refusal }
 import ./endings { Ending }
 import ./legacy { Legacy }
+import ./length_rules { is_fitted }
 import ./running_time
 import ./sheets { Document, Sheet, max_frames }
 
@@ -228,12 +229,17 @@ spec fn is_edited_by(list_file: cli.File, after: Document, before: Document) -> 
   any read_text(file) returned text {
     identical(file, list_file) and any edit_list.parse(_) returned list {
       listed = list.edits
-      is_listed(listed, text.lines())
+      is_listed(listed, list.target, text.lines())
         and are_allowed(listed, before.sheet)
         and shows_only_drawings(listed, before)
         and loops_only_cycles(listed, before.patterns)
         and carries_only_layers(listed, before.sheet)
-        and is_outcome(after, before, listed)
+        and match list.target {
+          none => is_outcome(after, before, listed)
+          some(target) => any edited: Document {
+            is_outcome(edited, before, listed) and is_fitted(after, edited, target.length)
+          }
+        }
     }
   }
 }
@@ -244,7 +250,9 @@ fn run(options: Options) {
     identical(given, options) and is_asked_for(intended, options)
   }
 
-  claim before publish(_, _) { edit_list.parse never failed and edits.apply never failed }
+  claim before publish(_, _) {
+    edit_list.parse never failed and edits.apply never failed and running_time.fit never failed
+  }
 
   // A run that succeeds has output one sheet.
   claim deliver.calls.size <= 1
@@ -279,7 +287,7 @@ fn main() -> u8 {
   }
 
   // A refused edit exits with 1. With valid options, 0 means just that the sheet was output.
-  claim if edits.apply failed _ { result == 1 }
+  claim if edits.apply failed _ or running_time.fit failed _ { result == 1 }
   claim cli.read<Options> failed _ or (result == 0) == deliver returned _
 
   options = cli.read<Options>("xsheet", reject_repeats: true) catch e { return cli.report(e) }

@@ -1,11 +1,18 @@
 // Brings a sheet to the length that a `length` line asks for, once the other edits have been made.
 import ./edits { Edited, Refusal }
+import ./length_rules { can_fit, has_kept_links, is_fitted, is_fitted_layer }
 import ./sheets { Document, Frames, Layer, Link, Notation, Pattern, Sheet }
 
 // The line is where the edit list asks for this length.
 pub data Target { line: Size, length: Frames } where length > 0
 
 pub fn fit(edited: Edited, target: Target, max_cells: Size = Size.max_items()) -> Edited {
+  claim succeeds == can_fit(edited.document.sheet, target.length, max_cells)
+  claim if succeeds { is_fitted(result.document, edited.document, target.length) }
+  claim if succeeds {
+    result.growth_at_end == result.document.sheet.length - edited.document.sheet.length
+  }
+
   document = edited.document
   sheet = document.sheet
   length = target.length
@@ -23,6 +30,8 @@ pub fn fit(edited: Edited, target: Target, max_cells: Size = Size.max_items()) -
 }
 
 fn check(sheet: Sheet, target: Target, max_cells: Size) {
+  claim succeeds == can_fit(sheet, target.length, max_cells)
+
   if sheet.length == 0 { fail Refusal.nothing_to_hold(target.line) }
   for lock in sheet.locks {
     if lock.start < target.length < lock.end { fail Refusal.ends_in_dialogue(target.line, lock) }
@@ -33,6 +42,7 @@ fn check(sheet: Sheet, target: Target, max_cells: Size) {
 
 fn fitted_layer(layer: Layer, length: Frames) -> Layer {
   require layer.drawings.size > 0
+  claim is_fitted_layer(result, layer, length)
 
   var drawings = copy layer.drawings.first_items(length)
   drawings.grow_to(length, layer.drawings[layer.drawings.size - 1])
@@ -41,6 +51,8 @@ fn fitted_layer(layer: Layer, length: Frames) -> Layer {
 
 // Added frames get no link, so they count as holds.
 fn fitted_notation(notation: Notation, patterns: [Pattern], length: Frames) -> Notation {
+  claim has_kept_links(result, notation, patterns, length)
+
   links = notation.links.filter_map(link => kept_part(link, patterns, length))
   Notation { links, used: notation.used }
 }
