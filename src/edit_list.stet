@@ -1,7 +1,7 @@
 // Reads a director's list of edits. README.md describes the format.
 import ./edit_words {
-  gains_carry, gains_fill, is_fill_line, is_hold, is_listed, is_name, is_number, stands_alone,
-  takes_line, words_of,
+  gains_carry, gains_fill, has_one_length_line, is_fill_line, is_hold, is_listed, is_name,
+  is_number, stands_alone, takes_line, words_of,
 }
 import ./edits { Cut, Edit, Fill, Hold, Insertion, Side, Source }
 import ./running_time { Target }
@@ -17,14 +17,19 @@ pub data EditList { edits: List<Edit> = [], target: Target? = none }
 pub fn parse(text: Str) -> EditList {
   claim if succeeds { is_listed(result.edits, result.target, text.lines()) }
 
-  // Well-formed cuts and insertions are accepted. That the lines under them are is only tested.
+  // Well-formed cuts and insertions are accepted, and so is one `length` line among them. That the
+  // lines under an edit are is only tested.
   claim if every line in text.lines() { stands_alone(line) } { succeeds }
+  claim if any at in 0..text.lines().size { has_one_length_line(text.lines(), at) } { succeeds }
 
   var list = EditList {}
   lines = text.lines()
   for index, whole_line in lines {
     // The edits so far are what the lines so far ask for.
     invariant is_listed(list.edits, list.target, lines[..index])
+    invariant if list.target is some(target) {
+      1 <= target.line <= index and edit_words.is_length_line(words_of(lines[target.line - 1]))
+    }
 
     spec before = list
     line = index + 1

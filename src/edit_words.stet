@@ -99,6 +99,17 @@ pub spec fn stands_alone(line: [u8]) -> Bool {
     and (is_blank(line) or is_cut_line(words_of(line)) or is_insert_line(words_of(line)))
 }
 
+// The line at this index is a well-formed `length`, and all the others stand alone.
+pub spec fn has_one_length_line(lines: [Str], index: Int) -> Bool {
+  every at, line in lines {
+    if at == index {
+      not line.cut('#').0.has('\x0c') and is_length_line(words_of(line))
+    } else {
+      stands_alone(line)
+    }
+  }
+}
+
 // The words are a `carry` line that names the layer.
 pub spec fn names_for_carrying(words: [List<u8>], layer: Text) -> Bool {
   words.size > 1 and words[0] == "carry" and any at in 1..words.size { words[at] == layer }
