@@ -1,10 +1,10 @@
 # xsheet
 
 Writes compact exposure sheets, which say what drawing each layer of a cartoon shows in each frame.
-It applies a director's cuts and insertions, carrying walks on through them if asked. It keeps the
-animator's own loops and plays, and finds cycles and shared mouth tracks in the holds. Before it
-outputs anything, it has the old Python writer write the sheet too, and reads both versions back
-through the old reader (legacy/oldsheet.py).
+It applies a director's cuts and insertions, carrying walks on through them if asked, and can bring
+the sheet to an exact running time. It keeps the animator's own loops and plays, and finds cycles
+and shared mouth tracks in the holds. Before it outputs anything, it has the old Python writer write
+the sheet too, and reads both versions back through the old reader (legacy/oldsheet.py).
 
 Building it takes Python 3.11 and a C compiler. Keep the folder xsheet.foreign beside the program.
 
@@ -52,8 +52,8 @@ CR LF, and a file that parts two lines in another way, as with a bare CR, is ref
       play hello
 
 ## Edits
-Numbers, names and line ends are as in a sheet. Every edit uses the frame numbers of the sheet as it
-was given, whatever the others do.
+Numbers, names and line ends are as in a sheet. Every cut and insertion uses the frame numbers of the
+sheet as it was given, whatever the others do.
 
     cut 5 7
     insert 2 before 1             # Every layer holds what it shows in frame 1.
@@ -67,6 +67,25 @@ was given, whatever the others do.
 A `show` line takes drawings. A cycle's or a track's name there is refused, unless that layer
 already shows a drawing of that name. A `loop` line takes a cycle. Under one edit, a layer can only
 be named once, and there can only be one bare `carry`.
+
+## Running time
+One `length` line brings the sheet to just that many frames, which is 1 or more. It takes effect
+after all the other edits, wherever it stands in the list, so it counts the new frames.
+
+    cut 4 8
+    insert 12 after 60
+    length 15840
+
+A longer sheet loses its last frames, whether they were inserted or not. In a shorter one, every
+layer holds its last drawing, and the added frames count as holds. If the length changed, standard
+error ends with a line like one of these:
+
+    dropped 4 frames from the end
+    added 1 frame at the end
+
+Like a cut, `length` can drop a locked line whole, and is refused if it would split one. It's also
+refused if there's no frame left to hold. No `show`, `loop` or `carry` line can go under it, and
+`--max-cells` applies both before and after it.
 
 ## Carrying
 An insertion freezes a walk, and most cuts make it jump, unless the edit carries it. A *run* is the
@@ -89,7 +108,8 @@ Holds aren't a run, even if they spell out a walk. Write such a sheet once witho
 makes them loops, and then edit that.
 
 Check where a carried walk stops. Standard error names each run that now ends on another drawing
-than its last kept frame had, unless it's carried on into a second run. The frame is the new one.
+than its last kept frame had, unless it's carried on into a second run, or `length` drops the
+frame where it ends. The frame is the new one.
 
     hero now ends walk at frame 40 on W3, not W1
 
@@ -107,12 +127,19 @@ To avoid that, name the walk and write it as a `loop`.
 ## What's proved
 - **The edit list.** The edits are just what its words ask for, with frames counted from 1 and both
   ends of a cut included. No line is passed over, and a `show`, `loop` or `carry` belongs to the
-  edit above it. A list of well-formed cuts and insertions is read. That one with those other lines
-  is read is only tested. So is refusing a layer that's named twice, a second bare `carry`, and a
-  file with other line ends.
-- **Edits, in any order.** Afterward every layer has the same length, each frame that wasn't cut is
-  in the right place, and each inserted frame has the intended drawing. A kept frame has its old
-  drawing, unless its run is carried, and then the one that the rules of carrying give.
+  edit above it. A list that's read has at most one `length` line, with nothing under it. A list of
+  well-formed cuts and insertions is read, with or without a `length`. That one with those other
+  lines is read is only tested. So is refusing a layer that's named twice, a second bare `carry`,
+  and a file with other line ends.
+- **Cuts and insertions, in any order.** Afterward every layer has the same length, each frame that
+  wasn't cut is in the right place, and each inserted frame has the intended drawing. A kept frame
+  has its old drawing, unless its run is carried, and then the one that the rules of carrying give.
+- **Running time.** With `length N`, a sheet that's output has exactly N frames on every layer. Each
+  frame that's kept has the drawing that the other edits gave it, and each added frame holds the
+  last. A locked line is dropped whole, or kept whole and still locked. `length` is refused just if
+  it would split such a line, has no frame to hold, or would make the sheet too big. The line on
+  standard error, leaving out dropped last poses, and that the limit is the one that `--max-cells`
+  gives are only tested.
 - **Carrying.** At an edit that carries it, a layer never skips or repeats a frame of its cycle,
   even if other edits are at the same place. Carrying changes no drawing outside the runs that it
   carries and the insertions at their frames, and moves no frame or lock. The report of last poses
@@ -122,16 +149,17 @@ To avoid that, name the walk and write it as a `loop`.
   its layer has no drawing of that name. So is a `loop` line that doesn't name a cycle and a frame
   of it, and a `carry` that names a layer where it can't be carried. A list that has been read is
   otherwise refused only for cuts that overlap, for naming a cut frame or a missing frame or layer,
-  or for making the sheet too long or too big. What the message says is only tested.
+  for making the sheet too long or too big, or for its `length`, as above. What the message says is
+  only tested.
 - **The new writer's choices.** The holds, loops and plays that are chosen for a layer show exactly
   its drawings, and every named cycle and track is kept. Turning those into text isn't proved, but
   is read back on every run.
 - **The animator's loops and plays.** Each frame of a loop that isn't cut, and each frame of a play
   that no edit splits, is laid out under the same name, at the same place in its cycle or track, or
   as far ahead as its run was carried. Inserted frames that are carried, or that a `loop` line
-  fills, are laid out under their cycle's name too. That starts from the loops and plays that the
-  old reader reports, which is only tested. So is writing loops that are in step as one line, and
-  that what's left of a split play counts as holds.
+  fills, are laid out under their cycle's name too. Frames that `length` drops count as cut here.
+  All that starts from the loops and plays that the old reader reports, which is only tested. So is
+  writing loops that are in step as one line, and that what's left of a split play counts as holds.
 - **Walks stay loops.** A hold never takes a drawing's last frame if one of the sheet's cycles would
   show that frame and go on to the next two drawings. A loop goes on for as long as its cycle fits.
   Neither is promised across a place where a named track's drawings begin or end, or where one of
@@ -159,6 +187,7 @@ about 8 seconds and 360 MB. test/many_edits.py edits every frame of one, and tes
 that to loops and plays. Every line that's written is read back, so a film whose edits cut each loop
 into single frames takes about twice as long as one whose loops stay whole. A film with `carry`
 under every edit, as in test/carried_film.py, takes about as long as one without.
+test/running_time.sh pads and trims one with `length`, which adds no time to speak of.
 
 A very long cycle slows down every other layer that shows the same few drawings. With a 45-minute
 cycle of three drawings in random order, and nine more layers of them in holds, a film takes 100
