@@ -52,8 +52,8 @@ CR LF, and a file that parts two lines in another way, as with a bare CR, is ref
       play hello
 
 ## Edits
-Numbers, names and line ends are as in a sheet. Every cut and insertion uses the frame numbers of the
-sheet as it was given, whatever the others do.
+Numbers, names and line ends are as in a sheet. Every cut and insertion uses the frame numbers of
+the sheet as it was given, whatever the others do.
 
     cut 5 7
     insert 2 before 1             # Every layer holds what it shows in frame 1.
@@ -127,10 +127,10 @@ To avoid that, name the walk and write it as a `loop`.
 ## What's proved
 - **The edit list.** The edits are just what its words ask for, with frames counted from 1 and both
   ends of a cut included. No line is passed over, and a `show`, `loop` or `carry` belongs to the
-  edit above it. A list that's read has at most one `length` line, with nothing under it. A list of
-  well-formed cuts and insertions is read, with or without a `length`. That one with those other
-  lines is read is only tested. So is refusing a layer that's named twice, a second bare `carry`,
-  and a file with other line ends.
+  edit above it. A list that's read has at most one `length` line, with none of those under it. A
+  list of well-formed cuts and insertions is read, with or without a `length`. That one with those
+  other lines is read is only tested. So is refusing a layer that's named twice, a second bare
+  `carry`, and a file with other line ends.
 - **Cuts and insertions, in any order.** Afterward every layer has the same length, each frame that
   wasn't cut is in the right place, and each inserted frame has the intended drawing. A kept frame
   has its old drawing, unless its run is carried, and then the one that the rules of carrying give.
