@@ -125,61 +125,66 @@ are numbered. With `track count 1 2 3`, a walk 1 2 3 4 that's spelled out in hol
 To avoid that, name the walk and write it as a `loop`.
 
 ## What's proved
+The proofs start from the options as they were read, and from the frames, locks, loops and plays
+that the old reader finds in the input. They stop at the text that's handed over to be printed or
+saved. They don't cover what standard error says, and don't rule out a crash.
+
 - **The edit list.** The edits are just what its words ask for, with frames counted from 1 and both
   ends of a cut included. No line is passed over, and a `show`, `loop` or `carry` belongs to the
-  edit above it. A list that's read has at most one `length` line, with none of those under it. A
-  list of well-formed cuts and insertions is read, with or without a `length`. That one with those
-  other lines is read is only tested. So is refusing a layer that's named twice, a second bare
-  `carry`, and a file with other line ends.
+  edit above it. A list is rejected if it has a second `length` line, or one of those under a
+  `length`. A list of well-formed cuts and insertions is always read, with or without a `length`.
+  Only tested: that well-formed `show`, `loop` and `carry` lines are accepted, and rejecting a layer
+  that's named twice, a second bare `carry`, and a file with other line ends.
 - **Cuts and insertions, in any order.** Afterward every layer has the same length, each frame that
   wasn't cut is in the right place, and each inserted frame has the intended drawing. A kept frame
   has its old drawing, unless its run is carried, and then the one that the rules of carrying give.
 - **Running time.** With `length N`, a sheet that's output has exactly N frames on every layer. Each
   frame that's kept has the drawing that the other edits gave it, and each added frame holds the
-  last. A locked line is dropped whole, or kept whole and still locked. `length` is refused just if
-  it would split such a line, has no frame to hold, or would make the sheet too big. The line on
-  standard error, leaving out dropped last poses, and that the limit is the one that `--max-cells`
-  gives are only tested.
-- **Carrying.** At an edit that carries it, a layer never skips or repeats a frame of its cycle,
-  even if other edits are at the same place. Carrying changes no drawing outside the runs that it
-  carries and the insertions at their frames, and moves no frame or lock. The report of last poses
-  is only tested, against a model that goes frame by frame.
-- **Refusals.** An edit that splits a locked line is refused. Each line is either cut out whole, or
-  kept in one piece and still locked. A `show` line is refused if it names a cycle or a track, and
-  its layer has no drawing of that name. So is a `loop` line that doesn't name a cycle and a frame
-  of it, and a `carry` that names a layer where it can't be carried. A list that has been read is
-  otherwise refused only for cuts that overlap, for naming a cut frame or a missing frame or layer,
-  for making the sheet too long or too big, or for its `length`, as above. What the message says is
-  only tested.
-- **The new writer's choices.** The holds, loops and plays that are chosen for a layer show exactly
-  its drawings, and every named cycle and track is kept. Turning those into text isn't proved, but
-  is read back on every run.
-- **The animator's loops and plays.** Each frame of a loop that isn't cut, and each frame of a play
-  that no edit splits, is laid out under the same name, at the same place in its cycle or track, or
-  as far ahead as its run was carried. Inserted frames that are carried, or that a `loop` line
-  fills, are laid out under their cycle's name too. Frames that `length` drops count as cut here.
-  All that starts from the loops and plays that the old reader reports, which is only tested. So is
-  writing loops that are in step as one line, and that what's left of a split play counts as holds.
-- **Walks stay loops.** A hold never takes a drawing's last frame if one of the sheet's cycles would
-  show that frame and go on to the next two drawings. A loop goes on for as long as its cycle fits.
-  Neither is promised across a place where a named track's drawings begin or end, or where one of
-  the animator's loops or plays begins. That a loop also takes in the holds before it is only
-  tested. So are finding named tracks in holds, passing over short ones, breaking ties, and finding
-  new cycles and tracks.
+  last. `length` is refused just if it would split a locked line, has no frame to hold, or would
+  make the sheet too big.
+- **Locked lines.** An edit or a `length` that would split one is refused. Each is either taken out
+  whole, or kept in one piece and still locked. A lock doesn't stop carrying from changing the
+  drawings in it, even on a mouth that's written as a loop.
+- **Carrying.** At an edit that carries it, a layer never skips or repeats a frame of its cycle, and
+  two such edits at one place follow on from each other. An edit there that doesn't carry the layer
+  can still make it jump or freeze. Carrying changes no drawing outside the runs that it carries and
+  the insertions at their frames, and moves no frame or lock.
+- **Other refusals.** A `show` line is refused if it names a cycle or a track, and its layer has no
+  drawing of that name. So is a `loop` line that doesn't name a cycle and a frame of it, and a
+  `carry` that names a layer where it can't be carried. Edits are otherwise refused only for cuts
+  that overlap, for naming a cut frame or a missing frame or layer, or for making the sheet too long
+  or too big.
+- **The new writer's choices.** The holds, loops and plays that it chooses for a layer show exactly
+  its drawings, and every named cycle and track is kept. Turning those choices into text isn't
+  proved. The check below covers part of that, and the rest is only tested.
+- **The animator's loops and plays.** The new writer keeps each frame of a loop in the same cycle,
+  unless it's cut or dropped. The frame has its old place in the cycle, or is as far ahead as its
+  run was carried. A play that's left whole stays a play of its track. Inserted frames that are
+  carried, or that a `loop` line fills, are in a loop of their cycle too. Only tested: writing loops
+  that are in step as one line, and that what's left of a split play counts as holds.
+- **Finding a named cycle in holds.** Holds that follow the cycle through three drawings in a row
+  aren't all left as holds, and a loop goes on for as long as its cycle fits. Neither is promised
+  across the start of one of the animator's loops or plays. Nor is it across the start or end of
+  frames that match a named track, even if that track isn't played there. Only tested: that a loop
+  also takes in the holds before it, finding named tracks in holds, passing over short ones,
+  breaking ties, and finding new cycles and tracks.
 - **The command.** What's output is the sheet that the command line names, with its edits, in the
   version that was asked for. A refused edit outputs nothing and exits with 1. Once its options are
-  accepted, a run exits with 0 just when it has output the sheet. These proofs start from the
-  options as they were read and from what the old reader finds in the input, and stop at the text
-  that's handed over to be printed or saved. That a good sheet gets that far is only tested.
+  accepted, a run exits with 0 just when it has output the sheet. That a good sheet gets that far is
+  only tested.
 
 **Checked on every run:** both writers' texts read back, through the old reader, with the intended
 frames and locks. The new writer's also has every named cycle and track, and the animator's loops
 and plays. It's proved that no sheet is printed or saved without that check. That the check passes
 is only tested.
 
-**Only tested:** the Python code, that sheets and edit lists agree on numbers and names, the limit
-on an input sheet's cells, how short the result is, saving the file whole and never over an input,
-and the other exit codes up to 4. Codes 101 and 102 were only tried by hand.
+**Only tested:**
+- All of standard error: why an edit is refused, which locked lines were taken out, the last poses,
+  and how many frames `length` dropped or added.
+- The limit on an input sheet's cells, and that "too big" above means more than `--max-cells`.
+- The Python code, and that sheets and edit lists agree on numbers and names.
+- How short the result is, and saving the file whole and never over an input.
+- Exit codes 2, 3 and 4. Codes 101 and 102 were only tried by hand.
 
 ## Speed
 test/feature_film.py edits a 90-minute film on 10 layers, which takes the program and its Python
