@@ -827,6 +827,50 @@ test "a bare carry leaves the layers that other lines name" with scenarios {
   })
 }
 
+fn laughing(frames: Int, locks: [Str], hero: [Str], mouth: [Str]) -> Text {
+  "xsheet 1\nframes {frames}\ncycle walk W1*2 W2*2 W3*2 W4*2\ncycle haha H*2 A*2\n"
+    + "lock {locks.join("\nlock ")}\n"
+    + "layer hero\n  {hero.join("\n  ")}\nlayer mouth\n  {mouth.join("\n  ")}\n"
+}
+
+test "a bare carry doesn't start a locked laugh ahead of its sound" with scenarios {
+  mouth: List<Str> = ["hold REST 6", "loop haha 12", "hold REST 4"]
+  sheet = laughing(22, ["laugh 7 18"], ["loop walk 22"], mouth)
+  with_tool(() => {
+    outcome = edit_scene(sheet, "insert 3 before 7\n  carry\n")
+    expect outcome.stdout == laughing(
+      25,
+      ["laugh 10 21"],
+      ["loop walk 25"],
+      ["hold REST 6", "hold H 3", "loop haha 12", "hold REST 4"],
+    )
+    expect remarks(outcome) == ["hero now ends walk at frame 25 on W1, not W3"]
+  })
+}
+
+test "a locked laugh is only carried where its layer is named" with scenarios {
+  sheet = laughing(
+    24,
+    ["one 1 6", "two 11 16", "three 19 24"],
+    ["loop walk 24"],
+    ["loop haha 6", "hold REST 4", "loop haha 6", "hold REST 2", "loop haha 6"],
+  )
+
+  with_tool(() => {
+    outcome = edit_scene(sheet, "cut 7 10\n  carry\ninsert 1 before 19\n  carry mouth\n")
+    expect outcome.stdout == laughing(
+      21,
+      ["one 1 6", "two 7 12", "three 16 21"],
+      ["loop walk 15", "loop walk 6 from 7"],
+      ["loop haha 6", "loop haha 6", "hold REST 2", "loop haha 7"],
+    )
+    expect remarks(outcome) == [
+      "hero now ends walk at frame 21 on W2, not W4",
+      "mouth now ends haha at frame 21 on A, not H",
+    ]
+  })
+}
+
 fn poses_after(list: Str) -> List<Text> {
   remarks(edit_scene(walker(16, ["loop walk 8", "hold STAND 8"]), list))
 }
