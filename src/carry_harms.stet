@@ -5,7 +5,7 @@ import ./carry_rules {
 import ./edit_rules {
   edits_before, first_frame, is_cut, is_edited, new_frame, new_start, next_frame,
 }
-import ./sheets { Layer, Link }
+import ./sheets { Layer, Link, Lock }
 
 // None of the edits in start..end carries the run.
 spec fn rests(run: Link, strip: Strip, start: Int, end: Int) -> Bool {
@@ -42,6 +42,19 @@ pub proof fn changes_only_carried_runs(after: Layer, strip: Strip, frame: Int, a
     keeps_its_lead(run, strip, 0, edits_before(frame, strip.edits))
     if 0 <= at < strip.edits.size { keeps_its_lead(run, strip, 0, at) }
   }
+}
+
+// A line stays in sync with its sound: a run that lies wholly inside a lock keeps its drawings,
+// unless a `carry` names its layer.
+pub proof fn keeps_lip_sync(after: Layer, strip: Strip, run: Link, lock: Lock, frame: Int) {
+  require is_edited(after, strip), strip.has_true_runs()
+  require strip.runs.has(run), strip.locks.has(lock)
+  require lock.start <= run.start <= frame < run.end <= lock.end
+  require every each in strip.edits { not each.carried.has(strip.layer.name) }
+  claim is_cut(frame, strip.edits)
+    or after.drawings.get(new_frame(frame, strip.edits)) == strip.layer.drawings[frame]
+
+  changes_only_carried_runs(after, strip, frame, 0)
 }
 
 // Where an edit carries a layer, the run's frame before it, the new frames and the run's frame

@@ -2,7 +2,7 @@
 // this runs, and it shares no helper with the code that it describes.
 import ./edit_rules { first_frame, next_frame }
 import ./edits { Edit }
-import ./sheets { Layer, Link, Notation, Pattern }
+import ./sheets { Layer, Link, Lock, Notation, Pattern }
 
 // How many frames of its cycle the link has run before this one, in the input.
 pub spec fn place_in(link: Link, frame: Int) -> Int { link.phase + frame - link.start }
@@ -99,7 +99,7 @@ pub spec fn asks_for(each: Edit, layer_name: Text) -> Bool {
 }
 
 // One layer of the input with its runs, and the edits in frame order.
-pub spec data Strip { layer: Layer, runs: [Link], patterns: [Pattern], edits: [Edit] }
+pub spec data Strip { layer: Layer, runs: [Link], locks: [Lock], patterns: [Pattern], edits: [Edit] }
 
 // Cuts that touch take effect with the last of them. These are the edits that do so with this one.
 pub spec fn joined(edits: [Edit], at: Int) -> [Edit] {

@@ -2,7 +2,7 @@
 import ./carry_rules { Strip, are_runs, earlier_frame, goes_forward, later_frame }
 import ./edit_rules { is_in_order }
 import ./edits { Edit, Refusal }
-import ./sheets { Layer, Link, Notation, Pattern }
+import ./sheets { Layer, Link, Lock, Notation, Pattern }
 
 // An edit carries a cycle on from the place where the earlier run left off, and the later one
 // follows on. They're the same run, unless the edit is a cut that joins two.
@@ -17,6 +17,7 @@ data Lead { run: Link, frames: Size }
 pub type Course {
   pub readonly layer: read Layer,
   pub readonly runs: Notation,
+  pub readonly locks: [Lock],
   pub readonly patterns: [Pattern],
   pub readonly edits: [Edit],
   pub readonly carries: List<Carry?>,
@@ -29,7 +30,7 @@ pub type Course {
     and every count, lead in @leads { is_latest(lead, @strip(), count) }
 
 pub spec fn Course.strip(self) -> Strip {
-  Strip { layer: @layer, runs: @runs.links, patterns: @patterns, edits: @edits }
+  Strip { layer: @layer, runs: @runs.links, locks: @locks, patterns: @patterns, edits: @edits }
 }
 
 pub spec fn is_carry(maybe: Carry?, strip: Strip, at: Int) -> Bool {
@@ -51,18 +52,24 @@ spec fn is_latest(latest: Lead?, strip: Strip, count: Int) -> Bool {
     and (count == strip.edits.size or lead.run.start <= earlier_frame(strip.edits, count))
 }
 
-pub fn Course.new(layer: Layer, notation: Notation, patterns: [Pattern], edits: [Edit]) -> Course {
+pub fn Course.new(
+  layer: Layer,
+  notation: Notation,
+  locks: [Lock],
+  patterns: [Pattern],
+  edits: [Edit],
+) -> Course {
   proved require is_in_order(edits), goes_forward(edits)
   proved require every link in notation.links { link.is_true_of(layer.drawings, patterns) }
   claim any runs: List<Link> {
-    strip = Strip { layer, runs, patterns, edits }
+    strip = Strip { layer, runs, locks, patterns, edits }
     are_runs(runs, notation.links, patterns)
       and fails == strip.is_refused()
       and if succeeds { identical(result.strip(), strip) }
   }
 
   runs = runs_of(notation, patterns)
-  spec strip = Strip { layer, runs: runs.links, patterns, edits }
+  spec strip = Strip { layer, runs: runs.links, locks, patterns, edits }
   prove strip.has_true_runs()
 
   var carries = List<Carry?>(), leads: List<Lead?> = [none]
@@ -74,14 +81,14 @@ pub fn Course.new(layer: Layer, notation: Notation, patterns: [Pattern], edits: 
 
     invariant every count, lead in leads { is_latest(lead, strip, count) }
 
-    carry = carry_through(layer, runs, patterns, edits, index, leads[index])
+    carry = carry_through(layer, runs, locks, patterns, edits, index, leads[index])
     carries.push(carry)
     leads.push(
       if carry is some(made) { lead_after(made, edits[index], patterns) } else { leads[index] }
     )
   }
 
-  Course { layer, runs, patterns, edits, carries, leads }
+  Course { layer, runs, locks, patterns, edits, carries, leads }
 }
 
 // Returns a link for each run: loops of one cycle that are side by side and in step are joined.
@@ -133,12 +140,13 @@ fn touch(one: Edit, next: Edit) -> Bool {
 fn carry_through(
   layer: Layer,
   runs: Notation,
+  locks: [Lock],
   patterns: [Pattern],
   edits: [Edit],
   index: Size,
   lead: Lead?,
 ) -> Carry? {
-  spec strip = Strip { layer, runs: runs.links, patterns, edits }
+  spec strip = Strip { layer, runs: runs.links, locks, patterns, edits }
   proved require index < edits.size, strip.has_true_runs(), is_latest(lead, strip, index)
   claim succeeds == not strip.is_refused_by(index)
   claim if succeeds { is_carry(result, strip, index) }

@@ -55,7 +55,7 @@ type Wish = plain | bare | named | show | cycle(Cycle, Few)
 data Pause { length: Few, wish: Wish }
 type Pauses = List<Pause> where it.size <= 2
 type Fate = kept | paused(before: Pauses, after: Pauses) | cut(Wish)
-data Mark { shown: Shown, fate: Fate }
+data Mark { shown: Shown, fate: Fate, lock_length: Few? }
 type Marks = List<Mark> where it.size <= 16
 
 fn input_frames(marks: [Mark]) -> List<Frame> {
@@ -82,8 +82,29 @@ fn input_frames(marks: [Mark]) -> List<Frame> {
   frames
 }
 
-fn sheet_text(frames: [Frame]) -> Text {
+// Each lock begins at its mark, and stops early where an edit would split it.
+fn input_locks(marks: [Mark]) -> List<Lock> {
+  var locks = List<Lock>()
+  for start, mark in marks {
+    length = mark.lock_length else continue
+    var end = start + 1
+    while end < min(start + length, marks.size) and stay_together(marks[end - 1], marks[end]) {
+      end += 1
+    }
+
+    locks.push(Lock { name: "line{start}", start, end })
+  }
+
+  locks
+}
+
+fn stay_together(one: Mark, next: Mark) -> Bool {
+  (one.fate, next.fate) is (:kept | :paused(_, []), :kept | :paused([], _))
+}
+
+fn sheet_text(frames: [Frame], locks: [Lock]) -> Text {
   head = Cycle.all.map(cycle => "cycle {cycle} {cycle.words}\n").join("")
+    + locks.map(lock => "lock {lock.name} {lock.start + 1} {lock.end}\n").join("")
   lines = frames.map(frame => match frame.cycle {
     some(cycle) => "loop {cycle} 1 from {frame.place + 1}\n"
     none => if frame.drawing == "H" { "play hi\n" } else { "hold {frame.drawing} 1\n" }
@@ -99,8 +120,10 @@ data Stop { frame: Size, old_drawing: Text }
 // those that would have named the hero, if it could be carried there.
 data Model {
   input: List<Frame>,
+  locks: List<Lock>,
   due: List<Frame>,
   output: List<Frame> = [],
+  mid_line: List<Size> = [],  // The output's frames that go on with a locked line.
   stops: Map<Size, Stop> = Map(),
   notes: List<Text> = [],
   uncarriable: List<Size> = [],
@@ -122,6 +145,13 @@ fn Model.take_up(edit self, at: Size, place: Int) {
   }
 }
 
+// Frame `at` is in a run, and one lock has every frame of that run.
+fn Model.is_locked(self, at: Int) -> Bool {
+  run = @input.get(at)?.run else return false
+  frames = List.filled_by(@input.size, frame => frame).filter(frame => @input[frame].run == run)
+  @locks.any(lock => frames.all(frame => lock.start <= frame < lock.end))
+}
+
 fn Model.note(edit self, change: Str, wish: Wish, can_carry: Bool) {
   if wish == :named and not can_carry { @uncarriable.push(@notes.size) }
   is_insertion = change.starts_with("insert")
@@ -138,7 +168,7 @@ fn Model.note(edit self, change: Str, wish: Wish, can_carry: Bool) {
 fn Model.insert(edit self, pause: Pause, side: Side, at: Size) {
   frame = @due[at]
   can_carry = frame.run is not none
-  is_carried = can_carry and pause.wish is :bare | :named
+  is_carried = can_carry and (pause.wish == :named or (pause.wish == :bare and not @is_locked(at)))
   @note("insert {pause.length} {side} {at + 1}", pause.wish, can_carry)
   for step in 0..pause.length {
     @show(
@@ -167,7 +197,8 @@ fn Model.cut(edit self, start: Size, wishes: [Wish]) {
     @note("cut {start + step + 1} {start + step + 1}", wish, can_carry)
   }
 
-  if can_carry and wishes.any(wish => wish is :bare | :named) {
+  is_locked = @is_locked(start - 1) or @is_locked(end)
+  if can_carry and (wishes.has(:named) or (wishes.has(:bare) and not is_locked)) {
     left_off = @due[start - 1]
     _ = @stops.swap_remove(left_off.run else panic("no run"))
     @take_up(end, left_off.place + 1)
@@ -176,7 +207,7 @@ fn Model.cut(edit self, start: Size, wishes: [Wish]) {
 
 fn modeled(marks: [Mark]) -> Model {
   input = input_frames(marks)
-  var model = Model { input, due: input }, wishes = List<Wish>()
+  var model = Model { input, locks: input_locks(marks), due: input }, wishes = List<Wish>()
   for at, mark in marks {
     if mark.fate is :cut(wish) {
       wishes.push(wish)
@@ -187,6 +218,10 @@ fn modeled(marks: [Mark]) -> Model {
     wishes.clear()
     if mark.fate is :paused(before, _) {
       for pause in before { model.insert(pause, :before, at) }
+    }
+
+    if model.locks.any(lock => lock.start < at < lock.end) {
+      model.mid_line.push(model.output.size)
     }
 
     model.show(model.due[at], at)
@@ -201,7 +236,7 @@ fn modeled(marks: [Mark]) -> Model {
 
 fn applied(model: Model, notes: [Text]) -> edits.Edited {
   list = edit_list.parse(notes.join(""))
-  edited = edits.apply(Legacy.read(sheet_text(model.input)), list.edits)
+  edited = edits.apply(Legacy.read(sheet_text(model.input, model.locks)), list.edits)
   if list.target is some(target) { running_time.fit(edited, target) } else { edited }
 }
 
@@ -256,7 +291,15 @@ test "a length line keeps the loops and last poses of the frames that it keeps" 
     return
   }
 
-  model.fit(1 + choice % (model.output.size + 4))
+  length = 1 + choice % (model.output.size + 4)
+  if model.mid_line.has(length) {
+    expect applied(model, model.notes + ["length {length}"]) fails edits.Refusal.ends_in_dialogue(
+      _, _,
+    )
+    model = modeled(marks.map(mark => Mark { ..mark, lock_length: none }))
+  }
+
+  model.fit(length)
   expect_frames(model)
   expect_poses(model)
 }

@@ -310,7 +310,7 @@ pub spec fn is_arranged(edits: [Edit], listed: [Edit]) -> Bool {
 pub spec fn strip_of(document: Document, at: Int, runs: [Link], edits: [Edit]) -> Strip? {
   layer = try document.sheet.layers.get(at)
   if not are_runs(runs, document.notations[at].links, document.patterns) { return none }
-  Strip { layer, runs, patterns: document.patterns, edits }
+  Strip { layer, runs, locks: document.sheet.locks, patterns: document.patterns, edits }
 }
 
 // The layer has the intended drawings and links, and was carried wherever it was named.

@@ -122,7 +122,7 @@ pub fn apply(document: Document, listed: [Edit], max_cells: Size = Size.max_item
     }
 
     notation = document.notations[at]
-    course = Course(layer, notation, patterns, edits)
+    course = Course(layer, notation, sheet.locks, patterns, edits)
     loops = List.filled_by(edits.size, index => inserted_loop(course, index, shifts, cycles))
     layers.push(edited_layer(course, loops))
     notations.push(edited_notation(notation, course, shifts, loops))
