@@ -24,6 +24,7 @@
    and moves no frame or lock.
 9. With `length N`, a sheet that's output has exactly N frames on every layer.
 10. `length` changes no drawing in a frame that it keeps.
+11. A run that lies wholly inside a lock keeps its drawings, unless a `carry` names its layer.
 
 ## Other rules
 - A cut that doesn't carry a run is a splice: it skips that many frames of the cycle, from wherever
@@ -36,7 +37,8 @@
   `loop` line's frames are in none.
 - Cuts that touch count as one only for carrying. Each of them may name the same layer, or have its
   own bare `carry`. A cut that takes the first or the last frame can carry nothing.
-- A run is carried through locked frames, and carrying lets no edit split a lock.
+- A bare `carry` still carries a run that it takes two locks to cover. It passes over one that's
+  inside a single lock even if another edit names the layer, unless that's a cut that touches its own.
 - A carried run's last pose is reported once the sheet has been output, by layer and then by frame.
   Its last frame may be an inserted one, if that's carried. Drawings are compared by name, so a run
   that ends elsewhere in its cycle on the same drawing isn't reported.

@@ -99,10 +99,13 @@ and in step.
   run or two. The later side takes the cycle up where the earlier left off, and the rest of its run
   follows on. Cuts that touch count as one, which carries a layer if any of them does.
 - **`carry` alone** carries every layer that can be carried there and isn't named under that edit.
-  A layer that's named and can't be carried is refused.
+  But it passes over a layer whose run lies wholly inside one lock, so that the line stays in sync.
+  Under a cut, that goes for the run on either side.
+- **A layer that's named** is carried even inside a lock, and is refused if it can't be carried.
 
 Edits take effect in frame order, so each finds a run wherever earlier carrying has brought it. A
-run is carried through locked frames too, but an edit still can't split a lock.
+run that reaches outside a lock is carried through the locked frames too, but an edit still can't
+split a lock.
 
 Holds aren't a run, even if they spell out a walk. Write such a sheet once without edits, which
 makes them loops, and then edit that.
@@ -143,8 +146,8 @@ saved. They don't cover what standard error says, and don't rule out a crash.
   last. `length` is refused just if it would split a locked line, has no frame to hold, or would
   make the sheet too big.
 - **Locked lines.** An edit or a `length` that would split one is refused. Each is either taken out
-  whole, or kept in one piece and still locked. A lock doesn't stop carrying from changing the
-  drawings in it, even on a mouth that's written as a loop.
+  whole, or kept in one piece and still locked. A run that lies wholly inside one lock keeps its
+  drawings, unless a `carry` names its layer. A run that reaches outside the lock may not.
 - **Carrying.** At an edit that carries it, a layer never skips or repeats a frame of its cycle, and
   two such edits at one place follow on from each other. An edit there that doesn't carry the layer
   can still make it jump or freeze. Carrying changes no drawing outside the runs that it carries and

@@ -98,8 +98,14 @@ pub spec fn asks_for(each: Edit, layer_name: Text) -> Bool {
   each.carried.has(layer_name) or (each.carries_others and not is_filled)
 }
 
-// One layer of the input with its runs, and the edits in frame order.
-pub spec data Strip { layer: Layer, runs: [Link], locks: [Lock], patterns: [Pattern], edits: [Edit] }
+// One layer of the input with its runs and locks, and the edits in frame order.
+pub spec data Strip {
+  layer: Layer,
+  runs: [Link],
+  locks: [Lock],
+  patterns: [Pattern],
+  edits: [Edit],
+}
 
 // Cuts that touch take effect with the last of them. These are the edits that do so with this one.
 pub spec fn joined(edits: [Edit], at: Int) -> [Edit] {
@@ -117,14 +123,29 @@ pub spec fn Strip.can_carry(self, at: Int) -> Bool {
     and earlier.pattern == later.pattern
 }
 
-pub spec fn Strip.is_carried_by(self, at: Int) -> Bool {
-  @can_carry(at) and any each in joined(@edits, at) { asks_for(each, @layer.name) }
+pub spec fn is_inside_a_lock(run: Link, locks: [Lock]) -> Bool {
+  any lock in locks { lock.start <= run.start and run.end <= lock.end }
 }
 
-// The layer is named by a `carry` line there, and can't be carried.
-pub spec fn Strip.is_refused_by(self, at: Int) -> Bool {
-  not @can_carry(at) and any each in joined(@edits, at) { each.carried.has(@layer.name) }
+// The run on one side of the edit or the other lies wholly inside one lock.
+pub spec fn Strip.is_locked_at(self, at: Int) -> Bool {
+  each = @edits.get(at) else return false
+  (run_at(earlier_frame(@edits, at), @runs) is some(earlier) and is_inside_a_lock(earlier, @locks))
+    or (run_at(later_frame(each), @runs) is some(later) and is_inside_a_lock(later, @locks))
 }
+
+// A `carry` line there names the layer.
+pub spec fn Strip.is_named_by(self, at: Int) -> Bool {
+  any each in joined(@edits, at) { each.carried.has(@layer.name) }
+}
+
+pub spec fn Strip.is_carried_by(self, at: Int) -> Bool {
+  @can_carry(at)
+    and any each in joined(@edits, at) { asks_for(each, @layer.name) }
+    and (@is_named_by(at) or not @is_locked_at(at))
+}
+
+pub spec fn Strip.is_refused_by(self, at: Int) -> Bool { @is_named_by(at) and not @can_carry(at) }
 
 pub spec fn Strip.is_refused(self) -> Bool {
   any at in 0..@edits.size { @is_refused_by(at) }

@@ -1,5 +1,5 @@
 // Works out how far carrying brings each of a layer's runs round its cycle.
-import ./carry_rules { Strip, are_runs, earlier_frame, goes_forward, later_frame }
+import ./carry_rules { Strip, are_runs, earlier_frame, goes_forward, is_inside_a_lock, later_frame }
 import ./edit_rules { is_in_order }
 import ./edits { Edit, Refusal }
 import ./sheets { Layer, Link, Lock, Notation, Pattern }
@@ -72,6 +72,7 @@ pub fn Course.new(
   spec strip = Strip { layer, runs: runs.links, locks, patterns, edits }
   prove strip.has_true_runs()
 
+  dialogue = Dialogue(locks, layer.drawings.size)
   var carries = List<Carry?>(), leads: List<Lead?> = [none]
   for index in 0..edits.size {
     invariant carries.size == index and leads.size == index + 1
@@ -81,7 +82,7 @@ pub fn Course.new(
 
     invariant every count, lead in leads { is_latest(lead, strip, count) }
 
-    carry = carry_through(layer, runs, locks, patterns, edits, index, leads[index])
+    carry = carry_through(layer, runs, dialogue, patterns, edits, index, leads[index])
     carries.push(carry)
     leads.push(
       if carry is some(made) { lead_after(made, edits[index], patterns) } else { leads[index] }
@@ -118,6 +119,40 @@ fn is_in_step(run: Link, next: Link, patterns: [Pattern]) -> Bool {
     and next.phase % size == run.place_at(run.end) % size
 }
 
+// The locks, which may overlap. Each frame has the furthest end of those that it's in, or else 0.
+type Dialogue { locks: [Lock], ends: List<Size> }
+  claim every frame, end in @ends { is_furthest_end(end, frame, @locks) }
+
+spec fn is_furthest_end(end: Int, frame: Int, locks: [Lock]) -> Bool {
+  every lock in locks { not lock.start <= frame < lock.end or lock.end <= end }
+    and (end == 0 or any lock in locks { lock.start <= frame and lock.end == end })
+}
+
+fn Dialogue.new(locks: [Lock], length: Size) -> Dialogue {
+  claim identical(result.locks, locks)
+
+  var ends = List.filled(length, Size(0))
+  for at, lock in locks {
+    invariant every frame, end in ends { is_furthest_end(end, frame, locks[..at]) }
+
+    for locked in lock.start..lock.end {
+      invariant every frame, end in ends {
+        is_furthest_end(end, frame, locks[..if frame < locked { at + 1 } else { at }])
+      }
+
+      ends[locked] = max(ends[locked], lock.end)
+    }
+  }
+
+  Dialogue { locks, ends }
+}
+
+fn Dialogue.encloses(self, run: Link) -> Bool {
+  claim result == is_inside_a_lock(run, @locks)
+
+  run.end <= @ends[run.start]
+}
+
 // Returns the edits that take effect with this one. Cuts that touch all do so with the last of
 // them.
 fn taking_effect(edits: [Edit], index: Size) -> [Edit] {
@@ -140,13 +175,13 @@ fn touch(one: Edit, next: Edit) -> Bool {
 fn carry_through(
   layer: Layer,
   runs: Notation,
-  locks: [Lock],
+  dialogue: Dialogue,
   patterns: [Pattern],
   edits: [Edit],
   index: Size,
   lead: Lead?,
 ) -> Carry? {
-  spec strip = Strip { layer, runs: runs.links, locks, patterns, edits }
+  spec strip = Strip { layer, runs: runs.links, locks: dialogue.locks, patterns, edits }
   proved require index < edits.size, strip.has_true_runs(), is_latest(lead, strip, index)
   claim succeeds == not strip.is_refused_by(index)
   claim if succeeds { is_carry(result, strip, index) }
@@ -162,14 +197,20 @@ fn carry_through(
     :insert(insertion) => (Int(insertion.frame), insertion.frame)
   }
 
+  naming_line = joined.filter_map(each => each.carried.get(layer_name)).first()
   if run_at(before, runs) is some(earlier)
       and run_at(after, runs) is some(later)
       and earlier.pattern == later.pattern {
+    // A locked line has to stay in sync with its sound, unless the director says otherwise.
+    if naming_line is none and (dialogue.encloses(earlier) or dialogue.encloses(later)) {
+      return none
+    }
+
     return Carry { earlier, later, place: earlier.place_at(start) + lead_at(before, lead) }
   }
 
   // A bare `carry` passes over the layers that can't be carried.
-  line = try joined.filter_map(each => each.carried.get(layer_name)).first()
+  line = try naming_line
   if joined[0].change is :cut(_) { fail Refusal.not_between_runs(line, layer_name) }
   fail Refusal.not_in_a_run(line, layer_name)
 }
