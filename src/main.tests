@@ -823,7 +823,10 @@ test "a bare carry leaves the layers that other lines name" with scenarios {
         + "layer dog\n  hold SIT 8\n  loop dog_trot 3 from 3\n  hold SIT 8\n"
         + "layer flag\n  loop wave 8\n  hold LIMP 3\n  loop wave 8 from 3\n"
         + "layer sun\n  hold SUN 19\n"
-    expect remarks(outcome) == ["hero now ends hero_walk at frame 19 on 2, not 4"]
+    expect remarks(outcome) == [
+      "hero was carried, but never repeats hero_walk in frames 9 to 16",
+      "hero now ends hero_walk at frame 19 on 2, not 4",
+    ]
   })
 }
 
@@ -871,8 +874,63 @@ test "a locked laugh is only carried where its layer is named" with scenarios {
   })
 }
 
+fn doorway(frames: Int, opening: Int) -> Text {
+  "xsheet 1\nframes {frames}\ncycle hero.1 1 2 3 4 5 6 7 8\nlayer hero\n  loop hero.1 {frames}\n"
+    + "layer door\n  hold 1 4\n  loop hero.1 {opening}\n  hold 3 9\n"
+}
+
+test "a door that carrying opens twice is reported" with scenarios {
+  with_tool(() => {
+    outcome = edit_scene(doorway(16, 3), "insert 8 after 6\n  carry\n")
+    expect outcome.stdout == doorway(24, 11)
+    expect remarks(outcome) == ["door was carried, but never repeats hero.1 in frames 5 to 7"]
+  })
+}
+
+test "of the two runs beside a cut, only the later is reported for never repeating" with scenarios {
+  first = each(10, 2)
+  sheet = walker(first + 12, ["loop walk {first}", "hold STAND 4", "loop walk 8"])
+  with_tool(() => {
+    outcome = edit_scene(sheet, "cut {first + 1} {first + 4}\n  carry hero\n")
+    expect outcome.stdout == walker(first + 8, ["loop walk {first + 8}"])
+    expect remarks(outcome) == [
+      "hero was carried, but never repeats walk in frames {first + 5} to {first + 12}",
+      "hero now ends walk at frame {first + 8} on W1, not W4",
+    ]
+  })
+}
+
+test "runs that never repeat come between the lost lines and the poses, even if they're dropped"
+    with scenarios {
+  sheet = laughing(
+    12,
+    ["bye 12 12"],
+    ["hold STAND 2", "loop walk 4", "loop walk 6"],
+    ["loop haha 4", "hold REST 8"],
+  )
+
+  list = "insert 1 after 8\ncarry\ninsert 1 after 3\ncarry\ninsert 1 after 4\ncarry\nlength 8"
+  with_tool(() => {
+    expect remarks(edit_scene(sheet, list)) == [
+      "the locked line bye was cut out whole",
+      "hero was carried, but never repeats walk in frames 3 to 6",
+      "hero was carried, but never repeats walk in frames 7 to 12",
+      "mouth was carried, but never repeats haha in frames 1 to 4",
+      "hero now ends walk at frame 8 on W3, not W2",
+      "mouth now ends haha at frame 6 on H, not A",
+      "dropped 7 frames from the end",
+    ]
+  })
+}
+
+// The walk is just one round, so that's reported first if it's carried.
 fn poses_after(list: Str) -> List<Text> {
-  remarks(edit_scene(walker(16, ["loop walk 8", "hold STAND 8"]), list))
+  var lines = remarks(edit_scene(walker(16, ["loop walk 8", "hold STAND 8"]), list))
+  if list.contains("carry") {
+    expect lines.remove(0) == "hero was carried, but never repeats walk in frames 1 to 8"
+  }
+
+  lines
 }
 
 test "a run's last pose is at its last kept frame, or the last that's carried after that"
