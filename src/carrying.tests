@@ -125,6 +125,7 @@ data Model {
   output: List<Frame> = [],
   mid_line: List<Size> = [],  // The output's frames that go on with a locked line.
   stops: Map<Size, Stop> = Map(),
+  carried_runs: Set<Size> = Set(),
   notes: List<Text> = [],
   uncarriable: List<Size> = [],
 }
@@ -140,6 +141,7 @@ fn Model.show(edit self, take frame: Frame, at: Size) {
 // Frame `at` gets this place in its cycle, and the rest of its run follows on.
 fn Model.take_up(edit self, at: Size, place: Int) {
   first = Frame { ..@due[at], place }
+  @carried_runs.add(first.run else panic("no run"))
   for later in at..@due.size {
     if @due[later].run == first.run { @due[later] = first.ahead(later - at) }
   }
@@ -271,6 +273,22 @@ test "the last poses that are reported are the model's" (marks: Marks) {
   expect_poses(modeled(marks))
 }
 
+// A run never repeats if it's at no place in its cycle twice.
+fn expect_one_offs(model: Model) {
+  expected = model.carried_runs.keys().sorted().filter_map(run => {
+    frames = model.input.filter(frame => frame.run == run)
+    if Set.of(frames.map(frame => frame.place)).size < frames.size { return none }
+    ("{frames[0].cycle else panic("no cycle")}", run, run + frames.size)
+  })
+
+  expect applied(model, model.notes).one_offs.map(run => (run.cycle, run.start, Int(run.end)))
+    == expected
+}
+
+test "each carried run that never repeats is reported once, and no other run is" (marks: Marks) {
+  expect_one_offs(modeled(marks))
+}
+
 fn Model.fit(edit self, length: Size) {
   @notes.push("length {length}\n")
   @output.truncate(length)
@@ -302,6 +320,7 @@ test "a length line keeps the loops and last poses of the frames that it keeps" 
   model.fit(length)
   expect_frames(model)
   expect_poses(model)
+  expect_one_offs(model)
 }
 
 test "a layer is refused wherever the model can't carry it" (marks: Marks) {

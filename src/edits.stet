@@ -8,7 +8,7 @@ import ./edit_rules {
   is_outcome, is_unbroken, loops_only_cycles, names_the_uncarriable, new_frame, next_frame,
   shows_only_drawings, splits, total_gain,
 }
-import ./endings { Ending }
+import ./endings { Ending, OneOff }
 import ./sheets { Document, Frames, Layer, Link, Lock, Notation, Pattern, Sheet, max_frames }
 
 pub data Cut { start: Frames, end: Frames } where start < end
@@ -87,6 +87,7 @@ fn Edit.removes(self, lock: Lock) -> Bool { @start() <= lock.start and lock.end 
 
 pub data Edited {
   document: Document,
+  one_offs: List<OneOff> = [],
   endings: List<Ending>,
   growth_at_end: Int = 0,  // The frames that `length` has added, or below 0, has dropped.
 }

@@ -7,6 +7,10 @@ import ./sheets { Layer, Link }
 // A run of the cycle ends at this new frame, on another drawing than its last kept frame had.
 pub data Ending { layer: Text, cycle: Text, frame: Size, drawing: Text, old_drawing: Text }
 
+// A carried run that's no longer than a round of its cycle, so it may be an action that happens
+// once. Its frames are the input's.
+pub data OneOff { layer: Text, cycle: Text, start: Size, end: Size }
+
 // Takes the edited layer, and how far the first n edits move a frame.
 pub fn changed(course: Course, after: Layer, shifts: [Int]) -> List<Ending> {
   proved require is_in_order(course.edits)
