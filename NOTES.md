@@ -42,6 +42,8 @@
 - A carried run's last pose is reported once the sheet has been output, by layer and then by frame.
   Its last frame may be an inserted one, if that's carried. Drawings are compared by name, so a run
   that ends elsewhere in its cycle on the same drawing isn't reported.
+- A carried run that never repeats is reported once, however many edits carry it and even if they
+  change no drawing. Those lines go by layer and then by frame, after any about locked lines.
 - A `carry` or `loop` line that's refused is named by its own number.
 - `length` drops frames as a cut does: what's left of a loop stays a loop, and a play that it ends
   partway is split. If it would split a locked line, the message gives that line's new frames.

@@ -116,6 +116,15 @@ frame where it ends. The frame is the new one.
 
     hero now ends walk at frame 40 on W3, not W1
 
+Carrying can't tell a cycle from an action that happens once. If a door's holds 1 2 3 match the
+hero's cycle by chance, they're written as a loop of it. Carrying that gives the door the rest of the
+hero's drawings, and can open it twice. So just before the last poses, standard error names each
+carried run that's no longer than one round of its cycle, whether or not its layer was named, and
+whatever `length` drops. Under a cut between two runs, only the later counts. The frames are those of
+the sheet as it was given.
+
+    door was carried, but never repeats hero.1 in frames 5 to 7
+
 ## Loops and plays
 A `loop` stays a loop of its cycle, in however many pieces the edits leave. A `play` stays a play of
 its track, unless an edit splits it. Carried frames, and those of an insertion's `loop` line, are

@@ -87,7 +87,7 @@ fn Edit.removes(self, lock: Lock) -> Bool { @start() <= lock.start and lock.end 
 
 pub data Edited {
   document: Document,
-  one_offs: List<OneOff> = [],
+  one_offs: List<OneOff>,
   endings: List<Ending>,
   growth_at_end: Int = 0,  // The frames that `length` has added, or below 0, has dropped.
 }
@@ -115,7 +115,8 @@ pub fn apply(document: Document, listed: [Edit], max_cells: Size = Size.max_item
   check_carried_names(listed, sheet)
 
   shifts = running_growth(edits)
-  var layers = List<Layer>(), notations = List<Notation>(), changed_endings = List<Ending>()
+  var layers = List<Layer>(), notations = List<Notation>()
+  var one_offs = List<OneOff>(), changed_endings = List<Ending>()
   for at, layer in sheet.layers {
     invariant layers.size == at and notations.size == at
     invariant every done in 0..at {
@@ -127,6 +128,7 @@ pub fn apply(document: Document, listed: [Edit], max_cells: Size = Size.max_item
     loops = List.filled_by(edits.size, index => inserted_loop(course, index, shifts, cycles))
     layers.push(edited_layer(course, loops))
     notations.push(edited_notation(notation, course, shifts, loops))
+    one_offs.append(endings.one_offs(course))
     changed_endings.append(endings.changed(course, layers[at], shifts))
   }
 
@@ -137,7 +139,7 @@ pub fn apply(document: Document, listed: [Edit], max_cells: Size = Size.max_item
     is_layer_outcome(layer, edited.notations[at], document, at, edits)
   }
 
-  Edited { document: edited, endings: changed_endings }
+  Edited { document: edited, one_offs, endings: changed_endings }
 }
 
 // Between two frames, what's inserted after the first comes ahead of what's inserted before the

@@ -1,4 +1,4 @@
-// Finds where carried runs now stop, since the animator has to check those poses.
+// Finds what the animator has to check after carrying: runs that never repeated, and last poses.
 import ./carrying { Course }
 import ./edit_rules { is_in_order }
 import ./edits { Edit, count_before }
@@ -10,6 +10,16 @@ pub data Ending { layer: Text, cycle: Text, frame: Size, drawing: Text, old_draw
 // A carried run that's no longer than a round of its cycle, so it may be an action that happens
 // once. Its frames are the input's.
 pub data OneOff { layer: Text, cycle: Text, start: Size, end: Size }
+
+pub fn one_offs(course: Course) -> List<OneOff> {
+  var runs = course.carries.filter_map(carry => carry?.later)
+  runs.dedup()
+  runs.filter_map(run => {
+    cycle = course.patterns[run.pattern]
+    if run.end - run.start > cycle.drawings.size { return none }
+    OneOff { layer: course.layer.name, cycle: cycle.name, start: run.start, end: run.end }
+  })
+}
 
 // Takes the edited layer, and how far the first n edits move a frame.
 pub fn changed(course: Course, after: Layer, shifts: [Int]) -> List<Ending> {

@@ -10,7 +10,7 @@ import ./edit_rules {
 }
 import ./edit_words { is_listed }
 import ./edits { Edited, Refusal }
-import ./endings { Ending }
+import ./endings { Ending, OneOff }
 import ./legacy { Legacy }
 import ./length_rules { is_fitted }
 import ./running_time
@@ -127,6 +127,11 @@ fn explain(refusal: Refusal) -> Text {
     :too_long => " the sheet would have more than {max_frames} frames"
     :too_big(max_cells) => " {too_big("layers", max_cells)}"
   }
+}
+
+fn never_repeats(run: OneOff) -> Text {
+  frames = "frames {run.start + 1} to {run.end}"
+  "{run.layer} was carried, but never repeats {run.cycle} in {frames}"
 }
 
 fn last_pose(ending: Ending) -> Text {
@@ -276,6 +281,7 @@ fn run(options: Options) {
     }
   }
 
+  for one_off in edited.one_offs { io.print_error(never_repeats(one_off)) }
   for ending in edited.endings { io.print_error(last_pose(ending)) }
   if edited.growth_at_end != 0 { io.print_error(change_of_length(edited.growth_at_end)) }
 }

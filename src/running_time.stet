@@ -24,6 +24,7 @@ pub fn fit(edited: Edited, target: Target, max_cells: Size = Size.max_items()) -
   notations = document.notations.map(notation => fitted_notation(notation, patterns, length))
   Edited {
     document: Document { sheet: Sheet { length, layers, locks }, patterns, notations },
+    one_offs: edited.one_offs,
     endings: edited.endings.filter(ending => ending.frame < length),
     growth_at_end: length - sheet.length,
   }

@@ -3,7 +3,7 @@ import ./samples { all_holds, layer, pattern, solo }
 import ./sheets { Lock }
 
 fn fit_document(take document: Document, length: Frames, max_cells: Size = 100) -> Edited {
-  fit(Edited { document, endings: [] }, Target { line: 7, length }, max_cells)
+  fit(Edited { document, one_offs: [], endings: [] }, Target { line: 7, length }, max_cells)
 }
 
 fn fitted(sheet: Sheet, length: Frames, max_cells: Size = 100) -> Sheet {
@@ -65,7 +65,7 @@ test "a layer still counts as using a track that's dropped" { expect notation_at
 
 test "a last pose is left out just if its frame is dropped" {
   ending = Ending { layer: "hero", cycle: "walk", frame: 1, drawing: "W2", old_drawing: "W1" }
-  edited = Edited { document: all_holds(pair()), endings: [ending] }
+  edited = Edited { document: all_holds(pair()), one_offs: [], endings: [ending] }
   expect fit(edited, Target { line: 1, length: 1 }).endings == []
   expect fit(edited, Target { line: 1, length: each(2, 3, 4) }).endings == [ending]
 }
