@@ -22,7 +22,8 @@ fn refusal(text: Str) -> Text {
 }
 
 test "a mistake is reported with its line" {
-  expect refusal("\ntrim 1 2") == "2: expected 'cut', 'insert', 'show', 'loop' or 'carry'"
+  expect refusal("\n{each("trim 1 2", "lenght 4")}")
+    == "2: expected 'cut', 'insert', 'length', 'show', 'loop' or 'carry'"
   expect refusal("cut 1") == "1: expected 'cut FIRST LAST'"
   expect refusal("cut 2 1") == "1: the cut ends before it begins"
   number = each("0", "-1", "1000000000", "99999999999999999999999")
@@ -198,6 +199,6 @@ test "as in a sheet, ten digits, a form feed and a second byte order mark are re
     == "1: '0000000001' isn't a number from 1 to 999999999"
   expect refusal("insert 2 after 1\nshow a A\x0cB") == "2: a form feed can only be in a comment"
   expect refusal("\u{feff}\u{feff}cut 1 1")
-    == "1: expected 'cut', 'insert', 'show', 'loop' or 'carry'"
+    == "1: expected 'cut', 'insert', 'length', 'show', 'loop' or 'carry'"
   expect refusal("insert 2 after 1\nshow a*2 A") == "2: 'a*2' isn't a name"
 }

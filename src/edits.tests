@@ -76,7 +76,7 @@ test "an insertion can be beside a locked line, but not inside it" {
 test "an insertion needs a frame that's kept, layers that exist, and room" {
   expect edited(solo("A B"), [insert(1, :before, 2)]) fails :past_the_end(9)
   expect edited(solo("A B"), [cut(0, 1), insert(1, :after, 0)]) fails :beside_a_cut_frame(9, 1)
-  expect edited(solo("A B"), [insert(1, :after, 0, [("cat", "C")])]) fails :no_such_layer(9, "cat")
+  expect edited(solo("A B"), [insert(1, :after, 0, [("cat", "C")])]) fails :no_such_layer(10, "cat")
   expect edited(solo("A B"), [insert(max_frames - 1, :after, 0)]) fails :too_long
 }
 

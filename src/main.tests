@@ -137,7 +137,7 @@ test "a refused edit is explained, and nothing is written" with scenarios {
       == failure(1, "notes:2: that frame is cut on line 1")
     expect edit_park("cut 48 49") == failure(1, "notes:1: this is past the sheet's last frame")
     expect edit_park("insert 1 after 1\nshow cat C")
-      == failure(1, "notes:1: the sheet has no layer named cat")
+      == failure(1, "notes:2: the sheet has no layer named cat")
     expect edit_park("insert 999999999 after 1")
       == failure(1, "notes: the sheet would have more than 999999999 frames")
     expect edit_park("cut 1") == failure(2, "notes:1: expected 'cut FIRST LAST'")
