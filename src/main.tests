@@ -671,6 +671,16 @@ test "a loop line needs a layer, a cycle and a frame of it" with scenarios {
   })
 }
 
+test "any line that names a missing layer is reported by its own number" with scenarios {
+  var lines: List<Text> = ["show hero HOP", "carry", "# a note"]
+  at = each(0..=lines.size)
+  lines.insert(at, each("show nobody A", "loop nobody walk", "carry nobody"))
+  with_tool(() => {
+    expect edit_scene(walker(4, ["hold STAND 4"]), "insert 3 after 2\n  {lines.join("\n  ")}\n")
+      == failure(1, "scene.edits:{at + 2}: the sheet has no layer named nobody")
+  })
+}
+
 // Returns what standard error has after the comparison of the two writers.
 fn remarks(outcome: CommandResult) -> List<Text> {
   outcome.stderr.lines()[3..].map(line => "{line}")
