@@ -1,11 +1,5 @@
 # Notes
 
-## Open questions
-- Should `length` be able to end a sheet inside a locked line? Its ticket says that the frames after
-  N are dropped, and doesn't mention locks. Rule 4 outranks that, so such a list is refused.
-- Should the message for an unknown keyword in an edit list offer `length` too? It doesn't, since
-  lists without `length` have to give just what they did before.
-
 ## Rules that always hold
 1. Every frame reads back, through the old reader, with exactly the intended drawing on every layer.
 2. All layers have the same length.
@@ -44,7 +38,7 @@
   that ends elsewhere in its cycle on the same drawing isn't reported.
 - A carried run that never repeats is reported once, however many edits carry it and even if they
   change no drawing. Those lines go by layer and then by frame, after any about locked lines.
-- A `carry` or `loop` line that's refused is named by its own number.
+- A `show`, `loop` or `carry` line that's refused is named by its own number.
 - `length` drops frames as a cut does: what's left of a loop stays a loop, and a play that it ends
   partway is split. If it would split a locked line, the message gives that line's new frames.
 - The other edits have to be allowed by themselves, even in frames that `length` drops.

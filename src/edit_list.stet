@@ -103,7 +103,7 @@ table expected_form(keyword: Str) -> Str {
   "length" => "'length COUNT'"
   "show"   => "'show LAYER DRAWING[*COUNT]...'"
   "loop"   => "'loop LAYER CYCLE [from FRAME]'"
-  else     => "'cut', 'insert', 'show', 'loop' or 'carry'"
+  else     => "'cut', 'insert', 'length', 'show', 'loop' or 'carry'"
 }
 
 fn parse_cut(first: Str, last: Str) -> Cut {

@@ -224,7 +224,7 @@ fn check_insertion(sheet: Sheet, edits: [Edit], each: Edit) {
 
   for name, fill in insertion.fills {
     if not sheet.layers.any(layer => layer.name == name) {
-      fail Refusal.no_such_layer(if fill.source is :holds(_) { line } else { fill.line }, name)
+      fail Refusal.no_such_layer(fill.line, name)
     }
   }
 }
