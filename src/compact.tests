@@ -172,6 +172,21 @@ test "the animator's loop takes all of a track that's in the holds beside it, or
     == "loop walk 7"
 }
 
+test "a loop that wins a tie with a track goes on past the track's end" {
+  head = "cycle idle 5 6 1; cycle walk 1 2 3 4; track count 1 2 3; layer hero"
+  expect rewritten(7, "{head}; loop idle 2; {holds("1 2 3 4 1")}") == "loop idle 2; loop walk 5"
+}
+
+test "a loop that wins a tie with a track takes in the holds before it" {
+  head = "cycle skip 9 4 1; cycle walk 1 2 3 4; track count 1 2 3; layer hero"
+  expect rewritten(5, "{head}; {holds("9 4 1 2 3")}") == "hold 9 1; loop walk 4 from 4"
+}
+
+test "once a track has lost a tie, the loop that reaches furthest takes its place" {
+  head = "cycle idle 5 6 1; cycle run 1 2 3; cycle walk 1 2 3 4; track count 1 2 3; layer hero"
+  expect rewritten(7, "{head}; loop idle 2; {holds("1 2 3 4 1")}") == "loop idle 2; loop walk 5"
+}
+
 test "holds go to a cycle that the layer uses, but not to one that another layer does" {
   head = "cycle walk 1 2 3; cycle trot 1 2 3; layer cat; loop trot 5; layer dog"
   expect rewritten(5, "{head}; {holds("1 2 3 X")}; loop trot 1").starts_with("loop trot 3; hold X")
