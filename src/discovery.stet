@@ -24,11 +24,11 @@ pub fn layout(document: Document) -> Layout {
     }
   }
 
-  // A walk isn't spelled out as holds. Only a link or the place of a named track can keep a loop
+  // A walk isn't spelled out as holds. Only a link or the start of a named track can keep a loop
   // out.
   claim every at, layer in document.sheet.layers {
     any breaks: List<Size> {
-      are_track_edges(breaks, document.patterns, layer.drawings)
+      are_track_starts(breaks, document.patterns, layer.drawings)
         and takes_every_loop(
           result.layers[at],
           result.patterns,
@@ -47,7 +47,7 @@ pub fn layout(document: Document) -> Layout {
   breaks = List.filled_by(layers.size, at => track_edges(layers[at], notations[at], tracks, cycles))
 
   prove every at, layer in layers {
-    are_track_edges(breaks[at], document.patterns, layer.drawings)
+    are_track_starts(breaks[at], document.patterns, layer.drawings)
   }
 
   library = Library(useful_patterns(document, breaks))
@@ -58,14 +58,10 @@ pub fn layout(document: Document) -> Layout {
   Layout { patterns: library.patterns, layers: entries }
 }
 
-// Each of the frames is where the whole of one of the tracks begins or ends.
-spec fn are_track_edges(frames: [Size], patterns: [Pattern], drawings: [Text]) -> Bool {
+// Each of the frames is where the whole of one of the tracks begins.
+spec fn are_track_starts(frames: [Size], patterns: [Pattern], drawings: [Text]) -> Bool {
   every frame in frames {
-    any track in patterns {
-      track.kind == :track
-        and (is_shown_at(track, drawings, frame)
-          or is_shown_at(track, drawings, frame - track.drawings.size))
-    }
+    any track in patterns { track.kind == :track and is_shown_at(track, drawings, frame) }
   }
 }
 
@@ -79,7 +75,7 @@ spec fn is_shown_at(track: Pattern, drawings: [Text], start: Int) -> Bool {
 fn track_edges(layer: Layer, notation: Notation, tracks: Library, cycles: Library) -> List<Size> {
   proved require every pattern in tracks.patterns { pattern.kind == :track }
   proved require every link in notation.links { link.is_true_of(layer.drawings, cycles.patterns) }
-  claim are_track_edges(result, tracks.patterns, layer.drawings)
+  claim are_track_starts(result, tracks.patterns, layer.drawings)
 
   loops = pattern_spans(layer, cycles, [], notation)
   var edges = List<Size>()

@@ -145,17 +145,12 @@ test "a frame of a loop, or of a play that no edit splits, keeps its name and it
   }
 }
 
-test "loops in step are one line, and the animator's loops take in the holds that fit" (
-  passages: Passages,
-) {
-  given = scene(passages)
-  frames = written(given)
-  own_lines = lines_kept(frames, given)
+test "loops in step are one line, and every loop takes in the holds that fit" (passages: Passages) {
+  frames = written(scene(passages))
   for at, frame in frames {
     cycle = named_in(frame) else continue
     if cycle.keyword == "track" { continue }
 
-    is_own = own_lines.has(frame.line)
     for step in [-1, 1] {
       beside = frames.get(at + step) else continue
       if beside.name == frame.name
@@ -163,9 +158,7 @@ test "loops in step are one line, and the animator's loops take in the holds tha
         expect beside.line == frame.line
       }
 
-      if is_own and beside.name is none {
-        expect beside.drawing != cycle.drawing(frame.place + step)
-      }
+      if beside.name is none { expect beside.drawing != cycle.drawing(frame.place + step) }
     }
   }
 }
