@@ -64,7 +64,8 @@
   holds, by their drawings.
 - A loop takes in the holds beside it that fit its cycle. Where two loops meet, the first goes on
   for as long as it fits. Holds that show a named track are left to the track, unless a loop of a
-  named cycle takes them all and more, or wins a tie for them.
+  named cycle takes them all and more, or wins a tie for them. After such a tie, the named cycle
+  that reaches furthest from the first of those holds takes them, and any that fit on either side.
 - Of two cycles or tracks that would show just the same holds, one that the input uses on that
   layer wins, even if it's all cut out, and otherwise the earlier. A `loop` line in the edit list
   doesn't count as such a use.

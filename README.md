@@ -176,8 +176,8 @@ saved. They don't cover what standard error says, and don't rule out a crash.
   that are in step as one line, and that what's left of a split play counts as holds.
 - **Finding a named cycle in holds.** Holds that follow the cycle through three drawings in a row
   aren't all left as holds, and a loop goes on for as long as its cycle fits. Neither is promised
-  across the start of one of the animator's loops or plays. Nor is it across the start or end of
-  frames that match a named track, even if that track isn't played there. Only tested: that a loop
+  across the start of one of the animator's loops or plays. Nor is it across the start of frames
+  that match a named track, even if that track isn't played there. Only tested: that a loop
   also takes in the holds before it, finding named tracks in holds, passing over short ones,
   breaking ties, and finding new cycles and tracks.
 - **The command.** What's output is the sheet that the command line names, with its edits, in the

@@ -2,7 +2,7 @@
 import ./entries { Entry, Library, keeps, spells, takes_every_loop }
 import ./exposures { Exposure }
 import ./repeats
-import ./sheets { Document, Layer, Notation, Pattern }
+import ./sheets { Document, Layer, Link, Notation, Pattern }
 
 // The document's own patterns and then the new ones, with the entries of each layer.
 pub data Layout { patterns: List<Pattern>, layers: List<List<Entry>> }
@@ -27,90 +27,134 @@ pub fn layout(document: Document) -> Layout {
   // A walk isn't spelled out as holds. Only a link or the start of a named track can keep a loop
   // out.
   claim every at, layer in document.sheet.layers {
-    any breaks: List<Size> {
-      are_track_starts(breaks, document.patterns, layer.drawings)
+    any links: List<Link> {
+      adds_only_tracks(links, document.notations[at], document.patterns, layer.drawings)
         and takes_every_loop(
           result.layers[at],
           result.patterns,
           layer.drawings,
-          breaks,
-          document.notations[at].links,
+          links,
           document.sheet.length,
         )
     }
   }
 
-  tracks = Library(document.patterns.filter(pattern => pattern.kind == :track))
-  cycles = Library(document.patterns, finds_tracks: false)
+  named = Named(document.patterns)
   layers = document.sheet.layers
-  notations = document.notations
-  breaks = List.filled_by(layers.size, at => track_edges(layers[at], notations[at], tracks, cycles))
-
-  prove every at, layer in layers {
-    are_track_starts(breaks[at], document.patterns, layer.drawings)
-  }
-
-  library = Library(useful_patterns(document, breaks))
-  entries = List.filled_by(layers.size, at => {
-    library.entries_for(layers[at].drawings, breaks[at], notations[at])
-  })
-
+  notations =
+    List.filled_by(layers.size, at => with_tracks(layers[at], document.notations[at], named))
+  library = Library(useful_patterns(document, notations, named.all))
+  entries =
+    List.filled_by(layers.size, at => library.entries_for(layers[at].drawings, notations[at]))
   Layout { patterns: library.patterns, layers: entries }
 }
 
-// Each of the frames is where the whole of one of the tracks begins.
-spec fn are_track_starts(frames: [Size], patterns: [Pattern], drawings: [Text]) -> Bool {
-  every frame in frames {
-    any track in patterns { track.kind == :track and is_shown_at(track, drawings, frame) }
+// Each layer has a notation, whose links show the document's own patterns.
+spec fn are_true_of(notations: [Notation], document: Document) -> Bool {
+  notations.size == document.sheet.layers.size and every at, notation in notations {
+    every link in notation.links {
+      link.is_true_of(document.sheet.layers[at].drawings, document.patterns)
+    }
   }
+}
+
+// Each of the links is the notation's, or begins where the whole of one of the tracks does.
+spec fn adds_only_tracks(
+  links: [Link],
+  notation: Notation,
+  patterns: [Pattern],
+  drawings: [Text],
+) -> Bool {
+  every link in links {
+    notation.links.has(link) or is_track_start(link.start, patterns, drawings)
+  }
+}
+
+spec fn is_track_start(start: Int, patterns: [Pattern], drawings: [Text]) -> Bool {
+  any track in patterns { track.kind == :track and is_shown_at(track, drawings, start) }
 }
 
 spec fn is_shown_at(track: Pattern, drawings: [Text], start: Int) -> Bool {
   0 <= start and every step, drawing in track.drawings { drawings.get(start + step) == drawing }
 }
 
-// Returns the frames where the sheet's own tracks begin and end in a layer. These are settled
-// first, so that no other pattern runs into a line's frames and leaves it unshared. A track that's
-// only a piece of one of the sheet's own loops, or of a linked play, doesn't count.
-fn track_edges(layer: Layer, notation: Notation, tracks: Library, cycles: Library) -> List<Size> {
-  proved require every pattern in tracks.patterns { pattern.kind == :track }
-  proved require every link in notation.links { link.is_true_of(layer.drawings, cycles.patterns) }
-  claim are_track_starts(result, tracks.patterns, layer.drawings)
+// The sheet's own patterns, in libraries that find both kinds or just one.
+type Named { all: Library, tracks: Library, cycles: Library }
+  claim @cycles.patterns == @all.patterns
+  claim every track in @tracks.patterns { track.kind == :track and @all.patterns.has(track) }
 
-  loops = pattern_spans(layer, cycles, [], notation)
-  var edges = List<Size>()
-  for play in pattern_spans(layer, tracks, notation.edges(), Notation {}) {
-    around = loops.get(loops.partition_point(span => span.end < play.end))
-    if around is some(span) and span.start <= play.start and span != play { continue }
-    edges.extend([play.start, play.end])
+fn Named.new(patterns: [Pattern]) -> Named {
+  Named {
+    all: Library(patterns),
+    tracks: Library(patterns.filter(pattern => pattern.kind == :track)),
+    cycles: Library(patterns, finds_tracks: false),
+  }
+}
+
+// Adds a link wherever a layer's holds show one of the sheet's own tracks. These are settled first,
+// so that no other pattern runs into a line's frames and leaves it unshared.
+fn with_tracks(layer: Layer, notation: Notation, named: Named) -> Notation {
+  proved require every link in notation.links {
+    link.is_true_of(layer.drawings, named.all.patterns)
   }
 
-  edges
+  claim every link in result.links { link.is_true_of(layer.drawings, named.all.patterns) }
+  claim every link in notation.links { result.links.has(link) }
+  claim adds_only_tracks(result.links, notation, named.all.patterns, layer.drawings)
+
+  places = track_places(layer, notation, named)
+  found = List.filled_by(places.size, at => {
+    place = places[at]
+    next_place = places.get(at + 1)?.start else layer.drawings.size
+    limit = notation.first_link_in(place.end, next_place)?.start else next_place
+    named.all.winning_link(layer.drawings[..limit], place.start, place.end, notation)
+  })
+
+  Notation { links: (notation.links + found).sorted_by(link => link.start), used: notation.used }
 }
 
 data Span { start: Size, end: Size }
 
-spec fn is_pattern_span(span: Span, patterns: [Pattern], drawings: [Text]) -> Bool {
-  any pattern in patterns {
-    pattern.kind == :cycle
-      or (is_shown_at(pattern, drawings, span.start)
-        and span.end == span.start + pattern.drawings.size)
+// A track that's only a piece of one of the sheet's own loops doesn't count.
+fn track_places(layer: Layer, notation: Notation, named: Named) -> List<Span> {
+  proved require every link in notation.links {
+    link.is_true_of(layer.drawings, named.all.patterns)
   }
+
+  claim every place in result {
+    is_track_start(place.start, named.all.patterns, layer.drawings)
+  }
+
+  var places = List<Span>()
+  for span in held_spans(notation, layer.drawings.size) {
+    invariant every place in places {
+      is_track_start(place.start, named.all.patterns, layer.drawings)
+    }
+
+    var start = span.start
+    while start < span.end {
+      invariant every place in places {
+        is_track_start(place.start, named.all.patterns, layer.drawings)
+      }
+
+      entry = named.tracks.first_entry(layer.drawings[start..span.end], Set())
+      if entry.source is :pattern(_, _) { places.push(Span { start, end: start + entry.length }) }
+      start += entry.length
+    }
+  }
+
+  if places.is_empty() { return places }
+
+  loops = pattern_spans(named.cycles.entries_for(layer.drawings, notation))
+  places.filter(place => {
+    around = loops.get(loops.partition_point(span => span.end < place.end)) else return true
+    place.start < around.start or around == place
+  })
 }
 
-fn pattern_spans(layer: Layer, library: Library, breaks: [Size], notation: Notation) -> List<Span> {
-  proved require every link in notation.links { link.is_true_of(layer.drawings, library.patterns) }
-  claim every span in result { is_pattern_span(span, library.patterns, layer.drawings) }
-
+fn pattern_spans(chosen: [Entry]) -> List<Span> {
   var spans = List<Span>(), start = 0
-  chosen = library.entries_for(layer.drawings, breaks, notation)
-  for at, entry in chosen {
-    invariant start == chosen[..at].sum(each => each.length)
-    invariant every span in spans { is_pattern_span(span, library.patterns, layer.drawings) }
-
-    proof entries.each_entry_shows(
-      chosen, library.patterns, layer.drawings, layer.drawings.size, at,
-    )
+  for entry in chosen {
     if entry.source is :pattern(_, _) { spans.push(Span { start, end: start + entry.length }) }
     start += entry.length
   }
@@ -119,9 +163,11 @@ fn pattern_spans(layer: Layer, library: Library, breaks: [Size], notation: Notat
 }
 
 // Returns the document's own patterns, and then the new ones that would save space.
-fn useful_patterns(document: Document, breaks: [List<Size>]) -> List<Pattern> {
-  found = new_cycles(document, breaks) + new_tracks(document)
-  used = usages(document, breaks, found)
+fn useful_patterns(document: Document, notations: [Notation], own: Library) -> List<Pattern> {
+  proved require are_true_of(notations, document)
+
+  found = new_cycles(document, notations) + new_tracks(document)
+  used = usages(document, notations, own, found)
 
   var patterns = document.patterns, names = Set.of(patterns.map(pattern => pattern.name))
   var last_numbers = Map<Text, Int>()
@@ -151,13 +197,19 @@ fn saves_space(pattern: Pattern, usage: Usage) -> Bool {
 }
 
 // Returns the usage of each found pattern, if the layers were laid out with all of them.
-fn usages(document: Document, breaks: [List<Size>], found: [Pattern]) -> List<Usage> {
-  own = Library(document.patterns)
+fn usages(
+  document: Document,
+  notations: [Notation],
+  own: Library,
+  found: [Pattern],
+) -> List<Usage> {
+  proved require are_true_of(notations, document)
+
   library = Library(document.patterns + found)
   var totals = List.filled(found.size, Usage {})
   for at, layer in document.sheet.layers {
     var start = 0
-    for entry in library.entries_for(layer.drawings, breaks[at], document.notations[at]) {
+    for entry in library.entries_for(layer.drawings, notations[at]) {
       if entry.source is :pattern(index, _) and index >= own.patterns.size {
         edit usage = totals[index - own.patterns.size]
         usage.count += 1
@@ -191,10 +243,10 @@ fn new_tracks(document: Document) -> List<Pattern> {
   tracks
 }
 
-fn new_cycles(document: Document, breaks: [List<Size>]) -> List<Pattern> {
+fn new_cycles(document: Document, notations: [Notation]) -> List<Pattern> {
   var cycles = List<Pattern>(), seen = Set<List<Text>>()
   for at, layer in document.sheet.layers {
-    for span in held_spans(document.notations[at], breaks[at], document.sheet.length) {
+    for span in held_spans(notations[at], document.sheet.length) {
       parts = exposures.list(layer.drawings[span.start..span.end])
       for repeat in repeats.worth_naming(parts) {
         drawings = cycle_drawings(parts[repeat.start..repeat.start + repeat.period])
@@ -208,10 +260,10 @@ fn new_cycles(document: Document, breaks: [List<Size>]) -> List<Pattern> {
   cycles
 }
 
-// Returns the stretches of holds that lie between a layer's links and breaks.
-fn held_spans(notation: Notation, breaks: [Size], length: Size) -> List<Span> {
+// Returns the stretches of holds that lie between a layer's links.
+fn held_spans(notation: Notation, length: Size) -> List<Span> {
   var spans = List<Span>(), start = 0
-  for end in (breaks + notation.edges() + [length]).sorted() {
+  for end in notation.edges() + [length] {
     if start < end and notation.first_link_in(start, end) is none {
       spans.push(Span { start, end })
     }

@@ -42,29 +42,6 @@ pub spec fn spells(entries: [Entry], patterns: [Pattern], drawings: [Text], end:
     and spells(entries[..entries.size - 1], patterns, drawings, end - last.length)
 }
 
-pub proof fn each_entry_shows(
-  entries: [Entry],
-  patterns: [Pattern],
-  drawings: [Text],
-  end: Int,
-  at: Int,
-) {
-  require spells(entries, patterns, drawings, end), 0 <= at < entries.size
-  claim end == entries.sum(entry => entry.length)
-  claim shows(entries[at], patterns, drawings, entries[..at].sum(entry => entry.length))
-
-  last = entries.size - 1
-  if last > 0 {
-    each_entry_shows(
-      entries[..last],
-      patterns,
-      drawings,
-      end - entries[last].length,
-      min(at, last - 1),
-    )
-  }
-}
-
 // One of the cycles shows the first drawing for a frame, and then the next two that come up.
 spec fn could_loop(patterns: [Pattern], drawings: [Text]) -> Bool {
   any cycle in patterns {
@@ -99,19 +76,16 @@ spec fn loops_if_it_can(entry: Entry, patterns: [Pattern], drawings: [Text]) -> 
   }
 }
 
-// The entry loops if it can, short of running across a break or into a link.
+// The entry loops if it can, short of running into a link.
 spec fn loops_to_a_limit(
   entry: Entry,
   patterns: [Pattern],
   drawings: [Text],
-  breaks: [Size],
   links: [Link],
   start: Int,
 ) -> Bool {
   0 <= start and any limit in start + entry.length..=drawings.size {
-    (limit == drawings.size
-        or any at in breaks { at == limit }
-        or any link in links { link.start == limit })
+    (limit == drawings.size or any link in links { link.start == limit })
       and loops_if_it_can(entry, patterns, drawings[start..limit])
   }
 }
@@ -121,14 +95,13 @@ pub spec fn takes_every_loop(
   entries: [Entry],
   patterns: [Pattern],
   drawings: [Text],
-  breaks: [Size],
   links: [Link],
   end: Int,
 ) -> Bool {
   last = entries.last() else return true
   start = end - last.length
-  loops_to_a_limit(last, patterns, drawings, breaks, links, start)
-    and takes_every_loop(entries[..entries.size - 1], patterns, drawings, breaks, links, start)
+  loops_to_a_limit(last, patterns, drawings, links, start)
+    and takes_every_loop(entries[..entries.size - 1], patterns, drawings, links, start)
 }
 
 // The entry has all of the link's frames, each at the same place in the same pattern.
@@ -225,17 +198,15 @@ fn frames_carried_over(round: [Text]) -> Size {
   round.size - 1 - last_other
 }
 
-// Returns entries that spell out exactly these drawings, and keep to the notation's links. Nothing
-// that's found in the holds runs across one of the breaks, which are frames in rising order.
+// Returns entries that spell out exactly these drawings, and keep to the notation's links.
 pub fn Library.entries_for(
   self,
   drawings: [Text],
-  breaks: [Size] = [],
   notation: Notation = Notation {},
 ) -> List<Entry> {
   proved require every link in notation.links { link.is_true_of(drawings, @patterns) }
   claim spells(result, @patterns, drawings, drawings.size)
-  claim takes_every_loop(result, @patterns, drawings, breaks, notation.links, drawings.size)
+  claim takes_every_loop(result, @patterns, drawings, notation.links, drawings.size)
   claim every link in notation.links { keeps(result, @patterns, link, drawings.size) }
 
   links = notation.links
@@ -243,7 +214,7 @@ pub fn Library.entries_for(
   while frame < drawings.size {
     // The entries so far show the frames so far.
     invariant frame <= drawings.size and spells(entries, @patterns, drawings, frame)
-    invariant takes_every_loop(entries, @patterns, drawings, breaks, links, frame)
+    invariant takes_every_loop(entries, @patterns, drawings, links, frame)
 
     // They keep the links so far, and haven't reached into the next.
     invariant 0 <= next <= links.size and (next == links.size or frame <= links[next].start)
@@ -251,27 +222,48 @@ pub fn Library.entries_for(
 
     entry = if links.get(next) is some(link) and link.start == frame {
       next += 1
-      limit = next_limit(link.end, breaks, links.get(next), drawings.size)
+      limit = links.get(next)?.start else drawings.size
       @linked_entry(drawings[..limit], link)
     } else {
-      limit = next_limit(frame + 1, breaks, links.get(next), drawings.size)
+      limit = links.get(next)?.start else drawings.size
       @lead_in(drawings[..limit], frame, links.get(next))
         else @first_entry(drawings[frame..limit], notation.used)
     }
 
     spec before = entries
     add(edit entries, entry, @patterns)
-    proof one_more_entry(entries, before, entry, @patterns, drawings, breaks, links, frame)
+    proof one_more_entry(entries, before, entry, @patterns, drawings, links, frame)
     frame += entry.length
   }
 
   entries
 }
 
-// Returns the first frame from `earliest` on where there's a break, or the next link begins.
-fn next_limit(earliest: Size, breaks: [Size], next: Link?, length: Size) -> Size {
-  limit = next?.start else length
-  min(breaks.get(breaks.partition_point(at => at < earliest)) else limit, limit)
+// Returns a link to whichever pattern wins the holds in start..end, which show a track. If that's a
+// cycle, the track is out of the way, so the loop that reaches furthest in the drawings takes them.
+pub fn Library.winning_link(
+  self,
+  drawings: [Text],
+  start: Size,
+  end: Size,
+  notation: Notation,
+) -> Link {
+  claim result.start == start and result.is_true_of(drawings, @patterns)
+
+  if @lead_in(drawings[..end], start, notation.first_link_in(end, end + 1)) is some(entry)
+      and link_from(start, entry) is some(link) {
+    return link
+  }
+
+  winner = link_from(start, @first_entry(drawings[start..end], notation.used))
+    else panic("those holds show no track")
+  if @patterns[winner.pattern].kind == :track { return winner }
+  link_from(start, @first_entry(drawings[start..], notation.used)) else winner
+}
+
+fn link_from(start: Size, entry: Entry) -> Link? {
+  :pattern(pattern, phase) = entry.source else return none
+  Link { pattern, phase, start, end: start + entry.length }
 }
 
 // Loops of one cycle that are side by side and in step become one.
@@ -313,16 +305,15 @@ proof fn one_more_entry(
   entry: Entry,
   patterns: [Pattern],
   drawings: [Text],
-  breaks: [Size],
   links: [Link],
   frame: Int,
 ) {
   require is_added(after, before, entry, patterns)
   require spells(before, patterns, drawings, frame), shows(entry, patterns, drawings, frame)
-  require takes_every_loop(before, patterns, drawings, breaks, links, frame)
-  require loops_to_a_limit(entry, patterns, drawings, breaks, links, frame)
+  require takes_every_loop(before, patterns, drawings, links, frame)
+  require loops_to_a_limit(entry, patterns, drawings, links, frame)
   claim spells(after, patterns, drawings, frame + entry.length)
-  claim takes_every_loop(after, patterns, drawings, breaks, links, frame + entry.length)
+  claim takes_every_loop(after, patterns, drawings, links, frame + entry.length)
   claim every link in links {
     if keeps(before, patterns, link, frame) or covers(entry, frame, link, patterns) {
       keeps(after, patterns, link, frame + entry.length)
@@ -394,7 +385,7 @@ fn phase_at(frame: Size, link: Link, cycle: Pattern) -> Size {
 
 // Follows whichever pattern reaches furthest, or else holds. A tie goes to the one that begins
 // soonest, then to one that the layer has used, and then to the earlier pattern.
-fn Library.first_entry(self, drawings: [Text], used: Set<Size>) -> Entry {
+pub fn Library.first_entry(self, drawings: [Text], used: Set<Size>) -> Entry {
   require drawings.size > 0
   claim shows(result, @patterns, drawings, 0)
   claim loops_if_it_can(result, @patterns, drawings)
