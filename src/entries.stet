@@ -1,5 +1,6 @@
 // Chooses the lines that a layer is written as: holds, and uses of cycles and tracks.
-import ./exposures { next_change }
+import ./cues { Cue, CueTree }
+import ./exposures { length_in_round, next_change }
 import ./sheets { Link, Notation, Pattern }
 
 pub type Source =
@@ -121,81 +122,80 @@ pub spec fn keeps(entries: [Entry], patterns: [Pattern], link: Link, end: Int) -
   covers(last, start, link, patterns) or keeps(entries[..entries.size - 1], patterns, link, start)
 }
 
-// One of a pattern's exposures, from which a layer may follow the pattern. Its start is below 0 if
-// the drawing has been up since the end of a cycle's previous round.
-data Cue { index: Size, start: Int, end: Size } where start < end, end > 0
+// Three drawings in a row, and how long the second stays up. That's the least that makes a loop.
+data Opening { first: Text, second: Text, length: Size, third: Text }
 
-// Patterns, with their cues filed under the cue's drawing and the one that follows it.
-pub type Library { pub readonly patterns: List<Pattern>, cues: Map<(Text, Text), List<Cue>> }
-  // A layer can join a cycle at any of its changes of drawing.
-  claim every index, pattern in @patterns {
-    if pattern.kind == :cycle {
-      has_cues(@cues, index, pattern.drawings, pattern.drawings.size)
+// The cycle shows the opening's first drawing at this phase, and then the other two.
+spec fn opens(cycle: Pattern, phase: Int, opening: Opening) -> Bool {
+  round = cycle.drawings
+  end = phase + 1 + opening.length
+  cycle.kind == :cycle
+    and 0 <= phase < round.size
+    and round[phase] == opening.first
+    and every held in phase + 1..end { round[held % round.size] == opening.second }
+    and round[end % round.size] == opening.third
+}
+
+// The tree finds the best cue. Any one cue for each opening makes sure that no loop is missed.
+pub type Library { pub readonly patterns: List<Pattern>, tree: CueTree, loops: Map<Opening, Cue> }
+  claim are_true_cues(@loops, @patterns)
+  claim every pattern in @patterns { has_openings(@loops, pattern, pattern.drawings.size) }
+
+spec fn are_true_cues(loops: Map<Opening, Cue>, patterns: [Pattern]) -> Bool {
+  every opening, cue in loops {
+    cue.index < patterns.size
+      and cue.end == cue.start + 1
+      and opens(patterns[cue.index], cue.start, opening)
+  }
+}
+
+// There's a cue for each opening that the cycle shows from a phase before `end`.
+spec fn has_openings(loops: Map<Opening, Cue>, cycle: Pattern, end: Int) -> Bool {
+  every phase in 0..end {
+    every opening: Opening {
+      if opens(cycle, phase, opening)
+          and opening.length > 0
+          and opening.first != opening.second
+          and opening.second != opening.third {
+        loops.has(opening)
+      }
     }
   }
-
-// Each change of drawing that follows one of the frames before `end` has its cue.
-spec fn has_cues(cues: Map<(Text, Text), List<Cue>>, index: Int, round: [Text], end: Int) -> Bool {
-  every frame in 0..min(end, round.size) {
-    key = (round[frame], round[(frame + 1) % round.size])
-    key.0 == key.1
-      or (cues.get(key) is some(filed)
-        and any cue in filed { cue.index == index and is_cue_for(cue, round, frame) })
-  }
-}
-
-spec fn is_cue_for(cue: Cue, round: [Text], frame: Int) -> Bool {
-  cue.end == frame + 1 <= round.size
-    and -round.size <= cue.start
-    and every held in max(cue.start, 0)..cue.end { round[held] == round[frame] }
-    and every carried in cue.start + round.size..round.size { round[carried] == round[frame] }
-}
-
-// The cue's cycle could loop from the cue's last frame.
-spec fn leads_to_loop(cue: Cue, patterns: [Pattern], drawings: [Text]) -> Bool {
-  patterns.get(cue.index) is some(cycle)
-    and is_cue_for(cue, cycle.drawings, cue.end - 1)
-    and any last in 2..drawings.size { loops_to(cycle, cue.end - 1, drawings, last) }
 }
 
 // A library that doesn't find tracks still plays those that a layer is linked to.
 pub fn Library.new(take patterns: List<Pattern>, finds_tracks: Bool = true) -> Library {
-  var cues = Map<(Text, Text), List<Cue>>()
+  var loops = Map<Opening, Cue>()
   for index, pattern in patterns {
-    invariant every done in 0..index {
-      if patterns[done].kind == :cycle {
-        has_cues(cues, done, patterns[done].drawings, patterns[done].drawings.size)
-      }
-    }
+    invariant are_true_cues(loops, patterns)
+    invariant every done in patterns[..index] { has_openings(loops, done, done.drawings.size) }
 
-    if pattern.kind == :track and not finds_tracks { continue }
-
-    round = pattern.drawings
-    var start = 0
-    while start < round.size {
-      invariant has_cues(cues, index, round, start)
-      invariant every done in 0..index {
-        if patterns[done].kind == :cycle {
-          has_cues(cues, done, patterns[done].drawings, patterns[done].drawings.size)
-        }
-      }
-
-      end = next_change(round, start)
-      carried = if start == 0 and pattern.kind == :cycle { frames_carried_over(round) } else { 0 }
-      cues.get_or_insert((round[start], round[end % round.size]), [])
-        .push(Cue { index, start: start - carried, end })
-      if pattern.kind == :track { break }  // A track only plays from its start.
-      start = end
-    }
+    if pattern.kind == :cycle { add_openings(edit loops, patterns, index) }
   }
 
-  Library { patterns, cues }
+  tree = CueTree(patterns, finds_tracks)
+  Library { patterns, tree, loops }
 }
 
-// Returns how many of a cycle's last frames already show its first drawing.
-fn frames_carried_over(round: [Text]) -> Size {
-  last_other = round.find_last_where(drawing => drawing != round[0]) else return 0
-  round.size - 1 - last_other
+fn add_openings(edit loops: Map<Opening, Cue>, patterns: [Pattern], index: Size) {
+  proved require index < patterns.size,
+    patterns[index].kind == :cycle,
+    are_true_cues(loops, patterns)
+  claim are_true_cues(loops, patterns)
+  claim has_openings(loops, patterns[index], patterns[index].drawings.size)
+  claim every opening, _ in old loops { loops.has(opening) }
+
+  round = patterns[index].drawings
+  for phase, first in round {
+    invariant are_true_cues(loops, patterns) and has_openings(loops, patterns[index], phase)
+    invariant every opening, _ in old loops { loops.has(opening) }
+
+    second = round[(phase + 1) % round.size]
+    if second == first { continue }
+    length = length_in_round(round, phase + 1)
+    third = round[(phase + 1 + length) % round.size]
+    loops[Opening { first, second, length, third }] = Cue { index, start: phase, end: phase + 1 }
+  }
 }
 
 // Returns entries that spell out exactly these drawings, and keep to the notation's links.
@@ -391,14 +391,25 @@ pub fn Library.first_entry(self, drawings: [Text], used: Set<Size>) -> Entry {
   claim loops_if_it_can(result, @patterns, drawings)
 
   change = next_change(drawings, 0)
-  proof has_a_cue(self, drawings[change - 1..])
   var best = Entry { source: :hold(drawings[0]), length: change }
   if change == drawings.size { return best }
 
-  cues = @cues.get((drawings[0], drawings[change])) else return best
   second_change = next_change(drawings, change)
+  third = drawings.get(second_change) else return best
+  opening = Opening {
+    first: drawings[0],
+    second: drawings[change],
+    length: second_change - change,
+    third,
+  }
+
+  proof has_a_cue(self, drawings[change - 1..], opening)
+
+  var shortlist = @tree.shortlist(drawings, change, used)
+  if @loops.get(opening) is some(sure) { shortlist.push(sure) }
+
   var reach = change, best_start = 0, best_is_used = false
-  for at, cue in cues {
+  for at, cue in shortlist {
     // A hold is never longer than the first drawing, and a loop is never cut short.
     invariant if best.source is :hold(_) {
       0 < best.length <= change
@@ -406,11 +417,9 @@ pub fn Library.first_entry(self, drawings: [Text], used: Set<Size>) -> Entry {
       loops_if_it_can(best, @patterns, drawings)
     }
 
-    // The whole drawing is only held if none of the cues so far leads to a loop.
+    // The whole drawing is only held if none of the cues so far is the opening's.
     invariant if best.source is :hold(_) and best.length == change {
-      reach == change and every tried in cues[..at] {
-        not leads_to_loop(tried, @patterns, drawings[change - 1..])
-      }
+      reach == change and every tried in shortlist[..at] { @loops.get(opening) != tried }
     }
 
     // Line the cue's end up with the change of drawing.
@@ -419,7 +428,6 @@ pub fn Library.first_entry(self, drawings: [Text], used: Set<Size>) -> Entry {
     pattern = @patterns[cue.index]
     phase = cue.end - lead + if lead > cue.end { pattern.drawings.size } else { 0 }
     length = usable_length(drawings[start..], pattern, phase)
-    proof lines_up(cue, pattern.drawings, lead, phase, length)
 
     // Two drawings in a row are too little to call a cycle or a track.
     if start + length <= second_change { continue }
@@ -442,25 +450,12 @@ pub fn Library.first_entry(self, drawings: [Text], used: Set<Size>) -> Entry {
   best
 }
 
-// From this phase, a cycle shows the cue's drawing for `lead` frames, and then what follows it.
-proof fn lines_up(cue: Cue, round: [Text], lead: Int, phase: Int, step: Int) {
-  require 0 < lead <= cue.end - cue.start, 0 <= phase < round.size, step >= 0
-  require phase == cue.end - lead or phase == cue.end - lead + round.size
-  claim if is_cue_for(cue, round, cue.end - 1) and step < lead {
-    round[(phase + step) % round.size] == round[cue.end - 1]
-  }
-
-  claim if step >= lead {
-    (phase + step) % round.size == (cue.end + step - lead) % round.size
-  }
-}
-
-// If a cycle could loop, the cue for that is filed under the first two drawings.
-proof fn has_a_cue(library: Library, drawings: [Text]) {
-  claim if could_loop(library.patterns, drawings) {
-    library.cues.get((drawings[0], drawings[1])) is some(filed)
-      and any cue in filed { leads_to_loop(cue, library.patterns, drawings) }
-  }
+// If a cycle could loop, there's a cue for the opening that the drawings begin with.
+proof fn has_a_cue(library: Library, drawings: [Text], opening: Opening) {
+  require 0 < opening.length < drawings.size - 1, opening.second != opening.third
+  require drawings[0] == opening.first, drawings[opening.length + 1] == opening.third
+  require every held in 1..=opening.length { drawings[held] == opening.second }
+  claim if could_loop(library.patterns, drawings) { library.loops.has(opening) }
 }
 
 // Returns how many of the first drawings the pattern can stand for. A track only plays whole, so

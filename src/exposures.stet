@@ -14,6 +14,22 @@ pub fn next_change(drawings: [Text], frame: Size) -> Size {
   end
 }
 
+// Returns how long a cycle shows the same drawing from this frame on, up to one whole round.
+pub fn length_in_round(round: [Text], frame: Size) -> Size {
+  require round.size > 0
+  claim 0 < result <= round.size
+  claim every held in frame..frame + result {
+    round[held % round.size] == round[frame % round.size]
+  }
+
+  claim result == round.size or round[(frame + result) % round.size] != round[frame % round.size]
+
+  drawing = round[frame % round.size]
+  var length = 1
+  while length < round.size and round[(frame + length) % round.size] == drawing { length += 1 }
+  length
+}
+
 pub fn list(drawings: [Text]) -> List<Exposure> {
   var exposures = List<Exposure>(), start = 0
   while start < drawings.size {

@@ -1,0 +1,132 @@
+// Narrows down the patterns that a layer's holds could follow, since thousands may begin alike if
+// drawings are numbered. These are only proposals: entries.stet compares every frame.
+import ./exposures { length_in_round, next_change }
+import ./sheets { Pattern }
+
+// One of a pattern's exposures, from which a layer may follow the pattern. Its start is below 0 if
+// the drawing has been up since the end of a cycle's previous round.
+pub data Cue { index: Size, start: Int, end: Size } where start < end, end > 0
+
+// Cues are filed under their drawing and the next. Where there are many, they branch by how long
+// that one stays up and what follows it, and so on.
+pub type CueTree {
+  roots: Map<(Text, Text), Size> = Map(),
+  nodes: List<Node> = [],
+  cycle_cues: List<Cue> = [],
+}
+
+data Node {
+  branches: Map<(Size, Text), Size>,
+  tracks: List<Cue>,  // The tracks that are filed no further down.
+  // The cycles that could win, if the holds follow none of them further down.
+  finalists: List<Cue>,
+  start: Size,  // All the cycles at or below the node are cycle_cues[start..end].
+  end: Size,
+}
+
+const max_leaf_size = 4
+
+// Cues that are alike for more exposures share a leaf. Parting them could take quadratic time.
+const max_levels = 32
+
+// A cue, whose pattern has been followed as far as the exposure that begins at this frame.
+data Trail { cue: Cue, frame: Size }
+
+pub fn CueTree.new(patterns: [Pattern], finds_tracks: Bool) -> CueTree {
+  var groups = Map<(Text, Text), List<Trail>>()
+  for index, pattern in patterns {
+    if pattern.kind == :track and not finds_tracks { continue }
+
+    round = pattern.drawings
+    for cue in cues_of(pattern, index) {
+      groups.get_or_insert((round[cue.end - 1], round[cue.end % round.size]), [])
+        .push(Trail { cue, frame: cue.end })
+    }
+  }
+
+  var tree = CueTree {}
+  for key, trails in groups {
+    root = tree.add_node(trails, patterns, 1)
+    tree.roots[key] = root
+  }
+
+  tree
+}
+
+fn cues_of(pattern: Pattern, index: Size) -> List<Cue> {
+  round = pattern.drawings
+  var cues = List<Cue>(), start = 0
+  while start < round.size {
+    end = next_change(round, start)
+    carried = if start == 0 and pattern.kind == :cycle { frames_carried_over(round) } else { 0 }
+    cues.push(Cue { index, start: start - carried, end })
+    if pattern.kind == :track { break }  // A track only plays from its start.
+    start = end
+  }
+
+  cues
+}
+
+// Returns how many of a cycle's last frames already show its first drawing.
+fn frames_carried_over(round: [Text]) -> Size {
+  last_other = round.find_last_where(drawing => drawing != round[0]) else return 0
+  round.size - 1 - last_other
+}
+
+// Returns the new node's index.
+fn CueTree.add_node(edit self, trails: [Trail], patterns: [Pattern], level: Int) -> Size {
+  is_leaf = trails.size <= max_leaf_size or level == max_levels
+  start = @cycle_cues.size
+  var tracks = List<Cue>(), finalists = List<Cue>(), timings = Set<(Int, Size)>()
+  var groups = Map<(Size, Text), List<Trail>>()
+  for trail in trails {
+    cue = trail.cue
+    round = patterns[cue.index].drawings
+    is_cycle = patterns[cue.index].kind == :cycle
+    length = length_in_round(round, trail.frame)
+    next = trail.frame + length
+
+    // Cycles that get no further only differ in their first and last exposures' lengths.
+    if is_cycle and (is_leaf or timings.add((cue.end - cue.start, length))) { finalists.push(cue) }
+
+    if not is_leaf and (is_cycle or next < round.size) {
+      groups.get_or_insert((length, round[next % round.size]), []).push(Trail { cue, frame: next })
+    } else if is_cycle {
+      @cycle_cues.push(cue)
+    } else {
+      tracks.push(cue)
+    }
+  }
+
+  var branches = Map<(Size, Text), Size>()
+  for key, group in groups { branches[key] = @add_node(group, patterns, level + 1) }
+
+  @nodes.push(Node { branches, tracks, finalists, start, end: @cycle_cues.size })
+  @nodes.size - 1
+}
+
+// Returns a few cues for the first change of drawing, in their patterns' order. They include the
+// one that reaches furthest and begins soonest, with a tie going to a used pattern or an earlier.
+pub fn CueTree.shortlist(self, drawings: [Text], change: Size, used: Set<Size>) -> List<Cue> {
+  var at = @roots.get((drawings[0], drawings[change])) else return []
+  var cues = List<Cue>(), last_with_cycles = at, frame = change
+  loop {
+    node = @nodes[at]
+    cues.extend(node.tracks)
+    if node.start < node.end { last_with_cycles = at }
+
+    next = next_change(drawings, frame)
+    if next == drawings.size { break }
+    at = node.branches.get((next - frame, drawings[next])) else break
+    frame = next
+  }
+
+  last = @nodes[last_with_cycles]
+  cues.extend(last.finalists)
+  if not used.is_empty() and not last.branches.is_empty() {
+    cues.append(@cycle_cues[last.start..last.end].filter(cue => used.has(cue.index)))
+  }
+
+  cues.sort_by(cue => (cue.index, cue.end))
+  cues
+}
