@@ -116,6 +116,34 @@ test "a new track that only one layer would play isn't defined" {
       + "layer bo; hold - 2; hold A 1; hold B 1; hold C 1"
 }
 
+test "a cycle is found beside a named walk, even if their scene comes twice" {
+  walk = "W1 W2 W3 W4 W5 W6 W7 W8"
+  scene = "{walk} {walk} R1 R2 R3 R1 R2 R3 "
+  expect written(solo(scene.repeat(2)), [pattern(:cycle, "walk", walk)])
+    == "cycle walk {walk}; cycle hero.1 R1 R2 R3; layer hero; "
+      + "loop walk 16; loop hero.1 6; loop walk 16; loop hero.1 6"
+}
+
+// A sheet with two locks of this length. The second is at its end.
+fn said_twice(words: Str, start: Size, length: Size) -> Sheet {
+  sheet = solo(words)
+  again = Lock { name: "again", start: sheet.length - length, end: sheet.length }
+  Sheet { ..sheet, locks: [Lock { name: "hi", start, end: start + length }, again] }
+}
+
+test "a line is shared, even if its scene comes twice" {
+  sheet = said_twice("C1 C2 C3 C4 C1 C2 C3 C4 H A I ".repeat(2), 8, 3)
+  expect written(sheet, [pattern(:cycle, "chew", "C1 C2 C3 C4")])
+    == "cycle chew C1 C2 C3 C4; track hi.1 H A I; lock hi 9 11; lock again 20 22; "
+      + "layer hero; loop chew 8; play hi.1; loop chew 8; play hi.1"
+}
+
+test "a line is shared, even if a cycle that isn't worth naming would run into it" {
+  expect written(said_twice("M A O A M A M A O A M", 0, 5))
+    == "track hi.1 M A O A M; lock hi 1 5; lock again 7 11; "
+      + "layer hero; play hi.1; hold A 1; play hi.1"
+}
+
 test "a track stays shared where a cycle would show just the same frames" {
   patterns = [pattern(:track, "hi", "A B C"), pattern(:cycle, "chatter", "A B C")]
   expect written(solo("A B C X ".repeat(6)), patterns).ends_with("play hi; hold X 1")
