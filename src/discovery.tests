@@ -1,4 +1,5 @@
-import ./samples { all_holds, pattern, solo }
+import ./samples { all_holds, drawings, pattern, solo }
+import ./sheets { Lock, Sheet }
 
 // Returns every row of this many frames that the drawings 1 to `last` can make.
 fn all_rows(length: Size, last: Size) -> List<Text> {
@@ -30,4 +31,79 @@ test "no hold is left beside a loop that it fits, whether or not a track is play
 
   named.insert(each(0, 3), pattern(:track, "count", "1 2 3"))
   expect all_rows(6, 4).first_where(row => stops_short(layout(all_holds(solo(row), named)))) == none
+}
+
+// These share some drawings, so that one often runs on into the next.
+table Action | words: Str                        | is_locked: Bool {
+  walk       | "1 2 3 4 5 6 7 8 1 2 3 4 5 6 7 8" | false
+  run        | "R S T R S T"                     | false
+  skip       | "1 K P 1 K P"                     | false
+  mumble     | "A M A M A"                       | false
+  gape       | "A"                               | false
+  hi         | "H A I"                           | true
+  madam      | "M A O A M"                       | true
+  count      | "1 2 O"                           | true
+}
+
+type Actions = List<Action> where 1 <= it.size <= 4
+type Takes = Int where 1 <= it <= 3
+data Scene { actions: Actions, takes: Takes }
+type Scenes = List<Scene> where it.size <= 4
+
+// It's all in holds, and only the walk has a name.
+fn film(scenes: [Scene]) -> Document {
+  var shown = List<Text>(), locks = List<Lock>()
+  for action in scenes.flat_map(scene => scene.actions.repeat(scene.takes)) {
+    start = shown.size
+    shown.append(drawings(action.words))
+    if action.is_locked {
+      locks.push(Lock { name: "line{start}", start, end: shown.size })
+    }
+  }
+
+  all_holds(Sheet { ..solo(shown.join(" ")), locks }, [pattern(:cycle, "walk", "1 2 3 4 5 6 7 8")])
+}
+
+// Some of the holds go round twice, and there are five or more, which is enough to save space.
+fn leaves_a_cycle(chosen: [Entry]) -> Bool {
+  any period in 2..chosen.size {
+    length = max(2 * period, 5)
+    any start in 0..chosen.size - length + 1 {
+      holds = chosen[start..start + length]
+      holds.all(entry => entry.source is :hold(_)) and holds[period..] == holds[..length - period]
+    }
+  }
+}
+
+// Returns the source of each frame.
+fn sources(chosen: [Entry]) -> List<entries.Source> {
+  chosen.flat_map(entry => List.filled(entry.length, entry.source))
+}
+
+test "no cycle that's worth naming is left in holds, and no line is left there twice" (
+  scenes: Scenes,
+) {
+  document = film(scenes)
+  chosen = layout(document).layers[0]
+  expect not leaves_a_cycle(chosen)
+
+  frames = sources(chosen)
+  held_lines = document.sheet.locks
+    .filter(lock => frames[lock.start..lock.end].all(source => source is :hold(_)))
+    .map(lock => document.sheet.layers[0].drawings[lock.start..lock.end].join(" "))
+  expect Set.of(held_lines).size == held_lines.size
+}
+
+test "every new cycle is looped, and every new track is played twice" (scenes: Scenes) {
+  found = layout(film(scenes))
+  for index in 1..found.patterns.size {
+    count = found.layers[0].count(entry => entry.source is :pattern(used, _) and used == index)
+    expect count >= if found.patterns[index].kind == :track { 2 } else { 1 }
+  }
+}
+
+test "a scene has no more holds for coming again, even if the walk runs on into its cycle" {
+  actions: List<Action> = [:walk, :walk, each(:run, :skip, :mumble)]
+  chosen = layout(film([Scene { actions, takes: each(1, 2, 3) }])).layers[0]
+  expect chosen.all(entry => entry.source is :pattern(_, _))
 }
