@@ -75,8 +75,10 @@
   cycles and tracks. It's named after its layer, as in `hero.1`, and begins with the drawing that
   sorts first.
 - A new track is made where a layer holds the same three or more drawings for the whole of a lock as
-  another layer or lock does, unless other cycles and tracks leave it fewer than two places to play.
-  It's named after the first such lock, as in `greeting.1`.
+  another layer or lock does, unless the output's other cycles and tracks leave it fewer than two
+  places to play. It's named after the first such lock, as in `greeting.1`.
+- A cycle or a track that isn't worth naming, such as a whole scene that comes twice, leaves no other
+  in holds.
 - New cycles and tracks are named ones in the next run, and the loops and plays that were found
   count as the animator's. So writing a sheet again can change a few lines.
 - `--max-cells` applies to each of three totals: the layers' cells, in the input, after the cuts and

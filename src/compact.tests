@@ -144,6 +144,18 @@ test "a line is shared, even if a cycle that isn't worth naming would run into i
       + "layer hero; play hi.1; hold A 1; play hi.1"
 }
 
+test "a line whose scene comes twice is shared, even if a piece of it matches a named cycle" {
+  sheet = said_twice("C1 C2 C3 C4 C1 C2 C3 C4 C1 C2 C3 C4 H C2 C3 C4 I ".repeat(2), 12, 5)
+  expect written(sheet, [pattern(:cycle, "chew", "C1 C2 C3 C4")])
+    .ends_with("layer hero; loop chew 12; play hi.1; loop chew 12; play hi.1")
+}
+
+test "of two lines that each run into the other, the first is shared" {
+  locks = "lock a 1 3; lock b 3 5; lock c 7 9; lock d 9 11"
+  expect rewritten(11, "{locks}; layer hero; {holds("A B C D A X C D A B C")}")
+    == "play a.1; {holds("D A X C D")}; play a.1"
+}
+
 test "a track stays shared where a cycle would show just the same frames" {
   patterns = [pattern(:track, "hi", "A B C"), pattern(:cycle, "chatter", "A B C")]
   expect written(solo("A B C X ".repeat(6)), patterns).ends_with("play hi; hold X 1")

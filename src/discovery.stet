@@ -2,7 +2,7 @@
 import ./entries { Entry, Library, keeps, spells, takes_every_loop }
 import ./exposures { Exposure }
 import ./repeats
-import ./sheets { Document, Layer, Link, Notation, Pattern }
+import ./sheets { Document, Layer, Link, Notation, Pattern, Sheet }
 
 // The document's own patterns and then the new ones, with the entries of each layer.
 pub data Layout { patterns: List<Pattern>, layers: List<List<Entry>> }
@@ -43,7 +43,7 @@ pub fn layout(document: Document) -> Layout {
   layers = document.sheet.layers
   notations =
     List.filled_by(layers.size, at => with_tracks(layers[at], document.notations[at], named))
-  library = Library(useful_patterns(document, notations, named.all))
+  library = Library(with_new(document.patterns, useful_patterns(document, notations, named.all)))
   entries =
     List.filled_by(layers.size, at => library.entries_for(layers[at].drawings, notations[at]))
   Layout { patterns: library.patterns, layers: entries }
@@ -162,18 +162,62 @@ fn pattern_spans(chosen: [Entry]) -> List<Span> {
   spans
 }
 
-// Returns the document's own patterns, and then the new ones that would save space.
+// Returns the new patterns that save space. One that's turned down may have stood in another's way,
+// as when a whole scene repeats, so this goes on to look at what's still in holds.
 fn useful_patterns(document: Document, notations: [Notation], own: Library) -> List<Pattern> {
   proved require are_true_of(notations, document)
 
-  found = new_cycles(document, notations) + new_tracks(document)
-  used = usages(document, notations, own, found)
+  sheet = document.sheet
+  lines = shared_lines(document)
+  var found = new_cycles(sheet, notations, (_, _) => true) + lines.map(line => line.track)
+  var retried = Set<Pattern>()
+  loop {
+    held = weed_out(edit found, document, notations, own)
 
-  var patterns = document.patterns, names = Set.of(patterns.map(pattern => pattern.name))
+    // Tracks go first, so that no cycle gets in their way again.
+    var missed = playable_tracks(lines.filter(line => not retried.has(line.track)), held)
+    if missed.is_empty() {
+      missed = new_cycles(sheet, notations, (at, span) => held[at][span.start..span.end].has(true))
+        .filter(cycle => not retried.has(cycle))
+    }
+
+    if missed.is_empty() { return found }
+    retried.extend(missed)
+    found = (found + missed).sorted_by(pattern => pattern.kind == :track)
+  }
+}
+
+// Whether each of a layer's frames is in a hold.
+type Held = List<Bool>
+
+// Drops the patterns that don't save space, and returns the holds that the rest leave in each
+// layer.
+fn weed_out(
+  edit found: List<Pattern>,
+  document: Document,
+  notations: [Notation],
+  own: Library,
+) -> List<Held> {
+  proved require are_true_of(notations, document)
+
+  loop {
+    (usages, held) = try_out(found, document, notations, own)
+
+    // A track isn't judged while a cycle that's being dropped has some of the frames.
+    in_the_way = usages.filter(usage => usage.count > 0 and not usage.saves_space())
+    spares_tracks = in_the_way.any(usage => usage.pattern.kind == :cycle)
+    found = usages
+      .filter(usage => usage.saves_space() or (spares_tracks and usage.pattern.kind == :track))
+      .map(usage => usage.pattern)
+    if in_the_way.is_empty() { return held }
+  }
+}
+
+// Returns the sheet's own patterns, and then the new ones under names that are free.
+fn with_new(own: [Pattern], found: [Pattern]) -> List<Pattern> {
+  var patterns = copy own, names = Set.of(own.map(pattern => pattern.name))
   var last_numbers = Map<Text, Int>()
-  for index, pattern in found {
-    if not saves_space(pattern, used[index]) { continue }
-
+  for pattern in found {
     // A new pattern is numbered after the place where it was found, as in hero.1.
     edit number = last_numbers.get_or_insert(pattern.name, 0)
     number += 1
@@ -187,68 +231,104 @@ fn useful_patterns(document: Document, notations: [Notation], own: Library) -> L
 }
 
 // How many entries use a pattern, and how many more lines they'd take with just the sheet's own.
-data Usage { count: Int = 0, lines_saved: Int = 0 }
+data Usage { pattern: Pattern, count: Int = 0, lines_saved: Int = 0 }
 
-fn saves_space(pattern: Pattern, usage: Usage) -> Bool {
-  match pattern.kind {
-    :cycle => repeats.pays_for_itself(exposures.list(pattern.drawings).size, usage.lines_saved)
-    :track => usage.count >= 2  // A track only saves space if it's shared.
+fn Usage.saves_space(self) -> Bool {
+  match @pattern.kind {
+    :cycle => repeats.pays_for_itself(exposures.list(@pattern.drawings).size, @lines_saved)
+    :track => @count >= 2  // A track only saves space if it's shared.
   }
 }
 
-// Returns the usage of each found pattern, if the layers were laid out with all of them.
-fn usages(
+// Lays the layers out with all the found patterns. Returns their usages, and each layer's holds.
+fn try_out(
+  found: [Pattern],
   document: Document,
   notations: [Notation],
   own: Library,
-  found: [Pattern],
-) -> List<Usage> {
+) -> (List<Usage>, List<Held>) {
   proved require are_true_of(notations, document)
 
   library = Library(document.patterns + found)
-  var totals = List.filled(found.size, Usage {})
+  var usages = found.map(pattern => Usage { pattern }), held = List<Held>()
   for at, layer in document.sheet.layers {
-    var start = 0
+    var frames = List<Bool>()
     for entry in library.entries_for(layer.drawings, notations[at]) {
+      start = frames.size
+      frames.grow_by(entry.length, entry.source is :hold(_))
       if entry.source is :pattern(index, _) and index >= own.patterns.size {
-        edit usage = totals[index - own.patterns.size]
+        edit usage = usages[index - own.patterns.size]
         usage.count += 1
         usage.lines_saved += own.entries_for(layer.drawings[start..start + entry.length]).size - 1
       }
-
-      start += entry.length
     }
+
+    held.push(frames)
   }
 
-  totals
+  (usages, held)
 }
+
+// A track that may be new, with the layer and the first frame of each place where it's locked.
+data Line { track: Pattern, places: List<(Size, Size)> }
 
 // The locks show where lines of dialogue are. What's held for the whole of one may be a mouth
 // track if it's held again, on another layer or for another line.
-fn new_tracks(document: Document) -> List<Pattern> {
-  var tracks = List<Pattern>(), sightings = Map<List<Text>, (Text, Int)>()
+fn shared_lines(document: Document) -> List<Line> {
+  var sightings = Map<List<Text>, (Text, List<(Size, Size)>)>()
   for lock in document.sheet.locks {
     for at, layer in document.sheet.layers {
       if document.notations[at].first_link_in(lock.start, lock.end) is not none { continue }
       drawings = layer.drawings[lock.start..lock.end]
       if exposures.list(drawings).size < 3 { continue }
-      sightings.get_or_insert(drawings, (lock.name, 0)).1 += 1
+      sightings.get_or_insert(drawings, (lock.name, [])).1.push((at, lock.start))
     }
   }
 
-  for drawings, (name, count) in sightings {
-    if count > 1 { tracks.push(Pattern { kind: :track, name, drawings }) }
+  sightings.filter_map((drawings, (name, places)) => {
+    if places.size < 2 { return none }
+    Line { track: Pattern { kind: :track, name, drawings }, places }
+  })
+}
+
+// Returns tracks that can each be played twice in the holds, without getting in one another's way.
+fn playable_tracks(lines: [Line], take held: List<Held>) -> List<Pattern> {
+  var tracks = List<Pattern>()
+  for line in lines {
+    size = line.track.drawings.size
+    var taken = List<(Size, Size)>()
+    for (at, start) in line.places {
+      if held[at][start..start + size].has(false) { continue }
+      held[at][start..start + size].fill(false)
+      taken.push((at, start))
+    }
+
+    match taken {
+      [] => {}
+      [(at, start)] => held[at][start..start + size].fill(true)
+      else => tracks.push(line.track)
+    }
   }
 
   tracks
 }
 
-fn new_cycles(document: Document, notations: [Notation]) -> List<Pattern> {
+// A repeat is worth as much as the holds that it would save, but may reach into a loop beside them.
+// `has_hold` takes a layer's index and some of its frames.
+fn new_cycles(
+  sheet: Sheet,
+  notations: [Notation],
+  has_hold: fn(Size, Span) -> Bool,
+) -> List<Pattern> {
   var cycles = List<Pattern>(), seen = Set<List<Text>>()
-  for at, layer in document.sheet.layers {
-    for span in held_spans(notations[at], document.sheet.length) {
+  for at, layer in sheet.layers {
+    for span in held_spans(notations[at], sheet.length) {
       parts = exposures.list(layer.drawings[span.start..span.end])
-      for repeat in repeats.worth_naming(parts) {
+      chosen = repeats.worth_naming(parts, part => {
+        has_hold(at, Span { start: span.start + part.start, end: span.start + part.end })
+      })
+
+      for repeat in chosen {
         drawings = cycle_drawings(parts[repeat.start..repeat.start + repeat.period])
         if seen.has(drawings) { continue }
         seen.add(drawings)

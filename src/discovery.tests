@@ -64,13 +64,16 @@ fn film(scenes: [Scene]) -> Document {
   all_holds(Sheet { ..solo(shown.join(" ")), locks }, [pattern(:cycle, "walk", "1 2 3 4 5 6 7 8")])
 }
 
-// Some of the holds go round twice, and there are five or more, which is enough to save space.
-fn leaves_a_cycle(chosen: [Entry]) -> Bool {
-  any period in 2..chosen.size {
-    length = max(2 * period, 5)
-    any start in 0..chosen.size - length + 1 {
-      holds = chosen[start..start + length]
-      holds.all(entry => entry.source is :hold(_)) and holds[period..] == holds[..length - period]
+// Some held exposures go round twice, and there are five or more, which is enough to save space.
+fn leaves_a_cycle(shown: [Text], frames: [entries.Source]) -> Bool {
+  parts = exposures.list(shown)
+  timed = parts.map(part => (part.drawing, part.length()))
+  any period in 2..parts.size {
+    count = max(2 * period, 5)
+    any first in 0..parts.size - count + 1 {
+      last = first + count - 1
+      timed[first + period..=last] == timed[first..=last - period]
+        and frames[parts[first].start..parts[last].end].all(source => source is :hold(_))
     }
   }
 }
@@ -84,13 +87,13 @@ test "no cycle that's worth naming is left in holds, and no line is left there t
   scenes: Scenes,
 ) {
   document = film(scenes)
-  chosen = layout(document).layers[0]
-  expect not leaves_a_cycle(chosen)
+  shown = document.sheet.layers[0].drawings
+  frames = sources(layout(document).layers[0])
+  expect not leaves_a_cycle(shown, frames)
 
-  frames = sources(chosen)
   held_lines = document.sheet.locks
     .filter(lock => frames[lock.start..lock.end].all(source => source is :hold(_)))
-    .map(lock => document.sheet.layers[0].drawings[lock.start..lock.end].join(" "))
+    .map(lock => shown[lock.start..lock.end].join(" "))
   expect Set.of(held_lines).size == held_lines.size
 }
 

@@ -15,8 +15,9 @@ pub fn pays_for_itself(period: Size, lines_saved: Int) -> Bool {
   lines_saved * hold_cost > cycle_cost - hold_cost + period
 }
 
-// Returns the repeats that make the layer shortest, in order. They don't overlap.
-pub fn worth_naming(parts: [Exposure]) -> List<Repeat> {
+// Returns the repeats that make the layer shortest, in order. They don't overlap. An exposure only
+// takes space if it would otherwise be held.
+pub fn worth_naming(parts: [Exposure], is_held: fn(Exposure) -> Bool) -> List<Repeat> {
   var starting_at = List.filled(parts.size, List<Repeat>())
   for repeat in all_repeats(parts) { starting_at[repeat.start].push(repeat) }
 
@@ -24,8 +25,9 @@ pub fn worth_naming(parts: [Exposure]) -> List<Repeat> {
   var cost = List.filled_by(parts.size + 1, count => count * hold_cost)
   var last: List<Repeat?> = List.filled(parts.size + 1, none)
   for start, repeats in starting_at {
-    if cost[start] + hold_cost <= cost[start + 1] {
-      cost[start + 1] = cost[start] + hold_cost
+    plain = cost[start] + if is_held(parts[start]) { hold_cost } else { 0 }
+    if plain <= cost[start + 1] {
+      cost[start + 1] = plain
       last[start + 1] = none
     }
 

@@ -1,7 +1,8 @@
 import ./samples { drawings }
 
 fn chosen(words: Str) -> List<(Size, Size, Size)> {
-  worth_naming(exposures.list(drawings(words))).map(found => (found.start, found.end, found.period))
+  worth_naming(exposures.list(drawings(words)), _ => true)
+    .map(found => (found.start, found.end, found.period))
 }
 
 test "a repeat has to go round twice, with the same timing, and save space" {
