@@ -11,12 +11,12 @@ pub data Cue { index: Size, start: Int, end: Size } where start < end, end > 0
 // that one stays up and what follows it, and so on.
 pub type CueTree {
   roots: Map<(Text, Text), Size> = Map(),
+  branches: Map<(Size, Size, Text), Size> = Map(),  // By node, length and next drawing.
   nodes: List<Node> = [],
   cycle_cues: List<Cue> = [],
 }
 
 data Node {
-  branches: Map<(Size, Text), Size>,
   tracks: List<Cue>,  // The tracks that are filed no further down.
   // The cycles that could win, if the holds follow none of them further down.
   finalists: List<Cue>,
@@ -32,11 +32,9 @@ const max_levels = 32
 // A cue, whose pattern has been followed as far as the exposure that begins at this frame.
 data Trail { cue: Cue, frame: Size }
 
-pub fn CueTree.new(patterns: [Pattern], finds_tracks: Bool) -> CueTree {
+pub fn CueTree.new(patterns: [Pattern]) -> CueTree {
   var groups = Map<(Text, Text), List<Trail>>()
   for index, pattern in patterns {
-    if pattern.kind == :track and not finds_tracks { continue }
-
     round = pattern.drawings
     for cue in cues_of(pattern, index) {
       groups.get_or_insert((round[cue.end - 1], round[cue.end % round.size]), [])
@@ -45,7 +43,7 @@ pub fn CueTree.new(patterns: [Pattern], finds_tracks: Bool) -> CueTree {
   }
 
   var tree = CueTree {}
-  for key, trails in groups {
+  for key, trails in take groups {
     root = tree.add_node(trails, patterns, 1)
     tree.roots[key] = root
   }
@@ -73,13 +71,14 @@ fn frames_carried_over(round: [Text]) -> Size {
   round.size - 1 - last_other
 }
 
-// Returns the new node's index.
-fn CueTree.add_node(edit self, trails: [Trail], patterns: [Pattern], level: Int) -> Size {
+// Returns the new node's index. It takes the trails, so that each level doesn't keep a copy of
+// them.
+fn CueTree.add_node(edit self, take trails: List<Trail>, patterns: [Pattern], level: Int) -> Size {
   is_leaf = trails.size <= max_leaf_size or level == max_levels
   start = @cycle_cues.size
   var tracks = List<Cue>(), finalists = List<Cue>(), timings = Set<(Int, Size)>()
   var groups = Map<(Size, Text), List<Trail>>()
-  for trail in trails {
+  for trail in take trails {
     cue = trail.cue
     round = patterns[cue.index].drawings
     is_cycle = patterns[cue.index].kind == :cycle
@@ -98,11 +97,13 @@ fn CueTree.add_node(edit self, trails: [Trail], patterns: [Pattern], level: Int)
     }
   }
 
-  var branches = Map<(Size, Text), Size>()
-  for key, group in groups { branches[key] = @add_node(group, patterns, level + 1) }
+  var children = List<((Size, Text), Size)>()
+  for key, group in take groups { children.push((key, @add_node(group, patterns, level + 1))) }
 
-  @nodes.push(Node { branches, tracks, finalists, start, end: @cycle_cues.size })
-  @nodes.size - 1
+  at = @nodes.size
+  @nodes.push(Node { tracks, finalists, start, end: @cycle_cues.size })
+  for ((length, drawing), child) in children { @branches[(at, length, drawing)] = child }
+  at
 }
 
 // Returns a few cues for the first change of drawing, in their patterns' order. They include the
@@ -117,13 +118,13 @@ pub fn CueTree.shortlist(self, drawings: [Text], change: Size, used: Set<Size>) 
 
     next = next_change(drawings, frame)
     if next == drawings.size { break }
-    at = node.branches.get((next - frame, drawings[next])) else break
+    at = @branches.get((at, next - frame, drawings[next])) else break
     frame = next
   }
 
   last = @nodes[last_with_cycles]
   cues.extend(last.finalists)
-  if not used.is_empty() and not last.branches.is_empty() {
+  if not used.is_empty() and last.finalists.size < last.end - last.start {
     cues.append(@cycle_cues[last.start..last.end].filter(cue => used.has(cue.index)))
   }
 

@@ -78,16 +78,14 @@ spec fn is_shown_at(track: Pattern, drawings: [Text], start: Int) -> Bool {
   0 <= start and every step, drawing in track.drawings { drawings.get(start + step) == drawing }
 }
 
-// The sheet's own patterns, in libraries that find both kinds or just one.
-type Named { all: Library, tracks: Library, cycles: Library }
-  claim @cycles.patterns == @all.patterns
+// The sheet's own patterns, and just the tracks among them.
+type Named { all: Library, tracks: Library }
   claim every track in @tracks.patterns { track.kind == :track and @all.patterns.has(track) }
 
 fn Named.new(patterns: [Pattern]) -> Named {
   Named {
     all: Library(patterns),
     tracks: Library(patterns.filter(pattern => pattern.kind == :track)),
-    cycles: Library(patterns, finds_tracks: false),
   }
 }
 
@@ -145,7 +143,7 @@ fn track_places(layer: Layer, notation: Notation, named: Named) -> List<Span> {
 
   if places.is_empty() { return places }
 
-  loops = pattern_spans(named.cycles.entries_for(layer.drawings, notation))
+  loops = pattern_spans(named.all.entries_for(layer.drawings, notation, finds_tracks: false))
   places.filter(place => {
     around = loops.get(loops.partition_point(span => span.end < place.end)) else return true
     place.start < around.start or around == place

@@ -163,8 +163,7 @@ spec fn has_openings(loops: Map<Opening, Cue>, cycle: Pattern, end: Int) -> Bool
   }
 }
 
-// A library that doesn't find tracks still plays those that a layer is linked to.
-pub fn Library.new(take patterns: List<Pattern>, finds_tracks: Bool = true) -> Library {
+pub fn Library.new(take patterns: List<Pattern>) -> Library {
   var loops = Map<Opening, Cue>()
   for index, pattern in patterns {
     invariant are_true_cues(loops, patterns)
@@ -173,7 +172,7 @@ pub fn Library.new(take patterns: List<Pattern>, finds_tracks: Bool = true) -> L
     if pattern.kind == :cycle { add_openings(edit loops, patterns, index) }
   }
 
-  tree = CueTree(patterns, finds_tracks)
+  tree = CueTree(patterns)
   Library { patterns, tree, loops }
 }
 
@@ -198,11 +197,13 @@ fn add_openings(edit loops: Map<Opening, Cue>, patterns: [Pattern], index: Size)
   }
 }
 
-// Returns entries that spell out exactly these drawings, and keep to the notation's links.
+// Returns entries that spell out exactly these drawings, and keep to the notation's links. Those
+// are played even if it doesn't find tracks.
 pub fn Library.entries_for(
   self,
   drawings: [Text],
   notation: Notation = Notation {},
+  finds_tracks: Bool = true,
 ) -> List<Entry> {
   proved require every link in notation.links { link.is_true_of(drawings, @patterns) }
   claim spells(result, @patterns, drawings, drawings.size)
@@ -227,7 +228,7 @@ pub fn Library.entries_for(
     } else {
       limit = links.get(next)?.start else drawings.size
       @lead_in(drawings[..limit], frame, links.get(next))
-        else @first_entry(drawings[frame..limit], notation.used)
+        else @first_entry(drawings[frame..limit], notation.used, finds_tracks)
     }
 
     spec before = entries
@@ -385,7 +386,12 @@ fn phase_at(frame: Size, link: Link, cycle: Pattern) -> Size {
 
 // Follows whichever pattern reaches furthest, or else holds. A tie goes to the one that begins
 // soonest, then to one that the layer has used, and then to the earlier pattern.
-pub fn Library.first_entry(self, drawings: [Text], used: Set<Size>) -> Entry {
+pub fn Library.first_entry(
+  self,
+  drawings: [Text],
+  used: Set<Size>,
+  finds_tracks: Bool = true,
+) -> Entry {
   require drawings.size > 0
   claim shows(result, @patterns, drawings, 0)
   claim loops_if_it_can(result, @patterns, drawings)
@@ -406,6 +412,7 @@ pub fn Library.first_entry(self, drawings: [Text], used: Set<Size>) -> Entry {
   proof has_a_cue(self, drawings[change - 1..], opening)
 
   var shortlist = @tree.shortlist(drawings, change, used)
+  if not finds_tracks { shortlist.retain(cue => @patterns[cue.index].kind == :cycle) }
   if @loops.get(opening) is some(sure) { shortlist.push(sure) }
 
   var reach = change, best_start = 0, best_is_used = false
