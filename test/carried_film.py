@@ -14,9 +14,13 @@ LENGTH = 90 * 60 * 24
 MAX_SECONDS = 5  # A run needs well under one, without its Python's time.
 
 
-def sheet(length, hero, flag):
+def locks(starts):
+    return "".join(f"lock line{at} {start + 1} {start + 6}\n" for at, start in enumerate(starts))
+
+
+def sheet(length, hero, flag, locked=""):
     head = f"xsheet 1\nframes {length}\ncycle walk 0 1 2 3 4 5 6\n"
-    return "".join([head, "layer hero\n", *hero, "layer flag\n", *flag])
+    return "".join([head, locked, "layer hero\n", *hero, "layer flag\n", *flag])
 
 
 # The hero is one run of many loops, and the flag has a run for every six frames.
@@ -24,30 +28,41 @@ hero = [f"loop walk 1 from {frame % 7 + 1}\n" for frame in range(LENGTH)]
 Path("film").write_text(sheet(LENGTH, hero, ["loop walk 6\n"] * (LENGTH // 6)))
 
 
-def check(edits, length, flag, poses):
+def check(edits, length, flag, one_offs, poses, locked=""):
     """However the hero is edited, it has to come out as one loop."""
     Path("edits").write_text("".join(f"{edit}\ncarry\n" for edit in edits))
     before = resource.getrusage(resource.RUSAGE_CHILDREN).ru_utime
     run = subprocess.run([os.environ["PROGRAM"], "film", "--edits", "edits"], check=True, capture_output=True, text=True)
     taken = resource.getrusage(resource.RUSAGE_CHILDREN).ru_utime - before
 
-    assert run.stdout == sheet(length, [f"  loop walk {length}\n"], flag)
+    assert run.stdout == sheet(length, [f"  loop walk {length}\n"], flag, locked)
     hero_pose = f"hero now ends walk at frame {length} on {(length - 1) % 7}, not {(LENGTH - 1) % 7}"
-    assert run.stderr.splitlines()[3:] == [hero_pose, *poses]
+    assert run.stderr.splitlines()[3:] == [*one_offs, hero_pose, *poses]
     assert taken <= MAX_SECONDS, f"that took {taken:.0f} seconds"
 
+
+# The flag's runs are shorter than a round.
+one_offs = [f"flag was carried, but never repeats walk in frames {end - 5} to {end}" for end in range(6, LENGTH + 1, 6)]
 
 # Every frame is doubled, so each of the flag's runs gets twice as far.
 insertions = [f"insert 1 {'after' if frame % 2 else 'before'} {frame}" for frame in range(1, LENGTH + 1)]
 ends = range(12, 2 * LENGTH + 1, 12)
 poses = [f"flag now ends walk at frame {end} on 4, not 5" for end in ends]
-check(insertions, 2 * LENGTH, ["  loop walk 12\n"] * len(ends), poses)
+check(insertions, 2 * LENGTH, ["  loop walk 12\n"] * len(ends), one_offs, poses)
 
 # Each of the flag's runs loses its last frame, and is carried on into the next.
 cuts = [f"cut {frame} {frame}" for frame in range(6, LENGTH, 6)]
 length = LENGTH - len(cuts)
-check(cuts, length, [f"  loop walk {length}\n"], [f"flag now ends walk at frame {length} on {(length - 1) % 7}, not 5"])
+poses = [f"flag now ends walk at frame {length} on {(length - 1) % 7}, not 5"]
+check(cuts, length, [f"  loop walk {length}\n"], one_offs[1:], poses)
 
 # All these cuts touch.
 cuts = [f"cut {frame} {frame}" for frame in range(3, LENGTH)]
-check(cuts, 3, ["  loop walk 3\n"], ["flag now ends walk at frame 3 on 2, not 5"])
+check(cuts, 3, ["  loop walk 3\n"], one_offs[-1:], ["flag now ends walk at frame 3 on 2, not 5"])
+
+# Each of the flag's runs fills a lock, so only the hero is carried.
+starts = range(0, LENGTH, 6)
+Path("film").write_text(sheet(LENGTH, hero, ["loop walk 6\n"] * len(starts), locks(starts)))
+insertions = [f"insert 1 after {start + 6}" for start in starts]
+length = LENGTH + len(starts)
+check(insertions, length, ["  loop walk 6\n  hold 5 1\n"] * len(starts), [], [], locks(range(0, length, 7)))
