@@ -1,5 +1,10 @@
 # Notes
 
+## Open questions
+- After `loop idle 2`, the holds 1 2 3 4 1 only become `loop walk 5` because `walk` wins the tie
+  with `track count 1 2 3`. If the track is defined first, it's played, and 4 1 stay holds. Should
+  the walk win there too? The ticket only covers a track that isn't played.
+
 ## Rules that always hold
 1. Every frame reads back, through the old reader, with exactly the intended drawing on every layer.
 2. All layers have the same length.
@@ -32,7 +37,8 @@
 - Cuts that touch count as one only for carrying. Each of them may name the same layer, or have its
   own bare `carry`. A cut that takes the first or the last frame can carry nothing.
 - A bare `carry` still carries a run that it takes two locks to cover. It passes over one that's
-  inside a single lock even if another edit names the layer, unless that's a cut that touches its own.
+  inside a single lock even if another edit names the layer, unless that's a cut that touches its
+  own.
 - A carried run's last pose is reported once the sheet has been output, by layer and then by frame.
   Its last frame may be an inserted one, if that's carried. Drawings are compared by name, so a run
   that ends elsewhere in its cycle on the same drawing isn't reported.
@@ -77,8 +83,8 @@
 - A new track is made where a layer holds the same three or more drawings for the whole of a lock as
   another layer or lock does, unless the output's other cycles and tracks leave it fewer than two
   places to play. It's named after the first such lock, as in `greeting.1`.
-- A cycle or a track that isn't worth naming, such as a whole scene that comes twice, leaves no other
-  in holds.
+- A cycle or a track that isn't worth naming, such as a whole scene that comes twice, leaves no
+  other in holds.
 - New cycles and tracks are named ones in the next run, and the loops and plays that were found
   count as the animator's. So writing a sheet again can change a few lines.
 - `--max-cells` applies to each of three totals: the layers' cells, in the input, after the cuts and

@@ -22,7 +22,8 @@ option can be given twice, so a run takes one edit list.
 
 Sheets are spelled out in memory, at about 300 bytes for each *cell*, which is one frame of one
 layer, and 7 more for each byte of its drawing's name. A sheet or an edit that would make more than
-10,000,000 cells is refused, and `--max-cells N` changes that limit.
+10,000,000 cells is refused, and `--max-cells N` changes that limit. A cycle takes up to 1 KB for
+each of its frames.
 
 | Exit code | Why |
 |-|-|
@@ -117,11 +118,11 @@ frame where it ends. The frame is the new one.
     hero now ends walk at frame 40 on W3, not W1
 
 Carrying can't tell a cycle from an action that happens once. If a door's holds 1 2 3 match the
-hero's cycle by chance, they're written as a loop of it. Carrying that gives the door the rest of the
-hero's drawings, and can open it twice. So just before the last poses, standard error names each
+hero's cycle by chance, they're written as a loop of it. Carrying that gives the door the rest of
+the hero's drawings, and can open it twice. So just before the last poses, standard error names each
 carried run that's no longer than one round of its cycle, whether or not its layer was named, and
-whatever `length` drops. Under a cut between two runs, only the later counts. The frames are those of
-the sheet as it was given.
+whatever `length` drops. Under a cut between two runs, only the later counts. The frames are those
+of the sheet as it was given.
 
     door was carried, but never repeats hero.1 in frames 5 to 7
 
@@ -191,8 +192,8 @@ and plays. It's proved that no sheet is printed or saved without that check. Tha
 is only tested.
 
 **Only tested:**
-- All of standard error: why an edit is refused, which locked lines were taken out, the last poses,
-  and how many frames `length` dropped or added.
+- All of standard error: why an edit is refused, which locked lines were taken out, the carried runs
+  that never repeat, the last poses, and how many frames `length` dropped or added.
 - The limit on an input sheet's cells, and that "too big" above means more than `--max-cells`.
 - The Python code, and that sheets and edit lists agree on numbers and names.
 - How short the result is, and saving the file whole and never over an input.
@@ -206,6 +207,6 @@ into single frames takes about twice as long as one whose loops stay whole. A fi
 under every edit, as in test/carried_film.py, takes about as long as one without.
 test/running_time.sh pads and trims one with `length`, which adds no time to speak of.
 
-A very long cycle slows down every other layer that shows the same few drawings. With a 45-minute
-cycle of three drawings in random order, and nine more layers of them in holds, a film takes 100
-seconds.
+A film whose scenes all number their drawings from 1 takes about as long as one whose layers share
+no names, as test/numbered_film.py checks. At 90 minutes on 77 layers, that's about 40 seconds. But
+places in cycles that are alike for over 32 drawings in a row are still tried one by one.
