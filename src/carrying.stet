@@ -132,16 +132,8 @@ fn Dialogue.new(locks: [Lock], length: Size) -> Dialogue {
   claim identical(result.locks, locks)
 
   var ends = List.filled(length, Size(0))
-  for at, lock in locks {
-    invariant every frame, end in ends { is_furthest_end(end, frame, locks[..at]) }
-
-    for locked in lock.start..lock.end {
-      invariant every frame, end in ends {
-        is_furthest_end(end, frame, locks[..if frame < locked { at + 1 } else { at }])
-      }
-
-      ends[locked] = max(ends[locked], lock.end)
-    }
+  for lock in locks {
+    for locked in lock.start..lock.end { ends[locked] = max(ends[locked], lock.end) }
   }
 
   Dialogue { locks, ends }

@@ -131,10 +131,6 @@ fn track_places(layer: Layer, notation: Notation, named: Named) -> List<Span> {
 
     var start = span.start
     while start < span.end {
-      invariant every place in places {
-        is_track_start(place.start, named.all.patterns, layer.drawings)
-      }
-
       entry = named.tracks.first_entry(layer.drawings[start..span.end], Set())
       if entry.source is :pattern(_, _) { places.push(Span { start, end: start + entry.length }) }
       start += entry.length

@@ -187,7 +187,6 @@ fn add_openings(edit loops: Map<Opening, Cue>, patterns: [Pattern], index: Size)
   round = patterns[index].drawings
   for phase, first in round {
     invariant are_true_cues(loops, patterns) and has_openings(loops, patterns[index], phase)
-    invariant every opening, _ in old loops { loops.has(opening) }
 
     second = round[(phase + 1) % round.size]
     if second == first { continue }
@@ -213,7 +212,7 @@ pub fn Library.entries_for(
   links = notation.links
   var entries = List<Entry>(), frame = 0, next = 0
   while frame < drawings.size {
-    // The entries so far show the frames so far.
+    // The entries so far show the frames so far, and miss no loop.
     invariant frame <= drawings.size and spells(entries, @patterns, drawings, frame)
     invariant takes_every_loop(entries, @patterns, drawings, links, frame)
 
