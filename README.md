@@ -65,9 +65,13 @@ the sheet as it was given, whatever the others do.
     cut 30 36
       carry hero flag             # These take their cycles up where they left off.
 
-A `show` line takes drawings. A cycle's or a track's name there is refused, unless that layer
-already shows a drawing of that name. A `loop` line takes a cycle. Under one edit, a layer can only
-be named once, and there can only be one bare `carry`.
+Cuts may touch but not overlap. An insertion can't name a frame that's cut, so to replace frames,
+insert beside one that's kept. An edit that would split a locked line is refused. A cut may take the
+whole line, which is then named on standard error.
+
+A `show` line takes drawings. A cycle's or a track's name there is refused, unless that layer shows
+a drawing of that name somewhere in the input. A `loop` line takes a cycle. Under one edit, a layer
+can only be named once, and there can only be one bare `carry`.
 
 ## Running time
 One `length` line brings the sheet to just that many frames, which is 1 or more. It takes effect
@@ -108,8 +112,9 @@ Edits take effect in frame order, so each finds a run wherever earlier carrying 
 run that reaches outside a lock is carried through the locked frames too, but an edit still can't
 split a lock.
 
-Holds aren't a run, even if they spell out a walk. Write such a sheet once without edits, which
-makes them loops, and then edit that.
+Holds aren't a run, even if they spell out a walk. Write such a sheet once without edits, check that
+the walk has become a loop, and then edit that. A walk with no name only becomes one if it goes
+round twice with the same timing, and naming it saves space.
 
 Check where a carried walk stops. Standard error names each run that now ends on another drawing
 than its last kept frame had, unless it's carried on into a second run, or `length` drops the
