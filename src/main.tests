@@ -1,5 +1,6 @@
 // These tests run the real main, and the real Python, on a simulated machine.
 import server/scenarios { CommandResult, check_all_or_nothing, read_file, run_command, write_file }
+import ./command/runs { entries_of, failure, refusal, remarks, xsheet }
 import ./samples { all_holds, pattern, solo }
 
 const scene = "xsheet 1\nframes 2\nlayer park\n  hold PARK 2\n"
@@ -7,10 +8,6 @@ const frame_by_frame = "xsheet 1\nframes 2\nlayer park\n  hold PARK 1\n  hold PA
 
 fn with_tool(steps: fn()) {
   scenarios.run(main, autostart: false, files: [("scene", scene)], steps)
-}
-
-fn failure(exit_code: Int, message: Str) -> CommandResult {
-  CommandResult { exit_code, stderr: "xsheet: {message}\n" }
 }
 
 const report = """
@@ -62,8 +59,8 @@ test "nothing is output if the new version loses a cycle" with scenarios {
 test "a sheet that can't be read is reported" with scenarios {
   with_tool(() => {
     expect run_command("gone") == failure(2, "gone: no such file or folder")
-    write_file("short", "xsheet 1\nframes 2\nlayer park\n")
-    expect run_command("short") == failure(2, "short:3: layer park has 0 of the sheet's 2 frames")
+    expect xsheet("xsheet 1\nframes 2\nlayer park\n")
+      == failure(2, "scene.sheet:3: layer park has 0 of the sheet's 2 frames")
   })
 }
 
@@ -82,8 +79,8 @@ test "whatever fails, the output is the old file or the new one" with scenarios 
   })
 }
 
-const park: [u8] = embed "../examples/park.sheet"
-const park_edits: [u8] = embed "../examples/park.edits"
+const park: Str = embed "../examples/park.sheet"
+const park_edits: Str = embed "../examples/park.edits"
 
 // The cut takes the second frame of a W1 and the first of a W2, so the walk resumes at its fourth.
 const edited_park = """
@@ -113,42 +110,53 @@ const edited_park = """
 
   """
 
-fn edit_park(list: [u8]) -> CommandResult {
-  write_file("park", park)
-  write_file("notes", list)
-  run_command("park --edits notes --out new")
-}
-
 test "the example is edited, and writing it again changes nothing" with scenarios {
   with_tool(() => {
-    expect edit_park(park_edits).exit_code == 0
+    expect xsheet(park, park_edits, "--out new").exit_code == 0
     expect read_file("new") == edited_park
     expect run_command("new").stdout == edited_park
   })
 }
 
 test "a refused edit is explained, and nothing is written" with scenarios {
+  split = "this would split the locked line greeting, frames 25 to 36"
+  (list, problem) = each(
+    ("cut 1 2\ncut 20 25", "2: {split}"),
+    ("insert 1 before 36", "1: {split}"),
+    ("cut 3 5\ncut 1 3", "1: this overlaps the cut on line 2"),
+    ("cut 3 5\ninsert 1 before 3", "2: that frame is cut on line 1"),
+    ("cut 3 5\ninsert 1 after 3", "2: that frame is cut on line 1"),
+    ("cut 3 5\ninsert 1 before 5", "2: that frame is cut on line 1"),
+    ("cut 3 5\ninsert 1 after 5", "2: that frame is cut on line 1"),
+    ("cut 48 49", "1: this is past the sheet's last frame"),
+    ("insert 1 after 1\nshow cat C", "2: the sheet has no layer named cat"),
+    ("insert 999999999 after 1", " the sheet would have more than 999999999 frames"),
+  )
+
   with_tool(() => {
-    split = "this would split the locked line greeting, frames 25 to 36"
-    expect edit_park("cut 1 2\ncut 20 25") == failure(1, "notes:2: {split}")
-    expect edit_park("insert 1 before 36") == failure(1, "notes:1: {split}")
-    expect edit_park("cut 3 5\ncut 1 3") == failure(1, "notes:1: this overlaps the cut on line 2")
-    expect edit_park("cut 3 5\ninsert 1 {each("before 3", "after 3", "before 5", "after 5")}")
-      == failure(1, "notes:2: that frame is cut on line 1")
-    expect edit_park("cut 48 49") == failure(1, "notes:1: this is past the sheet's last frame")
-    expect edit_park("insert 1 after 1\nshow cat C")
-      == failure(1, "notes:2: the sheet has no layer named cat")
-    expect edit_park("insert 999999999 after 1")
-      == failure(1, "notes: the sheet would have more than 999999999 frames")
-    expect edit_park("cut 1") == failure(2, "notes:1: expected 'cut FIRST LAST'")
+    expect xsheet(park, list, "--out new") == refusal(problem)
     expect read_file("new") is none
-    expect run_command("park -e notes -o notes") == failure(2, "--out would overwrite notes")
+  })
+}
+
+test "an edit list that can't be read is reported, and nothing is written" with scenarios {
+  with_tool(() => {
+    expect xsheet(park, "cut 1", "--out new")
+      == failure(2, "scene.edits:1: expected 'cut FIRST LAST'")
+    expect read_file("new") is none
+  })
+}
+
+test "the output can't replace the edit list" with scenarios {
+  with_tool(() => {
+    expect xsheet(park, "cut 1", "-o scene.edits")
+      == failure(2, "--out would overwrite scene.edits")
   })
 }
 
 test "a locked line that's cut out whole is named" with scenarios {
   with_tool(() => {
-    outcome = edit_park("cut 25 36")
+    outcome = xsheet(park, "cut 25 36")
     expect outcome.exit_code == 0
     expect outcome.stderr.ends_with(
       "36 frames on 4 layers\nthe locked line greeting was cut out whole\n"
@@ -160,9 +168,8 @@ test "each layer can have its own drawings, and only the lines that are cut are 
     with scenarios {
   with_tool(() => {
     locks = "lock one 1 1\nlock two 2 2\nlock three 3 3\n"
-    write_file("talk", "xsheet 1\nframes 3\n{locks}layer ann\nhold A 3\nlayer bo\nhold B 3")
-    write_file("notes", "cut 2 2\ninsert 1 after 3\nshow bo Y\nshow ann X")
-    outcome = run_command("talk --edits notes")
+    talk = "xsheet 1\nframes 3\n{locks}layer ann\nhold A 3\nlayer bo\nhold B 3"
+    outcome = xsheet(talk, "cut 2 2\ninsert 1 after 3\nshow bo Y\nshow ann X")
     expect outcome.stdout
       == "xsheet 1\nframes 3\nlock one 1 1\nlock three 2 2\n"
         + "layer ann\n  hold A 2\n  hold X 1\nlayer bo\n  hold B 2\n  hold Y 1\n"
@@ -195,12 +202,9 @@ fn odd_line_end(place: Str) -> CommandResult {
 
 test "a bare CR can't hide an edit or a lock in the line before it" with scenarios {
   with_tool(() => {
-    expect edit_park("# From an old Mac\rcut 1 2\rcut 5 7\r") == odd_line_end("notes:1")
-    expect edit_park("insert 6 after 1\nshow hero A\rcut 5 7\n") == odd_line_end("notes:2")
-
-    write_file("talk", "{scene}# Dialogue\rlock hello 1 2\n")
-    write_file("notes", "cut 1 1")
-    expect run_command("talk --edits notes") == odd_line_end("talk:5")
+    expect xsheet(park, "# From an old Mac\rcut 1 2\rcut 5 7\r") == odd_line_end("scene.edits:1")
+    expect xsheet(park, "insert 6 after 1\nshow hero A\rcut 5 7\n") == odd_line_end("scene.edits:2")
+    expect xsheet("{scene}# Dialogue\rlock hello 1 2\n", "cut 1 1") == odd_line_end("scene.sheet:5")
   })
 }
 
@@ -254,49 +258,37 @@ test "a file means what an editor shows, or is refused" (
 // The park has 48 frames on 4 layers, and its example edits add 4 frames.
 test "layers may have just as many cells as the limit, before and after edits" with scenarios {
   with_tool(() => {
-    write_file("park", park)
-    write_file("notes", park_edits)
-    expect run_command("park --max-cells 192").exit_code == 0
-    expect run_command("park --max-cells 191") == failure(2, "park:27: the layers {over(191)}")
-    expect run_command("park -e notes --max-cells 208").stdout == edited_park
-    expect run_command("park -e notes --max-cells 207")
-      == failure(1, "notes: the layers {over(207)}")
+    expect xsheet(park, options: "--max-cells 192").exit_code == 0
+    expect xsheet(park, options: "--max-cells 191")
+      == failure(2, "scene.sheet:27: the layers {over(191)}")
+    expect xsheet(park, park_edits, "--max-cells 208").stdout == edited_park
+    expect xsheet(park, park_edits, "--max-cells 207") == refusal(" the layers {over(207)}")
   })
 }
 
 test "cycles and tracks share the limit, and so do locks that overlap" with scenarios {
   with_tool(() => {
-    write_file("named", "{scene}cycle walk A*3 B\ntrack hi H I*2")
-    expect run_command("named --max-cells 7").exit_code == 0
-    expect run_command("named --max-cells 6")
-      == failure(2, "named:6: the cycles and tracks {over(6)}")
+    named = "{scene}cycle walk A*3 B\ntrack hi H I*2"
+    expect xsheet(named, options: "--max-cells 7").exit_code == 0
+    expect xsheet(named, options: "--max-cells 6")
+      == failure(2, "scene.sheet:6: the cycles and tracks {over(6)}")
 
-    write_file("chorus", "{scene}layer sky\nhold SKY 2\nlock ann 1 2\nlock bo 2 2")
-    expect run_command("chorus --max-cells 6").exit_code == 0
-    expect run_command("chorus --max-cells 5") == failure(2, "chorus: the locks {over(5)}")
+    chorus = "{scene}layer sky\nhold SKY 2\nlock ann 1 2\nlock bo 2 2"
+    expect xsheet(chorus, options: "--max-cells 6").exit_code == 0
+    expect xsheet(chorus, options: "--max-cells 5")
+      == failure(2, "scene.sheet: the locks {over(5)}")
   })
 }
 
 test "the cycles that the new writer adds don't stop its version from reading back" with scenarios {
   with_tool(() => {
     steps = "hold A 1\nhold B 1\nhold C 1\n".repeat(3)
-    write_file("full", "xsheet 1\nframes 9\ntrack hi H*9\nlayer hero\n{steps}")
-    expect run_command("full --max-cells 9").stdout.ends_with("loop hero.1 9\n")
+    full = "xsheet 1\nframes 9\ntrack hi H*9\nlayer hero\n{steps}"
+    expect xsheet(full, options: "--max-cells 9").stdout.ends_with("loop hero.1 9\n")
   })
 }
 
 fn over(limit: Int) -> Text { "would have more than {limit} cells (see --max-cells)" }
-
-fn edit_scene(sheet: Str, list: Str) -> CommandResult {
-  write_file("scene.sheet", sheet)
-  write_file("scene.edits", list)
-  run_command("scene.sheet --edits scene.edits")
-}
-
-fn rewritten(sheet: Str) -> Text {
-  write_file("scene.sheet", sheet)
-  run_command("scene.sheet").stdout
-}
 
 // With numbered drawings, these two cycles look just alike.
 fn walkers(frames: Int, hero: [Str], dog: [Str]) -> Text {
@@ -310,8 +302,8 @@ fn stroll() -> Text {
 
 test "a loop keeps its cycle's name, in however short a piece" with scenarios {
   with_tool(() => {
-    expect rewritten(stroll()) == stroll()
-    expect edit_scene(stroll(), "cut 2 5\ncut 9 16\n").stdout == walkers(
+    expect xsheet(stroll()).stdout == stroll()
+    expect xsheet(stroll(), "cut 2 5\ncut 9 16\n").stdout == walkers(
       12,
       ["loop hero_walk 1", "loop hero_walk 11 from 6"],
       ["loop dog_trot 1 from 3", "loop dog_trot 11 from 8"],
@@ -337,14 +329,14 @@ test "a play keeps its track's name, even if the track has one drawing" with sce
 
     """
 
-  with_tool(() => { expect rewritten(sheet) == sheet })
+  with_tool(() => { expect xsheet(sheet).stdout == sheet })
 }
 
 test "a play that a cut splits becomes holds, and the next keeps its name" with scenarios {
   head = "track hullo H*2 E*3 L O*4\ntrack hello H*2 E*3 L O*4\nlayer mouth\n"
   tail = "  hold X 2\n  play hello\n"
   with_tool(() => {
-    expect edit_scene("xsheet 1\nframes 22\n{head}  play hello\n{tail}", "cut 3 4\n").stdout
+    expect xsheet("xsheet 1\nframes 22\n{head}  play hello\n{tail}", "cut 3 4\n").stdout
       == "xsheet 1\nframes 20\n{head}  hold H 2\n  hold E 1\n  hold L 1\n  hold O 4\n{tail}"
   })
 }
@@ -354,7 +346,7 @@ test "a short track doesn't break up a walk that's spelled out" with scenarios {
   steps = "  hold 1 1\n  hold 2 1\n  hold 3 1\n  hold 4 1\n".repeat(4)
   mouth = "layer mouth\n  hold 9 14\n  play oh\n"
   with_tool(() => {
-    expect rewritten("{head}layer hero\n{steps}{mouth}")
+    expect xsheet("{head}layer hero\n{steps}{mouth}").stdout
       == "{head}cycle hero.1 1 2 3 4\nlayer hero\n  loop hero.1 16\n{mouth}"
   })
 }
@@ -362,7 +354,7 @@ test "a short track doesn't break up a walk that's spelled out" with scenarios {
 test "inserted frames become the cycle that their layer uses" with scenarios {
   sheet = walkers(16, ["loop hero_walk 16"], ["loop dog_trot 6", "hold 4 2", "hold SIT 8"])
   with_tool(() => {
-    expect edit_scene(sheet, "insert 8 after 16\n  show dog 1*2 2*2 3*2 4*2\n").stdout == walkers(
+    expect xsheet(sheet, "insert 8 after 16\n  show dog 1*2 2*2 3*2 4*2\n").stdout == walkers(
       24,
       ["loop hero_walk 16", "hold 4 8"],
       ["loop dog_trot 8", "hold SIT 8", "loop dog_trot 8"],
@@ -371,19 +363,16 @@ test "inserted frames become the cycle that their layer uses" with scenarios {
 }
 
 fn not_a_drawing(line: Int, word: Str, layer: Str) -> CommandResult {
-  failure(
-    1,
-    "scene.edits:{line}: {word} is a cycle or a track, and not a drawing that {layer} shows",
-  )
+  refusal("{line}: {word} is a cycle or a track, and not a drawing that {layer} shows")
 }
 
 test "a show line can't name a cycle, unless its layer has a drawing of that name" with scenarios {
   with_tool(() => {
-    expect edit_scene(stroll(), "insert 8 after 8\n  show hero hero_walk\n")
+    expect xsheet(stroll(), "insert 8 after 8\n  show hero hero_walk\n")
       == not_a_drawing(2, "hero_walk", "hero")
 
     eyes = "cycle blink open*3 blink\nlayer eyes\n  loop blink 8\n"
-    expect edit_scene("xsheet 1\nframes 8\n{eyes}", "insert 2 after 8\n  show eyes blink\n").stdout
+    expect xsheet("xsheet 1\nframes 8\n{eyes}", "insert 2 after 8\n  show eyes blink\n").stdout
       == "xsheet 1\nframes 10\n{eyes}  hold blink 2\n"
   })
 }
@@ -401,7 +390,7 @@ test "any word of any show line is refused just if it's a name that its layer do
   list =
     "cut 2 2\ninsert 3 after 1\nshow {other_layer} M\n\nshow {layer} {words}\ninsert 1 before 1"
   with_tool(() => {
-    outcome = edit_scene(sheet, list)
+    outcome = xsheet(sheet, list)
     if word == "hi" or (word == "blink" and layer == "mouth") {
       expect outcome == not_a_drawing(5, word, layer)
     } else {
@@ -439,11 +428,6 @@ fn Move.line(self) -> Text {
   }
 }
 
-fn entries_of(layer: Str, sheet: Str) -> List<Text> {
-  rest = sheet.cut_text("layer {layer}\n").1 else panic("the layer is missing")
-  rest.cut_text("layer ").0.lines().map(line => "{line.trim()}")
-}
-
 // The hero hops during each insertion, and the twin holds still.
 test "a named walk is one loop between edits, and resumes at its phase" (
   first_phase: Phase,
@@ -475,9 +459,7 @@ test "a named walk is one loop between edits, and resumes at its phase" (
   head = "xsheet 1\nframes {frames}\ncycle walk W1*2 W2 W3*3 W4*2\n"
   whole = "loop walk {frames} from {first_phase + 1}"
   with_tool(() => {
-    write_file("walk", "{head}layer hero\n{whole}\nlayer twin\n{whole}")
-    write_file("notes", notes.reversed().join("\n"))
-    outcome = run_command("walk --edits notes")
+    outcome = xsheet("{head}layer hero\n{whole}\nlayer twin\n{whole}", notes.reversed().join("\n"))
     expect outcome.exit_code == 0
     expect entries_of("hero", outcome.stdout) == moves.map(move => move.line())
 
@@ -567,12 +549,10 @@ fn rows_after(notes: [Note]) -> List<(Text, Text)> {
   edited
 }
 
-// The list has to give these rows, or be refused if there are none.
+// The file `new` has to end up with these rows, or be left alone if the list is to be refused.
 fn expect_rows(list: Str, rows: List<(Text, Text)>?) -> CommandResult {
-  write_file("old", old_version(rows_after([])))
-  write_file("notes", list)
   write_file("new", "an earlier version")
-  outcome = run_command("old --edits notes --out new")
+  outcome = xsheet(old_version(rows_after([])), list, "--out new")
   expect outcome.stdout == ""
   if rows is some(edited) {
     expect outcome.exit_code == 0
@@ -652,7 +632,7 @@ test "a loop line is written as that very cycle, however few its frames" with sc
   sheet = walkers(4, ["loop hero_walk 4"], ["hold SIT 4"])
   list = "insert 1 before 1\nloop dog dog_trot\ninsert 10 after 2\nloop dog dog_trot from 8"
   with_tool(() => {
-    expect entries_of("dog", edit_scene(sheet, list).stdout)
+    expect entries_of("dog", xsheet(sheet, list).stdout)
       == ["loop dog_trot 1", "hold SIT 2", "loop dog_trot 10 from 8", "hold SIT 2"]
   })
 }
@@ -666,8 +646,7 @@ test "a loop line needs a layer, a cycle and a frame of it" with scenarios {
   )
 
   with_tool(() => {
-    expect edit_scene(street, "insert 10 after 40\n  loop {words}\n")
-      == failure(1, "scene.edits:2: {problem}")
+    expect xsheet(street, "insert 10 after 40\n  loop {words}\n") == refusal("2: {problem}")
   })
 }
 
@@ -676,20 +655,15 @@ test "any line that names a missing layer is reported by its own number" with sc
   at = each(0..=lines.size)
   lines.insert(at, each("show nobody A", "loop nobody walk", "carry nobody"))
   with_tool(() => {
-    expect edit_scene(walker(4, ["hold STAND 4"]), "insert 3 after 2\n  {lines.join("\n  ")}\n")
-      == failure(1, "scene.edits:{at + 2}: the sheet has no layer named nobody")
+    expect xsheet(walker(4, ["hold STAND 4"]), "insert 3 after 2\n  {lines.join("\n  ")}\n")
+      == refusal("{at + 2}: the sheet has no layer named nobody")
   })
-}
-
-// Returns what standard error has after the comparison of the two writers.
-fn remarks(outcome: CommandResult) -> List<Text> {
-  outcome.stderr.lines()[3..].map(line => "{line}")
 }
 
 test "a carried walk goes on through an insertion, and through the locked line after it"
     with scenarios {
   with_tool(() => {
-    outcome = edit_scene(street, "insert 12 after 9\n  carry hero\n")
+    outcome = xsheet(street, "insert 12 after 9\n  carry hero\n")
     expect outcome.stdout == street_with(
       52,
       "33 42",
@@ -710,12 +684,8 @@ fn street_with(frames: Int, lock: Str, hero: [Str], flag: [Str]) -> Text {
 
 // Returns what the flag shows in each frame, by the old writer, if it's A to F and then G.
 fn flag_after(list: Str) -> Text {
-  write_file(
-    "flag",
-    "xsheet 1\nframes 7\ncycle wave A B C D E F\nlayer flag\nloop wave 6\nhold G 1",
-  )
-  write_file("notes", list)
-  lines = entries_of("flag", run_command("flag --edits notes --frame-by-frame").stdout)
+  flag = "xsheet 1\nframes 7\ncycle wave A B C D E F\nlayer flag\nloop wave 6\nhold G 1"
+  lines = entries_of("flag", xsheet(flag, list, "--frame-by-frame").stdout)
   lines.map(line => line.trim_prefix("hold ").trim_suffix(" 1")).join("")
 }
 
@@ -734,13 +704,13 @@ test "a layer can't be carried through an insertion at a hold or a play, or be n
     with scenarios {
   with_tool(() => {
     for (place, layer) in [("before 33", "hero"), ("after 30", "mouth")] {
-      expect edit_scene(street, "insert 1 {place}\ncarry flag\ncarry {layer}")
-        == failure(1, "scene.edits:3: {layer} can't be carried, since that frame isn't in a loop")
+      expect xsheet(street, "insert 1 {place}\ncarry flag\ncarry {layer}")
+        == refusal("3: {layer} can't be carried, since that frame isn't in a loop")
     }
 
-    expect edit_scene(street, "insert 1 after 1\ncarry hero cat")
-      == failure(1, "scene.edits:2: the sheet has no layer named cat")
-    expect edit_scene(street, "insert 4 after 9\n  show hero HOP\n  carry hero\n")
+    expect xsheet(street, "insert 1 after 1\ncarry hero cat")
+      == refusal("2: the sheet has no layer named cat")
+    expect xsheet(street, "insert 4 after 9\n  show hero HOP\n  carry hero\n")
       == failure(2, "scene.edits:3: this insertion already has drawings for hero")
   })
 }
@@ -762,7 +732,7 @@ test "cuts that touch carry a walk into a second run, whichever of them says so"
   )
 
   with_tool(() => {
-    outcome = edit_scene(two_walks(), list)
+    outcome = xsheet(two_walks(), list)
     expect outcome.stdout
       == walker(27, ["loop walk 27"]) + "layer sky\n  hold DAY 11\n  hold DUSK 16\n"
     expect remarks(outcome) == ["hero now ends walk at frame 27 on W2, not W4"]
@@ -774,7 +744,7 @@ test "later edits find a run where carrying has brought it, and the next run is 
     with scenarios {
   sheet = walker(48, ["loop walk 12", "loop walk 20 from 5", "loop walk 16 from 5"])
   with_tool(() => {
-    outcome = edit_scene(sheet, "insert 4 after 26\ncut 17 18\ncut 3 5\n  carry hero\n")
+    outcome = xsheet(sheet, "insert 4 after 26\ncut 17 18\ncut 3 5\n  carry hero\n")
     expect outcome.stdout == walker(47, [
       "loop walk 13",
       "loop walk 9 from 8",
@@ -788,34 +758,34 @@ test "later edits find a run where carrying has brought it, and the next run is 
 
 test "a layer is only carried through a cut that has loops of one cycle on both sides"
     with scenarios {
-  problem = "scene.edits:2: hero can't be carried, since the cut isn't between loops of one cycle"
+  problem = "2: hero can't be carried, since the cut isn't between loops of one cycle"
   two_cycles = walkers(8, ["loop hero_walk 4", "loop dog_trot 4 from 5"], ["hold SIT 8"])
   with_tool(() => {
-    expect edit_scene(street, "cut 31 34\n  carry flag hero\n") == failure(1, problem)
-    expect edit_scene(street, "cut 31 31\n  carry hero\ncut 32 32\n") == failure(1, problem)
-    expect edit_scene(two_cycles, "cut 4 5\n  carry hero\n") == failure(1, problem)
-    expect edit_scene(stroll(), "cut {each("1 2", "23 24")}\n  carry hero\n") == failure(1, problem)
+    expect xsheet(street, "cut 31 34\n  carry flag hero\n") == refusal(problem)
+    expect xsheet(street, "cut 31 31\n  carry hero\ncut 32 32\n") == refusal(problem)
+    expect xsheet(two_cycles, "cut 4 5\n  carry hero\n") == refusal(problem)
+    expect xsheet(stroll(), "cut {each("1 2", "23 24")}\n  carry hero\n") == refusal(problem)
   })
 }
 
 test "carrying doesn't let an edit split a locked line" with scenarios {
   split = "this would split the locked line greeting, frames 21 to 30"
   with_tool(() => {
-    expect edit_scene(street, "{each("cut 20 21", "insert 1 after 25")}\ncarry hero")
-      == failure(1, "scene.edits:1: {split}")
+    expect xsheet(street, "{each("cut 20 21", "insert 1 after 25")}\ncarry hero")
+      == refusal("1: {split}")
   })
 }
 
 test "a bare carry takes every layer that's in a run, and there may be none" with scenarios {
   with_tool(() => {
-    outcome = edit_scene(street, "cut 4 8\n  carry\n")
+    outcome = xsheet(street, "cut 4 8\n  carry\n")
     expect outcome.stdout
       == street_with(35, "16 25", ["loop walk 27", "hold STAND 8"], ["loop wave 35"])
     expect remarks(outcome) == [
       "hero now ends walk at frame 27 on W2, not W4",
       "flag now ends wave at frame 35 on F2, not F1",
     ]
-    expect edit_scene(street, "cut 1 8\n  carry\n") == edit_scene(street, "cut 1 8\n")
+    expect xsheet(street, "cut 1 8\n  carry\n") == xsheet(street, "cut 1 8\n")
   })
 }
 
@@ -824,10 +794,8 @@ test "a bare carry leaves the layers that other lines name" with scenarios {
   sheet = "xsheet 1\nframes 16\n{head}layer hero\n  hold STAND 8\n  loop hero_walk 8\n"
     + "layer dog\n  hold SIT 16\nlayer flag\n  loop wave 16\nlayer sun\n  hold SUN 16\n"
   with_tool(() => {
-    outcome = edit_scene(
-      sheet,
-      "insert 3 before 9\n  carry\n  loop dog dog_trot from 3\n  show flag LIMP\n",
-    )
+    outcome =
+      xsheet(sheet, "insert 3 before 9\n  carry\n  loop dog dog_trot from 3\n  show flag LIMP\n")
     expect outcome.stdout
       == "xsheet 1\nframes 19\n{head}layer hero\n  hold STAND 8\n  loop hero_walk 11\n"
         + "layer dog\n  hold SIT 8\n  loop dog_trot 3 from 3\n  hold SIT 8\n"
@@ -850,7 +818,7 @@ test "a bare carry doesn't start a locked laugh ahead of its sound" with scenari
   mouth: List<Str> = ["hold REST 6", "loop haha 12", "hold REST 4"]
   sheet = laughing(22, ["laugh 7 18"], ["loop walk 22"], mouth)
   with_tool(() => {
-    outcome = edit_scene(sheet, "insert 3 before 7\n  carry\n")
+    outcome = xsheet(sheet, "insert 3 before 7\n  carry\n")
     expect outcome.stdout == laughing(
       25,
       ["laugh 10 21"],
@@ -870,7 +838,7 @@ test "a locked laugh is only carried where its layer is named" with scenarios {
   )
 
   with_tool(() => {
-    outcome = edit_scene(sheet, "cut 7 10\n  carry\ninsert 1 before 19\n  carry mouth\n")
+    outcome = xsheet(sheet, "cut 7 10\n  carry\ninsert 1 before 19\n  carry mouth\n")
     expect outcome.stdout == laughing(
       21,
       ["one 1 6", "two 7 12", "three 16 21"],
@@ -891,7 +859,7 @@ fn doorway(frames: Int, opening: Int) -> Text {
 
 test "a door that carrying opens twice is reported" with scenarios {
   with_tool(() => {
-    outcome = edit_scene(doorway(16, 3), "insert 8 after 6\n  carry\n")
+    outcome = xsheet(doorway(16, 3), "insert 8 after 6\n  carry\n")
     expect outcome.stdout == doorway(24, 11)
     expect remarks(outcome) == ["door was carried, but never repeats hero.1 in frames 5 to 7"]
   })
@@ -901,7 +869,7 @@ test "of the two runs beside a cut, only the later is reported for never repeati
   first = each(10, 2)
   sheet = walker(first + 12, ["loop walk {first}", "hold STAND 4", "loop walk 8"])
   with_tool(() => {
-    outcome = edit_scene(sheet, "cut {first + 1} {first + 4}\n  carry hero\n")
+    outcome = xsheet(sheet, "cut {first + 1} {first + 4}\n  carry hero\n")
     expect outcome.stdout == walker(first + 8, ["loop walk {first + 8}"])
     expect remarks(outcome) == [
       "hero was carried, but never repeats walk in frames {first + 5} to {first + 12}",
@@ -921,7 +889,7 @@ test "runs that never repeat come between the lost lines and the poses, even if 
 
   list = "insert 1 after 8\ncarry\ninsert 1 after 3\ncarry\ninsert 1 after 4\ncarry\nlength 8"
   with_tool(() => {
-    expect remarks(edit_scene(sheet, list)) == [
+    expect remarks(xsheet(sheet, list)) == [
       "the locked line bye was cut out whole",
       "hero was carried, but never repeats walk in frames 3 to 6",
       "hero was carried, but never repeats walk in frames 7 to 12",
@@ -935,7 +903,7 @@ test "runs that never repeat come between the lost lines and the poses, even if 
 
 // The walk is just one round, so that's reported first if it's carried.
 fn poses_after(list: Str) -> List<Text> {
-  var lines = remarks(edit_scene(walker(16, ["loop walk 8", "hold STAND 8"]), list))
+  var lines = remarks(xsheet(walker(16, ["loop walk 8", "hold STAND 8"]), list))
   if list.contains("carry") {
     expect lines.remove(0) == "hero was carried, but never repeats walk in frames 1 to 8"
   }
@@ -964,11 +932,11 @@ test "a run that ends on the same drawing isn't reported" with scenarios {
 test "the first of two runs is reported, unless it's carried on into the second" with scenarios {
   list = "insert 2 after 1\ncarry\ninsert 2 after 30\ncarry\ncut 12 24\n"
   with_tool(() => {
-    expect remarks(edit_scene(two_walks(), list)) == [
+    expect remarks(xsheet(two_walks(), list)) == [
       "hero now ends walk at frame 13 on W3, not W2",
       "hero now ends walk at frame 31 on W1, not W4",
     ]
-    expect remarks(edit_scene(two_walks(), "{list}carry")) == []
+    expect remarks(xsheet(two_walks(), "{list}carry")) == []
   })
 }
 
@@ -984,12 +952,12 @@ fn parade() -> Text {
 
 test "a length line drops the last frames, whether they were inserted or not" with scenarios {
   with_tool(() => {
-    plain = edit_scene(parade(), "length 36\n")
+    plain = xsheet(parade(), "length 36\n")
     expect plain.stdout == parade_with(36, ["loop walk 32", "hold STAND 4"], ["loop wave 36"])
     expect remarks(plain) == ["dropped 4 frames from the end"]
 
     list = "insert 6 after 40\n  show hero BOW1*2 BOW2*4\n  carry flag\nlength 35\ncut 1 8\n"
-    bowing = edit_scene(parade(), list)
+    bowing = xsheet(parade(), list)
     expect bowing.stdout == parade_with(
       35,
       ["loop walk 24", "hold STAND 8", "hold BOW1 2", "hold BOW2 1"],
@@ -1001,7 +969,7 @@ test "a length line drops the last frames, whether they were inserted or not" wi
 
 test "a length line holds the last frame, after the edits that are listed below it" with scenarios {
   with_tool(() => {
-    outcome = edit_scene(parade(), "length 40\ncut 4 8\n  carry\n")
+    outcome = xsheet(parade(), "length 40\ncut 4 8\n  carry\n")
     expect outcome.stdout
       == parade_with(40, ["loop walk 27", "hold STAND 13"], ["loop wave 35", "hold F2 5"])
     expect remarks(outcome) == [
@@ -1014,33 +982,32 @@ test "a length line holds the last frame, after the edits that are listed below 
 
 test "a length that the sheet already has changes nothing, and isn't reported" with scenarios {
   with_tool(() => {
-    expect edit_scene(street, "length 35\ncut 4 8\ncarry") == edit_scene(street, "cut 4 8\ncarry")
+    expect xsheet(street, "length 35\ncut 4 8\ncarry") == xsheet(street, "cut 4 8\ncarry")
   })
 }
 
 test "a last pose isn't reported if its frame is dropped" with scenarios {
   list = "insert 12 after 9\n  carry\n"
   with_tool(() => {
-    outcome = edit_scene(parade(), "{list}length 41\n")
+    outcome = xsheet(parade(), "{list}length 41\n")
     expect outcome.stdout == parade_with(41, ["loop walk 41"], ["loop wave 41"])
     expect remarks(outcome) == ["dropped 11 frames from the end"]
-    expect remarks(edit_scene(parade(), "{list}length 43")) == ["dropped 9 frames from the end"]
-    expect remarks(edit_scene(parade(), "{list}length 44"))
+    expect remarks(xsheet(parade(), "{list}length 43")) == ["dropped 9 frames from the end"]
+    expect remarks(xsheet(parade(), "{list}length 44"))
       == ["hero now ends walk at frame 44 on W2, not W4", "dropped 8 frames from the end"]
   })
 }
 
 test "a count of added frames has no commas" with scenarios {
   with_tool(() => {
-    expect remarks(edit_scene(scene, "length 1002")) == ["added 1000 frames at the end"]
+    expect remarks(xsheet(scene, "length 1002")) == ["added 1000 frames at the end"]
   })
 }
 
 test "the old writer's version has the added frames too" with scenarios {
   with_tool(() => {
-    write_file("flag", "xsheet 1\nframes 2\ncycle wave F1 F2 F3\nlayer flag\n  loop wave 2\n")
-    write_file("notes", "length 3\n")
-    outcome = run_command("flag --edits notes --frame-by-frame")
+    flag = "xsheet 1\nframes 2\ncycle wave F1 F2 F3\nlayer flag\n  loop wave 2\n"
+    outcome = xsheet(flag, "length 3\n", "--frame-by-frame")
     expect outcome.stdout
       == "xsheet 1\nframes 3\nlayer flag\n  hold F1 1\n  hold F2 1\n  hold F2 1\n"
     expect remarks(outcome) == ["added 1 frame at the end"]
@@ -1049,7 +1016,7 @@ test "the old writer's version has the added frames too" with scenarios {
 
 test "added frames count as holds, so a loop takes in those that fit it" with scenarios {
   with_tool(() => {
-    expect edit_scene(walker(3, ["loop walk 3"]), "length 6").stdout
+    expect xsheet(walker(3, ["loop walk 3"]), "length 6").stdout
       == walker(6, ["loop walk 4", "hold W2 2"])
   })
 }
@@ -1058,12 +1025,11 @@ test "a length line needs a frame to hold, and can't be repeated or have lines u
     with scenarios {
   nothing = "the sheet has no frame left to hold"
   with_tool(() => {
-    expect edit_scene(parade(), "cut 1 40\nlength 8\n") == failure(1, "scene.edits:2: {nothing}")
-    expect edit_scene("xsheet 1\nframes 0\nlayer hero\n", "length 8\n")
-      == failure(1, "scene.edits:1: {nothing}")
-    expect edit_scene(parade(), "length 36\ncut 4 8\nlength 36\n")
+    expect xsheet(parade(), "cut 1 40\nlength 8\n") == refusal("2: {nothing}")
+    expect xsheet("xsheet 1\nframes 0\nlayer hero\n", "length 8\n") == refusal("1: {nothing}")
+    expect xsheet(parade(), "length 36\ncut 4 8\nlength 36\n")
       == failure(2, "scene.edits:3: line 1 already gives the length")
-    expect edit_scene(parade(), "cut 4 8\nlength 40\n  carry\n")
+    expect xsheet(parade(), "cut 4 8\nlength 40\n  carry\n")
       == failure(2, "scene.edits:3: 'carry' has to follow a 'cut' or an 'insert'")
   })
 }
@@ -1072,18 +1038,17 @@ test "a length line needs a frame to hold, and can't be repeated or have lines u
 test "a length line can drop a locked line whole, but can't split it" with scenarios {
   split = "this would split the locked line greeting, frames 16 to 25 after the other edits"
   with_tool(() => {
-    expect remarks(edit_scene(street, "cut 4 8\nlength 15"))
+    expect remarks(xsheet(street, "cut 4 8\nlength 15"))
       == ["the locked line greeting was cut out whole", "dropped 20 frames from the end"]
-    expect edit_scene(street, "cut 4 8\nlength {each(16, 24)}")
-      == failure(1, "scene.edits:2: {split}")
-    expect edit_scene(street, "cut 4 8\nlength 25").stdout.contains("lock greeting 16 25\n")
+    expect xsheet(street, "cut 4 8\nlength {each(16, 24)}") == refusal("2: {split}")
+    expect xsheet(street, "cut 4 8\nlength 25").stdout.contains("lock greeting 16 25\n")
   })
 }
 
 test "a play that a length line splits becomes holds" with scenarios {
   head = "track hello H*2 E*3 L O*4\nlayer mouth\n"
   with_tool(() => {
-    outcome = edit_scene("xsheet 1\nframes 10\n{head}  play hello\n", "length 9")
+    outcome = xsheet("xsheet 1\nframes 10\n{head}  play hello\n", "length 9")
     expect outcome.stdout
       == "xsheet 1\nframes 9\n{head}  hold H 2\n  hold E 3\n  hold L 1\n  hold O 3\n"
     expect remarks(outcome) == ["dropped 1 frame from the end"]
@@ -1092,16 +1057,15 @@ test "a play that a length line splits becomes holds" with scenarios {
 
 test "the limit on cells applies before and after the change of length" with scenarios {
   with_tool(() => {
-    write_file("notes", each("length 9", "insert 7 after 2\nlength 1"))
-    expect run_command("scene -e notes --max-cells 9").exit_code == 0
-    expect run_command("scene -e notes --max-cells 8") == failure(1, "notes: the layers {over(8)}")
+    list = each("length 9", "insert 7 after 2\nlength 1")
+    expect xsheet(scene, list, "--max-cells 9").exit_code == 0
+    expect xsheet(scene, list, "--max-cells 8") == refusal(" the layers {over(8)}")
   })
 }
 
 test "a change of length isn't reported unless the sheet is output" with scenarios {
   with_tool(() => {
-    write_file("notes", "length 1")
-    expect run_command("scene -e notes --out gone/new")
+    expect xsheet(scene, "length 1", "--out gone/new")
       == failure(3, "the sheet wasn't written: gone/new: no such file or folder")
   })
 }
