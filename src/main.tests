@@ -1,13 +1,13 @@
 // These tests run the real main, and the real Python, on a simulated machine.
 import server/scenarios { CommandResult, check_all_or_nothing, read_file, run_command, write_file }
 import ./command/runs { entries_of, failure, refusal, remarks, xsheet }
+import ./command/scenes { park, park_edits, still_life, street, stroll, two_walks }
 import ./samples { all_holds, pattern, solo }
 
-const scene = "xsheet 1\nframes 2\nlayer park\n  hold PARK 2\n"
 const frame_by_frame = "xsheet 1\nframes 2\nlayer park\n  hold PARK 1\n  hold PARK 1\n"
 
-fn with_tool(steps: fn()) {
-  scenarios.run(main, autostart: false, files: [("scene", scene)], steps)
+pub fn with_tool(steps: fn()) {
+  scenarios.run(main, autostart: false, files: [("scene", still_life)], steps)
 }
 
 const report = """
@@ -21,7 +21,7 @@ test "a sheet is printed or saved, by either writer" with scenarios {
   with_tool(() => {
     expect run_command("scene --frame-by-frame --out old") == CommandResult { stderr: report }
     expect read_file("old") == frame_by_frame
-    expect run_command("old") == CommandResult { stdout: scene, stderr: report }
+    expect run_command("old") == CommandResult { stdout: still_life, stderr: report }
   })
 }
 
@@ -78,9 +78,6 @@ test "whatever fails, the output is the old file or the new one" with scenarios 
     check_all_or_nothing("scene --out new")
   })
 }
-
-const park: Str = embed "../examples/park.sheet"
-const park_edits: Str = embed "../examples/park.edits"
 
 // The cut takes the second frame of a W1 and the first of a W2, so the walk resumes at its fourth.
 const edited_park = """
@@ -204,7 +201,8 @@ test "a bare CR can't hide an edit or a lock in the line before it" with scenari
   with_tool(() => {
     expect xsheet(park, "# From an old Mac\rcut 1 2\rcut 5 7\r") == odd_line_end("scene.edits:1")
     expect xsheet(park, "insert 6 after 1\nshow hero A\rcut 5 7\n") == odd_line_end("scene.edits:2")
-    expect xsheet("{scene}# Dialogue\rlock hello 1 2\n", "cut 1 1") == odd_line_end("scene.sheet:5")
+    expect xsheet("{still_life}# Dialogue\rlock hello 1 2\n", "cut 1 1")
+      == odd_line_end("scene.sheet:5")
   })
 }
 
@@ -268,12 +266,12 @@ test "layers may have just as many cells as the limit, before and after edits" w
 
 test "cycles and tracks share the limit, and so do locks that overlap" with scenarios {
   with_tool(() => {
-    named = "{scene}cycle walk A*3 B\ntrack hi H I*2"
+    named = "{still_life}cycle walk A*3 B\ntrack hi H I*2"
     expect xsheet(named, options: "--max-cells 7").exit_code == 0
     expect xsheet(named, options: "--max-cells 6")
       == failure(2, "scene.sheet:6: the cycles and tracks {over(6)}")
 
-    chorus = "{scene}layer sky\nhold SKY 2\nlock ann 1 2\nlock bo 2 2"
+    chorus = "{still_life}layer sky\nhold SKY 2\nlock ann 1 2\nlock bo 2 2"
     expect xsheet(chorus, options: "--max-cells 6").exit_code == 0
     expect xsheet(chorus, options: "--max-cells 5")
       == failure(2, "scene.sheet: the locks {over(5)}")
@@ -294,72 +292,6 @@ fn over(limit: Int) -> Text { "would have more than {limit} cells (see --max-cel
 fn walkers(frames: Int, hero: [Str], dog: [Str]) -> Text {
   "xsheet 1\nframes {frames}\ncycle hero_walk 1*2 2*2 3*2 4*2\ncycle dog_trot 1*2 2*2 3*2 4*2\n"
     + "layer hero\n  {hero.join("\n  ")}\nlayer dog\n  {dog.join("\n  ")}\n"
-}
-
-fn stroll() -> Text {
-  walkers(24, ["loop hero_walk 24"], ["loop dog_trot 24 from 3"])
-}
-
-test "a loop keeps its cycle's name, in however short a piece" with scenarios {
-  with_tool(() => {
-    expect xsheet(stroll()).stdout == stroll()
-    expect xsheet(stroll(), "cut 2 5\ncut 9 16\n").stdout == walkers(
-      12,
-      ["loop hero_walk 1", "loop hero_walk 11 from 6"],
-      ["loop dog_trot 1 from 3", "loop dog_trot 11 from 8"],
-    )
-  })
-}
-
-test "a play keeps its track's name, even if the track has one drawing" with scenarios {
-  sheet = """
-    xsheet 1
-    frames 20
-    cycle chatter A B C D
-    track pat M*2 A*3 T
-    track bat M*2 A*3 T
-    track hi A B C
-    track hum M*3
-    layer mouth
-      play pat
-      hold X 2
-      play bat
-      play hi
-      play hum
-
-    """
-
-  with_tool(() => { expect xsheet(sheet).stdout == sheet })
-}
-
-test "a play that a cut splits becomes holds, and the next keeps its name" with scenarios {
-  head = "track hullo H*2 E*3 L O*4\ntrack hello H*2 E*3 L O*4\nlayer mouth\n"
-  tail = "  hold X 2\n  play hello\n"
-  with_tool(() => {
-    expect xsheet("xsheet 1\nframes 22\n{head}  play hello\n{tail}", "cut 3 4\n").stdout
-      == "xsheet 1\nframes 20\n{head}  hold H 2\n  hold E 1\n  hold L 1\n  hold O 4\n{tail}"
-  })
-}
-
-test "a short track doesn't break up a walk that's spelled out" with scenarios {
-  head = "xsheet 1\nframes 16\ntrack oh 1 2\n"
-  steps = "  hold 1 1\n  hold 2 1\n  hold 3 1\n  hold 4 1\n".repeat(4)
-  mouth = "layer mouth\n  hold 9 14\n  play oh\n"
-  with_tool(() => {
-    expect xsheet("{head}layer hero\n{steps}{mouth}").stdout
-      == "{head}cycle hero.1 1 2 3 4\nlayer hero\n  loop hero.1 16\n{mouth}"
-  })
-}
-
-test "inserted frames become the cycle that their layer uses" with scenarios {
-  sheet = walkers(16, ["loop hero_walk 16"], ["loop dog_trot 6", "hold 4 2", "hold SIT 8"])
-  with_tool(() => {
-    expect xsheet(sheet, "insert 8 after 16\n  show dog 1*2 2*2 3*2 4*2\n").stdout == walkers(
-      24,
-      ["loop hero_walk 16", "hold 4 8"],
-      ["loop dog_trot 8", "hold SIT 8", "loop dog_trot 8"],
-    )
-  })
 }
 
 fn not_a_drawing(line: Int, word: Str, layer: Str) -> CommandResult {
@@ -396,78 +328,6 @@ test "any word of any show line is refused just if it's a name that its layer do
     } else {
       expect outcome.exit_code == 0 and outcome.stdout.contains("hold {word} ")
     }
-  })
-}
-
-// A walk with uneven timing, so that edits fall at the start, middle and end of a drawing.
-const walk: List<Text> = ["W1", "W1", "W2", "W3", "W3", "W3", "W4", "W4"]
-
-type Phase = Int where 0 <= it < 8
-type Count = Int where 1 <= it <= 17
-type Break = cut(Count) | insert(Count, edits.Side)
-data Stride { extra: Phase, then: Break }
-type Strides = List<Stride> where it.size <= 6
-
-// What the hero does between two edits. A loop shows `length` frames from the walk's `phase`.
-type Move = walking(phase: Int, length: Int) | hopping(Text, length: Int)
-
-// Adds a frame of the walk. It only begins a loop if the one before isn't in step with it.
-fn step(edit moves: List<Move>, phase: Int) {
-  if moves.last() is some(:walking(first, length)) and (first + length) % walk.size == phase {
-    moves[moves.size - 1] = :walking(first, length + 1)
-  } else {
-    moves.push(:walking(phase, 1))
-  }
-}
-
-fn Move.line(self) -> Text {
-  match self {
-    :walking(0, length) => "loop walk {length}"
-    :walking(phase, length) => "loop walk {length} from {phase + 1}"
-    :hopping(drawing, length) => "hold {drawing} {length}"
-  }
-}
-
-// The hero hops during each insertion, and the twin holds still.
-test "a named walk is one loop between edits, and resumes at its phase" (
-  first_phase: Phase,
-  strides: Strides,
-) with scenarios {
-  var notes = List<Text>(), moves = List<Move>(), frames = 0, inserted = 0
-  for index in 0..=strides.size {
-    // Each stretch is longer than the last, or the edits could make a new cycle of their own.
-    for _ in 0..(index + 2) * walk.size + (strides.get(index)?.extra else 0) {
-      step(edit moves, (first_phase + frames) % walk.size)
-      frames += 1
-    }
-
-    match strides.get(index)?.then {
-      none => {}
-      some(:cut(count)) => {
-        notes.push("cut {frames + 1} {frames + count}")
-        frames += count
-      }
-      some(:insert(count, side)) => {
-        frame = if side == :after { frames } else { frames + 1 }
-        notes.push("insert {count} {side} {frame}\nshow hero HOP{index}")
-        moves.push(:hopping("HOP{index}", count))
-        inserted += count
-      }
-    }
-  }
-
-  head = "xsheet 1\nframes {frames}\ncycle walk W1*2 W2 W3*3 W4*2\n"
-  whole = "loop walk {frames} from {first_phase + 1}"
-  with_tool(() => {
-    outcome = xsheet("{head}layer hero\n{whole}\nlayer twin\n{whole}", notes.reversed().join("\n"))
-    expect outcome.exit_code == 0
-    expect entries_of("hero", outcome.stdout) == moves.map(move => move.line())
-
-    twin = entries_of("twin", outcome.stdout)
-    holds = twin.filter(line => not line.starts_with("loop walk "))
-    expect twin.size - holds.size <= strides.size + 1
-    expect holds.size <= strides.count(stride => stride.then is :insert(_, _))
-    expect holds.sum(line => line.cut_last(' ').1?.to_int() else panic("no count")) <= inserted
   })
 }
 
@@ -606,27 +466,6 @@ test "so is one with a length line anywhere in it" (notes: Notes, slot: Slot, pl
   with_tool(() => { expect remarks(expect_rows(list.join(""), rows)) == expected })
 }
 
-const street = """
-  xsheet 1
-  frames 40
-  cycle walk W1*2 W2*2 W3*2 W4*2
-  cycle wave F1 F2 F3
-  track hello H*2 E*3 L O*4
-  lock greeting 21 30
-  layer street
-    hold STREET 40
-  layer hero
-    loop walk 32
-    hold STAND 8
-  layer flag
-    loop wave 40
-  layer mouth
-    hold REST 20
-    play hello
-    hold REST 10
-
-  """
-
 // The hero's walk would show the same drawings, and comes first.
 test "a loop line is written as that very cycle, however few its frames" with scenarios {
   sheet = walkers(4, ["loop hero_walk 4"], ["hold SIT 4"])
@@ -646,7 +485,7 @@ test "a loop line needs a layer, a cycle and a frame of it" with scenarios {
   )
 
   with_tool(() => {
-    expect xsheet(street, "insert 10 after 40\n  loop {words}\n") == refusal("2: {problem}")
+    expect xsheet(street(), "insert 10 after 40\n  loop {words}\n") == refusal("2: {problem}")
   })
 }
 
@@ -663,7 +502,7 @@ test "any line that names a missing layer is reported by its own number" with sc
 test "a carried walk goes on through an insertion, and through the locked line after it"
     with scenarios {
   with_tool(() => {
-    outcome = xsheet(street, "insert 12 after 9\n  carry hero\n")
+    outcome = xsheet(street(), "insert 12 after 9\n  carry hero\n")
     expect outcome.stdout == street_with(
       52,
       "33 42",
@@ -704,24 +543,19 @@ test "a layer can't be carried through an insertion at a hold or a play, or be n
     with scenarios {
   with_tool(() => {
     for (place, layer) in [("before 33", "hero"), ("after 30", "mouth")] {
-      expect xsheet(street, "insert 1 {place}\ncarry flag\ncarry {layer}")
+      expect xsheet(street(), "insert 1 {place}\ncarry flag\ncarry {layer}")
         == refusal("3: {layer} can't be carried, since that frame isn't in a loop")
     }
 
-    expect xsheet(street, "insert 1 after 1\ncarry hero cat")
+    expect xsheet(street(), "insert 1 after 1\ncarry hero cat")
       == refusal("2: the sheet has no layer named cat")
-    expect xsheet(street, "insert 4 after 9\n  show hero HOP\n  carry hero\n")
+    expect xsheet(street(), "insert 4 after 9\n  show hero HOP\n  carry hero\n")
       == failure(2, "scene.edits:3: this insertion already has drawings for hero")
   })
 }
 
 fn walker(frames: Int, lines: [Str]) -> Text {
   "xsheet 1\nframes {frames}\ncycle walk W1*2 W2*2 W3*2 W4*2\nlayer hero\n  {lines.join("\n  ")}\n"
-}
-
-fn two_walks() -> Text {
-  walker(40, ["loop walk 11", "hold STAND 13", "loop walk 16"])
-    + "layer sky\n  hold DAY 18\n  hold DUSK 22\n"
 }
 
 test "cuts that touch carry a walk into a second run, whichever of them says so" with scenarios {
@@ -761,8 +595,8 @@ test "a layer is only carried through a cut that has loops of one cycle on both 
   problem = "2: hero can't be carried, since the cut isn't between loops of one cycle"
   two_cycles = walkers(8, ["loop hero_walk 4", "loop dog_trot 4 from 5"], ["hold SIT 8"])
   with_tool(() => {
-    expect xsheet(street, "cut 31 34\n  carry flag hero\n") == refusal(problem)
-    expect xsheet(street, "cut 31 31\n  carry hero\ncut 32 32\n") == refusal(problem)
+    expect xsheet(street(), "cut 31 34\n  carry flag hero\n") == refusal(problem)
+    expect xsheet(street(), "cut 31 31\n  carry hero\ncut 32 32\n") == refusal(problem)
     expect xsheet(two_cycles, "cut 4 5\n  carry hero\n") == refusal(problem)
     expect xsheet(stroll(), "cut {each("1 2", "23 24")}\n  carry hero\n") == refusal(problem)
   })
@@ -771,21 +605,21 @@ test "a layer is only carried through a cut that has loops of one cycle on both 
 test "carrying doesn't let an edit split a locked line" with scenarios {
   split = "this would split the locked line greeting, frames 21 to 30"
   with_tool(() => {
-    expect xsheet(street, "{each("cut 20 21", "insert 1 after 25")}\ncarry hero")
+    expect xsheet(street(), "{each("cut 20 21", "insert 1 after 25")}\ncarry hero")
       == refusal("1: {split}")
   })
 }
 
 test "a bare carry takes every layer that's in a run, and there may be none" with scenarios {
   with_tool(() => {
-    outcome = xsheet(street, "cut 4 8\n  carry\n")
+    outcome = xsheet(street(), "cut 4 8\n  carry\n")
     expect outcome.stdout
       == street_with(35, "16 25", ["loop walk 27", "hold STAND 8"], ["loop wave 35"])
     expect remarks(outcome) == [
       "hero now ends walk at frame 27 on W2, not W4",
       "flag now ends wave at frame 35 on F2, not F1",
     ]
-    expect xsheet(street, "cut 1 8\n  carry\n") == xsheet(street, "cut 1 8\n")
+    expect xsheet(street(), "cut 1 8\n  carry\n") == xsheet(street(), "cut 1 8\n")
   })
 }
 
@@ -982,7 +816,7 @@ test "a length line holds the last frame, after the edits that are listed below 
 
 test "a length that the sheet already has changes nothing, and isn't reported" with scenarios {
   with_tool(() => {
-    expect xsheet(street, "length 35\ncut 4 8\ncarry") == xsheet(street, "cut 4 8\ncarry")
+    expect xsheet(street(), "length 35\ncut 4 8\ncarry") == xsheet(street(), "cut 4 8\ncarry")
   })
 }
 
@@ -1000,7 +834,7 @@ test "a last pose isn't reported if its frame is dropped" with scenarios {
 
 test "a count of added frames has no commas" with scenarios {
   with_tool(() => {
-    expect remarks(xsheet(scene, "length 1002")) == ["added 1000 frames at the end"]
+    expect remarks(xsheet(still_life, "length 1002")) == ["added 1000 frames at the end"]
   })
 }
 
@@ -1038,10 +872,10 @@ test "a length line needs a frame to hold, and can't be repeated or have lines u
 test "a length line can drop a locked line whole, but can't split it" with scenarios {
   split = "this would split the locked line greeting, frames 16 to 25 after the other edits"
   with_tool(() => {
-    expect remarks(xsheet(street, "cut 4 8\nlength 15"))
+    expect remarks(xsheet(street(), "cut 4 8\nlength 15"))
       == ["the locked line greeting was cut out whole", "dropped 20 frames from the end"]
-    expect xsheet(street, "cut 4 8\nlength {each(16, 24)}") == refusal("2: {split}")
-    expect xsheet(street, "cut 4 8\nlength 25").stdout.contains("lock greeting 16 25\n")
+    expect xsheet(street(), "cut 4 8\nlength {each(16, 24)}") == refusal("2: {split}")
+    expect xsheet(street(), "cut 4 8\nlength 25").stdout.contains("lock greeting 16 25\n")
   })
 }
 
@@ -1058,14 +892,14 @@ test "a play that a length line splits becomes holds" with scenarios {
 test "the limit on cells applies before and after the change of length" with scenarios {
   with_tool(() => {
     list = each("length 9", "insert 7 after 2\nlength 1")
-    expect xsheet(scene, list, "--max-cells 9").exit_code == 0
-    expect xsheet(scene, list, "--max-cells 8") == refusal(" the layers {over(8)}")
+    expect xsheet(still_life, list, "--max-cells 9").exit_code == 0
+    expect xsheet(still_life, list, "--max-cells 8") == refusal(" the layers {over(8)}")
   })
 }
 
 test "a change of length isn't reported unless the sheet is output" with scenarios {
   with_tool(() => {
-    expect xsheet(scene, "length 1", "--out gone/new")
+    expect xsheet(still_life, "length 1", "--out gone/new")
       == failure(3, "the sheet wasn't written: gone/new: no such file or folder")
   })
 }

@@ -1,0 +1,51 @@
+// The sheets that the tests of the whole command share, and a short way to write others.
+
+// Returns a sheet's text, laid out as the new writer would have it. Each part is one line after the
+// header, or several with "; " between them.
+pub fn sheet(frames: Int, parts: [Str]) -> Text {
+  var text = "xsheet 1\nframes {frames}\n"
+  for line in parts.join("; ").split_text("; ") {
+    is_entry = line.cut(' ').0 is "hold" | "loop" | "play"
+    text.add(if is_entry { "  {line}\n" } else { "{line}\n" })
+  }
+
+  text
+}
+
+pub const walk = "cycle walk W1*2 W2*2 W3*2 W4*2"
+pub const wave = "cycle wave F1 F2 F3"
+pub const hello = "track hello H*2 E*3 L O*4"
+
+// With numbered drawings, these two cycles look just alike.
+pub const look_alikes = "cycle hero_walk 1*2 2*2 3*2 4*2; cycle dog_trot 1*2 2*2 3*2 4*2"
+
+pub const still_life = "xsheet 1\nframes 2\nlayer park\n  hold PARK 2\n"
+
+// README.md's example.
+pub const park: Str = embed "../../examples/park.sheet"
+pub const park_edits: Str = embed "../../examples/park.edits"
+
+pub fn stroll() -> Text {
+  sheet(24, [look_alikes, "layer hero; loop hero_walk 24", "layer dog; loop dog_trot 24 from 3"])
+}
+
+pub fn street() -> Text {
+  sheet(40, [
+    walk,
+    wave,
+    hello,
+    "lock greeting 21 30",
+    "layer street; hold STREET 40",
+    "layer hero; loop walk 32; hold STAND 8",
+    "layer flag; loop wave 40",
+    "layer mouth; hold REST 20; play hello; hold REST 10",
+  ])
+}
+
+pub fn two_walks() -> Text {
+  sheet(40, [
+    walk,
+    "layer hero; loop walk 11; hold STAND 13; loop walk 16",
+    "layer sky; hold DAY 18; hold DUSK 22",
+  ])
+}
