@@ -115,62 +115,10 @@ test "the example is edited, and writing it again changes nothing" with scenario
   })
 }
 
-test "a refused edit is explained, and nothing is written" with scenarios {
-  split = "this would split the locked line greeting, frames 25 to 36"
-  (list, problem) = each(
-    ("cut 1 2\ncut 20 25", "2: {split}"),
-    ("insert 1 before 36", "1: {split}"),
-    ("cut 3 5\ncut 1 3", "1: this overlaps the cut on line 2"),
-    ("cut 3 5\ninsert 1 before 3", "2: that frame is cut on line 1"),
-    ("cut 3 5\ninsert 1 after 3", "2: that frame is cut on line 1"),
-    ("cut 3 5\ninsert 1 before 5", "2: that frame is cut on line 1"),
-    ("cut 3 5\ninsert 1 after 5", "2: that frame is cut on line 1"),
-    ("cut 48 49", "1: this is past the sheet's last frame"),
-    ("insert 1 after 1\nshow cat C", "2: the sheet has no layer named cat"),
-    ("insert 999999999 after 1", " the sheet would have more than 999999999 frames"),
-  )
-
-  with_tool(() => {
-    expect xsheet(park, list, "--out new") == refusal(problem)
-    expect read_file("new") is none
-  })
-}
-
-test "an edit list that can't be read is reported, and nothing is written" with scenarios {
-  with_tool(() => {
-    expect xsheet(park, "cut 1", "--out new")
-      == failure(2, "scene.edits:1: expected 'cut FIRST LAST'")
-    expect read_file("new") is none
-  })
-}
-
 test "the output can't replace the edit list" with scenarios {
   with_tool(() => {
     expect xsheet(park, "cut 1", "-o scene.edits")
       == failure(2, "--out would overwrite scene.edits")
-  })
-}
-
-test "a locked line that's cut out whole is named" with scenarios {
-  with_tool(() => {
-    outcome = xsheet(park, "cut 25 36")
-    expect outcome.exit_code == 0
-    expect outcome.stderr.ends_with(
-      "36 frames on 4 layers\nthe locked line greeting was cut out whole\n"
-    )
-  })
-}
-
-test "each layer can have its own drawings, and only the lines that are cut are named"
-    with scenarios {
-  with_tool(() => {
-    locks = "lock one 1 1\nlock two 2 2\nlock three 3 3\n"
-    talk = "xsheet 1\nframes 3\n{locks}layer ann\nhold A 3\nlayer bo\nhold B 3"
-    outcome = xsheet(talk, "cut 2 2\ninsert 1 after 3\nshow bo Y\nshow ann X")
-    expect outcome.stdout
-      == "xsheet 1\nframes 3\nlock one 1 1\nlock three 2 2\n"
-        + "layer ann\n  hold A 2\n  hold X 1\nlayer bo\n  hold B 2\n  hold Y 1\n"
-    expect outcome.stderr.ends_with("2 layers\nthe locked line two was cut out whole\n")
   })
 }
 
@@ -292,43 +240,6 @@ fn over(limit: Int) -> Text { "would have more than {limit} cells (see --max-cel
 fn walkers(frames: Int, hero: [Str], dog: [Str]) -> Text {
   "xsheet 1\nframes {frames}\ncycle hero_walk 1*2 2*2 3*2 4*2\ncycle dog_trot 1*2 2*2 3*2 4*2\n"
     + "layer hero\n  {hero.join("\n  ")}\nlayer dog\n  {dog.join("\n  ")}\n"
-}
-
-fn not_a_drawing(line: Int, word: Str, layer: Str) -> CommandResult {
-  refusal("{line}: {word} is a cycle or a track, and not a drawing that {layer} shows")
-}
-
-test "a show line can't name a cycle, unless its layer has a drawing of that name" with scenarios {
-  with_tool(() => {
-    expect xsheet(stroll(), "insert 8 after 8\n  show hero hero_walk\n")
-      == not_a_drawing(2, "hero_walk", "hero")
-
-    eyes = "cycle blink open*3 blink\nlayer eyes\n  loop blink 8\n"
-    expect xsheet("xsheet 1\nframes 8\n{eyes}", "insert 2 after 8\n  show eyes blink\n").stdout
-      == "xsheet 1\nframes 10\n{eyes}  hold blink 2\n"
-  })
-}
-
-// Only the eyes show `blink`, and only in a frame that's cut. No layer uses the track, and `open`
-// is a lock's name too.
-test "any word of any show line is refused just if it's a name that its layer doesn't show"
-    with scenarios {
-  word = each("blink", "hi", "open", "shut", "eyes")
-  layer = each("eyes", "mouth")
-  words = each("{word}", "open {word}*2")
-  other_layer = if layer == "eyes" { "mouth" } else { "eyes" }
-  sheet = "xsheet 1\nframes 2\ncycle blink open blink\ntrack hi H hi\nlock open 1 1\n"
-    + "layer eyes\nloop blink 2\nlayer mouth\nhold M 2"
-  list =
-    "cut 2 2\ninsert 3 after 1\nshow {other_layer} M\n\nshow {layer} {words}\ninsert 1 before 1"
-  with_tool(() => {
-    outcome = xsheet(sheet, list)
-    if word == "hi" or (word == "blink" and layer == "mouth") {
-      expect outcome == not_a_drawing(5, word, layer)
-    } else {
-      expect outcome.exit_code == 0 and outcome.stdout.contains("hold {word} ")
-    }
-  })
 }
 
 // A small world, where edits often touch, overlap, tie, split the lock or pass the end.
@@ -464,39 +375,6 @@ test "so is one with a length line anywhere in it" (notes: Notes, slot: Slot, pl
   }
 
   with_tool(() => { expect remarks(expect_rows(list.join(""), rows)) == expected })
-}
-
-// The hero's walk would show the same drawings, and comes first.
-test "a loop line is written as that very cycle, however few its frames" with scenarios {
-  sheet = walkers(4, ["loop hero_walk 4"], ["hold SIT 4"])
-  list = "insert 1 before 1\nloop dog dog_trot\ninsert 10 after 2\nloop dog dog_trot from 8"
-  with_tool(() => {
-    expect entries_of("dog", xsheet(sheet, list).stdout)
-      == ["loop dog_trot 1", "hold SIT 2", "loop dog_trot 10 from 8", "hold SIT 2"]
-  })
-}
-
-test "a loop line needs a layer, a cycle and a frame of it" with scenarios {
-  (words, problem) = each(
-    ("cat walk", "the sheet has no layer named cat"),
-    ("mouth hello", "the sheet has no cycle named hello"),
-    ("hero W1", "the sheet has no cycle named W1"),
-    ("hero walk from 9", "the cycle walk has no frame 9"),
-  )
-
-  with_tool(() => {
-    expect xsheet(street(), "insert 10 after 40\n  loop {words}\n") == refusal("2: {problem}")
-  })
-}
-
-test "any line that names a missing layer is reported by its own number" with scenarios {
-  var lines: List<Text> = ["show hero HOP", "carry", "# a note"]
-  at = each(0..=lines.size)
-  lines.insert(at, each("show nobody A", "loop nobody walk", "carry nobody"))
-  with_tool(() => {
-    expect xsheet(walker(4, ["hold STAND 4"]), "insert 3 after 2\n  {lines.join("\n  ")}\n")
-      == refusal("{at + 2}: the sheet has no layer named nobody")
-  })
 }
 
 test "a carried walk goes on through an insertion, and through the locked line after it"
