@@ -80,7 +80,7 @@ test "whatever fails, the output is the old file or the new one" with scenarios 
 }
 
 // The cut takes the second frame of a W1 and the first of a W2, so the walk resumes at its fourth.
-const edited_park = """
+pub const edited_park = """
   xsheet 1
   frames 52
   track hello H*2 E*3 L*2 O*5
@@ -140,101 +140,6 @@ test "a second edit list or output is refused, since it would replace the first"
     expect read_file("new") is none and read_file("spare") is none
   })
 }
-
-fn odd_line_end(place: Str) -> CommandResult {
-  failure(2, "{place}: lines have to end with LF or CR LF")
-}
-
-test "a bare CR can't hide an edit or a lock in the line before it" with scenarios {
-  with_tool(() => {
-    expect xsheet(park, "# From an old Mac\rcut 1 2\rcut 5 7\r") == odd_line_end("scene.edits:1")
-    expect xsheet(park, "insert 6 after 1\nshow hero A\rcut 5 7\n") == odd_line_end("scene.edits:2")
-    expect xsheet("{still_life}# Dialogue\rlock hello 1 2\n", "cut 1 1")
-      == odd_line_end("scene.sheet:5")
-  })
-}
-
-// All that Unicode calls a line break, and the pairs that come of converting a file badly.
-table LineEnd         | text: Str {
-  lf                  | "\n"
-  cr_lf               | "\r\n"
-  cr_cr_lf            | "\r\r\n"
-  lf_cr               | "\n\r"
-  cr                  | "\r"
-  vertical_tab        | "\x0b"
-  form_feed           | "\x0c"
-  next_line           | "\u{85}"
-  line_separator      | "\u{2028}"
-  paragraph_separator | "\u{2029}"
-}
-
-type LineNumber = Int where 1 <= it <= 5
-
-// One line ends oddly, and every line matters to the output.
-test "a file means what an editor shows, or is refused" (
-  end: LineEnd,
-  odd_line: LineNumber,
-  has_comments: Bool,
-) with scenarios {
-  odd_file = each("talk", "notes")
-  sheet = ["xsheet 1", "frames 4", "lock hi 2 3", "layer ann", "hold A 4", "lock bye 4 4"]
-  list = ["cut 1 1", "insert 5 after 4", "show ann B", "insert 4 before 2", "show ann C", "# Done"]
-  with_tool(() => {
-    for (file, lines) in [("talk", sheet), ("notes", list)] {
-      var text = ""
-      for index, line in lines {
-        text.add(if has_comments { "{line} # note" } else { "{line}" })
-        text.add(if file == odd_file and index + 1 == odd_line { end.text } else { "\n" })
-      }
-
-      write_file(file, text)
-    }
-
-    outcome = run_command("talk --edits notes")
-    if end.text.has('\n') {
-      expect outcome.stdout
-        == "xsheet 1\nframes 12\nlock hi 5 6\nlock bye 7 7\n"
-          + "layer ann\n  hold C 4\n  hold A 3\n  hold B 5\n"
-    } else {
-      expect outcome == odd_line_end("{odd_file}:{odd_line}")
-    }
-  })
-}
-
-// The park has 48 frames on 4 layers, and its example edits add 4 frames.
-test "layers may have just as many cells as the limit, before and after edits" with scenarios {
-  with_tool(() => {
-    expect xsheet(park, options: "--max-cells 192").exit_code == 0
-    expect xsheet(park, options: "--max-cells 191")
-      == failure(2, "scene.sheet:27: the layers {over(191)}")
-    expect xsheet(park, park_edits, "--max-cells 208").stdout == edited_park
-    expect xsheet(park, park_edits, "--max-cells 207") == refusal(" the layers {over(207)}")
-  })
-}
-
-test "cycles and tracks share the limit, and so do locks that overlap" with scenarios {
-  with_tool(() => {
-    named = "{still_life}cycle walk A*3 B\ntrack hi H I*2"
-    expect xsheet(named, options: "--max-cells 7").exit_code == 0
-    expect xsheet(named, options: "--max-cells 6")
-      == failure(2, "scene.sheet:6: the cycles and tracks {over(6)}")
-
-    chorus = "{still_life}layer sky\nhold SKY 2\nlock ann 1 2\nlock bo 2 2"
-    expect xsheet(chorus, options: "--max-cells 6").exit_code == 0
-    expect xsheet(chorus, options: "--max-cells 5")
-      == failure(2, "scene.sheet: the locks {over(5)}")
-  })
-}
-
-test "the cycles that the new writer adds don't stop its version from reading back" with scenarios {
-  with_tool(() => {
-    steps = "hold A 1\nhold B 1\nhold C 1\n".repeat(3)
-    full = "xsheet 1\nframes 9\ntrack hi H*9\nlayer hero\n{steps}"
-    expect xsheet(full, options: "--max-cells 9").stdout.ends_with("loop hero.1 9\n")
-  })
-}
-
-fn over(limit: Int) -> Text { "would have more than {limit} cells (see --max-cells)" }
 
 // With numbered drawings, these two cycles look just alike.
 fn walkers(frames: Int, hero: [Str], dog: [Str]) -> Text {
@@ -764,14 +669,6 @@ test "a play that a length line splits becomes holds" with scenarios {
     expect outcome.stdout
       == "xsheet 1\nframes 9\n{head}  hold H 2\n  hold E 3\n  hold L 1\n  hold O 3\n"
     expect remarks(outcome) == ["dropped 1 frame from the end"]
-  })
-}
-
-test "the limit on cells applies before and after the change of length" with scenarios {
-  with_tool(() => {
-    list = each("length 9", "insert 7 after 2\nlength 1")
-    expect xsheet(still_life, list, "--max-cells 9").exit_code == 0
-    expect xsheet(still_life, list, "--max-cells 8") == refusal(" the layers {over(8)}")
   })
 }
 
