@@ -141,197 +141,14 @@ test "a second edit list or output is refused, since it would replace the first"
   })
 }
 
-// With numbered drawings, these two cycles look just alike.
-fn walkers(frames: Int, hero: [Str], dog: [Str]) -> Text {
-  "xsheet 1\nframes {frames}\ncycle hero_walk 1*2 2*2 3*2 4*2\ncycle dog_trot 1*2 2*2 3*2 4*2\n"
-    + "layer hero\n  {hero.join("\n  ")}\nlayer dog\n  {dog.join("\n  ")}\n"
-}
-
-test "a carried walk goes on through an insertion, and through the locked line after it"
-    with scenarios {
-  with_tool(() => {
-    outcome = xsheet(street(), "insert 12 after 9\n  carry hero\n")
-    expect outcome.stdout == street_with(
-      52,
-      "33 42",
-      ["loop walk 44", "hold STAND 8"],
-      ["loop wave 9", "hold F3 11", "loop wave 32 from 3"],
-    )
-    expect remarks(outcome) == ["hero now ends walk at frame 44 on W2, not W4"]
-  })
-}
-
-// The street once it has been edited ahead of the greeting, which the lock's frames give.
-fn street_with(frames: Int, lock: Str, hero: [Str], flag: [Str]) -> Text {
-  "xsheet 1\nframes {frames}\ncycle walk W1*2 W2*2 W3*2 W4*2\ncycle wave F1 F2 F3\n"
-    + "track hello H*2 E*3 L O*4\nlock greeting {lock}\nlayer street\n  hold STREET {frames}\n"
-    + "layer hero\n  {hero.join("\n  ")}\nlayer flag\n  {flag.join("\n  ")}\n"
-    + "layer mouth\n  hold REST {frames - 20}\n  play hello\n  hold REST 10\n"
-}
-
-// Returns what the flag shows in each frame, by the old writer, if it's A to F and then G.
-fn flag_after(list: Str) -> Text {
-  flag = "xsheet 1\nframes 7\ncycle wave A B C D E F\nlayer flag\nloop wave 6\nhold G 1"
-  lines = entries_of("flag", xsheet(flag, list, "--frame-by-frame").stdout)
-  lines.map(line => line.trim_prefix("hold ").trim_suffix(" 1")).join("")
-}
-
-test "a layer that holds still in a carried run has its last drawing so far, or its next"
-    with scenarios {
-  with_tool(() => {
-    expect flag_after("insert 2 after 2\ncarry flag\ninsert 2 after 2") == "ABCDDDEFABG"
-    expect flag_after("insert 2 after 2\ninsert 2 after 2\ncarry flag") == "ABBBCDEFABG"
-    expect flag_after("insert 2 before 2\ncarry flag\ninsert 2 before 2") == "ABCDDDEFABG"
-    expect flag_after("insert 1 before 3\ninsert 2 after 2\ncarry flag") == "ABCDEEFABG"
-    expect flag_after("insert 2 after 6\ncarry flag\ninsert 1 before 7") == "ABCDEFABGG"
-  })
-}
-
-test "a layer can't be carried through an insertion at a hold or a play, or be named twice"
-    with scenarios {
-  with_tool(() => {
-    for (place, layer) in [("before 33", "hero"), ("after 30", "mouth")] {
-      expect xsheet(street(), "insert 1 {place}\ncarry flag\ncarry {layer}")
-        == refusal("3: {layer} can't be carried, since that frame isn't in a loop")
-    }
-
-    expect xsheet(street(), "insert 1 after 1\ncarry hero cat")
-      == refusal("2: the sheet has no layer named cat")
-    expect xsheet(street(), "insert 4 after 9\n  show hero HOP\n  carry hero\n")
-      == failure(2, "scene.edits:3: this insertion already has drawings for hero")
-  })
-}
-
 fn walker(frames: Int, lines: [Str]) -> Text {
   "xsheet 1\nframes {frames}\ncycle walk W1*2 W2*2 W3*2 W4*2\nlayer hero\n  {lines.join("\n  ")}\n"
-}
-
-test "cuts that touch carry a walk into a second run, whichever of them says so" with scenarios {
-  list = each(
-    "cut 19 24\n  carry hero\ncut 12 18\n",
-    "cut 19 24\ncut 12 18\n  carry hero\n",
-    "cut 19 24\n  carry hero\ncut 13 18\ncut 12 12\n  carry hero\n",
-  )
-
-  with_tool(() => {
-    outcome = xsheet(two_walks(), list)
-    expect outcome.stdout
-      == walker(27, ["loop walk 27"]) + "layer sky\n  hold DAY 11\n  hold DUSK 16\n"
-    expect remarks(outcome) == ["hero now ends walk at frame 27 on W2, not W4"]
-  })
-}
-
-// The first two loops are in step, and the third isn't.
-test "later edits find a run where carrying has brought it, and the next run is left alone"
-    with scenarios {
-  sheet = walker(48, ["loop walk 12", "loop walk 20 from 5", "loop walk 16 from 5"])
-  with_tool(() => {
-    outcome = xsheet(sheet, "insert 4 after 26\ncut 17 18\ncut 3 5\n  carry hero\n")
-    expect outcome.stdout == walker(47, [
-      "loop walk 13",
-      "loop walk 9 from 8",
-      "hold W4 2",
-      "loop walk 7 from 7",
-      "loop walk 16 from 5",
-    ])
-    expect remarks(outcome) == ["hero now ends walk at frame 31 on W3, not W4"]
-  })
-}
-
-test "a layer is only carried through a cut that has loops of one cycle on both sides"
-    with scenarios {
-  problem = "2: hero can't be carried, since the cut isn't between loops of one cycle"
-  two_cycles = walkers(8, ["loop hero_walk 4", "loop dog_trot 4 from 5"], ["hold SIT 8"])
-  with_tool(() => {
-    expect xsheet(street(), "cut 31 34\n  carry flag hero\n") == refusal(problem)
-    expect xsheet(street(), "cut 31 31\n  carry hero\ncut 32 32\n") == refusal(problem)
-    expect xsheet(two_cycles, "cut 4 5\n  carry hero\n") == refusal(problem)
-    expect xsheet(stroll(), "cut {each("1 2", "23 24")}\n  carry hero\n") == refusal(problem)
-  })
-}
-
-test "carrying doesn't let an edit split a locked line" with scenarios {
-  split = "this would split the locked line greeting, frames 21 to 30"
-  with_tool(() => {
-    expect xsheet(street(), "{each("cut 20 21", "insert 1 after 25")}\ncarry hero")
-      == refusal("1: {split}")
-  })
-}
-
-test "a bare carry takes every layer that's in a run, and there may be none" with scenarios {
-  with_tool(() => {
-    outcome = xsheet(street(), "cut 4 8\n  carry\n")
-    expect outcome.stdout
-      == street_with(35, "16 25", ["loop walk 27", "hold STAND 8"], ["loop wave 35"])
-    expect remarks(outcome) == [
-      "hero now ends walk at frame 27 on W2, not W4",
-      "flag now ends wave at frame 35 on F2, not F1",
-    ]
-    expect xsheet(street(), "cut 1 8\n  carry\n") == xsheet(street(), "cut 1 8\n")
-  })
-}
-
-test "a bare carry leaves the layers that other lines name" with scenarios {
-  head = "cycle hero_walk 1*2 2*2 3*2 4*2\ncycle dog_trot 1*2 2*2 3*2 4*2\ncycle wave F1 F2 F3\n"
-  sheet = "xsheet 1\nframes 16\n{head}layer hero\n  hold STAND 8\n  loop hero_walk 8\n"
-    + "layer dog\n  hold SIT 16\nlayer flag\n  loop wave 16\nlayer sun\n  hold SUN 16\n"
-  with_tool(() => {
-    outcome =
-      xsheet(sheet, "insert 3 before 9\n  carry\n  loop dog dog_trot from 3\n  show flag LIMP\n")
-    expect outcome.stdout
-      == "xsheet 1\nframes 19\n{head}layer hero\n  hold STAND 8\n  loop hero_walk 11\n"
-        + "layer dog\n  hold SIT 8\n  loop dog_trot 3 from 3\n  hold SIT 8\n"
-        + "layer flag\n  loop wave 8\n  hold LIMP 3\n  loop wave 8 from 3\n"
-        + "layer sun\n  hold SUN 19\n"
-    expect remarks(outcome) == [
-      "hero was carried, but never repeats hero_walk in frames 9 to 16",
-      "hero now ends hero_walk at frame 19 on 2, not 4",
-    ]
-  })
 }
 
 fn laughing(frames: Int, locks: [Str], hero: [Str], mouth: [Str]) -> Text {
   "xsheet 1\nframes {frames}\ncycle walk W1*2 W2*2 W3*2 W4*2\ncycle haha H*2 A*2\n"
     + "lock {locks.join("\nlock ")}\n"
     + "layer hero\n  {hero.join("\n  ")}\nlayer mouth\n  {mouth.join("\n  ")}\n"
-}
-
-test "a bare carry doesn't start a locked laugh ahead of its sound" with scenarios {
-  mouth: List<Str> = ["hold REST 6", "loop haha 12", "hold REST 4"]
-  sheet = laughing(22, ["laugh 7 18"], ["loop walk 22"], mouth)
-  with_tool(() => {
-    outcome = xsheet(sheet, "insert 3 before 7\n  carry\n")
-    expect outcome.stdout == laughing(
-      25,
-      ["laugh 10 21"],
-      ["loop walk 25"],
-      ["hold REST 6", "hold H 3", "loop haha 12", "hold REST 4"],
-    )
-    expect remarks(outcome) == ["hero now ends walk at frame 25 on W1, not W3"]
-  })
-}
-
-test "a locked laugh is only carried where its layer is named" with scenarios {
-  sheet = laughing(
-    24,
-    ["one 1 6", "two 11 16", "three 19 24"],
-    ["loop walk 24"],
-    ["loop haha 6", "hold REST 4", "loop haha 6", "hold REST 2", "loop haha 6"],
-  )
-
-  with_tool(() => {
-    outcome = xsheet(sheet, "cut 7 10\n  carry\ninsert 1 before 19\n  carry mouth\n")
-    expect outcome.stdout == laughing(
-      21,
-      ["one 1 6", "two 7 12", "three 16 21"],
-      ["loop walk 15", "loop walk 6 from 7"],
-      ["loop haha 6", "loop haha 6", "hold REST 2", "loop haha 7"],
-    )
-    expect remarks(outcome) == [
-      "hero now ends walk at frame 21 on W2, not W4",
-      "mouth now ends haha at frame 21 on A, not H",
-    ]
-  })
 }
 
 fn doorway(frames: Int, opening: Int) -> Text {

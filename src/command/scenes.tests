@@ -14,6 +14,7 @@ pub fn sheet(frames: Int, parts: [Str]) -> Text {
 
 pub const walk = "cycle walk W1*2 W2*2 W3*2 W4*2"
 pub const wave = "cycle wave F1 F2 F3"
+pub const haha = "cycle haha H*2 A*2"
 pub const hello = "track hello H*2 E*3 L O*4"
 
 // With numbered drawings, these two cycles look just alike.
@@ -31,10 +32,7 @@ pub fn stroll() -> Text {
 
 pub fn street() -> Text {
   sheet(40, [
-    walk,
-    wave,
-    hello,
-    "lock greeting 21 30",
+    "{walk}; {wave}; {hello}; lock greeting 21 30",
     "layer street; hold STREET 40",
     "layer hero; loop walk 32; hold STAND 8",
     "layer flag; loop wave 40",
