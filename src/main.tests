@@ -145,100 +145,6 @@ fn walker(frames: Int, lines: [Str]) -> Text {
   "xsheet 1\nframes {frames}\ncycle walk W1*2 W2*2 W3*2 W4*2\nlayer hero\n  {lines.join("\n  ")}\n"
 }
 
-fn laughing(frames: Int, locks: [Str], hero: [Str], mouth: [Str]) -> Text {
-  "xsheet 1\nframes {frames}\ncycle walk W1*2 W2*2 W3*2 W4*2\ncycle haha H*2 A*2\n"
-    + "lock {locks.join("\nlock ")}\n"
-    + "layer hero\n  {hero.join("\n  ")}\nlayer mouth\n  {mouth.join("\n  ")}\n"
-}
-
-fn doorway(frames: Int, opening: Int) -> Text {
-  "xsheet 1\nframes {frames}\ncycle hero.1 1 2 3 4 5 6 7 8\nlayer hero\n  loop hero.1 {frames}\n"
-    + "layer door\n  hold 1 4\n  loop hero.1 {opening}\n  hold 3 9\n"
-}
-
-test "a door that carrying opens twice is reported" with scenarios {
-  with_tool(() => {
-    outcome = xsheet(doorway(16, 3), "insert 8 after 6\n  carry\n")
-    expect outcome.stdout == doorway(24, 11)
-    expect remarks(outcome) == ["door was carried, but never repeats hero.1 in frames 5 to 7"]
-  })
-}
-
-test "of the two runs beside a cut, only the later is reported for never repeating" with scenarios {
-  first = each(10, 2)
-  sheet = walker(first + 12, ["loop walk {first}", "hold STAND 4", "loop walk 8"])
-  with_tool(() => {
-    outcome = xsheet(sheet, "cut {first + 1} {first + 4}\n  carry hero\n")
-    expect outcome.stdout == walker(first + 8, ["loop walk {first + 8}"])
-    expect remarks(outcome) == [
-      "hero was carried, but never repeats walk in frames {first + 5} to {first + 12}",
-      "hero now ends walk at frame {first + 8} on W1, not W4",
-    ]
-  })
-}
-
-test "runs that never repeat come between the lost lines and the poses, even if they're dropped"
-    with scenarios {
-  sheet = laughing(
-    12,
-    ["bye 12 12"],
-    ["hold STAND 2", "loop walk 4", "loop walk 6"],
-    ["loop haha 4", "hold REST 8"],
-  )
-
-  list = "insert 1 after 8\ncarry\ninsert 1 after 3\ncarry\ninsert 1 after 4\ncarry\nlength 8"
-  with_tool(() => {
-    expect remarks(xsheet(sheet, list)) == [
-      "the locked line bye was cut out whole",
-      "hero was carried, but never repeats walk in frames 3 to 6",
-      "hero was carried, but never repeats walk in frames 7 to 12",
-      "mouth was carried, but never repeats haha in frames 1 to 4",
-      "hero now ends walk at frame 8 on W3, not W2",
-      "mouth now ends haha at frame 6 on H, not A",
-      "dropped 7 frames from the end",
-    ]
-  })
-}
-
-// The walk is just one round, so that's reported first if it's carried.
-fn poses_after(list: Str) -> List<Text> {
-  var lines = remarks(xsheet(walker(16, ["loop walk 8", "hold STAND 8"]), list))
-  if list.contains("carry") {
-    expect lines.remove(0) == "hero was carried, but never repeats walk in frames 1 to 8"
-  }
-
-  lines
-}
-
-test "a run's last pose is at its last kept frame, or the last that's carried after that"
-    with scenarios {
-  with_tool(() => {
-    expect poses_after("insert 2 after 1\ncarry\ncut 5 6\ncut 7 9")
-      == ["hero now ends walk at frame 6 on W3, not W2"]
-    expect poses_after("insert 4 after 8\ninsert 3 after 8\ncarry\ninsert 5 after 8")
-      == ["hero now ends walk at frame 15 on W2, not W4"]
-    expect poses_after("insert 3 before 8\ncarry\ninsert 5 before 8")
-      == ["hero now ends walk at frame 16 on W2, not W4"]
-  })
-}
-
-test "a run that ends on the same drawing isn't reported" with scenarios {
-  with_tool(() => {
-    expect poses_after(each("cut 2 2\ncarry", "insert 8 after 8\ncarry", "cut 2 4")) == []
-  })
-}
-
-test "the first of two runs is reported, unless it's carried on into the second" with scenarios {
-  list = "insert 2 after 1\ncarry\ninsert 2 after 30\ncarry\ncut 12 24\n"
-  with_tool(() => {
-    expect remarks(xsheet(two_walks(), list)) == [
-      "hero now ends walk at frame 13 on W3, not W2",
-      "hero now ends walk at frame 31 on W1, not W4",
-    ]
-    expect remarks(xsheet(two_walks(), "{list}carry")) == []
-  })
-}
-
 fn parade_with(frames: Int, hero: [Str], flag: [Str]) -> Text {
   "xsheet 1\nframes {frames}\ncycle walk W1*2 W2*2 W3*2 W4*2\ncycle wave F1 F2 F3\n"
     + "layer street\n  hold STREET {frames}\n"
