@@ -1,8 +1,8 @@
 // The limit on how many cells a sheet may have.
 import server/scenarios
-import ../main { edited_park, with_tool }
+import ../main { with_tool }
 import ./runs { failure, refusal, xsheet }
-import ./scenes { park, park_edits, still_life }
+import ./scenes { edited_park, park, park_edits, still_life }
 
 fn over(limit: Int) -> Text { "would have more than {limit} cells (see --max-cells)" }
 

@@ -26,6 +26,34 @@ pub const still_life = "xsheet 1\nframes 2\nlayer park\n  hold PARK 2\n"
 pub const park: Str = embed "../../examples/park.sheet"
 pub const park_edits: Str = embed "../../examples/park.edits"
 
+// The cut takes the second frame of a W1 and the first of a W2, so the walk resumes at its fourth.
+pub const edited_park = """
+  xsheet 1
+  frames 52
+  track hello H*2 E*3 L*2 O*5
+  cycle hero.1 W1*2 W2*2 W3*2
+  lock greeting 23 34
+  layer park
+    hold PARK 52
+  layer hero
+    hold STAND 4
+    loop hero.1 13
+    loop hero.1 5 from 4
+    hold WAVE 16
+    hold BOW1 2
+    hold BOW2 4
+    hold WAVE 8
+  layer hero_mouth
+    hold REST 22
+    play hello
+    hold REST 18
+  layer twin_mouth
+    hold REST 22
+    play hello
+    hold REST 18
+
+  """
+
 pub fn stroll() -> Text {
   sheet(24, [look_alikes, "layer hero; loop hero_walk 24", "layer dog; loop dog_trot 24 from 3"])
 }
