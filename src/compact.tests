@@ -71,6 +71,13 @@ test "a named cycle isn't defined again, and a new one takes a free name" {
     == "track hero.1 X; cycle hero.2 A B C; layer hero; loop hero.2 9"
 }
 
+test "a new cycle that layers share passes over a name that's taken" {
+  layers = [layer("ann", "B C A ".repeat(3)), layer("bo", "C A B ".repeat(3))]
+  expect written(Sheet { length: 9, layers, locks: [] }, [pattern(:track, "ann.1", "X")])
+    == "track ann.1 X; cycle ann.2 A B C; "
+      + "layer ann; loop ann.2 9 from 2; layer bo; loop ann.2 9 from 3"
+}
+
 test "two cuts that happen to repeat don't make a new cycle of a named walk, but many do" {
   walk = "W1 W1 W2 W2 W3 W3 "
   stretch = "W2 W2 W3 W3 {walk.repeat(2)}"
@@ -215,6 +222,12 @@ test "the animator's loop takes all of a track that's in the holds beside it, or
 test "a loop that wins a tie with a track goes on past the track's end" {
   head = "cycle idle 5 6 1; cycle walk 1 2 3 4; track count 1 2 3; layer hero"
   expect rewritten(7, "{head}; loop idle 2; {holds("1 2 3 4 1")}") == "loop idle 2; loop walk 5"
+}
+
+test "a track that's defined before a cycle wins a tie with it" {
+  head = "track count 1 2 3; cycle idle 5 6 1; cycle walk 1 2 3 4; layer hero"
+  expect rewritten(7, "{head}; loop idle 2; {holds("1 2 3 4 1")}")
+    == "loop idle 2; play count; hold 4 1; hold 1 1"
 }
 
 test "a loop that wins a tie with a track takes in the holds before it" {

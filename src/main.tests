@@ -2,7 +2,7 @@
 // of its options, its files and its check of both writers. command/ has a file for each other rule.
 import server/scenarios { CommandResult, check_all_or_nothing, read_file, run_command, write_file }
 import ./command/runs { failure, xsheet }
-import ./command/scenes { edited_park, park, park_edits, still_life }
+import ./command/scenes { edited_park, park, park_edits, sheet, still_life }
 import ./samples { all_holds, pattern, solo }
 
 const frame_by_frame = "xsheet 1\nframes 2\nlayer park\n  hold PARK 1\n  hold PARK 1\n"
@@ -62,6 +62,8 @@ test "a sheet that can't be read is reported" with scenarios {
     expect run_command("gone") == failure(2, "gone: no such file or folder")
     expect xsheet("xsheet 1\nframes 2\nlayer park\n")
       == failure(2, "scene.sheet:3: layer park has 0 of the sheet's 2 frames")
+    expect xsheet(sheet(8, ["layer hero; hold STAND 7", "layer sky; hold DAY 8"]))
+      == failure(2, "scene.sheet:3: layer hero has 7 of the sheet's 8 frames")
   })
 }
 

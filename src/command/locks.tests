@@ -1,8 +1,8 @@
 // What becomes of locked lines that an edit takes out or moves.
 import server/scenarios
 import ../main { with_tool }
-import ./runs { xsheet }
-import ./scenes { park, sheet }
+import ./runs { remarks, xsheet }
+import ./scenes { park, sheet, two_greetings, walk }
 
 test "a locked line that's cut out whole is named" with scenarios {
   with_tool(() => {
@@ -11,6 +11,19 @@ test "a locked line that's cut out whole is named" with scenarios {
     expect outcome.stderr.ends_with(
       "36 frames on 4 layers\nthe locked line greeting was cut out whole\n"
     )
+  })
+}
+
+test "a cut that's wider than a locked line takes it whole, and the next line moves up"
+    with scenarios {
+  with_tool(() => {
+    outcome = xsheet(two_greetings(), "cut 4 9\n")
+    expect outcome.stdout == sheet(18, [
+      "{walk}; track hi H A*2 I; lock second 11 14",
+      "layer hero; loop walk 3; loop walk 15 from 2",
+      "layer mouth; hold REST 10; play hi; hold REST 4",
+    ])
+    expect remarks(outcome) == ["the locked line first was cut out whole"]
   })
 }
 

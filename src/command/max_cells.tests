@@ -2,7 +2,7 @@
 import server/scenarios
 import ../main { with_tool }
 import ./runs { failure, refusal, xsheet }
-import ./scenes { edited_park, park, park_edits, still_life }
+import ./scenes { edited_park, park, park_edits, still_life, two_greetings }
 
 fn over(limit: Int) -> Text { "would have more than {limit} cells (see --max-cells)" }
 
@@ -22,6 +22,13 @@ test "the limit on cells applies before and after the change of length" with sce
     list = each("length 9", "insert 7 after 2\nlength 1")
     expect xsheet(still_life, list, "--max-cells 9").exit_code == 0
     expect xsheet(still_life, list, "--max-cells 8") == refusal(" the layers {over(8)}")
+  })
+}
+
+test "an insertion can't pass the limit, even if a length line drops its frames" with scenarios {
+  with_tool(() => {
+    expect xsheet(two_greetings(), "insert 1 after 24\nlength 24\n", "--max-cells 49")
+      == refusal(" the layers {over(49)}")
   })
 }
 

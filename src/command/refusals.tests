@@ -2,7 +2,7 @@
 import server/scenarios { read_file }
 import ../main { with_tool }
 import ./runs { failure, refusal, xsheet }
-import ./scenes { park, sheet, walk }
+import ./scenes { park, sheet, street, two_greetings, walk }
 
 test "a refused edit is explained, and nothing is written" with scenarios {
   split = "this would split the locked line greeting, frames 25 to 36"
@@ -37,10 +37,39 @@ test "any line that names a missing layer is reported by its own number" with sc
   var lines: List<Text> = ["show hero HOP", "carry", "# a note"]
   at = each(0..=lines.size)
   lines.insert(at, each("show nobody A", "loop nobody walk", "carry nobody"))
+  standing = sheet(4, [walk, "layer hero; hold STAND 4"])
   with_tool(() => {
-    expect xsheet(
-      sheet(4, [walk, "layer hero; hold STAND 4"]),
-      "insert 3 after 2\n  {lines.join("\n  ")}\n",
-    ) == refusal("{at + 2}: the sheet has no layer named nobody")
+    expect xsheet(standing, "insert 3 after 2\n  {lines.join("\n  ")}\n")
+      == refusal("{at + 2}: the sheet has no layer named nobody")
+  })
+}
+
+test "a split lock is reported ahead of an earlier carry of a missing layer" with scenarios {
+  with_tool(() => {
+    expect xsheet(two_greetings(), "insert 2 after 1\n  carry nobody\ncut 15 17\n")
+      == refusal("3: this would split the locked line second, frames 17 to 20")
+  })
+}
+
+// Each of these is reported ahead of all those above it, though it's listed after them.
+const mistakes: List<(Text, Text)> = [
+  ("length 22", "1: this would split the locked line greeting"),
+  ("insert 1 after 4\ncarry mouth", "3: mouth can't be carried"),
+  ("insert 1 after 6\ncarry cat", "5: the sheet has no layer named cat"),
+  ("insert 1 after 8\nloop hero hello", "7: the sheet has no cycle named hello"),
+  ("insert 1 after 10\nshow hero walk", "9: walk is a cycle or a track"),
+  ("insert 999999999 after 12", " the sheet would have more than 999999999 frames"),
+  ("cut 20 21", "11: this would split the locked line greeting"),
+  ("insert 1 after 38\nshow dog D", "13: the sheet has no layer named dog"),
+  ("cut 40 41", "14: this is past the sheet's last frame"),
+]
+
+test "of several wrong edits, the kind of mistake decides which is reported" with scenarios {
+  last = each(0..mistakes.size)
+  list = mistakes[..=last].map(mistake => mistake.0).join("\n")
+  with_tool(() => {
+    outcome = xsheet(street(), list)
+    expect outcome.exit_code == 1
+    expect outcome.stderr.starts_with("xsheet: scene.edits:{mistakes[last].1}")
   })
 }

@@ -2,7 +2,7 @@
 import server/scenarios
 import ../main { with_tool }
 import ./runs { failure, refusal, remarks, xsheet }
-import ./scenes { hello, sheet, still_life, street, walk, wave }
+import ./scenes { hello, sheet, still_life, street, two_greetings, walk, wave }
 
 fn parade() -> Text {
   sheet(40, [
@@ -114,6 +114,13 @@ test "a length line can drop a locked line whole, but can't split it" with scena
       == ["the locked line greeting was cut out whole", "dropped 20 frames from the end"]
     expect xsheet(street(), "cut 4 8\nlength {each(16, 24)}") == refusal("2: {split}")
     expect xsheet(street(), "cut 4 8\nlength 25").stdout.contains("lock greeting 16 25\n")
+  })
+}
+
+test "a length line can't split a locked line that an insertion has pushed past it" with scenarios {
+  split = "this would split the locked line second, frames 20 to 23 after the other edits"
+  with_tool(() => {
+    expect xsheet(two_greetings(), "length 21\ninsert 3 after 10\n") == refusal("1: {split}")
   })
 }
 

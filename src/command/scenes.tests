@@ -75,3 +75,11 @@ pub fn two_walks() -> Text {
     "layer sky; hold DAY 18; hold DUSK 22",
   ])
 }
+
+pub fn two_greetings() -> Text {
+  sheet(24, [
+    "{walk}; track hi H A*2 I; lock first 5 8; lock second 17 20",
+    "layer hero; loop walk 24",
+    "layer mouth; hold REST 4; play hi; hold REST 8; play hi; hold REST 4",
+  ])
+}

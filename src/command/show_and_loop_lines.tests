@@ -4,6 +4,17 @@ import ../main { with_tool }
 import ./runs { entries_of, refusal, xsheet }
 import ./scenes { look_alikes, sheet, street, stroll }
 
+test "a show line goes round its drawings, and the insertions beside it hold still" with scenarios {
+  before = sheet(4, ["layer hero; hold A 2; hold B 2", "layer sky; hold DAY 2; hold DUSK 2"])
+  list = "insert 1 before 3\ninsert 4 after 2\n  show hero X*2 Y\ninsert 2 after 2\n"
+  with_tool(() => {
+    expect xsheet(before, list).stdout == sheet(11, [
+      "layer hero; hold A 2; hold X 2; hold Y 1; hold X 1; hold A 2; hold B 3",
+      "layer sky; hold DAY 8; hold DUSK 3",
+    ])
+  })
+}
+
 fn not_a_drawing(line: Int, word: Str, layer: Str) -> CommandResult {
   refusal("{line}: {word} is a cycle or a track, and not a drawing that {layer} shows")
 }
