@@ -1,26 +1,24 @@
 #!/usr/bin/env python3
 """Edits a 90-minute film with the built program, $PROGRAM, and checks it against a plain model."""
 
-import os
 import random
-import subprocess
 import sys
 from pathlib import Path
 
 sys.dont_write_bytecode = True
 sys.path.insert(0, str(Path(__file__).resolve().parent.parent / "legacy"))
 import oldsheet
+from timed_runs import FEATURE_LENGTH, run
 
-LENGTH = 90 * 60 * 24
 SCENE = 120  # Each scene has a locked line in its first 48 frames, and one edit after that.
 rng = random.Random(1)
 
 
 def joined(next_piece):
     drawings = []
-    while len(drawings) < LENGTH:
+    while len(drawings) < FEATURE_LENGTH:
         drawings += next_piece()
-    return drawings[:LENGTH]
+    return drawings[:FEATURE_LENGTH]
 
 
 def walk():
@@ -30,7 +28,7 @@ def walk():
 def fibonacci_word():
     """It has repeats of every size inside one another, which is the hardest case for finding them."""
     shorter, word = ["A"], ["A", "B"]
-    while len(word) < LENGTH:
+    while len(word) < FEATURE_LENGTH:
         shorter, word = word, word + shorter
     return word
 
@@ -41,20 +39,20 @@ layers = {
     "background": joined(lambda: [f"BG{rng.randrange(99)}"] * rng.randint(50, 500)),
     "walker": joined(walk),
     "hero": joined(lambda: walk() * rng.randint(2, 9) + ["STAND"] * rng.randint(1, 40)),
-    "acting": [f"A{frame // 2}" for frame in range(LENGTH)],
-    "stock_footage": [f"S{frame % (LENGTH * 5 // 9)}" for frame in range(LENGTH)],
+    "acting": [f"A{frame // 2}" for frame in range(FEATURE_LENGTH)],
+    "stock_footage": [f"S{frame % (FEATURE_LENGTH * 5 // 9)}" for frame in range(FEATURE_LENGTH)],
     "mouth": mouth,
     "twin_mouth": mouth,
     "flicker": joined(lambda: rng.choices("AB")),
     "fibonacci": joined(fibonacci_word),
-    "blank": ["-"] * LENGTH,
+    "blank": ["-"] * FEATURE_LENGTH,
 }
-scenes = range(0, LENGTH - SCENE + 1, SCENE)
+scenes = range(0, FEATURE_LENGTH - SCENE + 1, SCENE)
 locks = {f"line{start}": (start + 1, start + 48) for start in scenes}
-Path("film").write_text(oldsheet.write(oldsheet.Sheet(LENGTH, layers, locks)))
+Path("film").write_text(oldsheet.write(oldsheet.Sheet(FEATURE_LENGTH, layers, locks)))
 
 # copies[n] is how many times frame n, counted from 1, is in the edited film.
-copies = dict.fromkeys(range(1, LENGTH + 1), 1)
+copies = dict.fromkeys(range(1, FEATURE_LENGTH + 1), 1)
 edits = []
 for start in scenes:
     frame, count = start + rng.randint(49, 100), rng.randint(1, 20)
@@ -67,7 +65,7 @@ for start in scenes:
 rng.shuffle(edits)
 Path("edits").write_text("\n".join(edits))
 
-subprocess.run([os.environ["PROGRAM"], "film", "--edits", "edits", "--out", "edited"], check=True)
+run("film", "--edits", "edits", "--out", "edited")
 
 text = Path("edited").read_text()
 edited = oldsheet.read(text)

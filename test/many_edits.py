@@ -4,20 +4,9 @@
 Any step that compares each edit with every other, or with every lock, takes far too long here.
 """
 
-import os
-import resource
-import subprocess
 from pathlib import Path
 
-LENGTH = 90 * 60 * 24
-MAX_SECONDS = 5  # A run needs well under one.
-
-
-def seconds(*arguments):
-    """Returns a run's processor time, without its Python's. Other work hardly changes that."""
-    before = resource.getrusage(resource.RUSAGE_CHILDREN).ru_utime
-    subprocess.run([os.environ["PROGRAM"], *arguments], check=True)
-    return resource.getrusage(resource.RUSAGE_CHILDREN).ru_utime - before
+from timed_runs import FEATURE_LENGTH, run_quickly
 
 
 def film(copies):
@@ -31,19 +20,15 @@ def film(copies):
     return "".join([f"xsheet 1\nframes {length}\n", *locks, "layer hero\n", *holds])
 
 
-frames = range(1, LENGTH + 1)
+frames = range(1, FEATURE_LENGTH + 1)
 Path("film").write_text(film(dict.fromkeys(frames, 1)))
 
 # Frames take turns to be cut (0), left alone (1) or held for a second frame (2).
-slow = {}
-for name, turns in {"insertions": [2], "cuts": [0, 1], "both": [0, 2, 2]}.items():
+for turns in [[2], [0, 1], [0, 2, 2]]:
     copies = {frame: turns[frame % len(turns)] for frame in frames}
     edits = [f"cut {frame} {frame}\n" for frame in frames if copies[frame] == 0]
     edits += [f"insert 1 after {frame}\n" for frame in frames if copies[frame] == 2]
     Path("edits").write_text("".join(edits))
 
-    taken = seconds("film", "--edits", "edits", "--out", "edited")
+    run_quickly("film", "--edits", "edits", "--out", "edited")
     assert Path("edited").read_text() == film(copies)
-    if taken > MAX_SECONDS:
-        slow[name] = round(taken)
-assert not slow, f"these took too many seconds: {slow}"

@@ -5,13 +5,9 @@ Any step that compares each link with every edit or every other link takes far t
 does one that searches a layer for each `show` line.
 """
 
-import os
-import resource
-import subprocess
 from pathlib import Path
 
-LENGTH = 90 * 60 * 24
-MAX_SECONDS = 5  # A run needs well under one, without its Python's time.
+from timed_runs import FEATURE_LENGTH, run_quickly
 
 
 def sheet(length, dog, mouth):
@@ -20,10 +16,11 @@ def sheet(length, dog, mouth):
 
 
 # The drawing `oo` has a track's name, and only comes up in the last frame, which is cut.
-Path("film").write_text(sheet(LENGTH, [f"loop trot {LENGTH}\n"], ["play hum\n" * (LENGTH - 1), "play oo\n"]))
+plays = ["play hum\n" * (FEATURE_LENGTH - 1), "play oo\n"]
+Path("film").write_text(sheet(FEATURE_LENGTH, [f"loop trot {FEATURE_LENGTH}\n"], plays))
 
 edits, dog, mouth = [], [], []
-for frame in range(1, LENGTH + 1):
+for frame in range(1, FEATURE_LENGTH + 1):
     if frame % 3 == 0:
         edits.append(f"cut {frame} {frame}\n")
         continue
@@ -33,8 +30,5 @@ for frame in range(1, LENGTH + 1):
     mouth += ["  play hum\n", "  hold oo 1\n"]
 Path("edits").write_text("".join(edits))
 
-subprocess.run([os.environ["PROGRAM"], "film", "--edits", "edits", "--out", "edited"], check=True)
+run_quickly("film", "--edits", "edits", "--out", "edited")
 assert Path("edited").read_text() == sheet(len(dog), dog, mouth)
-
-taken = resource.getrusage(resource.RUSAGE_CHILDREN).ru_utime
-assert taken <= MAX_SECONDS, f"that took {taken:.0f} seconds"
