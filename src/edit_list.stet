@@ -3,7 +3,7 @@ import ./edit_words {
   gains_carry, gains_fill, has_one_length_line, is_fill_line, is_hold, is_listed, is_name,
   is_number, stands_alone, takes_line, words_of,
 }
-import ./edits { Cut, Edit, Fill, Hold, Insertion, Side, Source }
+import ./edits { Content, Cut, Edit, Fill, Hold, Insertion, Side }
 import ./running_time { Target }
 import ./sheets { Frames, max_frames }
 
@@ -159,16 +159,16 @@ fn add_fill(edit above: Edit, line: Size, words: [Str]) {
   :insert(insertion) = edit above.change else fail outside_an_insertion(words[0])
   layer = words[1]
   check_new_layer(layer, insertion.fills.has(layer), above.carried.has(layer))
-  source = if words[0] == "show" {
+  content = if words[0] == "show" {
     parse_holds(words[2..], insertion.length)
   } else {
     parse_loop(words[2], words.get(4))
   }
 
-  insertion.fills[layer] = Fill { line, source }
+  insertion.fills[layer] = Fill { line, content }
 }
 
-fn parse_holds(exposures: [Str], inserted: Frames) -> Source {
+fn parse_holds(exposures: [Str], inserted: Frames) -> Content {
   require exposures.size > 0
 
   holds = exposures.map(exposure => parse_hold(exposure))
@@ -179,7 +179,7 @@ fn parse_holds(exposures: [Str], inserted: Frames) -> Source {
   :holds(holds)
 }
 
-fn parse_loop(cycle: Str, first: Str?) -> Source {
+fn parse_loop(cycle: Str, first: Str?) -> Content {
   check_name(cycle)
   :cycle(cycle, if first is some(word) { parse_number(word) - 1 } else { 0 })
 }

@@ -5,7 +5,7 @@ test "frames are counted from 1, and a cut includes its last" {
     parse("\u{feff}# notes\r\ncut 3 3\r\n\r\ninsert 4 before 1  # a pause\n\tshow bird F1*2 F2")
   bird = Fill {
     line: 5,
-    source: :holds([Hold { drawing: "F1", length: 2 }, Hold { drawing: "F2", length: 1 }]),
+    content: :holds([Hold { drawing: "F1", length: 2 }, Hold { drawing: "F2", length: 1 }]),
   }
 
   fills = Map<Text, Fill>.of_pairs([("bird", bird)])
@@ -48,8 +48,8 @@ test "a loop line starts from its cycle's first frame, unless it gives another" 
   :insert(insertion) = parse("insert 1 after 1\nloop a from\nloop from walk from 3").edits[0].change
     else panic("that isn't an insertion")
 
-  expect insertion.fills["a"] == Fill { line: 2, source: :cycle("from", 0) }
-  expect insertion.fills["from"] == Fill { line: 3, source: :cycle("walk", 2) }
+  expect insertion.fills["a"] == Fill { line: 2, content: :cycle("from", 0) }
+  expect insertion.fills["from"] == Fill { line: 3, content: :cycle("walk", 2) }
 }
 
 test "a loop line has to be well formed, under an insertion, and its layer's only fill" {
@@ -154,7 +154,7 @@ fn expect_same_drawings(words: Str) {
   }
 
   :insert(insertion) = in_list else panic("that isn't an insertion")
-  :holds(holds) = insertion.fills["hero"].source else panic("that isn't a show line")
+  :holds(holds) = insertion.fills["hero"].content else panic("that isn't a show line")
   expect is_too_big == (holds.sum(hold => hold.length) > max_cells)
   if is_too_big { return }
   expect holds.flat_map(hold => List.filled(hold.length, hold.drawing)) == in_sheet

@@ -63,7 +63,7 @@ pub spec fn inserted_cycle(strip: Strip, at: Int) -> (Int, Int)? {
     return ((try run_at(insertion.frame, strip.runs)).pattern, strip.left_off(at))
   }
 
-  :cycle(name, phase) = (try insertion.fills.get(strip.layer.name)).source else return none
+  :cycle(name, phase) = (try insertion.fills.get(strip.layer.name)).content else return none
   (try cycle_named(name, strip.patterns), phase)
 }
 
@@ -73,7 +73,7 @@ pub spec fn inserted(strip: Strip, at: Int, insertion: Insertion, step: Int) -> 
   }
 
   some(:holds(holds)) =
-    insertion.fills.get(strip.layer.name)?.source else return strip.shown(insertion.frame, at)
+    insertion.fills.get(strip.layer.name)?.content else return strip.shown(insertion.frame, at)
   spelled_out(holds).get(step % spelled_out(holds).size)
 }
 
@@ -177,7 +177,7 @@ pub spec fn shows_only_drawings(edits: [Edit], document: Document) -> Bool {
   every each in edits {
     if each.change is :insert(insertion) {
       every name, fill in insertion.fills {
-        if fill.source is :holds(holds) {
+        if fill.content is :holds(holds) {
           every hold in holds { not is_no_drawing(hold.drawing, name, document) }
         }
       }
@@ -190,7 +190,7 @@ pub spec fn loops_only_cycles(edits: [Edit], patterns: [Pattern]) -> Bool {
   every each in edits {
     if each.change is :insert(insertion) {
       every _, fill in insertion.fills {
-        if fill.source is :cycle(name, phase) {
+        if fill.content is :cycle(name, phase) {
           cycle_named(name, patterns) is some(index) and phase < patterns[index].drawings.size
         }
       }

@@ -73,7 +73,7 @@ pub spec fn is_fill_line(words: [List<u8>]) -> Bool {
 
 // The words are a `show` or `loop` line that gives the layer this fill.
 pub spec fn gives(words: [List<u8>], layer: Text, fill: Fill) -> Bool {
-  is_fill_line(words) and words[1] == layer and match fill.source {
+  is_fill_line(words) and words[1] == layer and match fill.content {
     :holds(holds) => {
       words[0] == "show"
         and words.size == 2 + holds.size

@@ -8,7 +8,7 @@ import ./edit_rules {
   is_outcome, is_unbroken, loops_only_cycles, names_the_uncarriable, new_frame, next_frame,
   shows_only_drawings, splits, total_gain,
 }
-import ./endings { Ending, OneOff }
+import ./carry_warnings { Ending, OneOff }
 import ./sheets { Document, Frames, Layer, Link, Lock, Notation, Pattern, Sheet, max_frames }
 
 pub data Cut { start: Frames, end: Frames } where start < end
@@ -20,8 +20,8 @@ pub data Hold { drawing: Text, length: Frames } where length > 0
 pub type Holds = List<Hold> where it.size > 0
 
 // A `show` line gives holds, and a `loop` line a cycle and the frame of it that's shown first.
-pub type Source = holds(Holds) | cycle(name: Text, phase: Frames)
-pub data Fill { line: Size, source: Source }
+pub type Content = holds(Holds) | cycle(name: Text, phase: Frames)
+pub data Fill { line: Size, content: Content }
 
 // New frames on one side of an existing one. A layer that has a fill goes round its drawings, one
 // that's carried goes on round its cycle, and any other holds what it shows in that frame.
@@ -109,14 +109,14 @@ pub fn apply(document: Document, listed: [Edit], max_cells: Size = Size.max_item
   proof edit_rules.order_is_no_obstacle(edits, listed, sheet)
   check(sheet, edits)
   length = new_length(sheet, edits, max_cells)
-  check_fills(document, listed)
+  check_show_lines(document, listed)
   cycles = cycles_by_name(patterns)
-  check_loops(listed, patterns, cycles)
-  check_carried_names(listed, sheet)
+  check_loop_lines(listed, patterns, cycles)
+  check_carry_lines(listed, sheet)
 
   shifts = running_growth(edits)
   var layers = List<Layer>(), notations = List<Notation>()
-  var one_offs = List<OneOff>(), changed_endings = List<Ending>()
+  var one_offs = List<OneOff>(), endings = List<Ending>()
   for at, layer in sheet.layers {
     invariant layers.size == at and notations.size == at
     invariant every done in 0..at {
@@ -128,8 +128,8 @@ pub fn apply(document: Document, listed: [Edit], max_cells: Size = Size.max_item
     loops = List.filled_by(edits.size, index => inserted_loop(course, index, shifts, cycles))
     layers.push(edited_layer(course, loops))
     notations.push(edited_notation(notation, course, shifts, loops))
-    one_offs.append(endings.one_offs(course))
-    changed_endings.append(endings.changed(course, layers[at], shifts))
+    one_offs.append(carry_warnings.one_offs(course))
+    endings.append(carry_warnings.changed_endings(course, layers[at], shifts))
   }
 
   locks = sheet.locks.filter_map(lock => moved_lock(lock, edits, shifts))
@@ -139,7 +139,7 @@ pub fn apply(document: Document, listed: [Edit], max_cells: Size = Size.max_item
     is_layer_outcome(layer, edited.notations[at], document, at, edits)
   }
 
-  Edited { document: edited, one_offs, endings: changed_endings }
+  Edited { document: edited, one_offs, endings }
 }
 
 // Between two frames, what's inserted after the first comes ahead of what's inserted before the
@@ -231,7 +231,7 @@ fn check_insertion(sheet: Sheet, edits: [Edit], each: Edit) {
 
 // A `show` line's words are drawings, so a cycle's or a track's name there is a mistake, unless the
 // layer has a drawing of that name.
-fn check_fills(document: Document, edits: [Edit]) {
+fn check_show_lines(document: Document, edits: [Edit]) {
   claim succeeds == shows_only_drawings(edits, document)
 
   names = Set.of(document.patterns.map(pattern => pattern.name))
@@ -242,7 +242,7 @@ fn check_fills(document: Document, edits: [Edit]) {
   for each in edits {
     :insert(insertion) = each.change else continue
     for layer, fill in insertion.fills {
-      :holds(holds) = fill.source else continue
+      :holds(holds) = fill.content else continue
       for hold in holds {
         if names.has(hold.drawing) and not namesakes.has((layer, hold.drawing)) {
           prove is_no_drawing(hold.drawing, layer, document)
@@ -269,14 +269,14 @@ spec fn are_cycles(cycles: Map<Text, Size>, patterns: [Pattern]) -> Bool {
   every name: Text { cycles.get(name) == cycle_named(name, patterns) }
 }
 
-fn check_loops(edits: [Edit], patterns: [Pattern], cycles: Map<Text, Size>) {
+fn check_loop_lines(edits: [Edit], patterns: [Pattern], cycles: Map<Text, Size>) {
   proved require are_cycles(cycles, patterns)
   claim succeeds == loops_only_cycles(edits, patterns)
 
   for each in edits {
     :insert(insertion) = each.change else continue
     for _, fill in insertion.fills {
-      :cycle(name, phase) = fill.source else continue
+      :cycle(name, phase) = fill.content else continue
       index = cycles.get(name) else fail Refusal.not_a_cycle(fill.line, name)
       if phase >= patterns[index].drawings.size {
         fail Refusal.past_the_cycle(fill.line, name, phase)
@@ -285,7 +285,7 @@ fn check_loops(edits: [Edit], patterns: [Pattern], cycles: Map<Text, Size>) {
   }
 }
 
-fn check_carried_names(edits: [Edit], sheet: Sheet) {
+fn check_carry_lines(edits: [Edit], sheet: Sheet) {
   claim succeeds == carries_only_layers(edits, sheet)
 
   names = Set.of(sheet.layers.map(layer => layer.name))
@@ -309,7 +309,7 @@ fn inserted_loop(course: Course, index: Size, shifts: [Int], cycles: Map<Text, S
     return Link { pattern: carry.later.pattern, phase: carry.place, start, end }
   }
 
-  :cycle(name, phase) = (try insertion.fills.get(course.layer.name)).source else return none
+  :cycle(name, phase) = (try insertion.fills.get(course.layer.name)).content else return none
   Link { pattern: cycles[name], phase, start, end }
 }
 
@@ -393,7 +393,7 @@ fn inserted_drawings(
     )
   }
 
-  some(:holds(holds)) = insertion.fills.get(course.layer.name)?.source
+  some(:holds(holds)) = insertion.fills.get(course.layer.name)?.content
     else return List<Text>.filled(insertion.length, course.drawing(insertion.frame, index))
 
   round = holds.flat_map(hold => List.filled(hold.length, hold.drawing))

@@ -11,7 +11,7 @@ fn insert(length: Frames, side: Side, frame: Frames, fills: [(Str, Str)] = []) -
       "{name}",
       Fill {
         line: 10,
-        source: :holds(drawings(words).map(drawing => Hold { drawing, length: 1 })),
+        content: :holds(drawings(words).map(drawing => Hold { drawing, length: 1 })),
       },
     )
   })

@@ -10,7 +10,7 @@ import ./edit_rules {
 }
 import ./edit_words { is_listed }
 import ./edits { Edited, Refusal }
-import ./endings { Ending, OneOff }
+import ./carry_warnings { Ending, OneOff }
 import ./legacy { Legacy }
 import ./length_rules { is_fitted }
 import ./running_time

@@ -1,4 +1,4 @@
-import ./endings { Ending }
+import ./carry_warnings { Ending }
 import ./samples { all_holds, layer, pattern, solo }
 import ./sheets { Lock }
 

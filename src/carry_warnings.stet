@@ -21,8 +21,9 @@ pub fn one_offs(course: Course) -> List<OneOff> {
   })
 }
 
-// Takes the edited layer, and how far the first n edits move a frame.
-pub fn changed(course: Course, after: Layer, shifts: [Int]) -> List<Ending> {
+// Returns the carried runs that now end on another drawing. Takes the edited layer, and how far the
+// first n edits move a frame.
+pub fn changed_endings(course: Course, after: Layer, shifts: [Int]) -> List<Ending> {
   proved require is_in_order(course.edits)
 
   edits = course.edits
