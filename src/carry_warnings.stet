@@ -1,7 +1,8 @@
 // Finds what the animator has to check after carrying: runs that never repeated, and last poses.
 import ./carrying { Course }
 import ./edit_rules { is_in_order }
-import ./edits { Edit, count_before }
+import ./edits { Edit }
+import ./frame_order { count_before }
 import ./sheets { Layer, Link }
 
 // A run of the cycle ends at this new frame, on another drawing than its last kept frame had.

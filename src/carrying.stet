@@ -1,7 +1,8 @@
 // Works out how far carrying brings each of a layer's runs round its cycle.
 import ./carry_rules { Strip, are_runs, earlier_frame, goes_forward, is_inside_a_lock, later_frame }
 import ./edit_rules { is_in_order }
-import ./edits { Edit, Refusal }
+import ./edits { Edit }
+import ./refusals { Refusal }
 import ./sheets { Layer, Link, Lock, Notation, Pattern }
 
 // An edit carries a cycle on from the place where the earlier run left off, and the later one

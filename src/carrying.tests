@@ -2,6 +2,7 @@ import ./compact
 import ./edit_list
 import ./edits { Side }
 import ./legacy { Legacy }
+import ./refusals { Refusal }
 import ./running_time
 import ./samples { drawings, pattern }
 
@@ -305,15 +306,13 @@ test "a length line keeps the loops and last poses of the frames that it keeps" 
 ) {
   var model = modeled(marks)
   if model.output.is_empty() {
-    expect applied(model, model.notes + ["length 1"]) fails edits.Refusal.nothing_to_hold(_)
+    expect applied(model, model.notes + ["length 1"]) fails Refusal.nothing_to_hold(_)
     return
   }
 
   length = 1 + choice % (model.output.size + 4)
   if model.mid_line.has(length) {
-    expect applied(model, model.notes + ["length {length}"]) fails edits.Refusal.ends_in_dialogue(
-      _, _,
-    )
+    expect applied(model, model.notes + ["length {length}"]) fails Refusal.ends_in_dialogue(_, _)
     model = modeled(marks.map(mark => Mark { ..mark, lock_length: none }))
   }
 
@@ -329,7 +328,7 @@ test "a layer is refused wherever the model can't carry it" (marks: Marks) {
     var notes = copy model.notes
     notes[index] += "carry hero\n"
     line = notes[..index + 1].join("").count("\n")
-    _ = applied(model, notes) catch edits.Refusal(refusal) {
+    _ = applied(model, notes) catch Refusal(refusal) {
       expect refusal == :not_in_a_run(line, "hero") or refusal == :not_between_runs(line, "hero")
       continue
     }

@@ -14,6 +14,12 @@ pub spec fn gain(each: Edit) -> Int {
 
 pub spec fn total_gain(edits: [Edit]) -> Int { edits.sum(each => gain(each)) }
 
+// totals[n] is how much longer the first n edits make the sheet.
+pub spec fn are_running_gains(totals: [Int], edits: [Edit]) -> Bool {
+  totals.size == edits.size + 1
+    and every count, total in totals { total == total_gain(edits[..count]) }
+}
+
 pub spec fn cuts(each: Edit, frame: Int) -> Bool {
   each.change is :cut(cut) and cut.start <= frame < cut.end
 }
@@ -54,6 +60,11 @@ pub spec fn spelled_out(holds: Holds) -> [Text] {
 
 pub spec fn cycle_named(name: Text, patterns: [Pattern]) -> Int? {
   patterns.find_where(pattern => pattern.kind == :cycle and pattern.name == name)
+}
+
+// The map has the index of each cycle, by its name.
+pub spec fn are_cycles(cycles: Map<Text, Size>, patterns: [Pattern]) -> Bool {
+  every name: Text { cycles.get(name) == cycle_named(name, patterns) }
 }
 
 // If edits[at] inserts frames of a cycle, this is that cycle and the place that they start from.

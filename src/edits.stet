@@ -1,15 +1,16 @@
 // Applies a director's edits. Every edit counts frames as they were before any of them.
 import ./carry_rules
+import ./carry_warnings { Ending, OneOff }
 import ./carrying { Course }
 import ./edit_rules {
-  are_acceptable, are_allowed, carries_only_layers, cycle_named, edits_before, fits, follows,
-  has_insertion, has_kept_frames, has_moved_links, has_room, is_arranged, is_cut, is_edited,
-  is_gone, is_in_order, is_inserted_loop, is_kept, is_layer_outcome, is_moved, is_no_drawing,
-  is_outcome, is_unbroken, loops_only_cycles, names_the_uncarriable, new_frame, next_frame,
-  shows_only_drawings, splits, total_gain,
+  are_acceptable, are_cycles, are_running_gains, edits_before, follows, has_insertion,
+  has_kept_frames, has_moved_links, is_arranged, is_edited, is_gone, is_in_order, is_inserted_loop,
+  is_kept, is_layer_outcome, is_moved, is_outcome, is_unbroken, names_the_uncarriable, new_frame,
+  next_frame, splits, total_gain,
 }
-import ./carry_warnings { Ending, OneOff }
-import ./sheets { Document, Frames, Layer, Link, Lock, Notation, Pattern, Sheet, max_frames }
+import ./frame_order { count_before, in_frame_order, running_growth }
+import ./refusals
+import ./sheets { Document, Frames, Layer, Link, Lock, Notation, Pattern, Sheet }
 
 pub data Cut { start: Frames, end: Frames } where start < end
 
@@ -37,22 +38,6 @@ pub data Edit {
   carries_others: Bool = false,      // It has a bare `carry`.
 }
 
-pub type Refusal =
-  | splits_dialogue(line: Size, lock: Lock)
-  | overlaps(line: Size, other_line: Size)
-  | beside_a_cut_frame(line: Size, cut_line: Size)
-  | past_the_end(line: Size)
-  | no_such_layer(line: Size, name: Text)
-  | not_a_drawing(line: Size, word: Text, layer: Text)
-  | not_a_cycle(line: Size, word: Text)
-  | past_the_cycle(line: Size, cycle: Text, phase: Frames)
-  | not_in_a_run(line: Size, layer: Text)
-  | not_between_runs(line: Size, layer: Text)
-  | nothing_to_hold(line: Size)
-  | ends_in_dialogue(line: Size, lock: Lock)  // The lock is where the other edits have put it.
-  | too_long
-  | too_big(max_cells: Size)
-
 // Either kind of edit replaces the frames in start..end with `added` new ones.
 pub fn Edit.start(self) -> Size {
   match @change {
@@ -77,13 +62,13 @@ pub fn Edit.has_fill(self, layer_name: Str) -> Bool {
   @change is :insert(insertion) and insertion.fills.has(layer_name)
 }
 
-fn Edit.growth(self) -> Int { @added() - (@end() - @start()) }
+pub fn Edit.growth(self) -> Int { @added() - (@end() - @start()) }
 
-fn Edit.splits(self, lock: Lock) -> Bool {
+pub fn Edit.splits(self, lock: Lock) -> Bool {
   lock.start < @start() < lock.end or lock.start < @end() < lock.end
 }
 
-fn Edit.removes(self, lock: Lock) -> Bool { @start() <= lock.start and lock.end <= @end() }
+pub fn Edit.removes(self, lock: Lock) -> Bool { @start() <= lock.start and lock.end <= @end() }
 
 pub data Edited {
   document: Document,
@@ -107,14 +92,11 @@ pub fn apply(document: Document, listed: [Edit], max_cells: Size = Size.max_item
   patterns = document.patterns
   edits = in_frame_order(listed)
   proof edit_rules.order_is_no_obstacle(edits, listed, sheet)
-  check(sheet, edits)
-  length = new_length(sheet, edits, max_cells)
-  check_show_lines(document, listed)
   cycles = cycles_by_name(patterns)
-  check_loop_lines(listed, patterns, cycles)
-  check_carry_lines(listed, sheet)
+  refusals.check(document, listed, edits, cycles, max_cells)
 
   shifts = running_growth(edits)
+  length = sheet.length + shifts[edits.size]
   var layers = List<Layer>(), notations = List<Notation>()
   var one_offs = List<OneOff>(), endings = List<Ending>()
   for at, layer in sheet.layers {
@@ -142,117 +124,6 @@ pub fn apply(document: Document, listed: [Edit], max_cells: Size = Size.max_item
   Edited { document: edited, one_offs, endings }
 }
 
-// Between two frames, what's inserted after the first comes ahead of what's inserted before the
-// second. Other ties keep their order.
-fn in_frame_order(edits: [Edit]) -> List<Edit> {
-  claim is_arranged(result, edits)
-
-  edits.sorted_by(each => {
-    (each.start(), each.end(), each.change is :insert(insertion) and insertion.side == :before)
-  })
-}
-
-fn new_length(sheet: Sheet, edits: [Edit], max_cells: Size) -> Frames {
-  proved require sheet.length + total_gain(edits) >= 0
-  claim succeeds == has_room(edits, sheet, max_cells)
-  claim if succeeds { result == sheet.length + total_gain(edits) }
-
-  length = Frames.of(sheet.length + edits.sum(each => each.growth())) else fail Refusal.too_long
-  if i128(length) * sheet.layers.size > max_cells { fail Refusal.too_big(max_cells) }
-  length
-}
-
-// Returns how many of the edits come before the frame. Only the next one can cut it.
-pub fn count_before(edits: [Edit], frame: Frames) -> Size {
-  proved require is_in_order(edits)
-  claim result <= edits.size
-  claim every at, each in edits { (next_frame(each) <= frame) == (at < result) }
-
-  edits.partition_point(each => each.end() <= frame)
-}
-
-fn check(sheet: Sheet, edits: [Edit]) {
-  claim succeeds == (is_in_order(edits) and are_allowed(edits, sheet))
-  claim if succeeds { sheet.length + total_gain(edits) >= 0 }
-
-  check_order(sheet, edits)
-  for each in edits { check_insertion(sheet, edits, each) }
-  for lock in sheet.locks { check_lock(lock, edits) }
-}
-
-fn check_order(sheet: Sheet, edits: [Edit]) {
-  claim succeeds
-    == (is_in_order(edits) and every each in edits { next_frame(each) <= sheet.length })
-  claim if succeeds { sheet.length + total_gain(edits) >= 0 }
-
-  for index, each in edits {
-    // The edits so far are in order and end within the sheet.
-    invariant is_in_order(edits[..index])
-    invariant index == 0 or next_frame(edits[index - 1]) + total_gain(edits[..index]) >= 0
-
-    if each.end() > sheet.length { fail Refusal.past_the_end(each.line) }
-    if index > 0 and each.start() < edits[index - 1].end() {
-      cut_line = edits[index - 1].line
-      if each.change is :cut(_) { fail Refusal.overlaps(each.line, cut_line) }
-      fail Refusal.beside_a_cut_frame(each.line, cut_line)
-    }
-  }
-}
-
-fn check_lock(lock: Lock, edits: [Edit]) {
-  proved require is_in_order(edits)
-  claim succeeds == every each in edits { not splits(each, lock) }
-
-  if edits.get(count_before(edits, lock.start)) is some(next) and next.splits(lock) {
-    fail Refusal.splits_dialogue(next.line, lock)
-  }
-}
-
-fn check_insertion(sheet: Sheet, edits: [Edit], each: Edit) {
-  proved require is_in_order(edits), next_frame(each) <= sheet.length
-  claim succeeds == fits(each, sheet, edits)
-
-  :insert(insertion) = each.change else return
-  line = each.line
-  if insertion.frame >= sheet.length { fail Refusal.past_the_end(line) }
-
-  // Holding that frame would bring back drawings that the director has cut.
-  next = edits.get(count_before(edits, insertion.frame))
-  if next is some(cut) and cut.start() <= insertion.frame {
-    fail Refusal.beside_a_cut_frame(line, cut.line)
-  }
-
-  for name, fill in insertion.fills {
-    if not sheet.layers.any(layer => layer.name == name) {
-      fail Refusal.no_such_layer(fill.line, name)
-    }
-  }
-}
-
-// A `show` line's words are drawings, so a cycle's or a track's name there is a mistake, unless the
-// layer has a drawing of that name.
-fn check_show_lines(document: Document, edits: [Edit]) {
-  claim succeeds == shows_only_drawings(edits, document)
-
-  names = Set.of(document.patterns.map(pattern => pattern.name))
-  namesakes = Set.of(document.sheet.layers.flat_map(layer => {
-    layer.drawings.filter(drawing => names.has(drawing)).map(drawing => (layer.name, drawing))
-  }))
-
-  for each in edits {
-    :insert(insertion) = each.change else continue
-    for layer, fill in insertion.fills {
-      :holds(holds) = fill.content else continue
-      for hold in holds {
-        if names.has(hold.drawing) and not namesakes.has((layer, hold.drawing)) {
-          prove is_no_drawing(hold.drawing, layer, document)
-          fail Refusal.not_a_drawing(fill.line, hold.drawing, layer)
-        }
-      }
-    }
-  }
-}
-
 // Returns each cycle's index among the patterns.
 fn cycles_by_name(patterns: [Pattern]) -> Map<Text, Size> {
   claim are_cycles(result, patterns)
@@ -263,37 +134,6 @@ fn cycles_by_name(patterns: [Pattern]) -> Map<Text, Size> {
   }
 
   cycles
-}
-
-spec fn are_cycles(cycles: Map<Text, Size>, patterns: [Pattern]) -> Bool {
-  every name: Text { cycles.get(name) == cycle_named(name, patterns) }
-}
-
-fn check_loop_lines(edits: [Edit], patterns: [Pattern], cycles: Map<Text, Size>) {
-  proved require are_cycles(cycles, patterns)
-  claim succeeds == loops_only_cycles(edits, patterns)
-
-  for each in edits {
-    :insert(insertion) = each.change else continue
-    for _, fill in insertion.fills {
-      :cycle(name, phase) = fill.content else continue
-      index = cycles.get(name) else fail Refusal.not_a_cycle(fill.line, name)
-      if phase >= patterns[index].drawings.size {
-        fail Refusal.past_the_cycle(fill.line, name, phase)
-      }
-    }
-  }
-}
-
-fn check_carry_lines(edits: [Edit], sheet: Sheet) {
-  claim succeeds == carries_only_layers(edits, sheet)
-
-  names = Set.of(sheet.layers.map(layer => layer.name))
-  for each in edits {
-    for name, line in each.carried {
-      if not names.has(name) { fail Refusal.no_such_layer(line, name) }
-    }
-  }
 }
 
 // If the edit at this index inserts frames of a cycle in the layer, this returns their link.
@@ -398,21 +238,6 @@ fn inserted_drawings(
 
   round = holds.flat_map(hold => List.filled(hold.length, hold.drawing))
   List.filled_by(insertion.length, step => round[step % round.size])
-}
-
-// Returns how much longer the first n edits make the sheet, for each n.
-fn running_growth(edits: [Edit]) -> List<Int> {
-  claim are_running_gains(result, edits)
-
-  var totals: List<Int> = [0]
-  for index, each in edits { totals.push(totals[index] + each.growth()) }
-
-  totals
-}
-
-spec fn are_running_gains(totals: [Int], edits: [Edit]) -> Bool {
-  totals.size == edits.size + 1
-    and every count, total in totals { total == total_gain(edits[..count]) }
 }
 
 // Returns none if the line is cut out whole.

@@ -1,4 +1,5 @@
 import ./samples { all_holds, drawings, layer, pattern, solo }
+import ./sheets { max_frames }
 
 fn cut(start: Frames, end: Frames, line: Size = 1) -> Edit {
   Edit { line, change: :cut(Cut { start, end }) }

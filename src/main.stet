@@ -9,10 +9,11 @@ import ./edit_rules {
   are_allowed, carries_only_layers, is_outcome, loops_only_cycles, shows_only_drawings,
 }
 import ./edit_words { is_listed }
-import ./edits { Edited, Refusal }
+import ./edits { Edited }
 import ./carry_warnings { Ending, OneOff }
 import ./legacy { Legacy }
 import ./length_rules { is_fitted }
+import ./refusals { Refusal }
 import ./running_time
 import ./sheets { Document, Sheet, max_frames }
 

@@ -1,6 +1,7 @@
 // Brings a sheet to the length that a `length` line asks for, once the other edits have been made.
-import ./edits { Edited, Refusal }
+import ./edits { Edited }
 import ./length_rules { can_fit, has_kept_links, is_fitted, is_fitted_layer }
+import ./refusals { Refusal }
 import ./sheets { Document, Frames, Layer, Link, Notation, Pattern, Sheet }
 
 // The line is where the edit list asks for this length.
