@@ -1,4 +1,4 @@
-// What carrying means, in the terms that the claims in carrying.stet and edits.stet use. None of
+// What carrying means, in the terms that the claims in carrying.stet and splicing.stet use. None of
 // this runs, and it shares no helper with the code that it describes.
 import ./edit_rules { first_frame, next_frame }
 import ./edits { Edit }

@@ -5,6 +5,7 @@ import ./legacy { Legacy }
 import ./refusals { Refusal }
 import ./running_time
 import ./samples { drawings, pattern }
+import ./splicing
 
 fn link(pattern: Size, phase: Size, start: Size, end: Size) -> Link {
   Link { pattern, phase, start, end }
@@ -237,9 +238,9 @@ fn modeled(marks: [Mark]) -> Model {
   model
 }
 
-fn applied(model: Model, notes: [Text]) -> edits.Edited {
+fn applied(model: Model, notes: [Text]) -> splicing.Edited {
   list = edit_list.parse(notes.join(""))
-  edited = edits.apply(Legacy.read(sheet_text(model.input, model.locks)), list.edits)
+  edited = splicing.apply(Legacy.read(sheet_text(model.input, model.locks)), list.edits)
   if list.target is some(target) { running_time.fit(edited, target) } else { edited }
 }
 

@@ -1,5 +1,5 @@
-// What edits mean, in the terms that the claims in edits.stet use. None of this runs, and it shares
-// no helper with the code that it describes.
+// What edits mean, in the terms that the claims in refusals.stet and splicing.stet use. None of
+// this runs, and it shares no helper with the code that it describes.
 import ./carry_rules { Strip, added, are_runs, drawing_in, goes_forward, is_loop, place_in, run_at }
 import ./edits { Edit, Holds, Insertion }
 import ./sheets { Document, Layer, Link, Lock, Notation, Pattern, Sheet, max_frames }

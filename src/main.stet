@@ -2,6 +2,7 @@
 import cli
 import io
 import system
+import ./carry_warnings { Ending, OneOff }
 import ./compact
 import ./comparison { is_as_intended }
 import ./edit_list
@@ -9,13 +10,12 @@ import ./edit_rules {
   are_allowed, carries_only_layers, is_outcome, loops_only_cycles, shows_only_drawings,
 }
 import ./edit_words { is_listed }
-import ./edits { Edited }
-import ./carry_warnings { Ending, OneOff }
 import ./legacy { Legacy }
 import ./length_rules { is_fitted }
 import ./refusals { Refusal }
 import ./running_time
 import ./sheets { Document, Sheet, max_frames }
+import ./splicing { Edited }
 
 // A sheet only leaves through `publish`, which checks it first, and only `run` publishes one.
 claim never uses publish except [run]
@@ -94,7 +94,7 @@ fn apply_edits(document: Document, file: cli.File, max_cells: Size) -> Edited {
   }
 
   {
-    edited = edits.apply(document, list.edits, max_cells)
+    edited = splicing.apply(document, list.edits, max_cells)
     if list.target is some(target) { running_time.fit(edited, target, max_cells) } else { edited }
   } catch e {
     fail Failure { trouble: :refused, message: "{file}:{explain(e)}" }
@@ -257,7 +257,7 @@ fn run(options: Options) {
   }
 
   claim before publish(_, _) {
-    edit_list.parse never failed and edits.apply never failed and running_time.fit never failed
+    edit_list.parse never failed and splicing.apply never failed and running_time.fit never failed
   }
 
   // A run that succeeds has output one sheet.
@@ -294,7 +294,7 @@ fn main() -> u8 {
   }
 
   // A refused edit exits with 1. With valid options, 0 means just that the sheet was output.
-  claim if edits.apply failed _ or running_time.fit failed _ { result == 1 }
+  claim if splicing.apply failed _ or running_time.fit failed _ { result == 1 }
   claim cli.read<Options> failed _ or (result == 0) == deliver returned _
 
   options = cli.read<Options>("xsheet", reject_repeats: true) catch e { return cli.report(e) }

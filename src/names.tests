@@ -5,6 +5,7 @@ import ./edit_list
 import ./edits { Side }
 import ./legacy { Legacy }
 import ./samples { drawings }
+import ./splicing
 
 // The drawings are numbered, so these often match, overlap and nearly match.
 table Named | keyword: Str | words: Str {
@@ -99,7 +100,7 @@ fn without_split_plays(frames: [Frame]) -> List<Frame> {
 // Returns the frames of what the new writer makes of the scene.
 fn written(given: Scene) -> List<Frame> {
   text = compact.write(
-    edits.apply(Legacy.read(given.sheet), edit_list.parse(given.notes).edits).document
+    splicing.apply(Legacy.read(given.sheet), edit_list.parse(given.notes).edits).document
   )
   rounds = Map.of(Legacy.read(text).patterns, pattern => (pattern.name, pattern.drawings))
   var frames = List<Frame>()

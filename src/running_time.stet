@@ -1,8 +1,8 @@
 // Brings a sheet to the length that a `length` line asks for, once the other edits have been made.
-import ./edits { Edited }
 import ./length_rules { can_fit, has_kept_links, is_fitted, is_fitted_layer }
 import ./refusals { Refusal }
 import ./sheets { Document, Frames, Layer, Link, Notation, Pattern, Sheet }
+import ./splicing { Edited }
 
 // The line is where the edit list asks for this length.
 pub data Target { line: Size, length: Frames } where length > 0

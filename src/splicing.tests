@@ -1,5 +1,6 @@
+import ./edits { Cut, Fill, Hold, Side }
 import ./samples { all_holds, drawings, layer, pattern, solo }
-import ./sheets { max_frames }
+import ./sheets { Frames, max_frames }
 
 fn cut(start: Frames, end: Frames, line: Size = 1) -> Edit {
   Edit { line, change: :cut(Cut { start, end }) }
