@@ -209,6 +209,12 @@ pub spec fn loops_only_cycles(edits: [Edit], patterns: [Pattern]) -> Bool {
   }
 }
 
+pub spec fn are_layer_names(names: Set<Text>, sheet: Sheet) -> Bool {
+  every name: Text {
+    names.has(name) == any layer in sheet.layers { layer.name == name }
+  }
+}
+
 pub spec fn carries_only_layers(edits: [Edit], sheet: Sheet) -> Bool {
   every each in edits {
     every name, _ in each.carried {

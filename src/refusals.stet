@@ -1,9 +1,9 @@
 // Why a list of edits can be refused. Whether a layer can be carried depends on its runs, so
 // carrying.stet finds that out afterward, and running_time.stet then checks any `length` line.
 import ./edit_rules {
-  are_acceptable, are_allowed, are_cycles, carries_only_layers, fits, has_room, is_arranged,
-  is_in_order, is_no_drawing, loops_only_cycles, next_frame, shows_only_drawings, splits,
-  total_gain,
+  are_acceptable, are_allowed, are_cycles, are_layer_names, carries_only_layers, fits, has_room,
+  is_arranged, is_in_order, is_no_drawing, loops_only_cycles, next_frame, shows_only_drawings,
+  splits, total_gain,
 }
 import ./edits { Edit }
 import ./frame_order { count_before }
@@ -40,19 +40,21 @@ pub fn check(
 
   sheet = document.sheet
   proof edit_rules.order_is_no_obstacle(edits, listed, sheet)
-  check_places(sheet, edits)
+  layer_names = Set.of(sheet.layers.map(layer => layer.name))
+  check_places(sheet, edits, layer_names)
   check_room(sheet, edits, max_cells)
   check_show_lines(document, listed)
   check_loop_lines(listed, document.patterns, cycles)
-  check_carry_lines(listed, sheet)
+  check_carry_lines(listed, sheet, layer_names)
 }
 
-fn check_places(sheet: Sheet, edits: [Edit]) {
+fn check_places(sheet: Sheet, edits: [Edit], layer_names: Set<Text>) {
+  proved require are_layer_names(layer_names, sheet)
   claim succeeds == (is_in_order(edits) and are_allowed(edits, sheet))
   claim if succeeds { sheet.length + total_gain(edits) >= 0 }
 
   check_order(sheet, edits)
-  for each in edits { check_insertion(sheet, edits, each) }
+  for each in edits { check_insertion(sheet, edits, each, layer_names) }
   for lock in sheet.locks { check_lock(lock, edits) }
 }
 
@@ -75,7 +77,8 @@ fn check_order(sheet: Sheet, edits: [Edit]) {
   }
 }
 
-fn check_insertion(sheet: Sheet, edits: [Edit], each: Edit) {
+fn check_insertion(sheet: Sheet, edits: [Edit], each: Edit, layer_names: Set<Text>) {
+  proved require are_layer_names(layer_names, sheet)
   proved require is_in_order(edits), next_frame(each) <= sheet.length
   claim succeeds == fits(each, sheet, edits)
 
@@ -89,11 +92,11 @@ fn check_insertion(sheet: Sheet, edits: [Edit], each: Edit) {
     fail Refusal.beside_a_cut_frame(line, cut.line)
   }
 
-  for name, fill in insertion.fills {
-    if not sheet.layers.any(layer => layer.name == name) {
-      fail Refusal.no_such_layer(fill.line, name)
-    }
-  }
+  for name, fill in insertion.fills { check_layer(name, fill.line, layer_names) }
+}
+
+fn check_layer(name: Text, line: Size, layer_names: Set<Text>) {
+  if not layer_names.has(name) { fail Refusal.no_such_layer(line, name) }
 }
 
 fn check_lock(lock: Lock, edits: [Edit]) {
@@ -153,13 +156,11 @@ fn check_loop_lines(edits: [Edit], patterns: [Pattern], cycles: Map<Text, Size>)
   }
 }
 
-fn check_carry_lines(edits: [Edit], sheet: Sheet) {
+fn check_carry_lines(edits: [Edit], sheet: Sheet, layer_names: Set<Text>) {
+  proved require are_layer_names(layer_names, sheet)
   claim succeeds == carries_only_layers(edits, sheet)
 
-  names = Set.of(sheet.layers.map(layer => layer.name))
   for each in edits {
-    for name, line in each.carried {
-      if not names.has(name) { fail Refusal.no_such_layer(line, name) }
-    }
+    for name, line in each.carried { check_layer(name, line, layer_names) }
   }
 }
