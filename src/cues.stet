@@ -1,11 +1,14 @@
 // Narrows down the patterns that a layer's holds could follow, since thousands may begin alike if
-// drawings are numbered. These are only proposals: entries.stet compares every frame.
+// drawings are numbered. These are only proposals: library.stet compares every frame.
 import ./exposures { length_in_round, next_change }
 import ./sheets { Pattern }
 
 // One of a pattern's exposures, from which a layer may follow the pattern. Its start is below 0 if
 // the drawing has been up since the end of a cycle's previous round.
 pub data Cue { index: Size, start: Int, end: Size } where start < end, end > 0
+
+// Three drawings in a row, and how long the second stays up. That's the least that makes a loop.
+pub data Opening { first: Text, second: Text, length: Size, third: Text }
 
 // Cues are filed under their drawing and the next. Where there are many, they branch by how long
 // that one stays up and what follows it, and so on.

@@ -1,4 +1,5 @@
-import ./entries { Entry, Library }
+import ./entries { Entry }
+import ./library { Library }
 import ./samples
 import ./sheets { Kind }
 

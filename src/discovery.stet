@@ -1,6 +1,8 @@
 // Finds patterns that a sheet shows but doesn't name, as when the old writer has spelled them out.
-import ./entries { Entry, Library, keeps, spells, takes_every_loop }
+import ./entries { Entry }
+import ./entry_rules { keeps, spells, takes_every_loop }
 import ./exposures { Exposure }
+import ./library { Library }
 import ./repeats
 import ./sheets { Document, Layer, Link, Notation, Pattern, Sheet }
 

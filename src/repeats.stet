@@ -1,5 +1,5 @@
 // Finds the stretches of a layer that are worth writing as cycles. These are only proposals:
-// entries.stet compares every frame before it uses one.
+// library.stet compares every frame before it uses one.
 import ./exposures { Exposure }
 
 // The exposures in start..end go round at least twice, with `period` of them in each round.

@@ -1,0 +1,287 @@
+// A library of cycles and tracks, which chooses the entries that a layer is written as.
+import ./cues { Cue, CueTree, Opening }
+import ./entries { Entry }
+import ./entry_rules {
+  are_true_cues, covers, has_openings, is_added, keeps, loops_if_it_can, shows, spells,
+  takes_every_loop,
+}
+import ./exposures { length_in_round, next_change }
+import ./sheets { Link, Notation, Pattern }
+
+// The tree finds the best cue. Any one cue for each opening makes sure that no loop is missed.
+pub type Library { pub readonly patterns: List<Pattern>, tree: CueTree, loops: Map<Opening, Cue> }
+  claim are_true_cues(@loops, @patterns)
+  claim every pattern in @patterns { has_openings(@loops, pattern, pattern.drawings.size) }
+
+pub fn Library.new(take patterns: List<Pattern>) -> Library {
+  var loops = Map<Opening, Cue>()
+  for index, pattern in patterns {
+    invariant are_true_cues(loops, patterns)
+    invariant every done in patterns[..index] { has_openings(loops, done, done.drawings.size) }
+
+    if pattern.kind == :cycle { add_openings(edit loops, patterns, index) }
+  }
+
+  tree = CueTree(patterns)
+  Library { patterns, tree, loops }
+}
+
+fn add_openings(edit loops: Map<Opening, Cue>, patterns: [Pattern], index: Size) {
+  proved require index < patterns.size,
+    patterns[index].kind == :cycle,
+    are_true_cues(loops, patterns)
+  claim are_true_cues(loops, patterns)
+  claim has_openings(loops, patterns[index], patterns[index].drawings.size)
+  claim every opening, _ in old loops { loops.has(opening) }
+
+  round = patterns[index].drawings
+  for phase, first in round {
+    invariant are_true_cues(loops, patterns) and has_openings(loops, patterns[index], phase)
+
+    second = round[(phase + 1) % round.size]
+    if second == first { continue }
+    length = length_in_round(round, phase + 1)
+    third = round[(phase + 1 + length) % round.size]
+    loops[Opening { first, second, length, third }] = Cue { index, start: phase, end: phase + 1 }
+  }
+}
+
+// Returns entries that spell out exactly these drawings, and keep to the notation's links. Those
+// are played even if it doesn't find tracks.
+pub fn Library.entries_for(
+  self,
+  drawings: [Text],
+  notation: Notation = Notation {},
+  finds_tracks: Bool = true,
+) -> List<Entry> {
+  proved require every link in notation.links { link.is_true_of(drawings, @patterns) }
+  claim spells(result, @patterns, drawings, drawings.size)
+  claim takes_every_loop(result, @patterns, drawings, notation.links, drawings.size)
+  claim every link in notation.links { keeps(result, @patterns, link, drawings.size) }
+
+  links = notation.links
+  var entries = List<Entry>(), frame = 0, next = 0
+  while frame < drawings.size {
+    // The entries so far show the frames so far, and miss no loop.
+    invariant frame <= drawings.size and spells(entries, @patterns, drawings, frame)
+    invariant takes_every_loop(entries, @patterns, drawings, links, frame)
+
+    // They keep the links so far, and haven't reached into the next.
+    invariant 0 <= next <= links.size and (next == links.size or frame <= links[next].start)
+    invariant every link in links[..next] { keeps(entries, @patterns, link, frame) }
+
+    entry = if links.get(next) is some(link) and link.start == frame {
+      next += 1
+      limit = links.get(next)?.start else drawings.size
+      @linked_entry(drawings[..limit], link)
+    } else {
+      limit = links.get(next)?.start else drawings.size
+      @lead_in(drawings[..limit], frame, links.get(next))
+        else @first_entry(drawings[frame..limit], notation.used, finds_tracks)
+    }
+
+    spec before = entries
+    add(edit entries, entry, @patterns)
+    proof entry_rules.one_more_entry(entries, before, entry, @patterns, drawings, links, frame)
+    frame += entry.length
+  }
+
+  entries
+}
+
+// Returns a link to whichever pattern wins the holds in start..end, which show a track. If that's a
+// cycle, the track is out of the way, so the loop that reaches furthest in the drawings takes them.
+pub fn Library.winning_link(
+  self,
+  drawings: [Text],
+  start: Size,
+  end: Size,
+  notation: Notation,
+) -> Link {
+  claim result.start == start and result.is_true_of(drawings, @patterns)
+
+  if @lead_in(drawings[..end], start, notation.first_link_in(end, end + 1)) is some(entry)
+      and link_from(start, entry) is some(link) {
+    return link
+  }
+
+  winner = link_from(start, @first_entry(drawings[start..end], notation.used))
+    else panic("those holds show no track")
+  if @patterns[winner.pattern].kind == :track { return winner }
+  link_from(start, @first_entry(drawings[start..], notation.used)) else winner
+}
+
+fn link_from(start: Size, entry: Entry) -> Link? {
+  :pattern(pattern, phase) = entry.source else return none
+  Link { pattern, phase, start, end: start + entry.length }
+}
+
+// Loops of one cycle that are side by side and in step become one.
+fn add(edit entries: List<Entry>, take entry: Entry, patterns: [Pattern]) {
+  claim is_added(entries, old entries, old entry, patterns)
+
+  if entries.last() is some(last) and is_in_step(last, entry, patterns) {
+    entries[entries.size - 1].length += entry.length
+  } else {
+    entries.push(entry)
+  }
+}
+
+fn is_in_step(first: Entry, second: Entry, patterns: [Pattern]) -> Bool {
+  :pattern(index, phase) = first.source else return false
+  patterns[index].kind == :cycle
+    and second.source == :pattern(index, (phase + first.length) % patterns[index].drawings.size)
+}
+
+// A linked loop also takes in as many of the drawings after it as fit its cycle.
+fn Library.linked_entry(self, drawings: [Text], link: Link) -> Entry {
+  proved require link.is_true_of(drawings, @patterns)
+  claim shows(result, @patterns, drawings, link.start)
+    and covers(result, link.start, link, @patterns)
+  claim loops_if_it_can(result, @patterns, drawings[link.start..])
+
+  pattern = @patterns[link.pattern]
+  phase = link.phase % pattern.drawings.size
+  length = usable_length(drawings[link.start..], pattern, phase)
+  Entry { source: :pattern(link.pattern, phase), length }
+}
+
+// A linked loop takes in the holds before it too. If it can reach back to the drawing that's up at
+// this frame, this returns the loop that leads into it, or else a hold until that can begin.
+fn Library.lead_in(self, drawings: [Text], frame: Size, next: Link?) -> Entry? {
+  require frame < drawings.size
+  claim if result is some(entry) {
+    shows(entry, @patterns, drawings, frame)
+      and loops_if_it_can(entry, @patterns, drawings[frame..])
+  }
+
+  link = try next
+  cycle = @patterns[link.pattern]
+  if cycle.kind != :cycle or link.start != drawings.size { return none }
+
+  change = next_change(drawings, frame)
+  var start = change
+  while start > frame and cycle.drawings[phase_at(start - 1, link, cycle)] == drawings[frame] {
+    start -= 1
+  }
+
+  phase = phase_at(start, link, cycle)
+  length = usable_length(drawings[start..], cycle, phase)
+  if start == change or start + length < link.start { return none }
+  if start > frame {
+    return Entry { source: :hold(drawings[frame]), length: start - frame }
+  }
+
+  Entry { source: :pattern(link.pattern, phase), length }
+}
+
+// Returns where the link's cycle would be at this frame, if it had always been running.
+fn phase_at(frame: Size, link: Link, cycle: Pattern) -> Size {
+  (link.phase + frame - link.start).floor_mod(cycle.drawings.size)
+}
+
+// Follows whichever pattern reaches furthest, or else holds. A tie goes to the one that begins
+// soonest, then to one that the layer has used, and then to the earlier pattern.
+pub fn Library.first_entry(
+  self,
+  drawings: [Text],
+  used: Set<Size>,
+  finds_tracks: Bool = true,
+) -> Entry {
+  require drawings.size > 0
+  claim shows(result, @patterns, drawings, 0)
+  claim loops_if_it_can(result, @patterns, drawings)
+
+  change = next_change(drawings, 0)
+  var best = Entry { source: :hold(drawings[0]), length: change }
+  if change == drawings.size { return best }
+
+  second_change = next_change(drawings, change)
+  third = drawings.get(second_change) else return best
+  opening = Opening {
+    first: drawings[0],
+    second: drawings[change],
+    length: second_change - change,
+    third,
+  }
+
+  proof entry_rules.has_a_cue(@loops, @patterns, drawings[change - 1..], opening)
+
+  var shortlist = @tree.shortlist(drawings, change, used)
+  if not finds_tracks { shortlist.retain(cue => @patterns[cue.index].kind == :cycle) }
+  if @loops.get(opening) is some(sure) { shortlist.push(sure) }
+
+  var reach = change, best_start = 0, best_is_used = false
+  for at, cue in shortlist {
+    // A hold is never longer than the first drawing, and a loop is never cut short.
+    invariant if best.source is :hold(_) {
+      0 < best.length <= change
+    } else {
+      loops_if_it_can(best, @patterns, drawings)
+    }
+
+    // The whole drawing is only held if none of the cues so far is the opening's.
+    invariant if best.source is :hold(_) and best.length == change {
+      reach == change and every tried in shortlist[..at] { @loops.get(opening) != tried }
+    }
+
+    // Line the cue's end up with the change of drawing.
+    lead = min(cue.end - cue.start, change)
+    start = change - lead
+    pattern = @patterns[cue.index]
+    phase = cue.end - lead + if lead > cue.end { pattern.drawings.size } else { 0 }
+    length = usable_length(drawings[start..], pattern, phase)
+
+    // Two drawings in a row are too little to call a cycle or a track.
+    if start + length <= second_change { continue }
+
+    is_used = used.has(cue.index)
+    if (start + length, -start, is_used) <= (reach, -best_start, best_is_used) { continue }
+
+    // If the first drawing is up for longer than the pattern has it, the extra frames are a hold,
+    // and the next entry finds the pattern again.
+    reach = start + length
+    best_start = start
+    best_is_used = is_used
+    best = if start > 0 {
+      Entry { source: :hold(drawings[0]), length: start }
+    } else {
+      Entry { source: :pattern(cue.index, phase), length }
+    }
+  }
+
+  best
+}
+
+// Returns how many of the first drawings the pattern can stand for. A track only plays whole, so
+// that a few mouth shapes never tie a layer to a line that it doesn't speak.
+fn usable_length(drawings: [Text], pattern: Pattern, phase: Size) -> Size {
+  require phase < pattern.drawings.size
+  claim result <= drawings.size
+  claim every step in 0..result {
+    drawings[step] == pattern.drawings[(phase + step) % pattern.drawings.size]
+  }
+
+  claim if pattern.kind == :track and result > 0 { phase == 0 and result == pattern.drawings.size }
+  claim if pattern.kind == :cycle and result < drawings.size {
+    drawings[result] != pattern.drawings[(phase + result) % pattern.drawings.size]
+  }
+
+  size = pattern.drawings.size
+  match pattern.kind {
+    :cycle => {
+      var length = 0
+      while length < drawings.size
+          and drawings[length] == pattern.drawings[(phase + length) % size] {
+        length += 1
+      }
+
+      length
+    }
+    :track => if phase == 0 and size <= drawings.size and drawings[..size] == pattern.drawings {
+      size
+    } else {
+      0
+    }
+  }
+}
