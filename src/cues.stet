@@ -59,8 +59,8 @@ fn cues_of(pattern: Pattern, index: Size) -> List<Cue> {
   var cues = List<Cue>(), start = 0
   while start < round.size {
     end = next_change(round, start)
-    carried = if start == 0 and pattern.kind == :cycle { frames_carried_over(round) } else { 0 }
-    cues.push(Cue { index, start: start - carried, end })
+    wrapped = if start == 0 and pattern.kind == :cycle { frames_wrapped_around(round) } else { 0 }
+    cues.push(Cue { index, start: start - wrapped, end })
     if pattern.kind == :track { break }  // A track only plays from its start.
     start = end
   }
@@ -69,7 +69,7 @@ fn cues_of(pattern: Pattern, index: Size) -> List<Cue> {
 }
 
 // Returns how many of a cycle's last frames already show its first drawing.
-fn frames_carried_over(round: [Text]) -> Size {
+fn frames_wrapped_around(round: [Text]) -> Size {
   last_other = round.find_last_where(drawing => drawing != round[0]) else return 0
   round.size - 1 - last_other
 }

@@ -120,7 +120,7 @@ pub spec fn keeps(entries: [Entry], patterns: [Pattern], link: Link, end: Int) -
 // The rest is for the proof. These describe a library's index of openings.
 
 // The cycle shows the opening's first drawing at this phase, and then the other two.
-spec fn opens(cycle: Pattern, phase: Int, opening: Opening) -> Bool {
+pub spec fn opens(cycle: Pattern, phase: Int, opening: Opening) -> Bool {
   round = cycle.drawings
   end = phase + 1 + opening.length
   cycle.kind == :cycle
@@ -130,8 +130,17 @@ spec fn opens(cycle: Pattern, phase: Int, opening: Opening) -> Bool {
     and round[end % round.size] == opening.third
 }
 
-pub spec fn are_true_cues(loops: Map<Opening, Cue>, patterns: [Pattern]) -> Bool {
-  every opening, cue in loops {
+// The drawings begin with the opening's, and its second comes up at the frame `change`.
+pub spec fn begins_with(drawings: [Text], change: Int, opening: Opening) -> Bool {
+  end = change + opening.length
+  0 < change < end < drawings.size
+    and every held in 0..change { drawings[held] == opening.first }
+    and every held in change..end { drawings[held] == opening.second }
+    and drawings[end] == opening.third
+}
+
+pub spec fn are_true_cues(openings: Map<Opening, Cue>, patterns: [Pattern]) -> Bool {
+  every opening, cue in openings {
     cue.index < patterns.size
       and cue.end == cue.start + 1
       and opens(patterns[cue.index], cue.start, opening)
@@ -139,14 +148,14 @@ pub spec fn are_true_cues(loops: Map<Opening, Cue>, patterns: [Pattern]) -> Bool
 }
 
 // There's a cue for each opening that the cycle shows from a phase before `end`.
-pub spec fn has_openings(loops: Map<Opening, Cue>, cycle: Pattern, end: Int) -> Bool {
+pub spec fn has_openings(openings: Map<Opening, Cue>, cycle: Pattern, end: Int) -> Bool {
   every phase in 0..end {
     every opening: Opening {
       if opens(cycle, phase, opening)
           and opening.length > 0
           and opening.first != opening.second
           and opening.second != opening.third {
-        loops.has(opening)
+        openings.has(opening)
       }
     }
   }
@@ -154,16 +163,16 @@ pub spec fn has_openings(loops: Map<Opening, Cue>, cycle: Pattern, end: Int) -> 
 
 // If a cycle could loop, there's a cue for the opening that the drawings begin with.
 pub proof fn has_a_cue(
-  loops: Map<Opening, Cue>,
+  openings: Map<Opening, Cue>,
   patterns: [Pattern],
   drawings: [Text],
   opening: Opening,
 ) {
-  require every pattern in patterns { has_openings(loops, pattern, pattern.drawings.size) }
+  require every pattern in patterns { has_openings(openings, pattern, pattern.drawings.size) }
   require 0 < opening.length < drawings.size - 1, opening.second != opening.third
   require drawings[0] == opening.first, drawings[opening.length + 1] == opening.third
   require every held in 1..=opening.length { drawings[held] == opening.second }
-  claim if could_loop(patterns, drawings) { loops.has(opening) }
+  claim if could_loop(patterns, drawings) { openings.has(opening) }
 }
 
 // These describe one step in laying a layer out.

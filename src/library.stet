@@ -2,47 +2,53 @@
 import ./cues { Cue, CueTree, Opening }
 import ./entries { Entry }
 import ./entry_rules {
-  are_true_cues, covers, has_openings, is_added, keeps, loops_if_it_can, shows, spells,
+  are_true_cues, begins_with, covers, has_openings, is_added, keeps, loops_if_it_can, shows, spells,
   takes_every_loop,
 }
 import ./exposures { length_in_round, next_change }
 import ./sheets { Link, Notation, Pattern }
 
-// The tree finds the best cue. Any one cue for each opening makes sure that no loop is missed.
-pub type Library { pub readonly patterns: List<Pattern>, tree: CueTree, loops: Map<Opening, Cue> }
-  claim are_true_cues(@loops, @patterns)
-  claim every pattern in @patterns { has_openings(@loops, pattern, pattern.drawings.size) }
+// The patterns have two indexes. `tree` quickly shortlists the cues that could fit some holds best,
+// but nothing is proved of it. `openings` keeps just one cue for each opening that a cycle has.
+// That may not be the best, but always trying it too is what proves that no loop is missed.
+pub type Library {
+  pub readonly patterns: List<Pattern>,
+  tree: CueTree,
+  openings: Map<Opening, Cue>,
+}
+  claim are_true_cues(@openings, @patterns)
+  claim every pattern in @patterns { has_openings(@openings, pattern, pattern.drawings.size) }
 
 pub fn Library.new(take patterns: List<Pattern>) -> Library {
-  var loops = Map<Opening, Cue>()
+  var openings = Map<Opening, Cue>()
   for index, pattern in patterns {
-    invariant are_true_cues(loops, patterns)
-    invariant every done in patterns[..index] { has_openings(loops, done, done.drawings.size) }
+    invariant are_true_cues(openings, patterns)
+    invariant every done in patterns[..index] { has_openings(openings, done, done.drawings.size) }
 
-    if pattern.kind == :cycle { add_openings(edit loops, patterns, index) }
+    if pattern.kind == :cycle { add_openings(edit openings, patterns, index) }
   }
 
   tree = CueTree(patterns)
-  Library { patterns, tree, loops }
+  Library { patterns, tree, openings }
 }
 
-fn add_openings(edit loops: Map<Opening, Cue>, patterns: [Pattern], index: Size) {
+fn add_openings(edit openings: Map<Opening, Cue>, patterns: [Pattern], index: Size) {
   proved require index < patterns.size,
     patterns[index].kind == :cycle,
-    are_true_cues(loops, patterns)
-  claim are_true_cues(loops, patterns)
-  claim has_openings(loops, patterns[index], patterns[index].drawings.size)
-  claim every opening, _ in old loops { loops.has(opening) }
+    are_true_cues(openings, patterns)
+  claim are_true_cues(openings, patterns)
+  claim has_openings(openings, patterns[index], patterns[index].drawings.size)
+  claim every opening, _ in old openings { openings.has(opening) }
 
   round = patterns[index].drawings
   for phase, first in round {
-    invariant are_true_cues(loops, patterns) and has_openings(loops, patterns[index], phase)
+    invariant are_true_cues(openings, patterns) and has_openings(openings, patterns[index], phase)
 
     second = round[(phase + 1) % round.size]
     if second == first { continue }
     length = length_in_round(round, phase + 1)
     third = round[(phase + 1 + length) % round.size]
-    loops[Opening { first, second, length, third }] = Cue { index, start: phase, end: phase + 1 }
+    openings[Opening { first, second, length, third }] = Cue { index, start: phase, end: phase + 1 }
   }
 }
 
@@ -180,8 +186,7 @@ fn phase_at(frame: Size, link: Link, cycle: Pattern) -> Size {
   (link.phase + frame - link.start).floor_mod(cycle.drawings.size)
 }
 
-// Follows whichever pattern reaches furthest, or else holds. A tie goes to the one that begins
-// soonest, then to one that the layer has used, and then to the earlier pattern.
+// Follows the pattern that best fits the first drawings, or else holds the first of them.
 pub fn Library.first_entry(
   self,
   drawings: [Text],
@@ -193,64 +198,106 @@ pub fn Library.first_entry(
   claim loops_if_it_can(result, @patterns, drawings)
 
   change = next_change(drawings, 0)
-  var best = Entry { source: :hold(drawings[0]), length: change }
-  if change == drawings.size { return best }
-
-  second_change = next_change(drawings, change)
-  third = drawings.get(second_change) else return best
-  opening = Opening {
-    first: drawings[0],
-    second: drawings[change],
-    length: second_change - change,
-    third,
+  if opening_at(drawings, change) is some(opening) {
+    proof entry_rules.has_a_cue(@openings, @patterns, drawings[change - 1..], opening)
+    cues = @cues_to_try(drawings, change, opening, used, finds_tracks)
+    if @best_fit(cues, drawings, change, opening, used) is some(fit) { return fit.entry(drawings) }
   }
 
-  proof entry_rules.has_a_cue(@loops, @patterns, drawings[change - 1..], opening)
+  Entry { source: :hold(drawings[0]), length: change }
+}
 
-  var shortlist = @tree.shortlist(drawings, change, used)
-  if not finds_tracks { shortlist.retain(cue => @patterns[cue.index].kind == :cycle) }
-  if @loops.get(opening) is some(sure) { shortlist.push(sure) }
+// Takes the frame where the second drawing comes up. Returns none if there's no third.
+fn opening_at(drawings: [Text], change: Size) -> Opening? {
+  if change == drawings.size { return none }
+  second_change = next_change(drawings, change)
+  third = try drawings.get(second_change)
+  Opening { first: drawings[0], second: drawings[change], length: second_change - change, third }
+}
 
-  var reach = change, best_start = 0, best_is_used = false
-  for at, cue in shortlist {
-    // A hold is never longer than the first drawing, and a loop is never cut short.
-    invariant if best.source is :hold(_) {
-      0 < best.length <= change
-    } else {
-      loops_if_it_can(best, @patterns, drawings)
+// The opening's own cue goes last, so that it never takes a tie from one of the tree's.
+fn Library.cues_to_try(
+  self,
+  drawings: [Text],
+  change: Size,
+  opening: Opening,
+  used: Set<Size>,
+  finds_tracks: Bool,
+) -> List<Cue> {
+  claim if @openings.get(opening) is some(sure) { result.has(sure) }
+
+  var cues = @tree.shortlist(drawings, change, used)
+  if not finds_tracks { cues.retain(cue => @patterns[cue.index].kind == :cycle) }
+  if @openings.get(opening) is some(sure) { cues.push(sure) }
+  cues
+}
+
+// The pattern at this index shows the drawings in start..end, from this phase.
+data Fit { index: Size, phase: Size, start: Size, end: Size }
+
+// If the first drawing is up for longer than the pattern has it, the extra frames are a hold, and
+// the next entry finds the pattern again.
+fn Fit.entry(self, drawings: [Text]) -> Entry {
+  if @start > 0 { return Entry { source: :hold(drawings[0]), length: @start } }
+  Entry { source: :pattern(@index, @phase), length: @end }
+}
+
+// The fit that reaches furthest wins. A tie goes to the one that begins soonest, and then to a
+// pattern that the layer has used.
+fn Fit.beats(self, rival: Fit, used: Set<Size>) -> Bool {
+  if @end != rival.end { return @end > rival.end }
+  if @start != rival.start { return @start < rival.start }
+  used.has(@index) and not used.has(rival.index)
+}
+
+// Two drawings in a row are too little to call a cycle or a track, so a fit has to reach the
+// opening's third. If none beats the others, the earlier cue wins.
+fn Library.best_fit(
+  self,
+  cues: [Cue],
+  drawings: [Text],
+  change: Size,
+  opening: Opening,
+  used: Set<Size>,
+) -> Fit? {
+  proved require begins_with(drawings, change, opening)
+  claim if result is some(fit) {
+    shows(fit.entry(drawings), @patterns, drawings, 0)
+      and loops_if_it_can(fit.entry(drawings), @patterns, drawings)
+  } else {
+    every cue in cues { @openings.get(opening) != cue }
+  }
+
+  var best: Fit? = none
+  for at, cue in cues {
+    // There's a fit once the opening's own cue has been tried.
+    invariant best is not none or every tried in cues[..at] { @openings.get(opening) != tried }
+
+    fit = @fit_of(cue, drawings, change)
+    prove if @openings.get(opening) == cue {
+      entry_rules.opens(@patterns[cue.index], cue.start, opening)
     }
 
-    // The whole drawing is only held if none of the cues so far is the opening's.
-    invariant if best.source is :hold(_) and best.length == change {
-      reach == change and every tried in shortlist[..at] { @loops.get(opening) != tried }
-    }
-
-    // Line the cue's end up with the change of drawing.
-    lead = min(cue.end - cue.start, change)
-    start = change - lead
-    pattern = @patterns[cue.index]
-    phase = cue.end - lead + if lead > cue.end { pattern.drawings.size } else { 0 }
-    length = usable_length(drawings[start..], pattern, phase)
-
-    // Two drawings in a row are too little to call a cycle or a track.
-    if start + length <= second_change { continue }
-
-    is_used = used.has(cue.index)
-    if (start + length, -start, is_used) <= (reach, -best_start, best_is_used) { continue }
-
-    // If the first drawing is up for longer than the pattern has it, the extra frames are a hold,
-    // and the next entry finds the pattern again.
-    reach = start + length
-    best_start = start
-    best_is_used = is_used
-    best = if start > 0 {
-      Entry { source: :hold(drawings[0]), length: start }
-    } else {
-      Entry { source: :pattern(cue.index, phase), length }
-    }
+    prove if @openings.get(opening) == cue { fit.start == change - 1 and fit.phase == cue.start }
+    prove if @openings.get(opening) == cue { fit.end >= change }
+    prove if @openings.get(opening) == cue { fit.end >= change + opening.length }
+    prove if @openings.get(opening) == cue { fit.end > change + opening.length }
+    if fit.end <= change + opening.length { continue }
+    if best is some(rival) and not fit.beats(rival, used) { continue }
+    best = fit
   }
 
   best
+}
+
+// Lines the cue's end up with the first change of drawing, and follows its pattern from there.
+fn Library.fit_of(self, cue: Cue, drawings: [Text], change: Size) -> Fit {
+  lead = min(cue.end - cue.start, change)
+  start = change - lead
+  pattern = @patterns[cue.index]
+  phase = cue.end - lead + if lead > cue.end { pattern.drawings.size } else { 0 }
+  end = start + usable_length(drawings[start..], pattern, phase)
+  Fit { index: cue.index, phase, start, end }
 }
 
 // Returns how many of the first drawings the pattern can stand for. A track only plays whole, so
