@@ -1,7 +1,7 @@
 // Narrows down the patterns that a layer's holds could follow, since thousands may begin alike if
 // drawings are numbered. These are only proposals: library.stet compares every frame.
 import ./exposures { length_in_round, next_change }
-import ./sheets { Pattern }
+import ./sheets { Kind, Pattern }
 
 // One of a pattern's exposures, from which a layer may follow the pattern. Its start is below 0 if
 // the drawing has been up since the end of a cycle's previous round.
@@ -21,6 +21,7 @@ pub type CueTree {
 
 data Node {
   tracks: List<Cue>,  // The tracks that are filed no further down.
+  has_tracks: Bool,   // There's a track at or below the node.
   // The cycles that could win, if the holds follow none of them further down.
   finalists: List<Cue>,
   start: Size,  // All the cycles at or below the node are cycle_cues[start..end].
@@ -78,6 +79,7 @@ fn frames_wrapped_around(round: [Text]) -> Size {
 // them.
 fn CueTree.add_node(edit self, take trails: List<Trail>, patterns: [Pattern], level: Int) -> Size {
   is_leaf = trails.size <= max_leaf_size or level == max_levels
+  has_tracks = trails.any(trail => patterns[trail.cue.index].kind == :track)
   start = @cycle_cues.size
   var tracks = List<Cue>(), finalists = List<Cue>(), timings = Set<(Int, Size)>()
   var groups = Map<(Size, Text), List<Trail>>()
@@ -104,18 +106,26 @@ fn CueTree.add_node(edit self, take trails: List<Trail>, patterns: [Pattern], le
   for key, group in take groups { children.push((key, @add_node(group, patterns, level + 1))) }
 
   at = @nodes.size
-  @nodes.push(Node { tracks, finalists, start, end: @cycle_cues.size })
+  @nodes.push(Node { tracks, has_tracks, finalists, start, end: @cycle_cues.size })
   for ((length, drawing), child) in children { @branches[(at, length, drawing)] = child }
   at
 }
 
 // Returns a few cues for the first change of drawing, in their patterns' order. They include the
 // one that reaches furthest and begins soonest, with a tie going to a used pattern or an earlier.
-pub fn CueTree.shortlist(self, drawings: [Text], change: Size, used: Set<Size>) -> List<Cue> {
+// With `only`, that goes for the cues of that kind, though there may be others.
+pub fn CueTree.shortlist(
+  self,
+  drawings: [Text],
+  change: Size,
+  used: Set<Size>,
+  only: Kind?,
+) -> List<Cue> {
   var at = @roots.get((drawings[0], drawings[change])) else return []
   var cues = List<Cue>(), last_with_cycles = at, frame = change
   loop {
     node = @nodes[at]
+    if only == :track and not node.has_tracks { break }
     cues.extend(node.tracks)
     if node.start < node.end { last_with_cycles = at }
 
@@ -125,12 +135,15 @@ pub fn CueTree.shortlist(self, drawings: [Text], change: Size, used: Set<Size>) 
     frame = next
   }
 
-  last = @nodes[last_with_cycles]
-  cues.extend(last.finalists)
-  if not used.is_empty() and last.finalists.size < last.end - last.start {
-    cues.append(@cycle_cues[last.start..last.end].filter(cue => used.has(cue.index)))
-  }
-
+  if only != :track { @add_cycles(edit cues, @nodes[last_with_cycles], used) }
   cues.sort_by(cue => (cue.index, cue.end))
   cues
+}
+
+// Adds the cycles that could win at this node, which include any below it that the layer has used.
+fn CueTree.add_cycles(self, edit cues: List<Cue>, node: Node, used: Set<Size>) {
+  cues.extend(node.finalists)
+  if not used.is_empty() and node.finalists.size < node.end - node.start {
+    cues.append(@cycle_cues[node.start..node.end].filter(cue => used.has(cue.index)))
+  }
 }

@@ -9,12 +9,13 @@ type Drawings = List<Drawing> where 1 <= it.size <= 10
 data Motif { kind: Kind, shared: u8, drawings: Drawings, is_used: Bool }
 
 // A plain reading of NOTES.md, which tries every pattern from each of its frames.
-fn first_entry_by_trial(shown: [Text], patterns: [Pattern], used: Set<Size>) -> Entry {
+fn first_entry_by_trial(shown: [Text], patterns: [Pattern], used: Set<Size>, only: Kind?) -> Entry {
   first_length = exposures.list(shown)[0].length()
   var best = Entry { source: :hold(shown[0]), length: first_length }
   var best_rank = (0, 0, false, 0, 0)
   for start in 0..first_length {
     for index, pattern in patterns {
+      if only is some(kind) and pattern.kind != kind { continue }
       size = pattern.drawings.size
       is_track = pattern.kind == :track
       for phase in 0..if is_track { 1 } else { size } {
@@ -59,11 +60,12 @@ test "the shortlist has the cue that would win among them all" (
     if motif.is_used { used.add(index) }
   }
 
+  only: Kind? = each(none, :cycle, :track)
   library = Library(patterns)
   shown = patterns.first_items(6).flat_map(pattern => pattern.drawings)
   for frame in 0..shown.size {
-    expect library.first_entry(shown[frame..], used)
-      == first_entry_by_trial(shown[frame..], patterns, used)
+    expect library.first_entry(shown[frame..], used, only)
+      == first_entry_by_trial(shown[frame..], patterns, used, only)
   }
 }
 

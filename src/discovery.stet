@@ -41,11 +41,11 @@ pub fn layout(document: Document) -> Layout {
     }
   }
 
-  named = Named(document.patterns)
+  named = Library(document.patterns)
   layers = document.sheet.layers
   notations =
     List.filled_by(layers.size, at => with_tracks(layers[at], document.notations[at], named))
-  library = Library(with_new(document.patterns, useful_patterns(document, notations, named.all)))
+  library = Library(with_new(document.patterns, useful_patterns(document, notations, named)))
   entries =
     List.filled_by(layers.size, at => library.entries_for(layers[at].drawings, notations[at]))
   Layout { patterns: library.patterns, layers: entries }
@@ -80,34 +80,21 @@ spec fn is_shown_at(track: Pattern, drawings: [Text], start: Int) -> Bool {
   0 <= start and every step, drawing in track.drawings { drawings.get(start + step) == drawing }
 }
 
-// The sheet's own patterns, and just the tracks among them.
-type Named { all: Library, tracks: Library }
-  claim every track in @tracks.patterns { track.kind == :track and @all.patterns.has(track) }
-
-fn Named.new(patterns: [Pattern]) -> Named {
-  Named {
-    all: Library(patterns),
-    tracks: Library(patterns.filter(pattern => pattern.kind == :track)),
-  }
-}
-
 // Adds a link wherever a layer's holds show one of the sheet's own tracks. These are settled first,
 // so that no other pattern runs into a line's frames and leaves it unshared.
-fn with_tracks(layer: Layer, notation: Notation, named: Named) -> Notation {
-  proved require every link in notation.links {
-    link.is_true_of(layer.drawings, named.all.patterns)
-  }
+fn with_tracks(layer: Layer, notation: Notation, named: Library) -> Notation {
+  proved require every link in notation.links { link.is_true_of(layer.drawings, named.patterns) }
 
-  claim every link in result.links { link.is_true_of(layer.drawings, named.all.patterns) }
+  claim every link in result.links { link.is_true_of(layer.drawings, named.patterns) }
   claim every link in notation.links { result.links.has(link) }
-  claim adds_only_tracks(result.links, notation, named.all.patterns, layer.drawings)
+  claim adds_only_tracks(result.links, notation, named.patterns, layer.drawings)
 
   places = track_places(layer, notation, named)
   found = List.filled_by(places.size, at => {
     place = places[at]
     next_place = places.get(at + 1)?.start else layer.drawings.size
     limit = notation.first_link_in(place.end, next_place)?.start else next_place
-    named.all.winning_link(layer.drawings[..limit], place.start, place.end, notation)
+    named.winning_link(layer.drawings[..limit], place.start, place.end, notation)
   })
 
   Notation { links: (notation.links + found).sorted_by(link => link.start), used: notation.used }
@@ -116,24 +103,18 @@ fn with_tracks(layer: Layer, notation: Notation, named: Named) -> Notation {
 data Span { start: Size, end: Size }
 
 // A track that's only a piece of one of the sheet's own loops doesn't count.
-fn track_places(layer: Layer, notation: Notation, named: Named) -> List<Span> {
-  proved require every link in notation.links {
-    link.is_true_of(layer.drawings, named.all.patterns)
-  }
+fn track_places(layer: Layer, notation: Notation, named: Library) -> List<Span> {
+  proved require every link in notation.links { link.is_true_of(layer.drawings, named.patterns) }
 
-  claim every place in result {
-    is_track_start(place.start, named.all.patterns, layer.drawings)
-  }
+  claim every place in result { is_track_start(place.start, named.patterns, layer.drawings) }
 
   var places = List<Span>()
   for span in held_spans(notation, layer.drawings.size) {
-    invariant every place in places {
-      is_track_start(place.start, named.all.patterns, layer.drawings)
-    }
+    invariant every place in places { is_track_start(place.start, named.patterns, layer.drawings) }
 
     var start = span.start
     while start < span.end {
-      entry = named.tracks.first_entry(layer.drawings[start..span.end], Set())
+      entry = named.first_entry(layer.drawings[start..span.end], Set(), only: :track)
       if entry.source is :pattern(_, _) { places.push(Span { start, end: start + entry.length }) }
       start += entry.length
     }
@@ -141,7 +122,7 @@ fn track_places(layer: Layer, notation: Notation, named: Named) -> List<Span> {
 
   if places.is_empty() { return places }
 
-  loops = pattern_spans(named.all.entries_for(layer.drawings, notation, finds_tracks: false))
+  loops = pattern_spans(named.entries_for(layer.drawings, notation, only: :cycle))
   places.filter(place => {
     around = loops.get(loops.partition_point(span => span.end < place.end)) else return true
     place.start < around.start or around == place

@@ -6,7 +6,7 @@ import ./entry_rules {
   takes_every_loop,
 }
 import ./exposures { length_in_round, next_change }
-import ./sheets { Link, Notation, Pattern }
+import ./sheets { Kind, Link, Notation, Pattern }
 
 // The patterns have two indexes. `tree` quickly shortlists the cues that could fit some holds best,
 // but nothing is proved of it. `openings` keeps just one cue for each opening that a cycle has.
@@ -52,15 +52,16 @@ fn add_openings(edit openings: Map<Opening, Cue>, patterns: [Pattern], index: Si
   }
 }
 
-// Returns entries that spell out exactly these drawings, and keep to the notation's links. Those
-// are played even if it doesn't find tracks.
+// Returns entries that spell out exactly these drawings, and keep to the notation's links. With
+// `only: :cycle`, no track is looked for in the holds.
 pub fn Library.entries_for(
   self,
   drawings: [Text],
   notation: Notation = Notation {},
-  finds_tracks: Bool = true,
+  only: Kind? = none,
 ) -> List<Entry> {
   proved require every link in notation.links { link.is_true_of(drawings, @patterns) }
+  proved require only != :track
   claim spells(result, @patterns, drawings, drawings.size)
   claim takes_every_loop(result, @patterns, drawings, notation.links, drawings.size)
   claim every link in notation.links { keeps(result, @patterns, link, drawings.size) }
@@ -83,7 +84,7 @@ pub fn Library.entries_for(
     } else {
       limit = links.get(next)?.start else drawings.size
       @lead_in(drawings[..limit], frame, links.get(next))
-        else @first_entry(drawings[frame..limit], notation.used, finds_tracks)
+        else @first_entry(drawings[frame..limit], notation.used, only)
     }
 
     spec before = entries
@@ -186,21 +187,18 @@ fn phase_at(frame: Size, link: Link, cycle: Pattern) -> Size {
   (link.phase + frame - link.start).floor_mod(cycle.drawings.size)
 }
 
-// Follows the pattern that best fits the first drawings, or else holds the first of them.
-pub fn Library.first_entry(
-  self,
-  drawings: [Text],
-  used: Set<Size>,
-  finds_tracks: Bool = true,
-) -> Entry {
+// Follows the pattern that best fits the first drawings, or else holds the first of them. With
+// `only`, patterns of the other kind are passed over.
+pub fn Library.first_entry(self, drawings: [Text], used: Set<Size>, only: Kind? = none) -> Entry {
   require drawings.size > 0
   claim shows(result, @patterns, drawings, 0)
-  claim loops_if_it_can(result, @patterns, drawings)
+  claim only == :track or loops_if_it_can(result, @patterns, drawings)
+  claim if result.source is :pattern(index, _) { only is none or only == @patterns[index].kind }
 
   change = next_change(drawings, 0)
   if opening_at(drawings, change) is some(opening) {
     proof entry_rules.has_a_cue(@openings, @patterns, drawings[change - 1..], opening)
-    cues = @cues_to_try(drawings, change, opening, used, finds_tracks)
+    cues = @cues_to_try(drawings, change, opening, used, only)
     if @best_fit(cues, drawings, change, opening, used) is some(fit) { return fit.entry(drawings) }
   }
 
@@ -222,13 +220,14 @@ fn Library.cues_to_try(
   change: Size,
   opening: Opening,
   used: Set<Size>,
-  finds_tracks: Bool,
+  only: Kind?,
 ) -> List<Cue> {
-  claim if @openings.get(opening) is some(sure) { result.has(sure) }
+  claim if only != :track and @openings.get(opening) is some(sure) { result.has(sure) }
+  claim only is none or every cue in result { @patterns.get(cue.index)?.kind == only }
 
-  var cues = @tree.shortlist(drawings, change, used)
-  if not finds_tracks { cues.retain(cue => @patterns[cue.index].kind == :cycle) }
-  if @openings.get(opening) is some(sure) { cues.push(sure) }
+  var cues = @tree.shortlist(drawings, change, used, only)
+  if only is some(kind) { cues.retain(cue => @patterns[cue.index].kind == kind) }
+  if only != :track and @openings.get(opening) is some(sure) { cues.push(sure) }
   cues
 }
 
@@ -262,7 +261,8 @@ fn Library.best_fit(
 ) -> Fit? {
   proved require begins_with(drawings, change, opening)
   claim if result is some(fit) {
-    shows(fit.entry(drawings), @patterns, drawings, 0)
+    any cue in cues { cue.index == fit.index }
+      and shows(fit.entry(drawings), @patterns, drawings, 0)
       and loops_if_it_can(fit.entry(drawings), @patterns, drawings)
   } else {
     every cue in cues { @openings.get(opening) != cue }
