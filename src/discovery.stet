@@ -2,6 +2,7 @@
 import ./entries { Entry }
 import ./entry_rules { keeps, spells, takes_every_loop }
 import ./exposures { Exposure }
+import ./held_frames { Held, Span }
 import ./library { Library }
 import ./repeats
 import ./sheets { Document, Layer, Link, Notation, Pattern, Sheet }
@@ -100,8 +101,6 @@ fn with_tracks(layer: Layer, notation: Notation, named: Library) -> Notation {
   Notation { links: (notation.links + found).sorted_by(link => link.start), used: notation.used }
 }
 
-data Span { start: Size, end: Size }
-
 // A track that's only a piece of one of the sheet's own loops doesn't count.
 fn track_places(layer: Layer, notation: Notation, named: Library) -> List<Span> {
   proved require every link in notation.links { link.is_true_of(layer.drawings, named.patterns) }
@@ -109,7 +108,7 @@ fn track_places(layer: Layer, notation: Notation, named: Library) -> List<Span> 
   claim every place in result { is_track_start(place.start, named.patterns, layer.drawings) }
 
   var places = List<Span>()
-  for span in held_spans(notation, layer.drawings.size) {
+  for span in held_frames.outside_links(notation, layer.drawings.size).spans() {
     invariant every place in places { is_track_start(place.start, named.patterns, layer.drawings) }
 
     var start = span.start
@@ -146,7 +145,8 @@ fn useful_patterns(document: Document, notations: [Notation], own: Library) -> L
 
   sheet = document.sheet
   lines = shared_lines(document)
-  var found = new_cycles(sheet, notations, (_, _) => true) + lines.map(line => line.track)
+  unlinked = notations.map(notation => held_frames.outside_links(notation, sheet.length))
+  var found = new_cycles(sheet, unlinked, unlinked) + lines.map(line => line.track)
   var retried = Set<Pattern>()
   loop {
     held = weed_out(edit found, document, notations, own)
@@ -154,8 +154,7 @@ fn useful_patterns(document: Document, notations: [Notation], own: Library) -> L
     // Tracks go first, so that no cycle gets in their way again.
     var missed = playable_tracks(lines.filter(line => not retried.has(line.track)), held)
     if missed.is_empty() {
-      missed = new_cycles(sheet, notations, (at, span) => held[at][span.start..span.end].has(true))
-        .filter(cycle => not retried.has(cycle))
+      missed = new_cycles(sheet, unlinked, held).filter(cycle => not retried.has(cycle))
     }
 
     if missed.is_empty() { return found }
@@ -163,9 +162,6 @@ fn useful_patterns(document: Document, notations: [Notation], own: Library) -> L
     found = (found + missed).sorted_by(pattern => pattern.kind == :track)
   }
 }
-
-// Whether each of a layer's frames is in a hold.
-type Held = List<Bool>
 
 // Drops the patterns that don't save space, and returns the holds that the rest leave in each
 // layer.
@@ -229,18 +225,19 @@ fn try_out(
   library = Library(document.patterns + found)
   var usages = found.map(pattern => Usage { pattern }), held = List<Held>()
   for at, layer in document.sheet.layers {
-    var frames = List<Bool>()
-    for entry in library.entries_for(layer.drawings, notations[at]) {
-      start = frames.size
-      frames.grow_by(entry.length, entry.source is :hold(_))
+    chosen = library.entries_for(layer.drawings, notations[at])
+    var start = 0
+    for entry in chosen {
       if entry.source is :pattern(index, _) and index >= own.patterns.size {
         edit usage = usages[index - own.patterns.size]
         usage.count += 1
         usage.lines_saved += own.entries_for(layer.drawings[start..start + entry.length]).size - 1
       }
+
+      start += entry.length
     }
 
-    held.push(frames)
+    held.push(held_frames.left_by(chosen))
   }
 
   (usages, held)
@@ -275,14 +272,14 @@ fn playable_tracks(lines: [Line], take held: List<Held>) -> List<Pattern> {
     size = line.track.drawings.size
     var taken = List<(Size, Size)>()
     for (at, start) in line.places {
-      if held[at][start..start + size].has(false) { continue }
-      held[at][start..start + size].fill(false)
+      if not held[at].has_all(start, start + size) { continue }
+      held[at].set(start, start + size, is_held: false)
       taken.push((at, start))
     }
 
     match taken {
       [] => {}
-      [(at, start)] => held[at][start..start + size].fill(true)
+      [(at, start)] => held[at].set(start, start + size, is_held: true)
       else => tracks.push(line.track)
     }
   }
@@ -290,19 +287,15 @@ fn playable_tracks(lines: [Line], take held: List<Held>) -> List<Pattern> {
   tracks
 }
 
-// A repeat is worth as much as the holds that it would save, but may reach into a loop beside them.
-// `has_hold` takes a layer's index and some of its frames.
-fn new_cycles(
-  sheet: Sheet,
-  notations: [Notation],
-  has_hold: fn(Size, Span) -> Bool,
-) -> List<Pattern> {
+// Looks for repeats in each layer's unlinked frames. One is only worth as much as it would save of
+// those that are still held, but may reach into a loop beside them.
+fn new_cycles(sheet: Sheet, unlinked: [Held], still_held: [Held]) -> List<Pattern> {
   var cycles = List<Pattern>(), seen = Set<List<Text>>()
   for at, layer in sheet.layers {
-    for span in held_spans(notations[at], sheet.length) {
+    for span in unlinked[at].spans() {
       parts = exposures.list(layer.drawings[span.start..span.end])
       chosen = repeats.worth_naming(parts, part => {
-        has_hold(at, Span { start: span.start + part.start, end: span.start + part.end })
+        still_held[at].has_any(span.start + part.start, span.start + part.end)
       })
 
       for repeat in chosen {
@@ -315,20 +308,6 @@ fn new_cycles(
   }
 
   cycles
-}
-
-// Returns the stretches of holds that lie between a layer's links.
-fn held_spans(notation: Notation, length: Size) -> List<Span> {
-  var spans = List<Span>(), start = 0
-  for end in notation.edges() + [length] {
-    if start < end and notation.first_link_in(start, end) is none {
-      spans.push(Span { start, end })
-    }
-
-    start = end
-  }
-
-  spans
 }
 
 // A cycle begins wherever makes its drawings sort first. So a walk begins with W1, and is the same

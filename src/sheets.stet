@@ -46,11 +46,6 @@ pub fn Notation.first_link_in(self, start: Size, end: Size) -> Link? {
   if link.start < end { link } else { none }
 }
 
-// Returns the frames where links begin and end, in order.
-pub fn Notation.edges(self) -> List<Size> {
-  @links.flat_map(link => [Size(link.start), Size(link.end)])
-}
-
 // All that a sheet's file holds, apart from its comments. Each layer has a notation.
 pub data Document { sheet: Sheet, patterns: List<Pattern>, notations: List<Notation> }
   where notations.size == sheet.layers.size,
