@@ -1,11 +1,12 @@
 // Finds patterns that a sheet shows but doesn't name, as when the old writer has spelled them out.
 import ./entries { Entry }
-import ./entry_rules { keeps, spells, takes_every_loop }
+import ./entry_rules { adds_links_only_at_tracks, are_true_of, keeps, spells, takes_every_loop }
 import ./exposures { Exposure }
-import ./held_frames { Held, Span }
+import ./held_frames { Held }
 import ./library { Library }
+import ./named_tracks
 import ./repeats
-import ./sheets { Document, Layer, Link, Notation, Pattern, Sheet }
+import ./sheets { Document, Link, Notation, Pattern, Sheet }
 
 // The document's own patterns and then the new ones, with the entries of each layer.
 pub data Layout { patterns: List<Pattern>, layers: List<List<Entry>> }
@@ -31,7 +32,7 @@ pub fn layout(document: Document) -> Layout {
   // out.
   claim every at, layer in document.sheet.layers {
     any links: List<Link> {
-      adds_only_tracks(links, document.notations[at], document.patterns, layer.drawings)
+      adds_links_only_at_tracks(links, document.notations[at], document.patterns, layer.drawings)
         and takes_every_loop(
           result.layers[at],
           result.patterns,
@@ -44,98 +45,14 @@ pub fn layout(document: Document) -> Layout {
 
   named = Library(document.patterns)
   layers = document.sheet.layers
-  notations =
-    List.filled_by(layers.size, at => with_tracks(layers[at], document.notations[at], named))
+  notations = List.filled_by(
+    layers.size,
+    at => named_tracks.with_winners(layers[at], document.notations[at], named),
+  )
   library = Library(with_new(document.patterns, useful_patterns(document, notations, named)))
   entries =
     List.filled_by(layers.size, at => library.entries_for(layers[at].drawings, notations[at]))
   Layout { patterns: library.patterns, layers: entries }
-}
-
-// Each layer has a notation, whose links show the document's own patterns.
-spec fn are_true_of(notations: [Notation], document: Document) -> Bool {
-  notations.size == document.sheet.layers.size and every at, notation in notations {
-    every link in notation.links {
-      link.is_true_of(document.sheet.layers[at].drawings, document.patterns)
-    }
-  }
-}
-
-// Each of the links is the notation's, or begins where the whole of one of the tracks does.
-spec fn adds_only_tracks(
-  links: [Link],
-  notation: Notation,
-  patterns: [Pattern],
-  drawings: [Text],
-) -> Bool {
-  every link in links {
-    notation.links.has(link) or is_track_start(link.start, patterns, drawings)
-  }
-}
-
-spec fn is_track_start(start: Int, patterns: [Pattern], drawings: [Text]) -> Bool {
-  any track in patterns { track.kind == :track and is_shown_at(track, drawings, start) }
-}
-
-spec fn is_shown_at(track: Pattern, drawings: [Text], start: Int) -> Bool {
-  0 <= start and every step, drawing in track.drawings { drawings.get(start + step) == drawing }
-}
-
-// Adds a link wherever a layer's holds show one of the sheet's own tracks. These are settled first,
-// so that no other pattern runs into a line's frames and leaves it unshared.
-fn with_tracks(layer: Layer, notation: Notation, named: Library) -> Notation {
-  proved require every link in notation.links { link.is_true_of(layer.drawings, named.patterns) }
-
-  claim every link in result.links { link.is_true_of(layer.drawings, named.patterns) }
-  claim every link in notation.links { result.links.has(link) }
-  claim adds_only_tracks(result.links, notation, named.patterns, layer.drawings)
-
-  places = track_places(layer, notation, named)
-  found = List.filled_by(places.size, at => {
-    place = places[at]
-    next_place = places.get(at + 1)?.start else layer.drawings.size
-    limit = notation.first_link_in(place.end, next_place)?.start else next_place
-    named.winning_link(layer.drawings[..limit], place.start, place.end, notation)
-  })
-
-  Notation { links: (notation.links + found).sorted_by(link => link.start), used: notation.used }
-}
-
-// A track that's only a piece of one of the sheet's own loops doesn't count.
-fn track_places(layer: Layer, notation: Notation, named: Library) -> List<Span> {
-  proved require every link in notation.links { link.is_true_of(layer.drawings, named.patterns) }
-
-  claim every place in result { is_track_start(place.start, named.patterns, layer.drawings) }
-
-  var places = List<Span>()
-  for span in held_frames.outside_links(notation, layer.drawings.size).spans() {
-    invariant every place in places { is_track_start(place.start, named.patterns, layer.drawings) }
-
-    var start = span.start
-    while start < span.end {
-      entry = named.first_entry(layer.drawings[start..span.end], Set(), only: :track)
-      if entry.source is :pattern(_, _) { places.push(Span { start, end: start + entry.length }) }
-      start += entry.length
-    }
-  }
-
-  if places.is_empty() { return places }
-
-  loops = pattern_spans(named.entries_for(layer.drawings, notation, only: :cycle))
-  places.filter(place => {
-    around = loops.get(loops.partition_point(span => span.end < place.end)) else return true
-    place.start < around.start or around == place
-  })
-}
-
-fn pattern_spans(chosen: [Entry]) -> List<Span> {
-  var spans = List<Span>(), start = 0
-  for entry in chosen {
-    if entry.source is :pattern(_, _) { spans.push(Span { start, end: start + entry.length }) }
-    start += entry.length
-  }
-
-  spans
 }
 
 // Returns the new patterns that save space. One that's turned down may have stood in another's way,

@@ -1,8 +1,8 @@
-// What a layer's entries mean, in the terms that the claims in library.stet and discovery.stet use.
+// What a layer's entries mean, in the terms that the new writer's claims use.
 // None of this runs, and it shares no helper with the code that it describes.
 import ./cues { Cue, Opening }
 import ./entries { Entry }
-import ./sheets { Link, Pattern }
+import ./sheets { Document, Link, Notation, Pattern }
 
 // What an entry means to the old reader. It refuses an entry that isn't well formed.
 spec fn is_well_formed(entry: Entry, patterns: [Pattern]) -> Bool {
@@ -115,6 +115,35 @@ pub spec fn keeps(entries: [Entry], patterns: [Pattern], link: Link, end: Int) -
   last = entries.last() else return false
   start = end - last.length
   covers(last, start, link, patterns) or keeps(entries[..entries.size - 1], patterns, link, start)
+}
+
+// Each layer has a notation, whose links show the document's own patterns.
+pub spec fn are_true_of(notations: [Notation], document: Document) -> Bool {
+  notations.size == document.sheet.layers.size and every at, notation in notations {
+    every link in notation.links {
+      link.is_true_of(document.sheet.layers[at].drawings, document.patterns)
+    }
+  }
+}
+
+// Each of the links is the notation's, or begins where the whole of one of the tracks does.
+pub spec fn adds_links_only_at_tracks(
+  links: [Link],
+  notation: Notation,
+  patterns: [Pattern],
+  drawings: [Text],
+) -> Bool {
+  every link in links {
+    notation.links.has(link) or is_track_start(link.start, patterns, drawings)
+  }
+}
+
+pub spec fn is_track_start(start: Int, patterns: [Pattern], drawings: [Text]) -> Bool {
+  any track in patterns { track.kind == :track and is_shown_at(track, drawings, start) }
+}
+
+spec fn is_shown_at(track: Pattern, drawings: [Text], start: Int) -> Bool {
+  0 <= start and every step, drawing in track.drawings { drawings.get(start + step) == drawing }
 }
 
 // The rest is for the proof. These describe a library's index of openings.

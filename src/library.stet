@@ -96,33 +96,6 @@ pub fn Library.entries_for(
   entries
 }
 
-// Returns a link to whichever pattern wins the holds in start..end, which show a track. If that's a
-// cycle, the track is out of the way, so the loop that reaches furthest in the drawings takes them.
-pub fn Library.winning_link(
-  self,
-  drawings: [Text],
-  start: Size,
-  end: Size,
-  notation: Notation,
-) -> Link {
-  claim result.start == start and result.is_true_of(drawings, @patterns)
-
-  if @lead_in(drawings[..end], start, notation.first_link_in(end, end + 1)) is some(entry)
-      and link_from(start, entry) is some(link) {
-    return link
-  }
-
-  winner = link_from(start, @first_entry(drawings[start..end], notation.used))
-    else panic("those holds show no track")
-  if @patterns[winner.pattern].kind == :track { return winner }
-  link_from(start, @first_entry(drawings[start..], notation.used)) else winner
-}
-
-fn link_from(start: Size, entry: Entry) -> Link? {
-  :pattern(pattern, phase) = entry.source else return none
-  Link { pattern, phase, start, end: start + entry.length }
-}
-
 // Loops of one cycle that are side by side and in step become one.
 fn add(edit entries: List<Entry>, take entry: Entry, patterns: [Pattern]) {
   claim is_added(entries, old entries, old entry, patterns)
@@ -155,7 +128,7 @@ fn Library.linked_entry(self, drawings: [Text], link: Link) -> Entry {
 
 // A linked loop takes in the holds before it too. If it can reach back to the drawing that's up at
 // this frame, this returns the loop that leads into it, or else a hold until that can begin.
-fn Library.lead_in(self, drawings: [Text], frame: Size, next: Link?) -> Entry? {
+pub fn Library.lead_in(self, drawings: [Text], frame: Size, next: Link?) -> Entry? {
   require frame < drawings.size
   claim if result is some(entry) {
     shows(entry, @patterns, drawings, frame)
