@@ -1,12 +1,14 @@
 // Finds patterns that a sheet shows but doesn't name, as when the old writer has spelled them out.
 import ./entries { Entry }
 import ./entry_rules { adds_links_only_at_tracks, are_true_of, keeps, spells, takes_every_loop }
-import ./exposures { Exposure }
+import ./exposures
 import ./held_frames { Held }
 import ./library { Library }
 import ./named_tracks
+import ./new_cycles
+import ./new_tracks
 import ./repeats
-import ./sheets { Document, Link, Notation, Pattern, Sheet }
+import ./sheets { Document, Link, Notation, Pattern }
 
 // The document's own patterns and then the new ones, with the entries of each layer.
 pub data Layout { patterns: List<Pattern>, layers: List<List<Entry>> }
@@ -61,17 +63,17 @@ fn useful_patterns(document: Document, notations: [Notation], own: Library) -> L
   proved require are_true_of(notations, document)
 
   sheet = document.sheet
-  lines = shared_lines(document)
+  tracks = new_tracks.propose(document)
   unlinked = notations.map(notation => held_frames.outside_links(notation, sheet.length))
-  var found = new_cycles(sheet, unlinked, unlinked) + lines.map(line => line.track)
+  var found = new_cycles.propose(sheet, unlinked, unlinked) + tracks.map(each => each.track)
   var retried = Set<Pattern>()
   loop {
     held = weed_out(edit found, document, notations, own)
 
     // Tracks go first, so that no cycle gets in their way again.
-    var missed = playable_tracks(lines.filter(line => not retried.has(line.track)), held)
+    var missed = new_tracks.playable(tracks.filter(each => not retried.has(each.track)), held)
     if missed.is_empty() {
-      missed = new_cycles(sheet, unlinked, held).filter(cycle => not retried.has(cycle))
+      missed = new_cycles.propose(sheet, unlinked, held).filter(cycle => not retried.has(cycle))
     }
 
     if missed.is_empty() { return found }
@@ -158,111 +160,4 @@ fn try_out(
   }
 
   (usages, held)
-}
-
-// A track that may be new, with the layer and the first frame of each place where it's locked.
-data Line { track: Pattern, places: List<(Size, Size)> }
-
-// The locks show where lines of dialogue are. What's held for the whole of one may be a mouth
-// track if it's held again, on another layer or for another line.
-fn shared_lines(document: Document) -> List<Line> {
-  var sightings = Map<List<Text>, (Text, List<(Size, Size)>)>()
-  for lock in document.sheet.locks {
-    for at, layer in document.sheet.layers {
-      if document.notations[at].first_link_in(lock.start, lock.end) is not none { continue }
-      drawings = layer.drawings[lock.start..lock.end]
-      if exposures.list(drawings).size < 3 { continue }
-      sightings.get_or_insert(drawings, (lock.name, [])).1.push((at, lock.start))
-    }
-  }
-
-  sightings.filter_map((drawings, (name, places)) => {
-    if places.size < 2 { return none }
-    Line { track: Pattern { kind: :track, name, drawings }, places }
-  })
-}
-
-// Returns tracks that can each be played twice in the holds, without getting in one another's way.
-fn playable_tracks(lines: [Line], take held: List<Held>) -> List<Pattern> {
-  var tracks = List<Pattern>()
-  for line in lines {
-    size = line.track.drawings.size
-    var taken = List<(Size, Size)>()
-    for (at, start) in line.places {
-      if not held[at].has_all(start, start + size) { continue }
-      held[at].set(start, start + size, is_held: false)
-      taken.push((at, start))
-    }
-
-    match taken {
-      [] => {}
-      [(at, start)] => held[at].set(start, start + size, is_held: true)
-      else => tracks.push(line.track)
-    }
-  }
-
-  tracks
-}
-
-// Looks for repeats in each layer's unlinked frames. One is only worth as much as it would save of
-// those that are still held, but may reach into a loop beside them.
-fn new_cycles(sheet: Sheet, unlinked: [Held], still_held: [Held]) -> List<Pattern> {
-  var cycles = List<Pattern>(), seen = Set<List<Text>>()
-  for at, layer in sheet.layers {
-    for span in unlinked[at].spans() {
-      parts = exposures.list(layer.drawings[span.start..span.end])
-      chosen = repeats.worth_naming(parts, part => {
-        still_held[at].has_any(span.start + part.start, span.start + part.end)
-      })
-
-      for repeat in chosen {
-        drawings = cycle_drawings(parts[repeat.start..repeat.start + repeat.period])
-        if seen.has(drawings) { continue }
-        seen.add(drawings)
-        cycles.push(Pattern { kind: :cycle, name: layer.name, drawings })
-      }
-    }
-  }
-
-  cycles
-}
-
-// A cycle begins wherever makes its drawings sort first. So a walk begins with W1, and is the same
-// cycle at whichever phase a layer joins it.
-fn cycle_drawings(round: [Exposure]) -> List<Text> {
-  first = least_rotation(round.map(part => (part.drawing, part.length())))
-  (round[first..] + round[..first]).flat_map(part => List.filled(part.length(), part.drawing))
-}
-
-// Compares two starts at a time. Where one loses, so does each start in the stretch that matched.
-fn least_rotation(items: [(Text, Size)]) -> Size {
-  size = items.size
-  var best = 0, rival = 1, matched = 0
-  while rival < size and matched < size {
-    ours = items[(best + matched) % size]
-    theirs = items[(rival + matched) % size]
-    if ours == theirs {
-      matched += 1
-      continue
-    }
-
-    if ours < theirs {
-      rival += matched + 1
-    } else {
-      best = max(rival, best + matched + 1)
-      rival = best + 1
-    }
-
-    matched = 0
-  }
-
-  best
-}
-
-test "the least rotation sorts no later than any other" (bits: List<Bool>) {
-  items: List<(Text, Size)> = bits.map(bit => ("{bit}", 1))
-  best = least_rotation(items)
-  for start in 0..items.size {
-    expect items[best..] + items[..best] <= items[start..] + items[..start]
-  }
 }
