@@ -1,13 +1,13 @@
-// Finds patterns that a sheet shows but doesn't name, as when the old writer has spelled them out.
+// Lays a sheet out with its own patterns, and with any that it shows but doesn't name, as when the
+// old writer has spelled them out.
 import ./entries { Entry }
 import ./entry_rules { adds_links_only_at_tracks, are_true_of, keeps, spells, takes_every_loop }
-import ./exposures
-import ./held_frames { Held }
+import ./held_frames
 import ./library { Library }
 import ./named_tracks
 import ./new_cycles
 import ./new_tracks
-import ./repeats
+import ./savings { Weeded }
 import ./sheets { Document, Link, Notation, Pattern }
 
 // The document's own patterns and then the new ones, with the entries of each layer.
@@ -45,13 +45,13 @@ pub fn layout(document: Document) -> Layout {
     }
   }
 
-  named = Library(document.patterns)
+  own = Library(document.patterns)
   layers = document.sheet.layers
   notations = List.filled_by(
     layers.size,
-    at => named_tracks.with_winners(layers[at], document.notations[at], named),
+    at => named_tracks.with_winners(layers[at], document.notations[at], own),
   )
-  library = Library(with_new(document.patterns, useful_patterns(document, notations, named)))
+  library = Library(with_new(document.patterns, useful_patterns(document, notations, own)))
   entries =
     List.filled_by(layers.size, at => library.entries_for(layers[at].drawings, notations[at]))
   Layout { patterns: library.patterns, layers: entries }
@@ -65,10 +65,10 @@ fn useful_patterns(document: Document, notations: [Notation], own: Library) -> L
   sheet = document.sheet
   tracks = new_tracks.propose(document)
   unlinked = notations.map(notation => held_frames.outside_links(notation, sheet.length))
-  var found = new_cycles.propose(sheet, unlinked, unlinked) + tracks.map(each => each.track)
+  var proposed = new_cycles.propose(sheet, unlinked, unlinked) + tracks.map(each => each.track)
   var retried = Set<Pattern>()
   loop {
-    held = weed_out(edit found, document, notations, own)
+    Weeded { kept, held } = savings.weed_out(proposed, document, notations, own)
 
     // Tracks go first, so that no cycle gets in their way again.
     var missed = new_tracks.playable(tracks.filter(each => not retried.has(each.track)), held)
@@ -76,32 +76,9 @@ fn useful_patterns(document: Document, notations: [Notation], own: Library) -> L
       missed = new_cycles.propose(sheet, unlinked, held).filter(cycle => not retried.has(cycle))
     }
 
-    if missed.is_empty() { return found }
+    if missed.is_empty() { return kept }
     retried.extend(missed)
-    found = (found + missed).sorted_by(pattern => pattern.kind == :track)
-  }
-}
-
-// Drops the patterns that don't save space, and returns the holds that the rest leave in each
-// layer.
-fn weed_out(
-  edit found: List<Pattern>,
-  document: Document,
-  notations: [Notation],
-  own: Library,
-) -> List<Held> {
-  proved require are_true_of(notations, document)
-
-  loop {
-    (usages, held) = try_out(found, document, notations, own)
-
-    // A track isn't judged while a cycle that's being dropped has some of the frames.
-    in_the_way = usages.filter(usage => usage.count > 0 and not usage.saves_space())
-    spares_tracks = in_the_way.any(usage => usage.pattern.kind == :cycle)
-    found = usages
-      .filter(usage => usage.saves_space() or (spares_tracks and usage.pattern.kind == :track))
-      .map(usage => usage.pattern)
-    if in_the_way.is_empty() { return held }
+    proposed = (kept + missed).sorted_by(pattern => pattern.kind == :track)
   }
 }
 
@@ -120,44 +97,4 @@ fn with_new(own: [Pattern], found: [Pattern]) -> List<Pattern> {
   }
 
   patterns
-}
-
-// How many entries use a pattern, and how many more lines they'd take with just the sheet's own.
-data Usage { pattern: Pattern, count: Int = 0, lines_saved: Int = 0 }
-
-fn Usage.saves_space(self) -> Bool {
-  match @pattern.kind {
-    :cycle => repeats.pays_for_itself(exposures.list(@pattern.drawings).size, @lines_saved)
-    :track => @count >= 2  // A track only saves space if it's shared.
-  }
-}
-
-// Lays the layers out with all the found patterns. Returns their usages, and each layer's holds.
-fn try_out(
-  found: [Pattern],
-  document: Document,
-  notations: [Notation],
-  own: Library,
-) -> (List<Usage>, List<Held>) {
-  proved require are_true_of(notations, document)
-
-  library = Library(document.patterns + found)
-  var usages = found.map(pattern => Usage { pattern }), held = List<Held>()
-  for at, layer in document.sheet.layers {
-    chosen = library.entries_for(layer.drawings, notations[at])
-    var start = 0
-    for entry in chosen {
-      if entry.source is :pattern(index, _) and index >= own.patterns.size {
-        edit usage = usages[index - own.patterns.size]
-        usage.count += 1
-        usage.lines_saved += own.entries_for(layer.drawings[start..start + entry.length]).size - 1
-      }
-
-      start += entry.length
-    }
-
-    held.push(held_frames.left_by(chosen))
-  }
-
-  (usages, held)
 }

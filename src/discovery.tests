@@ -1,5 +1,6 @@
 import ./samples { all_holds, drawings, pattern, solo }
 import ./sheets { Lock, Sheet }
+import ./exposures
 
 // Returns every row of this many frames that the drawings 1 to `last` can make.
 fn all_rows(length: Size, last: Size) -> List<Text> {

@@ -10,9 +10,9 @@ const hold_cost = 2
 const cycle_cost = 6
 
 // Whether a cycle of this many exposures saves more than its definition takes. `cycle_cost` also
-// covers one loop, which the count of lines has already allowed for.
-pub fn pays_for_itself(period: Size, lines_saved: Int) -> Bool {
-  lines_saved * hold_cost > cycle_cost - hold_cost + period
+// covers one loop, which the count of entries has already allowed for.
+pub fn pays_for_itself(period: Size, entries_saved: Int) -> Bool {
+  entries_saved * hold_cost > cycle_cost - hold_cost + period
 }
 
 // Returns the repeats that make the layer shortest, in order. They don't overlap. An exposure only
