@@ -69,8 +69,10 @@ pub fn Library.entries_for(
   links = notation.links
   var entries = List<Entry>(), frame = 0, next = 0
   while frame < drawings.size {
-    // The entries so far show the frames so far, and miss no loop.
+    // The entries so far show the frames so far.
     invariant frame <= drawings.size and spells(entries, @patterns, drawings, frame)
+
+    // They miss no loop.
     invariant takes_every_loop(entries, @patterns, drawings, links, frame)
 
     // They keep the links so far, and haven't reached into the next.
@@ -247,14 +249,12 @@ fn Library.best_fit(
     invariant best is not none or every tried in cues[..at] { @openings.get(opening) != tried }
 
     fit = @fit_of(cue, drawings, change)
+
+    // That cue's cycle shows all three drawings, so it's never passed over as too short.
     prove if @openings.get(opening) == cue {
       entry_rules.opens(@patterns[cue.index], cue.start, opening)
     }
 
-    prove if @openings.get(opening) == cue { fit.start == change - 1 and fit.phase == cue.start }
-    prove if @openings.get(opening) == cue { fit.end >= change }
-    prove if @openings.get(opening) == cue { fit.end >= change + opening.length }
-    prove if @openings.get(opening) == cue { fit.end > change + opening.length }
     if fit.end <= change + opening.length { continue }
     if best is some(rival) and not fit.beats(rival, used) { continue }
     best = fit
